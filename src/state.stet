@@ -1,0 +1,29 @@
+// The stored data, and the rules that it follows. Rows are kept in memory, and each change is
+// synced to a log on disk before its response is sent.
+import server/saved_state { Tx }
+import server/store
+import ./access { Role }
+import ./network { Network }
+
+// A settlement's whole network is one row, since a trace may pass through any part of it.
+pub type State { pub networks: store.Table<Text, Network> = store.Table() }  // by settlement
+pub State is store.Tables
+
+pub const database = saved_state.Database<State>.new()
+
+pub State is saved_state.Stored {
+  keeps_members = true
+
+  // This runs after every change, whichever route made it. If a rule is broken, nothing is saved.
+  fn rules(before: State, after: State, edit tx: Tx) {
+    // A new table won't compile until it's listed here.
+    State { networks } = after
+    is_planner = tx.role >= Int(Role.planner)
+
+    planner_adds = networks.all_changes(before.networks, (_, was, now) => {
+      now is not none and (was is not none or is_planner)
+    })
+
+    tx.guard_rule("only a planner adds a settlement, and none is removed", planner_adds)
+  }
+}
