@@ -1,8 +1,11 @@
 // Who may do what. All staff work for one company, and see every settlement.
+import server/http
 import server/verbs
 
 // Each role includes those above it. The store keeps a role's position, so don't reorder them.
 pub type Role = visitor | technician | planner | admin
 
 // A handler that takes one of these runs only for a caller who has at least that role.
+pub type Technician = verbs.HasRole<Text, 1>
 pub type Planner = verbs.HasRole<Text, 2>
+pub type Admin = http.Staff<Text>  // main.stet sets the role that this needs.

@@ -1,4 +1,7 @@
 // These tests run the real server on a simulated network, disk and clock.
+import json
+import server/access_test { Customer }
+import server/request_search
 import server/scenarios { TestClient, anonymous, as_user, kill, start }
 
 const admin_settings: List<Text> = ["ADMIN_NAME=root", "ADMIN_PASSWORD=root password"]
@@ -12,6 +15,28 @@ fn sign_up(name: Str) -> TestClient {
 fn log_in(name: Str) -> TestClient {
   as_user(name)
     .with_login(anonymous().post("/login", "name={name}&password={name}+password", :form))
+}
+
+fn hire(name: Str, role: Role) -> TestClient {
+  member = sign_up(name)
+  expect give_role(log_in("root"), name, role) == 204
+  member
+}
+
+fn give_role(admin: TestClient, name: Str, role: Role) -> Int {
+  admin.put("/members/{name}/role", json.object().put("role", role.name).finish()).status()
+}
+
+test "only an admin gives roles, and one that's taken away ends at once" with scenarios {
+  with_server(() => {
+    (pia, tom) = (hire("pia", :planner), hire("tom", :technician))
+    expect tom.get("/settlements").status() == 200
+    expect give_role(pia, "tom", :planner) == 403
+    expect give_role(log_in("root"), "nobody", :planner) == 404
+    expect give_role(log_in("root"), "root", :visitor) == 403
+    expect give_role(log_in("root"), "tom", :visitor) == 204
+    expect tom.get("/settlements").status() == 403
+  })
 }
 
 test "a settlement needs a planner, and survives a crash" with scenarios {
@@ -34,4 +59,36 @@ test "records that are refused say which entry is at fault" with scenarios {
     reply = log_in("root").post("/settlements", records)
     expect reply.status() == 409 and reply.text_at("field") == "cables[1]"
   })
+}
+
+// Sends each route a request that works, for the next two tests to start from.
+fn set_up_staff(name: Str) -> Customer {
+  (planner, technician) = (hire("{name}-p", :planner), hire("{name}-t", :technician))
+  visitor = sign_up("{name}-v")
+  path = "/settlements/{name}"
+  records = json.object().put("name", name).put("exchange", "ex").finish()
+  expect planner.post("/settlements", records).status() == 201
+
+  cable = `{"name":"new","from":"ex","to":"hill","pairs":4}`
+  expect planner.post("{path}/cables", cable).status() == 201
+  Customer {
+    people: [log_in("root"), planner, technician, visitor],
+    refused: [
+      (visitor, "/* except /join /login /logout /healthz"),
+      (technician, "POST PUT DELETE /* except /join /login /logout"),
+      (planner, "/members/*"),
+    ],
+  }
+}
+
+test "each route refuses those who lack its role" with scenarios {
+  set_time_limit(5m)
+  access_test.run(with_server, set_up_staff, [:shared("/*")])
+}
+
+// This sends thousands of generated requests, and fails if one breaks a rule in state.stet, causes
+// a panic or gets a 500.
+test "no sequence of requests breaks a rule" (seed: request_search.Seed) with scenarios {
+  set_time_limit(5m)
+  request_search.run(with_server, seed, set_up_staff)
 }

@@ -3,12 +3,17 @@ import error
 import json { Json }
 import server/http { Created, Reply, Request, Response }
 import server/verbs { Verbs }
-import ./access { Planner }
+import ./access { Planner, Technician }
 import ./names { Name, PairNumber }
 import ./network { Cable, Network, Refusal, max_pairs }
 import ./state { database }
 
-pub fn add_routes(edit router: http.Router<Text>) { router.write("POST /settlements", create) }
+pub fn add_routes(edit router: http.Router<Text>) {
+  router.write("POST /settlements", create)
+  router.read("GET /settlements", list)
+  router.read("GET /settlements/:settlement", show)
+  router.write("POST /settlements/:settlement/cables", add_cable)
+}
 
 data NamedCable is Json { name: Name, from: Name, to: Name, pairs: PairNumber }
 
@@ -33,6 +38,33 @@ fn Records.to_network(self) -> Network {
   }
 
   network
+}
+
+data Names is Json { settlements: List<Text> }
+
+fn list(_: Technician, request: Request) -> Names {
+  database.read(request, state => Names { settlements: state.networks.all().keys() })
+}
+
+fn show(_: Technician, request: Request, settlement: Name) -> Records {
+  database.read(request, state => records_of(settlement, state.network(settlement)))
+}
+
+fn records_of(name: Name, network: Network) -> Records {
+  cables = network.cables.map((cable_name, cable) => {
+    NamedCable { name: cable_name, from: cable.from, to: cable.to, pairs: cable.pairs }
+  })
+
+  Records { name, exchange: network.exchange, cables }
+}
+
+fn add_cable(planner: Planner, request: Request, settlement: Name, cable: NamedCable) -> Response {
+  database.write(request, planner.caller, (state, _) => {
+    var network = state.network(settlement)
+    network.add_cable(cable.name, cable.to_cable()) catch why { fail refused(why, "") }
+    state.networks.put(settlement, network)
+    Created(cable).respond()
+  })
 }
 
 fn NamedCable.to_cable(self) -> Cable { Cable { from: @from, to: @to, pairs: @pairs } }

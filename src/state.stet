@@ -1,5 +1,6 @@
 // The stored data, and the rules that it follows. Rows are kept in memory, and each change is
 // synced to a log on disk before its response is sent.
+import error
 import server/saved_state { Tx }
 import server/store
 import ./access { Role }
@@ -10,6 +11,9 @@ pub type State { pub networks: store.Table<Text, Network> = store.Table() }  // 
 pub State is store.Tables
 
 pub const database = saved_state.Database<State>.new()
+
+// Fails with 404 if there's no such settlement.
+pub fn State.network(self, settlement: Str) -> Network { error.found(@networks.get(settlement)) }
 
 pub State is saved_state.Stored {
   keeps_members = true
