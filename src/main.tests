@@ -6,6 +6,22 @@ import server/scenarios { TestClient, anonymous, as_user, kill, start }
 
 const admin_settings: List<Text> = ["ADMIN_NAME=root", "ADMIN_PASSWORD=root password"]
 
+// Ane's and Bo's lines run over the old cable, on pairs 1 and 2. The new one lies beside it.
+fn records_for(name: Str) -> Text {
+  json.object().put("name", name).finish().trim_suffix("}")
+    + `,"exchange":"ex",`
+    + [
+      `"cables":[{"name":"old","from":"ex","to":"hill","pairs":2},`,
+      `{"name":"new","from":"ex","to":"hill","pairs":4}],`,
+      `"subscribers":[{"name":"ane","port":1,"cabinet":"hill"},`,
+      `{"name":"bo","port":2,"cabinet":"hill"}],`,
+      `"joins":[{"at":"ex","a":{"port":1},"b":{"pair":["old",1]}},`,
+      `{"at":"hill","a":{"pair":["old",1]},"b":{"house":"ane"}},`,
+      `{"at":"ex","a":{"port":2},"b":{"pair":["old",2]}},`,
+      `{"at":"hill","a":{"pair":["old",2]},"b":{"house":"bo"}}]}`,
+    ].join("")
+}
+
 fn with_server(scenario: fn()) { scenarios.run(main, settings: admin_settings, scenario) }
 
 fn sign_up(name: Str) -> TestClient {
@@ -41,13 +57,14 @@ test "only an admin gives roles, and one that's taken away ends at once" with sc
 
 test "a settlement needs a planner, and survives a crash" with scenarios {
   with_server(() => {
-    records = `{"name":"saattut","exchange":"ex"}`
+    records = records_for("saattut")
     expect anonymous().post("/settlements", records).status() == 401
     expect sign_up("eve").post("/settlements", records).status() == 403
     expect log_in("root").post("/settlements", records).status() == 201
 
     kill()
     start([])
+    expect log_in("root").get("/settlements/saattut").body == records
     expect log_in("root").post("/settlements", records).text_at("error") == "name_taken"
   })
 }
@@ -58,6 +75,11 @@ test "records that are refused say which entry is at fault" with scenarios {
     records = `{"name":"saattut","exchange":"ex","cables":[` + "{cable},{cable}]}"
     reply = log_in("root").post("/settlements", records)
     expect reply.status() == 409 and reply.text_at("field") == "cables[1]"
+
+    doubled =
+      log_in("root").post("/settlements", records_for("a").replace(`{"port":2}`, `{"port":1}`))
+    expect doubled.text_at("error") == "end_in_use" and doubled.text_at("field") == "joins[2]"
+    expect log_in("root").get("/settlements").int_at("settlements.size") == 0
   })
 }
 
@@ -66,10 +88,9 @@ fn set_up_staff(name: Str) -> Customer {
   (planner, technician) = (hire("{name}-p", :planner), hire("{name}-t", :technician))
   visitor = sign_up("{name}-v")
   path = "/settlements/{name}"
-  records = json.object().put("name", name).put("exchange", "ex").finish()
-  expect planner.post("/settlements", records).status() == 201
+  expect planner.post("/settlements", records_for(name)).status() == 201
 
-  cable = `{"name":"new","from":"ex","to":"hill","pairs":4}`
+  cable = `{"name":"spare","from":"ex","to":"hill","pairs":4}`
   expect planner.post("{path}/cables", cable).status() == 201
   Customer {
     people: [log_in("root"), planner, technician, visitor],

@@ -8,3 +8,6 @@ pub type Name = Text
 
 // A cable's pairs are numbered from 1.
 pub type PairNumber = Int where 1 <= it <= 4_800
+
+// The exchange's ports are numbered from 1.
+pub type Port = Int where 1 <= it <= 99_999

@@ -1,20 +1,39 @@
 // One settlement's copper network, as it's recorded to be now.
+import json { Json }
 import server/store
-import ./names { Name, PairNumber }
+import ./names { Name, PairNumber, Port }
+import ./wiring { End, Join, Wiring }
 
 // Every join uses wire ends, so this also limits how many joins there are to store and trace.
 pub const max_pairs = 50_000
+pub const max_subscribers = 10_000
 
 // A cable runs between two cabinets. The exchange's main frame counts as a cabinet.
 pub data Cable { from: Name, to: Name, pairs: PairNumber }
 
-// Why something can't be added to a network.
-pub type Refusal = name_taken | same_cabinet | too_many_pairs
+// `cabinet` is where the drop wire to their house begins.
+pub data Subscriber { port: Port, cabinet: Name }
+
+// Why a network can't be changed in some way.
+pub type Refusal =
+  | name_taken
+  | port_taken
+  | same_cabinet
+  | too_many_pairs
+  | too_many_subscribers
+  | no_such_end
+  | same_end
+  | end_in_use
+
+pub Refusal is Json
 
 pub type Network {
   pub readonly exchange: Name,
   pub readonly cables: Map<Name, Cable> = Map(),
   pub readonly pair_count: Int = 0,
+  pub readonly subscribers: Map<Name, Subscriber> = Map(),
+  pub readonly owners: Map<Port, Name> = Map(),
+  pub readonly wiring: Wiring = Wiring(),
 }
 
 pub Network is store.Row, Equal
@@ -27,4 +46,31 @@ pub fn Network.add_cable(edit self, name: Name, cable: Cable) {
   if @pair_count > max_pairs - cable.pairs { fail Refusal.too_many_pairs }
   @cables[name] = cable
   @pair_count += cable.pairs
+}
+
+pub fn Network.add_subscriber(edit self, name: Name, subscriber: Subscriber) {
+  if @subscribers.has(name) { fail Refusal.name_taken }
+  if @owners.has(subscriber.port) { fail Refusal.port_taken }
+  if @subscribers.size >= max_subscribers { fail Refusal.too_many_subscribers }
+  @subscribers[name] = subscriber
+  @owners[subscriber.port] = name
+}
+
+// Whether that wire really ends in that cabinet.
+pub fn Network.has_end(self, end: End) -> Bool {
+  match end.wire {
+    :port(_) => end.at == @exchange
+    :pair(name, number) => {
+      @cables.get(name) is some(cable)
+        and number <= cable.pairs
+        and (end.at == cable.from or end.at == cable.to)
+    }
+    :house(name) => @subscribers.get(name)?.cabinet == end.at
+  }
+}
+
+pub fn Network.connect(edit self, join: Join) {
+  if not @has_end(join.end_a()) or not @has_end(join.end_b()) { fail Refusal.no_such_end }
+  if join.a == join.b { fail Refusal.same_end }
+  if not @wiring.connect(join) { fail Refusal.end_in_use }
 }

@@ -1,3 +1,5 @@
+import ./wiring { Wire }
+
 test "a cable needs a new name and two different cabinets" {
   var network = Network("ex")
   network.add_cable("old", Cable { from: "ex", to: "hill", pairs: 10 })
@@ -13,4 +15,30 @@ test "a settlement holds 50,000 pairs" {
   }
 
   expect network.add_cable("x", Cable { from: "ex", to: "hill", pairs: 1 }) fails :too_many_pairs
+}
+
+test "a subscriber needs a new name and a port of their own" {
+  var network = Network("ex")
+  network.add_subscriber("ane", Subscriber { port: 1, cabinet: "hill" })
+  expect network.add_subscriber("ane", Subscriber { port: 2, cabinet: "hill" }) fails :name_taken
+  expect network.add_subscriber("bo", Subscriber { port: 1, cabinet: "hill" }) fails :port_taken
+}
+
+test "a wire can only be joined in a cabinet where it ends" {
+  var network = Network("ex")
+  network.add_cable("old", Cable { from: "ex", to: "hill", pairs: 10 })
+  network.add_subscriber("ane", Subscriber { port: 1, cabinet: "quay" })
+  for wire in [Wire.port(1), :pair("old", 11), :pair("new", 1), :house("ane"), :house("bo")] {
+    expect network.connect(Join { at: "hill", a: :pair("old", 10), b: wire }) fails :no_such_end
+  }
+
+  expect network.connect(Join {
+    at: "quay",
+    a: :pair("old", 1),
+    b: :house("ane"),
+  }) fails :no_such_end
+
+  expect network.connect(Join { at: "ex", a: :port(1), b: :port(1) }) fails :same_end
+  network.connect(Join { at: "ex", a: :port(1), b: :pair("old", 10) })
+  expect network.connect(Join { at: "ex", a: :port(2), b: :pair("old", 10) }) fails :end_in_use
 }

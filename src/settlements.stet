@@ -4,9 +4,10 @@ import json { Json }
 import server/http { Created, Reply, Request, Response }
 import server/verbs { Verbs }
 import ./access { Planner, Technician }
-import ./names { Name, PairNumber }
-import ./network { Cable, Network, Refusal, max_pairs }
+import ./names { Name, PairNumber, Port }
+import ./network { Cable, Network, Refusal, Subscriber, max_pairs, max_subscribers }
 import ./state { database }
+import ./wiring { Join }
 
 pub fn add_routes(edit router: http.Router<Text>) {
   router.write("POST /settlements", create)
@@ -16,9 +17,16 @@ pub fn add_routes(edit router: http.Router<Text>) {
 }
 
 data NamedCable is Json { name: Name, from: Name, to: Name, pairs: PairNumber }
+data NamedSubscriber is Json { name: Name, port: Port, cabinet: Name }
 
 // All that's on record about a settlement.
-data Records is Json { name: Name, exchange: Name, cables: List<NamedCable> = [] }
+data Records is Json {
+  name: Name,
+  exchange: Name,
+  cables: List<NamedCable> = [],
+  subscribers: List<NamedSubscriber> = [],
+  joins: List<Join> = [],
+}
 
 data Summary is Json { name: Text, cables: Int }
 
@@ -35,6 +43,16 @@ fn Records.to_network(self) -> Network {
   var network = Network(@exchange)
   for i, cable in @cables {
     network.add_cable(cable.name, cable.to_cable()) catch why { fail refused(why, "cables[{i}]") }
+  }
+
+  for i, subscriber in @subscribers {
+    network.add_subscriber(subscriber.name, subscriber.to_subscriber()) catch why {
+      fail refused(why, "subscribers[{i}]")
+    }
+  }
+
+  for i, join in @joins {
+    network.connect(join) catch why { fail refused(why, "joins[{i}]") }
   }
 
   network
@@ -55,7 +73,11 @@ fn records_of(name: Name, network: Network) -> Records {
     NamedCable { name: cable_name, from: cable.from, to: cable.to, pairs: cable.pairs }
   })
 
-  Records { name, exchange: network.exchange, cables }
+  subscribers = network.subscribers.map((subscriber_name, subscriber) => {
+    NamedSubscriber { name: subscriber_name, port: subscriber.port, cabinet: subscriber.cabinet }
+  })
+
+  Records { name, exchange: network.exchange, cables, subscribers, joins: network.wiring.joins() }
 }
 
 fn add_cable(planner: Planner, request: Request, settlement: Name, cable: NamedCable) -> Response {
@@ -69,12 +91,21 @@ fn add_cable(planner: Planner, request: Request, settlement: Name, cable: NamedC
 
 fn NamedCable.to_cable(self) -> Cable { Cable { from: @from, to: @to, pairs: @pairs } }
 
+fn NamedSubscriber.to_subscriber(self) -> Subscriber {
+  Subscriber { port: @port, cabinet: @cabinet }
+}
+
 // The error for a refusal, where `field` is the part of the request that's at fault.
 fn refused(refusal: Refusal, field: Str) -> error.Error {
   reason: error.Sentence = match refusal {
     :name_taken => "that name is in use"
+    :port_taken => "that port belongs to another subscriber"
     :same_cabinet => "a cable has to run between two different cabinets"
     :too_many_pairs => "a settlement's cables can hold {max_pairs} pairs in all"
+    :too_many_subscribers => "a settlement can have {max_subscribers} subscribers"
+    :no_such_end => "one of those wires doesn't end in that cabinet"
+    :same_end => "a wire can't be joined to itself"
+    :end_in_use => "one of those ends is already joined"
   }
 
   error.with_field(error.conflict(reason, code: "{refusal}"), field)
