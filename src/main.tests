@@ -18,7 +18,8 @@ fn records_for(name: Str) -> Text {
       `"joins":[{"at":"ex","a":{"port":1},"b":{"pair":["old",1]}},`,
       `{"at":"hill","a":{"pair":["old",1]},"b":{"house":"ane"}},`,
       `{"at":"ex","a":{"port":2},"b":{"pair":["old",2]}},`,
-      `{"at":"hill","a":{"pair":["old",2]},"b":{"house":"bo"}}]}`,
+      `{"at":"hill","a":{"pair":["old",2]},"b":{"house":"bo"}}],`,
+      `"faulty_pairs":[["new",4]]}`,
     ].join("")
 }
 
@@ -80,6 +81,22 @@ test "records that are refused say which entry is at fault" with scenarios {
       log_in("root").post("/settlements", records_for("a").replace(`{"port":2}`, `{"port":1}`))
     expect doubled.text_at("error") == "end_in_use" and doubled.text_at("field") == "joins[2]"
     expect log_in("root").get("/settlements").int_at("settlements.size") == 0
+  })
+}
+
+test "the outage list names a subscriber whose pair is faulty" with scenarios {
+  with_server(() => {
+    pia = hire("pia", :planner)
+    expect pia.post("/settlements", records_for("a").replace(`["new",4]`, `["old",2]`)).status()
+      == 201
+    expect pia.get("/settlements/a/outages").body
+      == [
+        `{"outages":[{"subscriber":"bo","port":2,"condition":"faulty_pair","path":[["old",2]],`,
+        `"faulty_pairs":[["old",2]],"ends":{"at":"hill","wire":{"house":"bo"}}}]}`,
+      ].join("")
+    expect pia.get("/settlements/a/subscribers/ane").text_at("condition") == "working"
+    expect pia.get("/settlements/a/subscribers/cai").status() == 404
+    expect pia.get("/settlements/b/outages").status() == 404
   })
 }
 

@@ -9,5 +9,8 @@ pub type Name = Text
 // A cable's pairs are numbered from 1.
 pub type PairNumber = Int where 1 <= it <= 4_800
 
+// A cable and the number of one of its pairs.
+pub type Pair = (Name, PairNumber)
+
 // The exchange's ports are numbered from 1.
 pub type Port = Int where 1 <= it <= 99_999

@@ -1,7 +1,7 @@
 // One settlement's copper network, as it's recorded to be now.
 import json { Json }
 import server/store
-import ./names { Name, PairNumber, Port }
+import ./names { Name, Pair, PairNumber, Port }
 import ./wiring { End, Join, Wiring }
 
 // Every join uses wire ends, so this also limits how many joins there are to store and trace.
@@ -21,6 +21,7 @@ pub type Refusal =
   | same_cabinet
   | too_many_pairs
   | too_many_subscribers
+  | no_such_pair
   | no_such_end
   | same_end
   | end_in_use
@@ -34,6 +35,7 @@ pub type Network {
   pub readonly subscribers: Map<Name, Subscriber> = Map(),
   pub readonly owners: Map<Port, Name> = Map(),
   pub readonly wiring: Wiring = Wiring(),
+  pub readonly faults: Set<Pair> = Set(),
 }
 
 pub Network is store.Row, Equal
@@ -54,6 +56,20 @@ pub fn Network.add_subscriber(edit self, name: Name, subscriber: Subscriber) {
   if @subscribers.size >= max_subscribers { fail Refusal.too_many_subscribers }
   @subscribers[name] = subscriber
   @owners[subscriber.port] = name
+}
+
+pub fn Network.mark_faulty(edit self, pair: Pair) {
+  if not (@cables.get(pair.0) is some(cable) and pair.1 <= cable.pairs) {
+    fail Refusal.no_such_pair
+  }
+
+  @faults.add(pair)
+}
+
+// Where a cable that's entered at `near` comes out.
+pub fn Network.far_cabinet(self, name: Name, near: Name) -> Name {
+  cable = @cables.get(name) else panic("only a known cable is joined, and none is removed")
+  if near == cable.from { cable.to } else { cable.from }
 }
 
 // Whether that wire really ends in that cabinet.

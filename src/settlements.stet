@@ -4,7 +4,8 @@ import json { Json }
 import server/http { Created, Reply, Request, Response }
 import server/verbs { Verbs }
 import ./access { Planner, Technician }
-import ./names { Name, PairNumber, Port }
+import ./lines { Line, outages, trace_line }
+import ./names { Name, Pair, PairNumber, Port }
 import ./network { Cable, Network, Refusal, Subscriber, max_pairs, max_subscribers }
 import ./state { database }
 import ./wiring { Join }
@@ -14,6 +15,8 @@ pub fn add_routes(edit router: http.Router<Text>) {
   router.read("GET /settlements", list)
   router.read("GET /settlements/:settlement", show)
   router.write("POST /settlements/:settlement/cables", add_cable)
+  router.read("GET /settlements/:settlement/subscribers/:name", show_line)
+  router.read("GET /settlements/:settlement/outages", list_outages)
 }
 
 data NamedCable is Json { name: Name, from: Name, to: Name, pairs: PairNumber }
@@ -26,6 +29,7 @@ data Records is Json {
   cables: List<NamedCable> = [],
   subscribers: List<NamedSubscriber> = [],
   joins: List<Join> = [],
+  faulty_pairs: List<Pair> = [],
 }
 
 data Summary is Json { name: Text, cables: Int }
@@ -55,6 +59,10 @@ fn Records.to_network(self) -> Network {
     network.connect(join) catch why { fail refused(why, "joins[{i}]") }
   }
 
+  for i, pair in @faulty_pairs {
+    network.mark_faulty(pair) catch why { fail refused(why, "faulty_pairs[{i}]") }
+  }
+
   network
 }
 
@@ -77,7 +85,14 @@ fn records_of(name: Name, network: Network) -> Records {
     NamedSubscriber { name: subscriber_name, port: subscriber.port, cabinet: subscriber.cabinet }
   })
 
-  Records { name, exchange: network.exchange, cables, subscribers, joins: network.wiring.joins() }
+  Records {
+    name,
+    exchange: network.exchange,
+    cables,
+    subscribers,
+    joins: network.wiring.joins(),
+    faulty_pairs: network.faults.keys(),
+  }
 }
 
 fn add_cable(planner: Planner, request: Request, settlement: Name, cable: NamedCable) -> Response {
@@ -87,6 +102,19 @@ fn add_cable(planner: Planner, request: Request, settlement: Name, cable: NamedC
     state.networks.put(settlement, network)
     Created(cable).respond()
   })
+}
+
+fn show_line(_: Technician, request: Request, settlement: Name, name: Name) -> Line {
+  database.read(request, state => {
+    network = state.network(settlement)
+    trace_line(network, name, error.found(network.subscribers.get(name)))
+  })
+}
+
+data Outages is Json { outages: List<Line> }
+
+fn list_outages(_: Technician, request: Request, settlement: Name) -> Outages {
+  database.read(request, state => Outages { outages: outages(state.network(settlement)) })
 }
 
 fn NamedCable.to_cable(self) -> Cable { Cable { from: @from, to: @to, pairs: @pairs } }
@@ -103,6 +131,7 @@ fn refused(refusal: Refusal, field: Str) -> error.Error {
     :same_cabinet => "a cable has to run between two different cabinets"
     :too_many_pairs => "a settlement's cables can hold {max_pairs} pairs in all"
     :too_many_subscribers => "a settlement can have {max_subscribers} subscribers"
+    :no_such_pair => "there's no such pair"
     :no_such_end => "one of those wires doesn't end in that cabinet"
     :same_end => "a wire can't be joined to itself"
     :end_in_use => "one of those ends is already joined"

@@ -1,0 +1,145 @@
+// Traces each subscriber's line from their exchange port.
+import json { Json }
+import ./names { Name, Pair, Port }
+import ./network { Network, Subscriber }
+import ./wiring { End }
+
+// ## What it means to have service
+// The claims are about these definitions, which share no code with the tracing.
+
+// Whether `from` is joined to `goal` through exactly this many pairs, none of them faulty.
+pub spec fn leads_to(network: Network, from: End, goal: End, pairs: Int) -> Bool {
+  near = network.wiring.mates.get(from) else return false
+  if pairs <= 0 { return near == goal }
+  :pair(name, number) = near.wire else return false
+  cable = network.cables.get(name) else return false
+  far = End { at: if near.at == cable.from { cable.to } else { cable.from }, wire: near.wire }
+  not network.faults.has((name, number)) and leads_to(network, far, goal, pairs - 1)
+}
+
+pub spec data Length { pairs: Int }
+
+pub spec fn reaches(network: Network, from: End, goal: End) -> Bool {
+  any length: Length { leads_to(network, from, goal, length.pairs) }
+}
+
+// Whether this subscriber's own port reaches their own house over sound pairs.
+pub spec fn has_service(network: Network, name: Name, subscriber: Subscriber) -> Bool {
+  port = End { at: network.exchange, wire: :port(subscriber.port) }
+  reaches(network, port, End { at: subscriber.cabinet, wire: :house(name) })
+}
+
+// ## Tracing
+
+// A crossed line arrives at another house or another port. One that's crossed or has a dead end may
+// have faulty pairs as well.
+pub type Condition = working | faulty_pair | crossed | dead_end
+
+pub data Line {
+  subscriber: Name,
+  port: Port,
+  condition: Condition,
+  path: List<Pair>,  // in order, from the exchange
+  faulty_pairs: List<Pair>,
+  ends: End,
+}
+
+pub Line is Json
+
+pub fn trace_line(network: Network, name: Name, subscriber: Subscriber) -> Line {
+  claim result.subscriber == name
+  claim (result.condition == :working) == has_service(network, name, subscriber)
+
+  house = End { at: subscriber.cabinet, wire: :house(name) }
+  var end = End { at: network.exchange, wire: :port(subscriber.port) }
+  var path = List<Pair>(), faulty_pairs = List<Pair>(), condition = Condition.dead_end
+
+  // This can't go round in a circle: a port has no pair behind it, and no end has two joins.
+  loop {
+    invariant condition == :dead_end
+    invariant has_service(network, name, subscriber)
+      == (faulty_pairs.is_empty() and reaches(network, end, house))
+
+    proof one_join_on(network, end, house)
+    near = network.wiring.mates.get(end) else break
+    :pair(cable, number) = near.wire else {
+      end = near
+      condition = if near != house {
+        :crossed
+      } else if faulty_pairs.is_empty() {
+        :working
+      } else {
+        :faulty_pair
+      }
+
+      break
+    }
+
+    path.push((cable, number))
+    if network.faults.has((cable, number)) { faulty_pairs.push((cable, number)) }
+    end = End { at: network.far_cabinet(cable, near.at), wire: near.wire }
+  }
+
+  Line { subscriber: name, port: subscriber.port, condition, path, faulty_pairs, ends: end }
+}
+
+// The lines that don't work, in the order in which their subscribers were added.
+pub fn outages(network: Network) -> List<Line> {
+  claim every name, subscriber in network.subscribers {
+    result.any(line => line.subscriber == name) == not has_service(network, name, subscriber)
+  }
+
+  claim every line in result { network.subscribers.has(line.subscriber) }
+
+  var broken = List<Line>()
+  for name, subscriber in network.subscribers {
+    line = trace_line(network, name, subscriber)
+    if line.condition != :working { broken.push(line) }
+  }
+
+  broken
+}
+
+// A path to a house either ends at the next join, or goes on from the far end of a sound pair.
+proof fn one_join_on(network: Network, from: End, goal: End) {
+  require goal.wire is :house(_)
+  claim reaches(network, from, goal) == goes_on(network, from, goal)
+
+  prove if goes_on(network, from, goal) { reaches(network, from, goal) } by {
+    if network.wiring.mates.get(from) == goal {
+      has_length(network, from, goal, Length { pairs: 0 })
+    } else if beyond(network, from) is some(far) {
+      prove every length: Length {
+        if leads_to(network, far, goal, length.pairs) { reaches(network, from, goal) }
+      } by {
+        has_length(network, from, goal, Length { pairs: max(length.pairs, 0) + 1 })
+      }
+    }
+  }
+
+  prove every length: Length {
+    if leads_to(network, from, goal, length.pairs) { goes_on(network, from, goal) }
+  } by {
+    if length.pairs > 0 and beyond(network, from) is some(far) {
+      has_length(network, far, goal, Length { pairs: length.pairs - 1 })
+    }
+  }
+}
+
+spec fn beyond(network: Network, from: End) -> End? {
+  near = try network.wiring.mates.get(from)
+  :pair(name, number) = near.wire else return none
+  cable = try network.cables.get(name)
+  if network.faults.has((name, number)) { return none }
+  End { at: if near.at == cable.from { cable.to } else { cable.from }, wire: near.wire }
+}
+
+spec fn goes_on(network: Network, from: End, goal: End) -> Bool {
+  network.wiring.mates.get(from) == goal
+    or (beyond(network, from) is some(far) and reaches(network, far, goal))
+}
+
+proof fn has_length(network: Network, from: End, goal: End, length: Length) {
+  require leads_to(network, from, goal, length.pairs)
+  claim reaches(network, from, goal)
+}
