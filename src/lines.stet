@@ -47,6 +47,7 @@ pub data Line {
 pub Line is Json
 
 pub fn trace_line(network: Network, name: Name, subscriber: Subscriber) -> Line {
+  claim terminates
   claim result.subscriber == name
   claim (result.condition == :working) == has_service(network, name, subscriber)
 
@@ -55,7 +56,16 @@ pub fn trace_line(network: Network, name: Name, subscriber: Subscriber) -> Line 
   var path = List<Pair>(), faulty_pairs = List<Pair>(), condition = Condition.dead_end
 
   // This can't go round in a circle: a port has no pair behind it, and no end has two joins.
+  spec var passed = SpecSet<End>()
+  spec var ahead = SpecSet.of(network.wiring.mates.keys())
   loop {
+    decreases ahead.size()
+    invariant every joined, _ in network.wiring.mates { ahead.has(joined) or passed.has(joined) }
+    invariant not passed.has(end) and comes_from(network, end, passed)
+    invariant every earlier: End {
+      if passed.has(earlier) { comes_from(network, earlier, passed) }
+    }
+
     invariant condition == :dead_end
     invariant has_service(network, name, subscriber)
       == (faulty_pairs.is_empty() and reaches(network, end, house))
@@ -75,6 +85,8 @@ pub fn trace_line(network: Network, name: Name, subscriber: Subscriber) -> Line 
       break
     }
 
+    spec passed = passed.with_key(end)
+    spec ahead = ahead.without(end)
     path.push((cable, number))
     if network.faults.has((cable, number)) { faulty_pairs.push((cable, number)) }
     end = End { at: network.far_cabinet(cable, near.at), wire: near.wire }
@@ -124,6 +136,14 @@ proof fn one_join_on(network: Network, from: End, goal: End) {
       has_length(network, far, goal, Length { pairs: length.pairs - 1 })
     }
   }
+}
+
+// Whether `end` is a port, or else the other end of its pair is joined to one that's been passed.
+spec fn comes_from(network: Network, end: End, passed: SpecSet<End>) -> Bool {
+  :pair(name, _) = end.wire else return true
+  cable = network.cables.get(name) else return false
+  behind = End { at: if end.at == cable.from { cable.to } else { cable.from }, wire: end.wire }
+  network.wiring.mates.get(behind) is some(earlier) and passed.has(earlier)
 }
 
 spec fn beyond(network: Network, from: End) -> End? {

@@ -37,6 +37,12 @@ pub type Network {
   pub readonly wiring: Wiring = Wiring(),
   pub readonly faults: Set<Pair> = Set(),
 }
+  // A pair is only joined where its cable ends.
+  claim every end, _ in @wiring.mates {
+    if end.wire is :pair(name, _) {
+      @cables.get(name) is some(cable) and (end.at == cable.from or end.at == cable.to)
+    }
+  }
 
 pub Network is store.Row, Equal
 
