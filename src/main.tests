@@ -23,6 +23,8 @@ fn records_for(name: Str) -> Text {
     ].join("")
 }
 
+const cai = `{"name":"cai","port":3,"cabinet":"hill"}`
+
 fn with_server(scenario: fn()) { scenarios.run(main, settings: admin_settings, scenario) }
 
 fn sign_up(name: Str) -> TestClient {
@@ -100,6 +102,27 @@ test "the outage list names a subscriber whose pair is faulty" with scenarios {
   })
 }
 
+fn names_out(client: TestClient) -> List<Text> {
+  reply = client.get("/settlements/a/outages")
+  List.filled_by(reply.int_at("outages.size"), i => reply.text_at("outages.{i}.subscriber"))
+}
+
+test "the outage list follows faults, repairs and subscribers who come and go" with scenarios {
+  with_server(() => {
+    (pia, tom) = (hire("pia", :planner), hire("tom", :technician))
+    expect pia.post("/settlements", records_for("a")).status() == 201
+    expect tom.put("/settlements/a/faults/old/3", "").status() == 404
+    expect tom.put("/settlements/a/faults/old/1", "").status() == 204
+    expect pia.post("/settlements/a/subscribers", cai).status() == 201
+    expect names_out(tom) == ["ane", "cai"]
+
+    expect pia.delete("/settlements/a/faults/old/1").status() == 204
+    expect pia.delete("/settlements/a/subscribers/cai").status() == 204
+    expect pia.delete("/settlements/a/subscribers/cai").status() == 404
+    expect names_out(tom) == []
+  })
+}
+
 // Sends each route a request that works, for the next two tests to start from.
 fn set_up_staff(name: Str) -> Customer {
   (planner, technician) = (hire("{name}-p", :planner), hire("{name}-t", :technician))
@@ -109,11 +132,16 @@ fn set_up_staff(name: Str) -> Customer {
 
   cable = `{"name":"spare","from":"ex","to":"hill","pairs":4}`
   expect planner.post("{path}/cables", cable).status() == 201
+  expect planner.post("{path}/subscribers", cai).status() == 201
+  expect planner.delete("{path}/subscribers/cai").status() == 204
+  expect technician.put("{path}/faults/new/3", "").status() == 204
+  expect planner.delete("{path}/faults/new/3").status() == 204
   Customer {
     people: [log_in("root"), planner, technician, visitor],
     refused: [
       (visitor, "/* except /join /login /logout /healthz"),
-      (technician, "POST PUT DELETE /* except /join /login /logout"),
+      (technician, "POST DELETE /* except /join /login /logout"),
+      (technician, "/members/*"),
       (planner, "/members/*"),
     ],
   }

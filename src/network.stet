@@ -21,6 +21,7 @@ pub type Refusal =
   | same_cabinet
   | too_many_pairs
   | too_many_subscribers
+  | no_such_subscriber
   | no_such_pair
   | no_such_end
   | same_end
@@ -64,12 +65,26 @@ pub fn Network.add_subscriber(edit self, name: Name, subscriber: Subscriber) {
   @owners[subscriber.port] = name
 }
 
-pub fn Network.mark_faulty(edit self, pair: Pair) {
-  if not (@cables.get(pair.0) is some(cable) and pair.1 <= cable.pairs) {
-    fail Refusal.no_such_pair
-  }
+// Frees their port. Their joins stay on record, as they do in the cabinets, until a sheet removes
+// them.
+pub fn Network.remove_subscriber(edit self, name: Name) {
+  port = @subscribers.get(name)?.port else fail Refusal.no_such_subscriber
+  @subscribers.retain((other, _) => other != name)
+  _ = @owners.swap_remove(port)
+}
 
+pub fn Network.mark_faulty(edit self, pair: Pair) {
+  if not @has_pair(pair) { fail Refusal.no_such_pair }
   @faults.add(pair)
+}
+
+pub fn Network.mark_repaired(edit self, pair: Pair) {
+  if not @has_pair(pair) { fail Refusal.no_such_pair }
+  @faults.retain(other => other != pair)
+}
+
+fn Network.has_pair(self, pair: Pair) -> Bool {
+  @cables.get(pair.0) is some(cable) and pair.1 <= cable.pairs
 }
 
 // Where a cable that's entered at `near` comes out.

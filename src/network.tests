@@ -42,3 +42,14 @@ test "a wire can only be joined in a cabinet where it ends" {
   network.connect(Join { at: "ex", a: :port(1), b: :pair("old", 10) })
   expect network.connect(Join { at: "ex", a: :port(2), b: :pair("old", 10) }) fails :end_in_use
 }
+
+test "a subscriber who's removed frees their name and their port, and keeps their joins" {
+  var network = Network("ex")
+  network.add_subscriber("ane", Subscriber { port: 1, cabinet: "ex" })
+  network.connect(Join { at: "ex", a: :port(1), b: :house("ane") })
+  network.remove_subscriber("ane")
+  expect network.remove_subscriber("ane") fails :no_such_subscriber
+  network.add_subscriber("bo", Subscriber { port: 1, cabinet: "hill" })
+  network.add_subscriber("ane", Subscriber { port: 2, cabinet: "ex" })
+  expect network.wiring.joins().size == 1
+}

@@ -7,7 +7,7 @@ import ./access { Planner, Technician }
 import ./lines { Line, outages, trace_line }
 import ./names { Name, Pair, PairNumber, Port }
 import ./network { Cable, Network, Refusal, Subscriber, max_pairs, max_subscribers }
-import ./state { database }
+import ./state { State, database }
 import ./wiring { Join }
 
 pub fn add_routes(edit router: http.Router<Text>) {
@@ -17,6 +17,10 @@ pub fn add_routes(edit router: http.Router<Text>) {
   router.write("POST /settlements/:settlement/cables", add_cable)
   router.read("GET /settlements/:settlement/subscribers/:name", show_line)
   router.read("GET /settlements/:settlement/outages", list_outages)
+  router.write("POST /settlements/:settlement/subscribers", add_subscriber)
+  router.write("DELETE /settlements/:settlement/subscribers/:name", remove_subscriber)
+  router.write("PUT /settlements/:settlement/faults/:cable/:pair", report_fault)
+  router.write("DELETE /settlements/:settlement/faults/:cable/:pair", clear_fault)
 }
 
 data NamedCable is Json { name: Name, from: Name, to: Name, pairs: PairNumber }
@@ -97,11 +101,68 @@ fn records_of(name: Name, network: Network) -> Records {
 
 fn add_cable(planner: Planner, request: Request, settlement: Name, cable: NamedCable) -> Response {
   database.write(request, planner.caller, (state, _) => {
-    var network = state.network(settlement)
-    network.add_cable(cable.name, cable.to_cable()) catch why { fail refused(why, "") }
-    state.networks.put(settlement, network)
+    change_network(
+      edit state,
+      settlement,
+      network => network.add_cable(cable.name, cable.to_cable()),
+    )
     Created(cable).respond()
   })
+}
+
+fn add_subscriber(
+  planner: Planner,
+  request: Request,
+  settlement: Name,
+  new: NamedSubscriber,
+) -> Response {
+  database.write(request, planner.caller, (state, _) => {
+    change_network(
+      edit state,
+      settlement,
+      network => network.add_subscriber(new.name, new.to_subscriber()),
+    )
+    Created(new).respond()
+  })
+}
+
+fn remove_subscriber(planner: Planner, request: Request, settlement: Name, name: Name) -> Response {
+  database.write(request, planner.caller, (state, _) => {
+    change_network(edit state, settlement, network => network.remove_subscriber(name))
+    http.empty(204)
+  })
+}
+
+fn report_fault(
+  technician: Technician,
+  request: Request,
+  settlement: Name,
+  cable: Name,
+  pair: PairNumber,
+) -> Response {
+  database.write(request, technician.caller, (state, _) => {
+    change_network(edit state, settlement, network => network.mark_faulty((cable, pair)))
+    http.empty(204)
+  })
+}
+
+fn clear_fault(
+  planner: Planner,
+  request: Request,
+  settlement: Name,
+  cable: Name,
+  pair: PairNumber,
+) -> Response {
+  database.write(request, planner.caller, (state, _) => {
+    change_network(edit state, settlement, network => network.mark_repaired((cable, pair)))
+    http.empty(204)
+  })
+}
+
+fn change_network(edit state: State, settlement: Name, change: fn(edit Network) fails Refusal) {
+  var network = state.network(settlement)
+  change(edit network) catch why { fail refused(why, "") }
+  state.networks.put(settlement, network)
 }
 
 fn show_line(_: Technician, request: Request, settlement: Name, name: Name) -> Line {
@@ -131,11 +192,14 @@ fn refused(refusal: Refusal, field: Str) -> error.Error {
     :same_cabinet => "a cable has to run between two different cabinets"
     :too_many_pairs => "a settlement's cables can hold {max_pairs} pairs in all"
     :too_many_subscribers => "a settlement can have {max_subscribers} subscribers"
+    :no_such_subscriber => "there's no such subscriber"
     :no_such_pair => "there's no such pair"
     :no_such_end => "one of those wires doesn't end in that cabinet"
     :same_end => "a wire can't be joined to itself"
     :end_in_use => "one of those ends is already joined"
   }
 
-  error.with_field(error.conflict(reason, code: "{refusal}"), field)
+  // With no field at fault, it's the path that names something that isn't there.
+  is_missing = field == "" and refusal is :no_such_subscriber | :no_such_pair
+  error.with_field(error.new(if is_missing { 404 } else { 409 }, reason, code: "{refusal}"), field)
 }

@@ -29,5 +29,15 @@ pub State is saved_state.Stored {
     })
 
     tx.guard_rule("only a planner adds a settlement, and none is removed", planner_adds)
+
+    planner_edits = is_planner or networks.all_changes(before.networks, (_, was, now) => {
+      was is some(old_network)
+        and now is some(network)
+        and network.cables == old_network.cables
+        and network.subscribers == old_network.subscribers
+        and network.faults.has_all(old_network.faults)
+    })
+
+    tx.guard_rule("only a planner changes cables or subscribers, or clears a fault", planner_edits)
   }
 }

@@ -1,6 +1,8 @@
 // These tests break each rule in `State.rules` on purpose. The routes never do, so nothing else
 // would notice if a rule were weakened or removed.
 
+import ./network { Cable, Refusal, Subscriber }
+
 // Returns whether the rules let someone in this role make this edit.
 fn is_allowed(before: State, role: Role, make_edit: fn(edit State)) -> Bool {
   var after = copy before, tx = saved_state.fake_tx(role.name, Moment.epoch(), Int(role))
@@ -9,7 +11,15 @@ fn is_allowed(before: State, role: Role, make_edit: fn(edit State)) -> Bool {
   tx.broken_rule is none
 }
 
-fn add_settlement(edit state: State) { state.networks.insert("saattut", Network("ex")) }
+fn add_settlement(edit state: State) {
+  var network = Network("ex")
+  network.add_cable("old", Cable { from: "ex", to: "hill", pairs: 2 }) catch _ { panic("it's new") }
+  state.networks.insert("saattut", network)
+}
+
+fn edit_network(edit state: State, change: fn(edit Network) fails Refusal) {
+  _ = state.networks.update("saattut", change) catch why { panic("refused: {why}") }
+}
 
 test "only a planner adds a settlement, and none is removed" {
   var before = State {}
@@ -18,4 +28,21 @@ test "only a planner adds a settlement, and none is removed" {
 
   add_settlement(edit before)
   expect not is_allowed(before, :admin, state => state.networks.remove("saattut"))
+}
+
+test "only a planner changes cables or subscribers, or clears a fault" {
+  var before = State {}
+  add_settlement(edit before)
+  edit_network(edit before, network => network.mark_faulty(("old", 1)))
+
+  role = each(Role.technician, :planner)
+  change = each("cable", "subscriber", "repair", "fault")
+  allowed = is_allowed(before, role, state => edit_network(edit state, network => match change {
+    "cable" => network.add_cable("new", Cable { from: "ex", to: "hill", pairs: 2 })
+    "subscriber" => network.add_subscriber("ane", Subscriber { port: 1, cabinet: "hill" })
+    "repair" => network.mark_repaired(("old", 1))
+    else => network.mark_faulty(("old", 2))
+  }))
+
+  expect allowed == (role == :planner or change == "fault")
 }
