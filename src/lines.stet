@@ -146,7 +146,8 @@ spec fn comes_from(network: Network, end: End, passed: SpecSet<End>) -> Bool {
   network.wiring.mates.get(behind) is some(earlier) and passed.has(earlier)
 }
 
-spec fn beyond(network: Network, from: End) -> End? {
+// The far end of the pair that `from` is joined to, if that pair is sound.
+pub spec fn beyond(network: Network, from: End) -> End? {
   near = try network.wiring.mates.get(from)
   :pair(name, number) = near.wire else return none
   cable = try network.cables.get(name)

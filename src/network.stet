@@ -26,6 +26,7 @@ pub type Refusal =
   | no_such_end
   | same_end
   | end_in_use
+  | not_joined
 
 pub Refusal is Json
 
@@ -110,4 +111,15 @@ pub fn Network.connect(edit self, join: Join) {
   if not @has_end(join.end_a()) or not @has_end(join.end_b()) { fail Refusal.no_such_end }
   if join.a == join.b { fail Refusal.same_end }
   if not @wiring.connect(join) { fail Refusal.end_in_use }
+}
+
+pub fn Network.disconnect(edit self, join: Join) {
+  if not @wiring.disconnect(join) { fail Refusal.not_joined }
+}
+
+pub spec fn Network.differs_only_in_wiring(self, other: Network) -> Bool {
+  @exchange == other.exchange
+    and identical(@cables, other.cables)
+    and identical(@subscribers, other.subscribers)
+    and identical(@faults, other.faults)
 }

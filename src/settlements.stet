@@ -197,6 +197,7 @@ fn refused(refusal: Refusal, field: Str) -> error.Error {
     :no_such_end => "one of those wires doesn't end in that cabinet"
     :same_end => "a wire can't be joined to itself"
     :end_in_use => "one of those ends is already joined"
+    :not_joined => "those ends aren't joined to each other"
   }
 
   // With no field at fault, it's the path that names something that isn't there.

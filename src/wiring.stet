@@ -62,6 +62,22 @@ pub fn Wiring.connect(edit self, join: Join) -> Bool {
   true
 }
 
+// Returns false, and changes nothing, unless these two ends are joined to each other.
+pub fn Wiring.disconnect(edit self, join: Join) -> Bool {
+  claim result == ((old @mates).get(join.end_a()) == join.end_b())
+  claim every one: End {
+    every other: End {
+      (@mates.get(one) == other) == ((old @mates).get(one) == other and not join.links(one, other))
+    }
+  }
+
+  (a, b) = (join.end_a(), join.end_b())
+  if @mates.get(a) != b { return false }
+  _ = @mates.swap_remove(a)
+  _ = @mates.swap_remove(b)
+  true
+}
+
 // Lists each join once.
 pub fn Wiring.joins(self) -> List<Join> {
   var joins = List<Join>(), listed = Set<End>()
