@@ -3,6 +3,8 @@ import json
 import server/access_test { Customer }
 import server/request_search
 import server/scenarios { TestClient, anonymous, as_user, kill, start }
+import ./steps { Step }
+import ./village { cutover }
 
 const admin_settings: List<Text> = ["ADMIN_NAME=root", "ADMIN_PASSWORD=root password"]
 
@@ -123,6 +125,52 @@ test "the outage list follows faults, repairs and subscribers who come and go" w
   })
 }
 
+fn sheet_with(steps: [Step]) -> Text {
+  var body = json.object().put("title", "Cutover").put("steps", copy steps).finish()
+  for step in steps { body = body.replace(`"number":` + "{step.number},", "") }
+  body
+}
+
+// Returns the new sheet's path.
+fn upload(client: TestClient, steps: [Step], settlement: Str = "a") -> Text {
+  path = "/settlements/{settlement}/sheets"
+  "{path}/{client.post(path, sheet_with(steps)).text_at("id")}"
+}
+
+// Runs a scene with Pia the planner and Tom the technician, in the settlement "a".
+fn in_settlement(scene: fn(TestClient, TestClient)) {
+  with_server(() => {
+    (pia, tom) = (hire("pia", :planner), hire("tom", :technician))
+    expect pia.post("/settlements", records_for("a")).status() == 201
+    scene(pia, tom)
+  })
+}
+
+test "an upload is checked, and changes no wiring" with scenarios {
+  in_settlement((pia, tom) => {
+    reply = tom.post("/settlements/a/sheets", sheet_with(cutover()[..7]))
+    expect reply.status() == 201 and reply.json_at("check.passes") == "false"
+    expect reply.text_at("check.outages.0.subscriber") == "bo"
+    expect reply.text_at("check.outages.0.condition") == "dead_end"
+
+    sheet = pia.get(upload(tom, cutover()))
+    expect sheet.json_at("check.passes") == "true" and sheet.text_at("uploaded.by") == "tom"
+    expect pia.get("/settlements/a").body == records_for("a")
+    expect tom.post("/settlements/a/sheets", sheet_with([])).status() == 400
+    expect tom.post("/settlements/b/sheets", sheet_with(cutover())).status() == 404
+  })
+}
+
+test "sheets are listed in pages, newest first" with scenarios {
+  in_settlement((pia, tom) => {
+    for size in 1..=3 { _ = upload(tom, cutover()[..size]) }
+    first = pia.get("/settlements/a/sheets?limit=2")
+    expect first.int_at("sheets.size") == 2 and first.int_at("sheets.0.steps_remaining") == 3
+    rest = pia.get("/settlements/a/sheets?from={first.text_at("next")}")
+    expect rest.int_at("sheets.size") == 1 and rest.int_at("sheets.0.steps_remaining") == 1
+  })
+}
+
 // Sends each route a request that works, for the next two tests to start from.
 fn set_up_staff(name: Str) -> Customer {
   (planner, technician) = (hire("{name}-p", :planner), hire("{name}-t", :technician))
@@ -136,11 +184,12 @@ fn set_up_staff(name: Str) -> Customer {
   expect planner.delete("{path}/subscribers/cai").status() == 204
   expect technician.put("{path}/faults/new/3", "").status() == 204
   expect planner.delete("{path}/faults/new/3").status() == 204
+  _ = upload(technician, cutover(), name)
   Customer {
     people: [log_in("root"), planner, technician, visitor],
     refused: [
       (visitor, "/* except /join /login /logout /healthz"),
-      (technician, "POST DELETE /* except /join /login /logout"),
+      (technician, "POST DELETE /* except /join /login /logout /settlements/:settlement/sheets"),
       (technician, "/members/*"),
       (planner, "/members/*"),
     ],

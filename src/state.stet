@@ -5,9 +5,14 @@ import server/saved_state { Tx }
 import server/store
 import ./access { Role }
 import ./network { Network }
+import ./sheet { Sheet }
 
 // A settlement's whole network is one row, since a trace may pass through any part of it.
-pub type State { pub networks: store.Table<Text, Network> = store.Table() }  // by settlement
+pub type State {
+  pub networks: store.Table<Text, Network> = store.Table(),      // by settlement
+  pub sheets: store.Table<(Text, Text), Sheet> = store.Table(),  // by settlement and id
+}
+
 pub State is store.Tables
 
 pub const database = saved_state.Database<State>.new()
@@ -15,13 +20,18 @@ pub const database = saved_state.Database<State>.new()
 // Fails with 404 if there's no such settlement.
 pub fn State.network(self, settlement: Str) -> Network { error.found(@networks.get(settlement)) }
 
+// Fails with 404 if that settlement has no such sheet.
+pub fn State.sheet(self, settlement: Str, id: Str) -> Sheet {
+  error.found(@sheets.get((settlement, id)))
+}
+
 pub State is saved_state.Stored {
   keeps_members = true
 
   // This runs after every change, whichever route made it. If a rule is broken, nothing is saved.
   fn rules(before: State, after: State, edit tx: Tx) {
     // A new table won't compile until it's listed here.
-    State { networks } = after
+    State { networks, sheets } = after
     is_planner = tx.role >= Int(Role.planner)
 
     planner_adds = networks.all_changes(before.networks, (_, was, now) => {
@@ -39,5 +49,11 @@ pub State is saved_state.Stored {
     })
 
     tx.guard_rule("only a planner changes cables or subscribers, or clears a fault", planner_edits)
+
+    true_author = sheets.all_changes(before.sheets, (_, was, now) => {
+      now is some(sheet) and sheet.uploaded.member_id == (was?.uploaded.member_id else tx.user_id)
+    })
+
+    tx.guard_rule("a sheet is in the name of whoever uploaded it, and is kept", true_author)
   }
 }

@@ -2,6 +2,8 @@
 // would notice if a rule were weakened or removed.
 
 import ./network { Cable, Refusal, Subscriber }
+import ./sheet { Stamp }
+import ./village { cutover }
 
 // Returns whether the rules let someone in this role make this edit.
 fn is_allowed(before: State, role: Role, make_edit: fn(edit State)) -> Bool {
@@ -45,4 +47,22 @@ test "only a planner changes cables or subscribers, or clears a fault" {
   }))
 
   expect allowed == (role == :planner or change == "fault")
+}
+
+const key: (Text, Text) = ("saattut", "1")
+
+fn stamp_of(role: Role) -> Stamp { Stamp { member_id: role.name, name: "", at: Moment.epoch() } }
+
+fn upload(edit state: State) {
+  state.sheets.put(key, Sheet("Cutover", stamp_of(:technician), cutover()))
+}
+
+test "a sheet is in the name of whoever uploaded it, and is kept" {
+  var before = State {}
+  add_settlement(edit before)
+  expect is_allowed(before, :technician, upload)
+  expect not is_allowed(before, :planner, upload)
+
+  upload(edit before)
+  expect not is_allowed(before, :admin, state => state.sheets.remove(key))
 }

@@ -1,0 +1,90 @@
+// The routes for cutover sheets.
+import json { Json }
+import server/http { Created, Reply, Request, Response }
+import server/saved_state { Tx }
+import server/verbs { Verbs }
+import ./access { Technician }
+import ./names { Name }
+import ./network { Network }
+import ./sheet { Sheet, Stamp, Title, max_steps }
+import ./state { database }
+import ./steps { Action, Check, Step, check_steps }
+import ./wiring { Wire }
+
+pub fn add_routes(edit router: http.Router<Text>) {
+  router.write("POST /settlements/:settlement/sheets", upload)
+  router.read("GET /settlements/:settlement/sheets", list)
+  router.read("GET /settlements/:settlement/sheets/:id", show)
+}
+
+data PlannedStep is Json { action: Action, at: Name, a: Wire, b: Wire }
+type PlannedSteps = List<PlannedStep> where 1 <= it.size <= max_steps
+data Upload is Json { title: Title, steps: PlannedSteps }
+
+// A sheet that fails its check is saved too, so that a planner can see it. It may pass later, as
+// when a pair is repaired.
+fn upload(technician: Technician, request: Request, settlement: Name, new: Upload) -> Response {
+  steps = List.filled_by(new.steps.size, i => {
+    PlannedStep { action, at, a, b } = new.steps[i]
+    Step { number: i + 1, action, at, a, b }
+  })
+
+  database.write(request, technician.caller, (state, tx) => {
+    network = state.network(settlement)
+    (id, sheet) = (tx.new_id(), Sheet(new.title, stamp(tx), steps))
+    state.sheets.insert((settlement, id), sheet)
+    Created(view(id, sheet, network)).respond()
+  })
+}
+
+type PageSize = Int where 1 <= it <= 200
+data Wanted is http.Query { from: Text = "", limit: PageSize = 50 }
+data Heading is Json { id: Text, title: Text, steps_remaining: Int }
+data Headings is Json { sheets: List<Heading>, next: Text? }
+
+// The newest comes first.
+fn list(_: Technician, request: Request, settlement: Name, wanted: Wanted) -> Headings {
+  database.read(request, state => {
+    _ = state.network(settlement)
+    rows = state.sheets.all().under(settlement).reversed()
+    page = rows.page(wanted.from, wanted.limit, ((_, id), sheet) => {
+      Heading { id, title: sheet.title, steps_remaining: sheet.remaining.size }
+    })
+
+    Headings { sheets: page.items, next: page.next }
+  })
+}
+
+fn show(_: Technician, request: Request, settlement: Name, id: Str) -> SheetView {
+  database.read(request, state => view(id, state.sheet(settlement, id), state.network(settlement)))
+}
+
+fn stamp(tx: Tx) -> Stamp {
+  member = tx.members.get(tx.user_id) else panic("only a member can be signed in")
+  Stamp { member_id: tx.user_id, name: member.name, at: tx.now }
+}
+
+// ## Replies
+
+data StampView is Json { by: Text, at: Moment }
+
+// `check` is of the remaining steps, against the network as it is now.
+data SheetView is Json {
+  id: Text,
+  title: Text,
+  uploaded: StampView,
+  remaining: List<Step>,
+  check: Check,
+}
+
+fn view(id: Str, sheet: Sheet, network: Network) -> SheetView {
+  SheetView {
+    id,
+    title: sheet.title,
+    uploaded: view_stamp(sheet.uploaded),
+    remaining: sheet.remaining,
+    check: check_steps(network, sheet.remaining),
+  }
+}
+
+fn view_stamp(stamp: Stamp) -> StampView { StampView { by: stamp.name, at: stamp.at } }
