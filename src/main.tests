@@ -1,5 +1,6 @@
 // These tests run the real server on a simulated network, disk and clock.
 import json
+import tasks
 import server/access_test { Customer }
 import server/request_search
 import server/scenarios { TestClient, anonymous, as_user, kill, start }
@@ -171,6 +172,35 @@ test "sheets are listed in pages, newest first" with scenarios {
   })
 }
 
+test "a sheet is checked again at its approval, and at every look after that" with scenarios {
+  in_settlement((pia, tom) => {
+    sheet = upload(tom, cutover())
+    expect tom.post("{sheet}/approve", "").status() == 403
+    expect pia.post("{upload(pia, cutover())}/approve", "").text_at("error") == "own_sheet"
+
+    expect tom.put("/settlements/a/faults/new/2", "").status() == 204
+    expect pia.post("{sheet}/approve", "").text_at("error") == "check_failed"
+    expect pia.delete("/settlements/a/faults/new/2").status() == 204
+    approved = pia.post("{sheet}/approve", "")
+    expect approved.text_at("status") == "approved" and approved.text_at("approved.by") == "pia"
+
+    expect tom.put("/settlements/a/faults/new/1", "").status() == 204
+    expect tom.get(sheet).text_at("status") == "suspended"
+    expect tom.get(sheet).text_at("check.outages.0.subscriber") == "ane"
+    expect tom.get("/settlements/a/sheets").text_at("sheets.1.status") == "suspended"
+  })
+}
+
+// With `only: []` there are no faults, and just the order of the server's tasks changes.
+test "of two sheets that are approved at once, only one goes ahead" with scenarios {
+  in_settlement((pia, tom) => {
+    paths = [upload(tom, cutover()), upload(tom, cutover())]
+    replies = simulate(only: [], () => tasks.map_index(2, i => pia.post("{paths[i]}/approve", "")))
+    expect replies.count(reply => reply.status() == 200) == 1
+    expect replies.count(reply => reply.contains("another_under_way")) == 1
+  })
+}
+
 // Sends each route a request that works, for the next two tests to start from.
 fn set_up_staff(name: Str) -> Customer {
   (planner, technician) = (hire("{name}-p", :planner), hire("{name}-t", :technician))
@@ -184,7 +214,8 @@ fn set_up_staff(name: Str) -> Customer {
   expect planner.delete("{path}/subscribers/cai").status() == 204
   expect technician.put("{path}/faults/new/3", "").status() == 204
   expect planner.delete("{path}/faults/new/3").status() == 204
-  _ = upload(technician, cutover(), name)
+  sheet = upload(technician, cutover(), name)
+  expect planner.post("{sheet}/approve", "").status() == 200
   Customer {
     people: [log_in("root"), planner, technician, visitor],
     refused: [

@@ -1,12 +1,13 @@
 // The routes for cutover sheets.
+import error
 import json { Json }
 import server/http { Created, Reply, Request, Response }
 import server/saved_state { Tx }
 import server/verbs { Verbs }
-import ./access { Technician }
+import ./access { Planner, Technician }
 import ./names { Name }
 import ./network { Network }
-import ./sheet { Sheet, Stamp, Title, max_steps }
+import ./sheet { Objection, Sheet, Stamp, Status, Title, max_steps }
 import ./state { database }
 import ./steps { Action, Check, Step, check_steps }
 import ./wiring { Wire }
@@ -15,6 +16,7 @@ pub fn add_routes(edit router: http.Router<Text>) {
   router.write("POST /settlements/:settlement/sheets", upload)
   router.read("GET /settlements/:settlement/sheets", list)
   router.read("GET /settlements/:settlement/sheets/:id", show)
+  router.write("POST /settlements/:settlement/sheets/:id/approve", approve)
 }
 
 data PlannedStep is Json { action: Action, at: Name, a: Wire, b: Wire }
@@ -39,16 +41,21 @@ fn upload(technician: Technician, request: Request, settlement: Name, new: Uploa
 
 type PageSize = Int where 1 <= it <= 200
 data Wanted is http.Query { from: Text = "", limit: PageSize = 50 }
-data Heading is Json { id: Text, title: Text, steps_remaining: Int }
+data Heading is Json { id: Text, title: Text, status: Status, steps_remaining: Int }
 data Headings is Json { sheets: List<Heading>, next: Text? }
 
 // The newest comes first.
 fn list(_: Technician, request: Request, settlement: Name, wanted: Wanted) -> Headings {
   database.read(request, state => {
-    _ = state.network(settlement)
+    network = state.network(settlement)
     rows = state.sheets.all().under(settlement).reversed()
     page = rows.page(wanted.from, wanted.limit, ((_, id), sheet) => {
-      Heading { id, title: sheet.title, steps_remaining: sheet.remaining.size }
+      Heading {
+        id,
+        title: sheet.title,
+        status: sheet.status(network),
+        steps_remaining: sheet.remaining.size,
+      }
     })
 
     Headings { sheets: page.items, next: page.next }
@@ -57,6 +64,20 @@ fn list(_: Technician, request: Request, settlement: Name, wanted: Wanted) -> He
 
 fn show(_: Technician, request: Request, settlement: Name, id: Str) -> SheetView {
   database.read(request, state => view(id, state.sheet(settlement, id), state.network(settlement)))
+}
+
+fn approve(planner: Planner, request: Request, settlement: Name, id: Str) -> Response {
+  database.write(request, planner.caller, (state, tx) => {
+    network = state.network(settlement)
+    var sheet = state.sheet(settlement, id)
+    sheet.approve(network, stamp(tx)) catch objection { fail refused(objection) }
+    if state.sheets.has_conflict((settlement, id), sheet) {
+      fail error.conflict("another sheet is under way here", code: "another_under_way")
+    }
+
+    state.sheets.put((settlement, id), sheet)
+    http.json_of(200, view(id, sheet, network))
+  })
 }
 
 fn stamp(tx: Tx) -> Stamp {
@@ -72,7 +93,9 @@ data StampView is Json { by: Text, at: Moment }
 data SheetView is Json {
   id: Text,
   title: Text,
+  status: Status,
   uploaded: StampView,
+  approved: StampView?,
   remaining: List<Step>,
   check: Check,
 }
@@ -81,10 +104,21 @@ fn view(id: Str, sheet: Sheet, network: Network) -> SheetView {
   SheetView {
     id,
     title: sheet.title,
+    status: sheet.status(network),
     uploaded: view_stamp(sheet.uploaded),
+    approved: sheet.approved.map(view_stamp),
     remaining: sheet.remaining,
     check: check_steps(network, sheet.remaining),
   }
 }
 
 fn view_stamp(stamp: Stamp) -> StampView { StampView { by: stamp.name, at: stamp.at } }
+
+fn refused(objection: Objection) -> error.Error {
+  code: error.Sentence = "{objection}"
+  match objection {
+    :already_approved => error.conflict("the sheet has already been approved", code)
+    :own_sheet => error.forbidden("a sheet can't be approved by its author", code)
+    :check_failed => error.conflict("the sheet doesn't pass its check, which says why", code)
+  }
+}

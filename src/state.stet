@@ -6,11 +6,22 @@ import server/store
 import ./access { Role }
 import ./network { Network }
 import ./sheet { Sheet }
+import ./steps { check_steps }
+
+pub data SheetIndexes { under_way: store.Index<Text> }
+
+pub SheetIndexes is store.Indexes<(Text, Text), Sheet> {
+  fn add_keys(edit self, key: (Text, Text), sheet: Sheet) {
+    // Each sheet is checked by itself, so the store mustn't let a settlement have two under way.
+    if sheet.is_under_way() { @under_way.add_unique(key.0) }
+  }
+}
 
 // A settlement's whole network is one row, since a trace may pass through any part of it.
 pub type State {
-  pub networks: store.Table<Text, Network> = store.Table(),      // by settlement
-  pub sheets: store.Table<(Text, Text), Sheet> = store.Table(),  // by settlement and id
+  pub networks: store.Table<Text, Network> = store.Table(),  // by settlement
+  // by settlement and id
+  pub sheets: store.Table<(Text, Text), Sheet, store.InMemory, SheetIndexes> = store.Table(),
 }
 
 pub State is store.Tables
@@ -55,5 +66,17 @@ pub State is saved_state.Stored {
     })
 
     tx.guard_rule("a sheet is in the name of whoever uploaded it, and is kept", true_author)
+
+    approved_properly = sheets.all_changes(before.sheets, ((settlement, _), was, now) => {
+      now?.approved == was?.approved
+        or (was?.approved is none
+          and is_planner
+          and now is some(sheet)
+          and sheet.approved?.member_id == tx.user_id
+          and networks.get(settlement) is some(network)
+          and check_steps(network, sheet.remaining).passes)
+    })
+
+    tx.guard_rule("only a planner approves a sheet, once, and only if it passes", approved_properly)
   }
 }

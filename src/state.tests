@@ -3,7 +3,7 @@
 
 import ./network { Cable, Refusal, Subscriber }
 import ./sheet { Stamp }
-import ./village { cutover }
+import ./village { cutover, village }
 
 // Returns whether the rules let someone in this role make this edit.
 fn is_allowed(before: State, role: Role, make_edit: fn(edit State)) -> Bool {
@@ -14,9 +14,7 @@ fn is_allowed(before: State, role: Role, make_edit: fn(edit State)) -> Bool {
 }
 
 fn add_settlement(edit state: State) {
-  var network = Network("ex")
-  network.add_cable("old", Cable { from: "ex", to: "hill", pairs: 2 }) catch _ { panic("it's new") }
-  state.networks.insert("saattut", network)
+  state.networks.insert("saattut", village() catch why { panic("refused: {why}") })
 }
 
 fn edit_network(edit state: State, change: fn(edit Network) fails Refusal) {
@@ -40,8 +38,8 @@ test "only a planner changes cables or subscribers, or clears a fault" {
   role = each(Role.technician, :planner)
   change = each("cable", "subscriber", "repair", "fault")
   allowed = is_allowed(before, role, state => edit_network(edit state, network => match change {
-    "cable" => network.add_cable("new", Cable { from: "ex", to: "hill", pairs: 2 })
-    "subscriber" => network.add_subscriber("ane", Subscriber { port: 1, cabinet: "hill" })
+    "cable" => network.add_cable("spare", Cable { from: "ex", to: "hill", pairs: 2 })
+    "subscriber" => network.add_subscriber("cai", Subscriber { port: 3, cabinet: "hill" })
     "repair" => network.mark_repaired(("old", 1))
     else => network.mark_faulty(("old", 2))
   }))
@@ -65,4 +63,27 @@ test "a sheet is in the name of whoever uploaded it, and is kept" {
 
   upload(edit before)
   expect not is_allowed(before, :admin, state => state.sheets.remove(key))
+}
+
+// Approves the sheet for the village as it first was, whatever the State's network is like.
+fn approve(edit state: State) {
+  _ = state.sheets.update(key, sheet => sheet.approve(village(), stamp_of(:planner))) catch _ {
+    panic("the cutover suits the village")
+  }
+}
+
+test "only a planner approves a sheet, once, and only if it passes" {
+  var before = State {}
+  add_settlement(edit before)
+  upload(edit before)
+  expect is_allowed(before, :planner, approve)
+  expect not is_allowed(before, :technician, approve)
+  expect not is_allowed(before, :admin, approve)  // It's in someone else's name.
+
+  var faulty = copy before
+  edit_network(edit faulty, network => network.mark_faulty(("new", 1)))
+  expect not is_allowed(faulty, :planner, approve)
+
+  approve(edit before)
+  expect not is_allowed(before, :technician, upload)  // This would erase the approval.
 }
