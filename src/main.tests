@@ -3,7 +3,7 @@ import json
 import tasks
 import server/access_test { Customer }
 import server/request_search
-import server/scenarios { TestClient, anonymous, as_user, kill, start }
+import server/scenarios { Reply, TestClient, anonymous, as_user, kill, start }
 import ./steps { Step }
 import ./village { cutover }
 
@@ -201,6 +201,30 @@ test "of two sheets that are approved at once, only one goes ahead" with scenari
   })
 }
 
+fn report(client: TestClient, sheet: Str, numbers: List<Int>) -> Reply {
+  client.post("{sheet}/commits", json.object().put("steps", numbers).finish())
+}
+
+test "a commit answers with the steps that remain and the subscribers who are out" with scenarios {
+  in_settlement((pia, tom) => {
+    (sheet, next) = (upload(tom, cutover()), upload(tom, cutover()))
+    expect report(tom, sheet, [1]).text_at("error") == "not_approved"
+    expect pia.post("{sheet}/approve", "").status() == 200
+    expect report(tom, sheet, [1, 4]).text_at("message") == "step 4 can't be done yet: end_in_use"
+    expect report(tom, sheet, [1, 9]).status() == 400
+    expect names_out(tom) == []
+
+    partial = report(tom, sheet, [1, 2, 3, 4, 5])
+    expect partial.json_at("remaining") == json.encode(cutover()[5..])
+    expect partial.int_at("outages.size") == 1 and partial.text_at("outages.0.subscriber") == "bo"
+    expect partial.text_at("commits.0.by") == "tom" and names_out(tom) == ["bo"]
+
+    expect report(tom, sheet, [6, 7, 8]).text_at("status") == "finished" and names_out(tom) == []
+    expect tom.get("/settlements/a/subscribers/bo").json_at("path") == `[["new",2]]`
+    expect pia.post("{next}/approve", "").text_at("error") == "check_failed"  // It's out of date.
+  })
+}
+
 // Sends each route a request that works, for the next two tests to start from.
 fn set_up_staff(name: Str) -> Customer {
   (planner, technician) = (hire("{name}-p", :planner), hire("{name}-t", :technician))
@@ -216,11 +240,13 @@ fn set_up_staff(name: Str) -> Customer {
   expect planner.delete("{path}/faults/new/3").status() == 204
   sheet = upload(technician, cutover(), name)
   expect planner.post("{sheet}/approve", "").status() == 200
+  expect report(technician, sheet, [1, 2]).status() == 200
   Customer {
     people: [log_in("root"), planner, technician, visitor],
     refused: [
       (visitor, "/* except /join /login /logout /healthz"),
-      (technician, "POST DELETE /* except /join /login /logout /settlements/:settlement/sheets"),
+      (technician, "POST DELETE /* except /join /login /logout /settlements/:settlement/sheets/*"),
+      (technician, "/settlements/:settlement/sheets/:id/approve"),
       (technician, "/members/*"),
       (planner, "/members/*"),
     ],

@@ -1,7 +1,7 @@
 // A cutover sheet: the steps that a technician plans, and what has become of them.
 import server/store
 import ./network { Network }
-import ./steps { Step, check_steps, is_safe }
+import ./steps { Conflict, Step, carry_out, check_steps, is_outcome, is_safe }
 
 pub const max_steps = 20_000
 
@@ -11,18 +11,29 @@ pub type Title = Text
 // Who did something, and when.
 pub data Stamp { member_id: Text, name: Text, at: Moment }
 
+// The steps that one report said were done.
+pub data Commit { reported: Stamp, steps: List<Step> }
+
 // A sheet is suspended if it was approved, but its remaining steps no longer pass their check.
-pub type Status = proposed | approved | suspended
+pub type Status = proposed | approved | suspended | finished
 
 // Why something can't be done with a sheet.
-pub type Objection = already_approved | own_sheet | check_failed
+pub type Objection =
+  | already_approved
+  | own_sheet
+  | check_failed
+  | not_approved
+  | no_such_step(Int)
+  | out_of_order(Conflict)
 
 pub type Sheet {
   pub readonly title: Title,
   pub readonly uploaded: Stamp,
   pub readonly approved: Stamp? = none,
+  pub readonly commits: List<Commit> = [],
   pub readonly remaining: List<Step>,
 }
+  claim @commits.is_empty() or @approved is not none
   claim @approved?.member_id != @uploaded.member_id
 
 pub Sheet is store.Row, Equal
@@ -31,13 +42,14 @@ pub fn Sheet.new(title: Title, uploaded: Stamp, steps: [Step]) -> Sheet {
   Sheet { title, uploaded, remaining: copy steps }
 }
 
-pub fn Sheet.is_under_way(self) -> Bool { @approved is not none }
+pub fn Sheet.is_under_way(self) -> Bool { @approved is not none and not @remaining.is_empty() }
 
 // This is worked out afresh each time, so that a new fault can't leave an approval standing.
 pub fn Sheet.status(self, network: Network) -> Status {
   claim if result == :approved { @approved is not none and is_safe(network, @remaining) }
 
   if @approved is none { return :proposed }
+  if @remaining.is_empty() { return :finished }
   if check_steps(network, @remaining).passes { :approved } else { :suspended }
 }
 
@@ -49,4 +61,38 @@ pub fn Sheet.approve(edit self, network: Network, by: Stamp) {
   if by.member_id == @uploaded.member_id { fail Objection.own_sheet }
   if not check_steps(network, @remaining).passes { fail Objection.check_failed }
   @approved = by
+}
+
+// Records the steps with these numbers as done. It doesn't matter whom they cut off, since the work
+// has already happened. A step that's already recorded is ignored, so a report can be sent again.
+pub fn Sheet.commit(edit self, edit network: Network, numbers: Set<Int>, reported: Stamp) {
+  claim if fails {
+    identical(self, old self) and identical(network, old network)
+  }
+
+  claim if succeeds {
+    @approved is not none
+      and is_outcome(
+        old network,
+        (old @remaining).filter(step => numbers.has(step.number)),
+        network,
+      )
+      and @remaining == (old @remaining).filter(step => not numbers.has(step.number))
+  }
+
+  if @approved is none { fail Objection.not_approved }
+  step_count = @remaining.size + @commits.sum(commit => commit.steps.size)
+  for number in numbers {
+    if not (1 <= number <= step_count) { fail Objection.no_such_step(number) }
+  }
+
+  done = @remaining.filter(step => numbers.has(step.number))
+  var rewired = copy network
+  if carry_out(edit rewired, done).first() is some(conflict) {
+    fail Objection.out_of_order(conflict)
+  }
+
+  network = rewired
+  @remaining = @remaining.filter(step => not numbers.has(step.number))
+  if not done.is_empty() { @commits.push(Commit { reported, steps: done }) }
 }

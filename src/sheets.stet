@@ -5,6 +5,7 @@ import server/http { Created, Reply, Request, Response }
 import server/saved_state { Tx }
 import server/verbs { Verbs }
 import ./access { Planner, Technician }
+import ./lines { Line, outages }
 import ./names { Name }
 import ./network { Network }
 import ./sheet { Objection, Sheet, Stamp, Status, Title, max_steps }
@@ -17,6 +18,7 @@ pub fn add_routes(edit router: http.Router<Text>) {
   router.read("GET /settlements/:settlement/sheets", list)
   router.read("GET /settlements/:settlement/sheets/:id", show)
   router.write("POST /settlements/:settlement/sheets/:id/approve", approve)
+  router.write("POST /settlements/:settlement/sheets/:id/commits", commit)
 }
 
 data PlannedStep is Json { action: Action, at: Name, a: Wire, b: Wire }
@@ -80,6 +82,29 @@ fn approve(planner: Planner, request: Request, settlement: Name, id: Str) -> Res
   })
 }
 
+type StepNumbers = List<Int> where 1 <= it.size <= max_steps
+data Report is Json { steps: StepNumbers }
+
+fn commit(
+  technician: Technician,
+  request: Request,
+  settlement: Name,
+  id: Str,
+  report: Report,
+) -> Response {
+  database.write(request, technician.caller, (state, tx) => {
+    var network = state.network(settlement), sheet = state.sheet(settlement, id)
+    sheet.commit(edit network, Set.of(report.steps), stamp(tx)) catch objection {
+      fail refused(objection)
+    }
+
+    response = http.json_of(200, view(id, sheet, network))
+    state.networks.put(settlement, network)
+    state.sheets.put((settlement, id), sheet)
+    response
+  })
+}
+
 fn stamp(tx: Tx) -> Stamp {
   member = tx.members.get(tx.user_id) else panic("only a member can be signed in")
   Stamp { member_id: tx.user_id, name: member.name, at: tx.now }
@@ -89,14 +114,19 @@ fn stamp(tx: Tx) -> Stamp {
 
 data StampView is Json { by: Text, at: Moment }
 
-// `check` is of the remaining steps, against the network as it is now.
+data CommitView is Json { by: Text, at: Moment, steps: List<Step> }
+
+// `outages` are the settlement's as it is now, and `check` says what the remaining steps would
+// leave.
 data SheetView is Json {
   id: Text,
   title: Text,
   status: Status,
   uploaded: StampView,
   approved: StampView?,
+  commits: List<CommitView>,
   remaining: List<Step>,
+  outages: List<Line>,
   check: Check,
 }
 
@@ -107,7 +137,13 @@ fn view(id: Str, sheet: Sheet, network: Network) -> SheetView {
     status: sheet.status(network),
     uploaded: view_stamp(sheet.uploaded),
     approved: sheet.approved.map(view_stamp),
+    commits: sheet.commits.map(each => CommitView {
+      by: each.reported.name,
+      at: each.reported.at,
+      steps: each.steps,
+    }),
     remaining: sheet.remaining,
+    outages: outages(network),
     check: check_steps(network, sheet.remaining),
   }
 }
@@ -115,10 +151,14 @@ fn view(id: Str, sheet: Sheet, network: Network) -> SheetView {
 fn view_stamp(stamp: Stamp) -> StampView { StampView { by: stamp.name, at: stamp.at } }
 
 fn refused(objection: Objection) -> error.Error {
-  code: error.Sentence = "{objection}"
   match objection {
-    :already_approved => error.conflict("the sheet has already been approved", code)
-    :own_sheet => error.forbidden("a sheet can't be approved by its author", code)
-    :check_failed => error.conflict("the sheet doesn't pass its check, which says why", code)
+    :already_approved => error.conflict("the sheet has already been approved", "already_approved")
+    :own_sheet => error.forbidden("a sheet can't be approved by its author", "own_sheet")
+    :check_failed => error.conflict("the sheet doesn't pass its check", "check_failed")
+    :not_approved => error.conflict("the sheet hasn't been approved", "not_approved")
+    :no_such_step(number) => error.bad_request("the sheet has no step {number}", "no_such_step")
+    :out_of_order(conflict) => {
+      error.conflict("step {conflict.step} can't be done yet: {conflict.reason}", "out_of_order")
+    }
   }
 }
