@@ -225,6 +225,18 @@ test "a commit answers with the steps that remain and the subscribers who are ou
   })
 }
 
+test "a subscriber can't be removed while a join to their house is still to be reported"
+    with scenarios {
+  in_settlement((pia, tom) => {
+    sheet = upload(tom, cutover())
+    expect pia.post("{sheet}/approve", "").status() == 200
+    expect pia.delete("/settlements/a/subscribers/ane").status() == 409
+    expect report(tom, sheet, [3, 4]).status() == 200
+    expect pia.delete("/settlements/a/subscribers/ane").status() == 204
+    expect report(tom, sheet, [1, 2, 5, 6, 7, 8]).text_at("status") == "finished"
+  })
+}
+
 // Sends each route a request that works, for the next two tests to start from.
 fn set_up_staff(name: Str) -> Customer {
   (planner, technician) = (hire("{name}-p", :planner), hire("{name}-t", :technician))

@@ -6,7 +6,7 @@ import server/store
 import ./access { Role }
 import ./network { Network }
 import ./sheet { Sheet }
-import ./steps { check_steps }
+import ./steps { carry_out, check_steps }
 
 pub data SheetIndexes { under_way: store.Index<Text> }
 
@@ -78,5 +78,50 @@ pub State is saved_state.Stored {
     })
 
     tx.guard_rule("only a planner approves a sheet, once, and only if it passes", approved_properly)
+
+    as_reported = networks.all_changes(
+      before.networks,
+      (settlement, _, _) => is_wired_as_reported(before, after, settlement),
+    )
+      and sheets.all_changes(before.sheets, ((settlement, _), was, now) => {
+        was is none
+          or was?.remaining == now?.remaining
+          or (was is some(sheet)
+            and sheet.is_under_way()
+            and is_wired_as_reported(before, after, settlement))
+      })
+
+    tx.guard_rule("wiring changes by just the steps that leave the sheet under way", as_reported)
+
+    // Otherwise a technician could make a join that can't be recorded. A request may break this
+    // rule, by removing a subscriber, so it has a message.
+    can_finish = networks.all_changes(before.networks, (settlement, _, now) => {
+      (_, sheet) = after.sheet_under_way(settlement) else return true
+      var network = copy now else return true
+      carry_out(edit network, sheet.remaining).is_empty()
+    })
+
+    tx.guard_rule(
+      "the sheet under way can always be finished",
+      can_finish,
+      message: "The sheet that's under way has a step that needs this. Finish or cancel it first.",
+    )
   }
+}
+
+fn State.sheet_under_way(self, settlement: Str) -> ((Text, Text), Sheet)? {
+  @sheets.find(it => it.under_way, settlement)
+}
+
+fn is_wired_as_reported(before: State, after: State, settlement: Str) -> Bool {
+  var expected = before.networks.get(settlement) else return true
+  if before.sheet_under_way(settlement) is some((key, sheet)) {
+    still_to_do = after.sheets.get(key)?.remaining else return false
+    left = Set.of(still_to_do)
+    if not Set.of(sheet.remaining).has_all(left) { return false }
+    done = sheet.remaining.filter(step => not left.has(step))
+    if not carry_out(edit expected, done).is_empty() { return false }
+  }
+
+  after.networks.get(settlement)?.wiring == expected.wiring
 }

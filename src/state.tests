@@ -87,3 +87,29 @@ test "only a planner approves a sheet, once, and only if it passes" {
   approve(edit before)
   expect not is_allowed(before, :technician, upload)  // This would erase the approval.
 }
+
+// Saves a report of the sheet's first step, or one half of that change.
+fn report(edit state: State, saves_network: Bool, saves_sheet: Bool) {
+  {
+    var network = state.network(key.0), sheet = state.sheet(key.0, key.1)
+    sheet.commit(edit network, Set.of([1]), stamp_of(:technician))
+    if saves_network { state.networks.put(key.0, network) }
+    if saves_sheet { state.sheets.put(key, sheet) }
+  } catch _ {
+    panic("the sheet is under way")
+  }
+}
+
+test "wiring changes by just the steps that leave the sheet under way" {
+  var before = State {}
+  add_settlement(edit before)
+  upload(edit before)
+  expect not is_allowed(before, :admin, state => {
+    edit_network(edit state, network => network.disconnect(cutover()[0].splice()))
+  })
+
+  approve(edit before)
+  expect is_allowed(before, :technician, state => report(edit state, true, true))
+  expect not is_allowed(before, :technician, state => report(edit state, true, false))
+  expect not is_allowed(before, :technician, state => report(edit state, false, true))
+}
