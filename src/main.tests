@@ -5,7 +5,7 @@ import server/access_test { Customer }
 import server/request_search
 import server/scenarios { Reply, TestClient, anonymous, as_user, kill, start }
 import ./steps { Step }
-import ./village { cutover }
+import ./village { cutover, numbered }
 
 const admin_settings: List<Text> = ["ADMIN_NAME=root", "ADMIN_PASSWORD=root password"]
 
@@ -237,6 +237,22 @@ test "a subscriber can't be removed while a join to their house is still to be r
   })
 }
 
+test "a sheet that's canceled halfway makes way for one that starts from there" with scenarios {
+  in_settlement((pia, tom) => {
+    sheet = upload(tom, cutover())
+    expect pia.post("{sheet}/approve", "").status() == 200
+    expect report(tom, sheet, [1]).status() == 200
+
+    undo = upload(tom, numbered([(:join, "ex", :port(1), :pair("old", 1))]))
+    expect pia.post("{undo}/approve", "").text_at("error") == "another_under_way"
+    expect pia.post("{sheet}/cancel", "").text_at("canceled.by") == "pia"
+    expect report(tom, sheet, [2]).text_at("error") == "canceled" and names_out(tom) == ["ane"]
+
+    expect pia.post("{undo}/approve", "").status() == 200
+    expect report(tom, undo, [1]).text_at("status") == "finished" and names_out(tom) == []
+  })
+}
+
 // Sends each route a request that works, for the next two tests to start from.
 fn set_up_staff(name: Str) -> Customer {
   (planner, technician) = (hire("{name}-p", :planner), hire("{name}-t", :technician))
@@ -253,12 +269,14 @@ fn set_up_staff(name: Str) -> Customer {
   sheet = upload(technician, cutover(), name)
   expect planner.post("{sheet}/approve", "").status() == 200
   expect report(technician, sheet, [1, 2]).status() == 200
+  expect planner.post("{upload(technician, cutover(), name)}/cancel", "").status() == 200
   Customer {
     people: [log_in("root"), planner, technician, visitor],
     refused: [
       (visitor, "/* except /join /login /logout /healthz"),
       (technician, "POST DELETE /* except /join /login /logout /settlements/:settlement/sheets/*"),
       (technician, "/settlements/:settlement/sheets/:id/approve"),
+      (technician, "/settlements/:settlement/sheets/:id/cancel"),
       (technician, "/members/*"),
       (planner, "/members/*"),
     ],

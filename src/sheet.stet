@@ -15,7 +15,7 @@ pub data Stamp { member_id: Text, name: Text, at: Moment }
 pub data Commit { reported: Stamp, steps: List<Step> }
 
 // A sheet is suspended if it was approved, but its remaining steps no longer pass their check.
-pub type Status = proposed | approved | suspended | finished
+pub type Status = proposed | approved | suspended | finished | canceled
 
 // Why something can't be done with a sheet.
 pub type Objection =
@@ -23,6 +23,8 @@ pub type Objection =
   | own_sheet
   | check_failed
   | not_approved
+  | canceled
+  | finished
   | no_such_step(Int)
   | out_of_order(Conflict)
 
@@ -30,6 +32,7 @@ pub type Sheet {
   pub readonly title: Title,
   pub readonly uploaded: Stamp,
   pub readonly approved: Stamp? = none,
+  pub readonly canceled: Stamp? = none,
   pub readonly commits: List<Commit> = [],
   pub readonly remaining: List<Step>,
 }
@@ -42,12 +45,15 @@ pub fn Sheet.new(title: Title, uploaded: Stamp, steps: [Step]) -> Sheet {
   Sheet { title, uploaded, remaining: copy steps }
 }
 
-pub fn Sheet.is_under_way(self) -> Bool { @approved is not none and not @remaining.is_empty() }
+pub fn Sheet.is_under_way(self) -> Bool {
+  @approved is not none and @canceled is none and not @remaining.is_empty()
+}
 
 // This is worked out afresh each time, so that a new fault can't leave an approval standing.
 pub fn Sheet.status(self, network: Network) -> Status {
   claim if result == :approved { @approved is not none and is_safe(network, @remaining) }
 
+  if @canceled is not none { return :canceled }
   if @approved is none { return :proposed }
   if @remaining.is_empty() { return :finished }
   if check_steps(network, @remaining).passes { :approved } else { :suspended }
@@ -57,6 +63,7 @@ pub fn Sheet.approve(edit self, network: Network, by: Stamp) {
   claim if succeeds { @approved == by and is_safe(network, @remaining) }
   claim @remaining == old @remaining
 
+  if @canceled is not none { fail Objection.canceled }
   if @approved is not none { fail Objection.already_approved }
   if by.member_id == @uploaded.member_id { fail Objection.own_sheet }
   if not check_steps(network, @remaining).passes { fail Objection.check_failed }
@@ -72,6 +79,7 @@ pub fn Sheet.commit(edit self, edit network: Network, numbers: Set<Int>, reporte
 
   claim if succeeds {
     @approved is not none
+      and @canceled is none
       and is_outcome(
         old network,
         (old @remaining).filter(step => numbers.has(step.number)),
@@ -80,6 +88,7 @@ pub fn Sheet.commit(edit self, edit network: Network, numbers: Set<Int>, reporte
       and @remaining == (old @remaining).filter(step => not numbers.has(step.number))
   }
 
+  if @canceled is not none { fail Objection.canceled }
   if @approved is none { fail Objection.not_approved }
   step_count = @remaining.size + @commits.sum(commit => commit.steps.size)
   for number in numbers {
@@ -95,4 +104,11 @@ pub fn Sheet.commit(edit self, edit network: Network, numbers: Set<Int>, reporte
   network = rewired
   @remaining = @remaining.filter(step => not numbers.has(step.number))
   if not done.is_empty() { @commits.push(Commit { reported, steps: done }) }
+}
+
+// Turns a sheet down, or gives up on the rest of it. What's been committed stays as it is.
+pub fn Sheet.cancel(edit self, by: Stamp) {
+  if @canceled is not none { fail Objection.canceled }
+  if @remaining.is_empty() { fail Objection.finished }
+  @canceled = by
 }

@@ -19,6 +19,7 @@ pub fn add_routes(edit router: http.Router<Text>) {
   router.read("GET /settlements/:settlement/sheets/:id", show)
   router.write("POST /settlements/:settlement/sheets/:id/approve", approve)
   router.write("POST /settlements/:settlement/sheets/:id/commits", commit)
+  router.write("POST /settlements/:settlement/sheets/:id/cancel", cancel)
 }
 
 data PlannedStep is Json { action: Action, at: Name, a: Wire, b: Wire }
@@ -105,6 +106,15 @@ fn commit(
   })
 }
 
+fn cancel(planner: Planner, request: Request, settlement: Name, id: Str) -> Response {
+  database.write(request, planner.caller, (state, tx) => {
+    var sheet = state.sheet(settlement, id)
+    sheet.cancel(stamp(tx)) catch objection { fail refused(objection) }
+    state.sheets.put((settlement, id), sheet)
+    http.json_of(200, view(id, sheet, state.network(settlement)))
+  })
+}
+
 fn stamp(tx: Tx) -> Stamp {
   member = tx.members.get(tx.user_id) else panic("only a member can be signed in")
   Stamp { member_id: tx.user_id, name: member.name, at: tx.now }
@@ -124,6 +134,7 @@ data SheetView is Json {
   status: Status,
   uploaded: StampView,
   approved: StampView?,
+  canceled: StampView?,
   commits: List<CommitView>,
   remaining: List<Step>,
   outages: List<Line>,
@@ -137,6 +148,7 @@ fn view(id: Str, sheet: Sheet, network: Network) -> SheetView {
     status: sheet.status(network),
     uploaded: view_stamp(sheet.uploaded),
     approved: sheet.approved.map(view_stamp),
+    canceled: sheet.canceled.map(view_stamp),
     commits: sheet.commits.map(each => CommitView {
       by: each.reported.name,
       at: each.reported.at,
@@ -156,6 +168,8 @@ fn refused(objection: Objection) -> error.Error {
     :own_sheet => error.forbidden("a sheet can't be approved by its author", "own_sheet")
     :check_failed => error.conflict("the sheet doesn't pass its check", "check_failed")
     :not_approved => error.conflict("the sheet hasn't been approved", "not_approved")
+    :canceled => error.conflict("the sheet has been canceled", "canceled")
+    :finished => error.conflict("the sheet is finished", "finished")
     :no_such_step(number) => error.bad_request("the sheet has no step {number}", "no_such_step")
     :out_of_order(conflict) => {
       error.conflict("step {conflict.step} can't be done yet: {conflict.reason}", "out_of_order")

@@ -79,6 +79,12 @@ pub State is saved_state.Stored {
 
     tx.guard_rule("only a planner approves a sheet, once, and only if it passes", approved_properly)
 
+    planner_cancels = sheets.all_changes(before.sheets, (_, was, now) => {
+      now?.canceled == was?.canceled or (was?.canceled is none and is_planner)
+    })
+
+    tx.guard_rule("only a planner cancels a sheet, and that's final", planner_cancels)
+
     as_reported = networks.all_changes(
       before.networks,
       (settlement, _, _) => is_wired_as_reported(before, after, settlement),

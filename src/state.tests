@@ -113,3 +113,19 @@ test "wiring changes by just the steps that leave the sheet under way" {
   expect not is_allowed(before, :technician, state => report(edit state, true, false))
   expect not is_allowed(before, :technician, state => report(edit state, false, true))
 }
+
+fn cancel(edit state: State) {
+  _ = state.sheets.update(key, sheet => sheet.cancel(stamp_of(:planner))) catch _ {
+    panic("it's open")
+  }
+}
+
+test "only a planner cancels a sheet, and that's final" {
+  var before = State {}
+  add_settlement(edit before)
+  upload(edit before)
+  expect is_allowed(before, :planner, cancel) and not is_allowed(before, :technician, cancel)
+
+  cancel(edit before)
+  expect not is_allowed(before, :admin, upload)  // This would reopen it.
+}
