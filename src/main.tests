@@ -253,6 +253,54 @@ test "a sheet that's canceled halfway makes way for one that starts from there" 
   })
 }
 
+// Each report takes one line off the exchange, so the sheet and the outage list have to move
+// together.
+fn expect_records_agree(client: TestClient, sheet: Str) {
+  remaining = json.decode<List<Step>>(client.get(sheet).json_at("remaining"))
+  for (number, name) in [(1, "ane"), (5, "bo")] {
+    expect names_out(client).has(name) == not remaining.any(step => step.number == number)
+  }
+}
+
+// This runs many times, each with a different fault inside `simulate`: a crash, a power loss, a
+// full disk or a failed sync, at each write and sync in turn.
+test "whatever fails, a report is saved whole or not at all, and can be sent again" with scenarios {
+  set_time_limit(5m)
+  in_settlement((pia, tom) => {
+    sheet = upload(tom, cutover())
+    expect pia.post("{sheet}/approve", "").status() == 200
+    reports: List<List<Int>> = [[1, 2], [5, 6]]
+    replies = simulate(() => tasks.map_index(2, i => report(tom, sheet, reports[i])))
+
+    expect_records_agree(tom, sheet)
+    for i, name in ["ane", "bo"] {
+      if replies[i].end is :status(200) { expect names_out(tom).has(name) }
+    }
+
+    for numbers in reports { expect report(tom, sheet, numbers).status() == 200 }
+    expect tom.get(sheet).int_at("commits.size") == 2
+      and tom.get(sheet).int_at("remaining.size") == 4
+    expect_records_agree(tom, sheet)
+  })
+}
+
+test "a report, a fault and a cancellation that arrive together lose nothing" with scenarios {
+  in_settlement((pia, tom) => {
+    sheet = upload(tom, cutover())
+    expect pia.post("{sheet}/approve", "").status() == 200
+    statuses = simulate(only: [], () => tasks.map_index(3, i => match i {
+      0 => report(tom, sheet, [1]).status()
+      1 => tom.put("/settlements/a/faults/new/3", "").status()
+      else => pia.post("{sheet}/cancel", "").status()
+    }))
+
+    expect statuses == [if names_out(tom) == ["ane"] { 200 } else { 409 }, 204, 200]
+    expect tom.get(sheet).text_at("status") == "canceled"
+    expect tom.get("/settlements/a").int_at("faulty_pairs.size") == 2
+    expect_records_agree(tom, sheet)
+  })
+}
+
 // Sends each route a request that works, for the next two tests to start from.
 fn set_up_staff(name: Str) -> Customer {
   (planner, technician) = (hire("{name}-p", :planner), hire("{name}-t", :technician))
