@@ -17,8 +17,13 @@ import ./state { database }
 
 fn add_routes(edit router: http.Router<Text>) {
   accounts.add_routes(edit router)
-  settlements.add_routes(edit router)
-  sheets.add_routes(edit router)
+
+  // A commit in a settlement of the largest size takes about a second. Only staff get this far.
+  router.with(http.Options { cpu: 10s, memory: 1 << 30 }, group => {
+    settlements.add_routes(edit group)
+    sheets.add_routes(edit group)
+  })
+
   router.health("/healthz", () => true)
 }
 

@@ -11,7 +11,11 @@ import ./state { State, database }
 import ./wiring { Join }
 
 pub fn add_routes(edit router: http.Router<Text>) {
-  router.write("POST /settlements", create)
+  // A settlement of the largest size is about 10 MB of JSON, or more if it has many small cables.
+  router.with(http.Options { max_body: 32 << 20 }, group => {
+    group.write("POST /settlements", create)
+  })
+
   router.read("GET /settlements", list)
   router.read("GET /settlements/:settlement", show)
   router.write("POST /settlements/:settlement/cables", add_cable)

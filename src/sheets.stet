@@ -14,11 +14,14 @@ import ./steps { Action, Check, Step, check_steps }
 import ./wiring { Wire }
 
 pub fn add_routes(edit router: http.Router<Text>) {
-  router.write("POST /settlements/:settlement/sheets", upload)
+  router.with(http.Options { max_body: 8 << 20 }, group => {
+    group.write("POST /settlements/:settlement/sheets", upload)
+    group.write("POST /settlements/:settlement/sheets/:id/commits", commit)
+  })
+
   router.read("GET /settlements/:settlement/sheets", list)
   router.read("GET /settlements/:settlement/sheets/:id", show)
   router.write("POST /settlements/:settlement/sheets/:id/approve", approve)
-  router.write("POST /settlements/:settlement/sheets/:id/commits", commit)
   router.write("POST /settlements/:settlement/sheets/:id/cancel", cancel)
 }
 

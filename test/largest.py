@@ -1,5 +1,5 @@
 #!/usr/bin/env python3
-"""Runs the built server with real sockets and files.
+"""Takes the built server through a cutover of the largest settlement that it allows.
 
 It starts in an empty folder, with the program's path in PROGRAM and its address in URL.
 """
@@ -37,17 +37,99 @@ def call(token, method, path, status, body=None):
     return json.loads(text) if text else None
 
 
+def name(text):
+    return text.ljust(32, "-")
+
+
+def cabinet(depth):
+    return name(f"cabinet{depth}")
+
+
+def pair(leg, line):
+    return {"pair": [name(f"{leg}-{line // 2500}"), line % 2500 + 1]}
+
+
+def house(line):
+    return {"house": name(f"house{line}")}
+
+
+# Each line runs through five cables, so the lines use all 50,000 pairs and have 60,000 joins.
+LINES, LEGS = 10_000, 5
+
+
+def largest_records():
+    joins = []
+    for line in range(LINES):
+        wires = [{"port": line + 1}] + [pair(leg, line) for leg in range(LEGS)] + [house(line)]
+        joins += [{"at": cabinet(i), "a": wires[i], "b": wires[i + 1]} for i in range(LEGS + 1)]
+    return {
+        "name": "nuuk",
+        "exchange": cabinet(0),
+        "cables": [
+            {"name": name(f"{leg}-{i}"), "from": cabinet(leg), "to": cabinet(leg + 1), "pairs": 2500}
+            for leg in range(LEGS)
+            for i in range(LINES // 2500)
+        ],
+        "subscribers": [
+            {"name": house(line)["house"], "port": line + 1, "cabinet": cabinet(LEGS)}
+            for line in range(LINES)
+        ],
+        "joins": joins,
+        "faulty_pairs": [],
+    }
+
+
+# Moves half of the lines along by one pair on their second leg, in 20,000 steps. The first 10,000
+# are at the near end of that leg.
+def largest_sheet():
+    steps, moved = [], LINES // 2
+    for at, leg in [(cabinet(1), 0), (cabinet(2), 2)]:
+        for line in range(moved):
+            stays = pair(leg, line)
+            steps.append({"action": "disconnect", "at": at, "a": stays, "b": pair(1, line)})
+            steps.append({"action": "join", "at": at, "a": stays, "b": pair(1, (line + 1) % moved)})
+    return {"title": "x" * 200, "steps": steps}
+
+
+def hire(root, who, role):
+    token = call(None, "POST", "/join", 200, {"name": who, "password": PASSWORD})["token"]
+    call(root, "PUT", f"/members/{who}/role", 204, {"role": role})
+    return token
+
+
 server = start()
 try:
     root = call(None, "POST", "/login", 200, {"name": "root", "password": PASSWORD})["token"]
-    records = {"name": "nuuk", "exchange": "ex"}
-    call(root, "POST", "/settlements", 201, records)
+    pia, tom = hire(root, "pia", "planner"), hire(root, "tom", "technician")
+    nuuk, records = "/settlements/nuuk", largest_records()
+    call(pia, "POST", "/settlements", 201, records)
+    assert call(tom, "GET", nuuk, 200) == records
+
+    one_more = {"name": "extra", "port": 99_999, "cabinet": "hill"}
+    assert call(pia, "POST", f"{nuuk}/subscribers", 409, one_more)["error"] == "too_many_subscribers"
+
+    sheet = f"{nuuk}/sheets/" + call(tom, "POST", f"{nuuk}/sheets", 201, largest_sheet())["id"]
+    assert call(pia, "POST", f"{sheet}/approve", 200)["status"] == "approved"
+    fault = f"{nuuk}/faults/{name('4-3')}/2500"
+    call(tom, "PUT", fault, 204)
+    assert call(tom, "GET", f"{nuuk}/sheets", 200)["sheets"][0]["status"] == "suspended"
+    call(pia, "DELETE", fault, 204)
+
+    halfway = call(tom, "POST", f"{sheet}/commits", 200, {"steps": list(range(1, 10_001))})
+    assert [step["number"] for step in halfway["remaining"]] == list(range(10_001, 20_001))
+    assert [(line["port"], line["condition"]) for line in halfway["outages"]] == [
+        (port, "crossed") for port in range(1, 5_001)
+    ]
 
     # What was acknowledged is really on the disk.
     server.kill()
     server.wait()
     server = start()
-    call(root, "POST", "/settlements", 409, records)
+    assert call(tom, "GET", sheet, 200) == halfway
+    assert call(tom, "GET", f"{nuuk}/outages", 200)["outages"] == halfway["outages"]
+
+    finished = call(tom, "POST", f"{sheet}/commits", 200, {"steps": list(range(1, 20_001))})
+    assert finished["status"] == "finished" and finished["outages"] == []
 
     server.terminate()
     assert server.wait(20) == 0, "the server didn't stop cleanly"
