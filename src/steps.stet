@@ -80,9 +80,10 @@ pub fn carry_out(edit network: Network, steps: [Step]) -> List<Conflict> {
   conflicts
 }
 
-// Whether doing these steps leaves every subscriber with service.
+// Whether these steps have an outcome at all, and it leaves every subscriber with service.
 pub spec fn is_safe(network: Network, steps: [Step]) -> Bool {
-  every after: Network {
+  has_outcome = any after: Network { is_outcome(network, steps, after) }
+  has_outcome and every after: Network {
     if is_outcome(network, steps, after) {
       every name, subscriber in after.subscribers { has_service(after, name, subscriber) }
     }
@@ -94,11 +95,6 @@ pub data Check { passes: Bool, conflicts: List<Conflict>, outages: List<Line> }
 pub Check is Json
 
 pub fn check_steps(network: Network, steps: [Step]) -> Check {
-  // The first claim keeps the second from being true of steps that can't be done at all.
-  claim if result.passes {
-    any after: Network { is_outcome(network, steps, after) }
-  }
-
   claim if result.passes { is_safe(network, steps) }
   claim if result.conflicts.is_empty() and is_safe(network, steps) { result.passes }
 
