@@ -308,6 +308,14 @@ fn set_up_staff(name: Str) -> Customer {
   path = "/settlements/{name}"
   expect planner.post("/settlements", records_for(name)).status() == 201
 
+  // These records have each kind of wire on the other side of a join, and a second fault.
+  mirrored = records_for("{name}-2")
+    .replace(`"a":`, `"c":`)
+    .replace(`"b":`, `"a":`)
+    .replace(`"c":`, `"b":`)
+    .replace(`["new",4]`, `["new",3],["new",4]`)
+  expect planner.post("/settlements", mirrored).status() == 201
+
   cable = `{"name":"spare","from":"ex","to":"hill","pairs":4}`
   expect planner.post("{path}/cables", cable).status() == 201
   expect planner.post("{path}/subscribers", cai).status() == 201
