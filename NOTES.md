@@ -12,3 +12,19 @@
 4. A commit records the steps that were reported done and no others, or else nothing. The rest stay on the remaining list.
 5. No work is recorded from a sheet until a planner, other than its author, has approved it.
 6. A settlement has one sheet under way at a time, so two plans can't spoil each other.
+
+## Other rules
+- The two wires of a pair are handled together, so a split pair can't be recorded or found.
+- A line is traced from its port. So if Ane's port reaches Bo's house while Bo's port reaches nothing, hers is `crossed` and his is a `dead_end`.
+- A cabinet exists by being named, and the exchange counts as one. A cable runs between two different cabinets, and a wire can only be joined where it ends.
+- A sheet's steps are numbered from 1 as uploaded. Within a sheet or a report, disconnections count as done before joins, so a sheet can't make a temporary join and then remove it.
+- Steps may be reported in any order, except that a join can't be reported before the disconnections that free its ends. Such a report is refused whole.
+- A step that's reported twice is recorded once. A commit can't be undone, except by a new sheet.
+- Any technician may report a sheet's steps, and the sheet says who did. All staff see every settlement.
+- A sheet can't be edited. One that fails its check is kept as `proposed`, and can be approved if it passes later.
+- A sheet is under way from its approval until it's finished or canceled, even while it's suspended.
+- Canceling keeps what's been committed, and ends all reports. Work that wasn't reported by then needs a new sheet.
+- After a settlement is entered, its joins change only by commits. Settlements, cables and sheets are never removed.
+- A new subscriber is out until a sheet joins them up, so adding one suspends a sheet that's under way and doesn't.
+- A subscriber who's removed keeps their joins until a sheet disconnects them. They can't be removed while the sheet under way has yet to join their house.
+- An admin can't change their own role, or another admin's.
