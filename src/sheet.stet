@@ -78,8 +78,8 @@ pub fn Sheet.commit(edit self, edit network: Network, numbers: Set<Int>, reporte
   }
 
   claim if succeeds {
-    @approved is not none
-      and @canceled is none
+    (old @approved) is not none
+      and (old @canceled) is none
       and is_outcome(
         old network,
         (old @remaining).filter(step => numbers.has(step.number)),
