@@ -46,11 +46,29 @@ pub type Network {
     }
   }
 
+  // `owners` has each subscriber under their port, and nobody else.
+  claim every name, subscriber in @subscribers { @owners.get(subscriber.port) == name }
+  claim every port, name in @owners { @subscribers.get(name)?.port == port }
+  claim @pair_count == @cables.values().sum(cable => cable.pairs)
+
 pub Network is store.Row, Equal
+
+pub proof fn no_port_is_shared(network: Network, one: Name, other: Name) {
+  require network.subscribers.has(one) and network.subscribers.has(other) and one != other
+  claim network.subscribers[one].port != network.subscribers[other].port
+}
 
 pub fn Network.new(exchange: Name) -> Network { Network { exchange } }
 
 pub fn Network.add_cable(edit self, name: Name, cable: Cable) {
+  claim succeeds
+    == (not (old @cables).has(name)
+      and cable.from != cable.to
+      and (old @cables).values().sum(each => each.pairs) + cable.pairs <= max_pairs)
+  claim every other: Name {
+    @cables.get(other) == if succeeds and other == name { cable } else { (old @cables).get(other) }
+  }
+
   if @cables.has(name) { fail Refusal.name_taken }
   if cable.from == cable.to { fail Refusal.same_cabinet }
   if @pair_count > max_pairs - cable.pairs { fail Refusal.too_many_pairs }
@@ -59,6 +77,14 @@ pub fn Network.add_cable(edit self, name: Name, cable: Cable) {
 }
 
 pub fn Network.add_subscriber(edit self, name: Name, subscriber: Subscriber) {
+  claim succeeds
+    == ((old @subscribers).size < max_subscribers
+      and every other, each in old @subscribers { other != name and each.port != subscriber.port })
+  claim every other: Name {
+    @subscribers.get(other)
+      == if succeeds and other == name { subscriber } else { (old @subscribers).get(other) }
+  }
+
   if @subscribers.has(name) { fail Refusal.name_taken }
   if @owners.has(subscriber.port) { fail Refusal.port_taken }
   if @subscribers.size >= max_subscribers { fail Refusal.too_many_subscribers }
@@ -69,17 +95,32 @@ pub fn Network.add_subscriber(edit self, name: Name, subscriber: Subscriber) {
 // Frees their port. Their joins stay on record, as they do in the cabinets, until a sheet removes
 // them.
 pub fn Network.remove_subscriber(edit self, name: Name) {
+  claim succeeds == (old @subscribers).has(name)
+  claim every other: Name {
+    @subscribers.get(other) == if other == name { none } else { (old @subscribers).get(other) }
+  }
+
   port = @subscribers.get(name)?.port else fail Refusal.no_such_subscriber
   @subscribers.retain((other, _) => other != name)
   _ = @owners.swap_remove(port)
 }
 
 pub fn Network.mark_faulty(edit self, pair: Pair) {
+  claim succeeds == (@cables.get(pair.0) is some(cable) and pair.1 <= cable.pairs)
+  claim every other: Pair {
+    @faults.has(other) == ((old @faults).has(other) or (succeeds and other == pair))
+  }
+
   if not @has_pair(pair) { fail Refusal.no_such_pair }
   @faults.add(pair)
 }
 
 pub fn Network.mark_repaired(edit self, pair: Pair) {
+  claim succeeds == (@cables.get(pair.0) is some(cable) and pair.1 <= cable.pairs)
+  claim every other: Pair {
+    @faults.has(other) == ((old @faults).has(other) and not (succeeds and other == pair))
+  }
+
   if not @has_pair(pair) { fail Refusal.no_such_pair }
   @faults.retain(other => other != pair)
 }
