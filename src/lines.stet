@@ -46,14 +46,60 @@ pub data Line {
 
 pub Line is Json
 
+// The end that a line from `start` comes out at after just these pairs, in this order. It's none if
+// the joins don't take it that way.
+pub spec fn end_after(network: Network, start: End, path: [Pair]) -> End? {
+  (name, number) = path.last() else return start
+  near = try network.wiring.mates.get(try end_after(network, start, path[..path.size - 1]))
+  cable = try network.cables.get(name)
+  if near.wire != :pair(name, number) { return none }
+  End { at: if near.at == cable.from { cable.to } else { cable.from }, wire: near.wire }
+}
+
+// Whether all that `line` says is so: its path follows the joins from the subscriber's port for as
+// long as there are pairs, it ends where that does, and its condition is what's found there.
+pub spec fn is_true_line(network: Network, subscriber: Subscriber, line: Line) -> Bool {
+  opaque
+
+  port = End { at: network.exchange, wire: :port(subscriber.port) }
+  house = End { at: subscriber.cabinet, wire: :house(line.subscriber) }
+  last = end_after(network, port, line.path) else return false
+  line.port == subscriber.port
+    and line.faulty_pairs == line.path.filter(pair => network.faults.has(pair))
+    and match network.wiring.mates.get(last) {
+      none => line.ends == last and line.condition == :dead_end
+      some(mate) => line.ends == mate and match line.condition {
+        :working => mate == house and line.faulty_pairs.is_empty()
+        :faulty_pair => mate == house and not line.faulty_pairs.is_empty()
+        :crossed => mate != house and mate.wire is not :pair(_, _)
+        :dead_end => false
+      }
+    }
+}
+
+// Whether `lines` has one true line for each subscriber who's without service, and nothing else.
+pub spec fn is_outage_list(network: Network, lines: [Line]) -> Bool {
+  names_those_out = every name, subscriber in network.subscribers {
+    lines.any(line => line.subscriber == name) == not has_service(network, name, subscriber)
+  }
+
+  names_those_out and lines.all_distinct(line => line.subscriber) and every line in lines {
+    network.subscribers.get(line.subscriber) is some(subscriber)
+      and is_true_line(network, subscriber, line)
+  }
+}
+
 pub fn trace_line(network: Network, name: Name, subscriber: Subscriber) -> Line {
   claim terminates
   claim result.subscriber == name
   claim (result.condition == :working) == has_service(network, name, subscriber)
+  claim is_true_line(network, subscriber, result)
 
   house = End { at: subscriber.cabinet, wire: :house(name) }
   var end = End { at: network.exchange, wire: :port(subscriber.port) }
   var path = List<Pair>(), faulty_pairs = List<Pair>(), condition = Condition.dead_end
+
+  spec port = end
 
   // This can't go round in a circle: a port has no pair behind it, and no end has two joins.
   spec var passed = SpecSet<End>()
@@ -66,7 +112,8 @@ pub fn trace_line(network: Network, name: Name, subscriber: Subscriber) -> Line 
       if passed.has(earlier) { comes_from(network, earlier, passed) }
     }
 
-    invariant condition == :dead_end
+    invariant condition == :dead_end and end_after(network, port, path) == end
+    invariant faulty_pairs == path.filter(pair => network.faults.has(pair))
     invariant has_service(network, name, subscriber)
       == (faulty_pairs.is_empty() and reaches(network, end, house))
 
@@ -97,14 +144,24 @@ pub fn trace_line(network: Network, name: Name, subscriber: Subscriber) -> Line 
 
 // The lines that don't work, in the order in which their subscribers were added.
 pub fn outages(network: Network) -> List<Line> {
-  claim every name, subscriber in network.subscribers {
-    result.any(line => line.subscriber == name) == not has_service(network, name, subscriber)
-  }
-
-  claim every line in result { network.subscribers.has(line.subscriber) }
+  claim is_outage_list(network, result)
 
   var broken = List<Line>()
   for name, subscriber in network.subscribers {
+    invariant broken.all_distinct(line => line.subscriber)
+    invariant every line in broken {
+      not _rest.has(line.subscriber)
+        and network.subscribers.get(line.subscriber) is some(traced)
+        and is_true_line(network, traced, line)
+        and not has_service(network, line.subscriber, traced)
+    }
+
+    invariant every earlier, traced in network.subscribers {
+      _rest.has(earlier)
+        or has_service(network, earlier, traced)
+        or broken.any(line => line.subscriber == earlier)
+    }
+
     line = trace_line(network, name, subscriber)
     if line.condition != :working { broken.push(line) }
   }
