@@ -51,7 +51,13 @@ pub fn Sheet.is_under_way(self) -> Bool {
 
 // This is worked out afresh each time, so that a new fault can't leave an approval standing.
 pub fn Sheet.status(self, network: Network) -> Status {
-  claim if result == :approved { @approved is not none and is_safe(network, @remaining) }
+  claim (result == :approved) == (@is_under_way() and is_safe(network, @remaining))
+  claim match result {
+    :proposed => @approved is none and @canceled is none
+    :approved | :suspended => @approved is not none and @canceled is none and @remaining.size > 0
+    :finished => @approved is not none and @canceled is none and @remaining.size == 0
+    :canceled => @canceled is not none
+  }
 
   if @canceled is not none { return :canceled }
   if @approved is none { return :proposed }
@@ -60,8 +66,13 @@ pub fn Sheet.status(self, network: Network) -> Status {
 }
 
 pub fn Sheet.approve(edit self, network: Network, by: Stamp) {
-  claim if succeeds { @approved == by and is_safe(network, @remaining) }
-  claim @remaining == old @remaining
+  claim succeeds
+    == ((old @approved) is none
+      and @canceled is none
+      and by.member_id != @uploaded.member_id
+      and is_safe(network, @remaining))
+  claim @approved == if succeeds { by } else { old @approved }
+  claim identical(self, Sheet { ..old self, approved: @approved })
 
   if @canceled is not none { fail Objection.canceled }
   if @approved is not none { fail Objection.already_approved }

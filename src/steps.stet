@@ -1,6 +1,6 @@
 // Carries out disconnections and joins, and checks where they would leave each subscriber.
 import json { Json }
-import ./lines { Line, has_service, outages }
+import ./lines { Line, has_service, is_outage_list, outages }
 import ./names { Name }
 import ./network { Network, Refusal }
 import ./wiring { End, Join, Wire }
@@ -34,9 +34,62 @@ pub spec fn is_outcome(before: Network, steps: [Step], after: Network) -> Bool {
   }
 }
 
+pub spec fn Step.touches(self, end: End) -> Bool {
+  end.at == @at and (end.wire == @a or end.wire == @b)
+}
+
+pub spec fn Step.shares_an_end(self, other: Step) -> Bool {
+  @touches(other.splice().end_a()) or @touches(other.splice().end_b())
+}
+
+// Whether this wire is on record, and has an end in this cabinet.
+pub spec fn is_real(network: Network, end: End) -> Bool {
+  match end.wire {
+    :port(_) => end.at == network.exchange
+    :house(name) =>
+      network.subscribers.get(name) is some(subscriber) and end.at == subscriber.cabinet
+    :pair(name, number) => {
+      cable = network.cables.get(name) else return false
+      number <= cable.pairs and (end.at == cable.from or end.at == cable.to)
+    }
+  }
+}
+
+// Whether this is a real end that's free, or that one of the steps frees.
+pub spec fn can_take_join(network: Network, steps: [Step], end: End) -> Bool {
+  is_freed = any step in steps { step.action == :disconnect and step.touches(end) }
+  is_real(network, end) and (is_freed or not network.wiring.mates.has(end))
+}
+
+// Whether `step` suits the network, if it's done together with `steps`.
+pub spec fn fits(network: Network, steps: [Step], step: Step) -> Bool {
+  (a, b) = (step.splice().end_a(), step.splice().end_b())
+  match step.action {
+    :disconnect => network.wiring.mates.get(a) == b
+    :join => a != b and can_take_join(network, steps, a) and can_take_join(network, steps, b)
+  }
+}
+
+// Whether these both disconnect an end, or both join one.
+pub spec fn clash(one: Step, other: Step) -> Bool {
+  one.action == other.action and one.shares_an_end(other)
+}
+
+pub spec fn has_no_clash(steps: [Step]) -> Bool {
+  every i in 0..steps.size {
+    every j in 0..i { not clash(steps[j], steps[i]) }
+  }
+}
+
+// Whether a technician could do all of these steps. Their order makes no difference to this.
+pub spec fn can_be_done(network: Network, steps: [Step]) -> Bool {
+  has_no_clash(steps) and every step in steps { fits(network, steps, step) }
+}
+
 // Makes the disconnections and then the joins, so a sheet can list them in any order. A step that
 // can't be done is skipped, so that one check finds them all.
 pub fn carry_out(edit network: Network, steps: [Step]) -> List<Conflict> {
+  claim result.is_empty() == can_be_done(old network, steps)
   claim if result.is_empty() { is_outcome(old network, steps, network) }
 
   var conflicts = List<Conflict>()
@@ -51,6 +104,9 @@ pub fn carry_out(edit network: Network, steps: [Step]) -> List<Conflict> {
         }
       }
     }
+
+    invariant if can_be_done(old network, steps) { conflicts.is_empty() }
+    invariant if conflicts.is_empty() { are_possible(old network, steps, :disconnect, i) }
 
     if step.action != :disconnect { continue }
     network.disconnect(step.splice()) catch reason {
@@ -71,6 +127,9 @@ pub fn carry_out(edit network: Network, steps: [Step]) -> List<Conflict> {
       }
     }
 
+    invariant if can_be_done(old network, steps) { conflicts.is_empty() }
+    invariant if conflicts.is_empty() { are_possible(old network, steps, :join, i) }
+
     if step.action != :join { continue }
     network.connect(step.splice()) catch reason {
       conflicts.push(Conflict { step: step.number, reason })
@@ -80,10 +139,19 @@ pub fn carry_out(edit network: Network, steps: [Step]) -> List<Conflict> {
   conflicts
 }
 
-// Whether these steps have an outcome at all, and it leaves every subscriber with service.
+// What `can_be_done` asks of the steps with this action, among the first `count`.
+spec fn are_possible(network: Network, steps: [Step], action: Action, count: Int) -> Bool {
+  every i, step in steps {
+    if i < count and step.action == action {
+      fits(network, steps, step) and every j in 0..i { not clash(steps[j], step) }
+    }
+  }
+}
+
+// Whether these steps can be done, and their outcome leaves every subscriber with service.
 pub spec fn is_safe(network: Network, steps: [Step]) -> Bool {
   has_outcome = any after: Network { is_outcome(network, steps, after) }
-  has_outcome and every after: Network {
+  can_be_done(network, steps) and has_outcome and every after: Network {
     if is_outcome(network, steps, after) {
       every name, subscriber in after.subscribers { has_service(after, name, subscriber) }
     }
@@ -95,8 +163,13 @@ pub data Check { passes: Bool, conflicts: List<Conflict>, outages: List<Line> }
 pub Check is Json
 
 pub fn check_steps(network: Network, steps: [Step]) -> Check {
-  claim if result.passes { is_safe(network, steps) }
-  claim if result.conflicts.is_empty() and is_safe(network, steps) { result.passes }
+  claim result.passes == is_safe(network, steps)
+  claim result.conflicts.is_empty() == can_be_done(network, steps)
+  claim if result.conflicts.is_empty() {
+    any after: Network {
+      is_outcome(network, steps, after) and is_outage_list(after, result.outages)
+    }
+  }
 
   var planned = copy network
   conflicts = carry_out(edit planned, steps)
