@@ -1,7 +1,8 @@
 // A cutover sheet: the steps that a technician plans, and what has become of them.
 import server/store
 import ./network { Network }
-import ./steps { Conflict, Step, carry_out, check_steps, is_outcome, is_safe }
+import ./partial { a_report_keeps_the_plan }
+import ./steps { Conflict, Step, can_be_done, carry_out, check_steps, is_outcome, is_safe }
 
 pub const max_steps = 20_000
 
@@ -99,6 +100,10 @@ pub fn Sheet.commit(edit self, edit network: Network, numbers: Set<Int>, reporte
       and @remaining == (old @remaining).filter(step => not numbers.has(step.number))
   }
 
+  // No report leaves steps that can't be done, or spoils a plan that was safe.
+  claim if can_be_done(old network, old @remaining) { can_be_done(network, @remaining) }
+  claim if is_safe(old network, old @remaining) { is_safe(network, @remaining) }
+
   if @canceled is not none { fail Objection.canceled }
   if @approved is none { fail Objection.not_approved }
   step_count = @remaining.size + @commits.sum(commit => commit.steps.size)
@@ -112,6 +117,7 @@ pub fn Sheet.commit(edit self, edit network: Network, numbers: Set<Int>, reporte
     fail Objection.out_of_order(conflict)
   }
 
+  proof a_report_keeps_the_plan(network, @remaining, numbers, rewired)
   network = rewired
   @remaining = @remaining.filter(step => not numbers.has(step.number))
   if not done.is_empty() { @commits.push(Commit { reported, steps: done }) }
