@@ -1,7 +1,8 @@
 // A cutover sheet: the steps that a technician plans, and what has become of them.
 import server/store
 import ./network { Network }
-import ./partial { a_report_keeps_the_plan }
+import ./numbering { a_report_moves_steps, all_steps, has_each_step_once, has_every_number }
+import ./partial { a_report_keeps_the_plan, among, besides }
 import ./steps { Conflict, Step, can_be_done, carry_out, check_steps, is_outcome, is_safe }
 
 pub const max_steps = 20_000
@@ -40,9 +41,21 @@ pub type Sheet {
   claim @commits.is_empty() or @approved is not none
   claim @approved?.member_id != @uploaded.member_id
 
+  // Each step is either in one commit or remaining, and they're numbered from 1 with no gaps.
+  claim has_each_step_once(@commits, @remaining)
+
+  // Commits are only added to, and no step is ever lost, added or changed.
+  claim every method {
+    (old @commits).is_prefix_of(@commits)
+      and is_permutation(all_steps(@commits, @remaining), all_steps(old @commits, old @remaining))
+  }
+
 pub Sheet is store.Row, Equal
 
 pub fn Sheet.new(title: Title, uploaded: Stamp, steps: [Step]) -> Sheet {
+  require steps.size <= max_steps, every i, step in steps { step.number == i + 1 }
+  claim result.remaining == steps and result.commits.is_empty()
+
   Sheet { title, uploaded, remaining: copy steps }
 }
 
@@ -82,6 +95,13 @@ pub fn Sheet.approve(edit self, network: Network, by: Stamp) {
   @approved = by
 }
 
+// Whether each of these is the number of one of its steps, done or not.
+pub spec fn Sheet.has_steps(self, numbers: Set<Int>) -> Bool {
+  every number in numbers {
+    any step in all_steps(@commits, @remaining) { step.number == number }
+  }
+}
+
 // Records the steps with these numbers as done. It doesn't matter whom they cut off, since the work
 // has already happened. A step that's already recorded is ignored, so a report can be sent again.
 pub fn Sheet.commit(edit self, edit network: Network, numbers: Set<Int>, reported: Stamp) {
@@ -89,15 +109,21 @@ pub fn Sheet.commit(edit self, edit network: Network, numbers: Set<Int>, reporte
     identical(self, old self) and identical(network, old network)
   }
 
-  claim if succeeds {
-    (old @approved) is not none
+  spec finished = among(old @remaining, numbers)
+  claim succeeds
+    == ((old @approved) is not none
       and (old @canceled) is none
-      and is_outcome(
-        old network,
-        (old @remaining).filter(step => numbers.has(step.number)),
-        network,
-      )
-      and @remaining == (old @remaining).filter(step => not numbers.has(step.number))
+      and (old self).has_steps(numbers)
+      and can_be_done(old network, finished))
+  claim if succeeds {
+    is_outcome(old network, finished, network)
+      and @remaining == besides(old @remaining, numbers)
+      and @commits
+        == if finished.size == 0 {
+          old @commits
+        } else {
+          old @commits + [Commit { reported, steps: finished }]
+        }
   }
 
   // No report leaves steps that can't be done, or spoils a plan that was safe.
@@ -107,6 +133,7 @@ pub fn Sheet.commit(edit self, edit network: Network, numbers: Set<Int>, reporte
   if @canceled is not none { fail Objection.canceled }
   if @approved is none { fail Objection.not_approved }
   step_count = @remaining.size + @commits.sum(commit => commit.steps.size)
+  proof has_every_number(@commits, @remaining)
   for number in numbers {
     if not (1 <= number <= step_count) { fail Objection.no_such_step(number) }
   }
@@ -118,6 +145,7 @@ pub fn Sheet.commit(edit self, edit network: Network, numbers: Set<Int>, reporte
   }
 
   proof a_report_keeps_the_plan(network, @remaining, numbers, rewired)
+  proof a_report_moves_steps(@commits, @remaining, numbers, Commit { reported, steps: done })
   network = rewired
   @remaining = @remaining.filter(step => not numbers.has(step.number))
   if not done.is_empty() { @commits.push(Commit { reported, steps: done }) }
@@ -125,6 +153,10 @@ pub fn Sheet.commit(edit self, edit network: Network, numbers: Set<Int>, reporte
 
 // Turns a sheet down, or gives up on the rest of it. What's been committed stays as it is.
 pub fn Sheet.cancel(edit self, by: Stamp) {
+  claim succeeds == ((old @canceled) is none and not @remaining.is_empty())
+  claim @canceled == if succeeds { by } else { old @canceled }
+  claim identical(self, Sheet { ..old self, canceled: @canceled })
+
   if @canceled is not none { fail Objection.canceled }
   if @remaining.is_empty() { fail Objection.finished }
   @canceled = by
