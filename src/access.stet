@@ -1,5 +1,7 @@
 // Who may do what. All staff work for one company, and see every settlement.
+import error
 import server/http
+import server/saved_state { Tx }
 import server/verbs
 
 // Each role includes those above it. The store keeps a role's position, so don't reorder them.
@@ -9,3 +11,9 @@ pub type Role = visitor | technician | planner | admin
 pub type Technician = verbs.HasRole<Text, 1>
 pub type Planner = verbs.HasRole<Text, 2>
 pub type Admin = http.Staff<Text>  // main.stet sets the role that this needs.
+
+// A planner's change begins with this, since the proof of `State.rules` can't see which handler
+// made the change.
+pub fn check_is_planner(tx: Tx) {
+  if tx.role < Int(Role.planner) { fail error.forbidden() }
+}

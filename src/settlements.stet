@@ -3,7 +3,7 @@ import error
 import json { Json }
 import server/http { Created, Reply, Request, Response }
 import server/verbs { Verbs }
-import ./access { Planner, Technician }
+import ./access { Planner, Technician, check_is_planner }
 import ./lines { Line, outages, trace_line }
 import ./names { Name, Pair, PairNumber, Port }
 import ./network { Cable, Network, Refusal, Subscriber, max_pairs, max_subscribers }
@@ -44,7 +44,8 @@ data Summary is Json { name: Text, cables: Int }
 
 fn create(planner: Planner, request: Request, records: Records) -> Response {
   network = request.compute(() => records.to_network())
-  database.write(request, planner.caller, (state, _) => {
+  database.write(request, planner.caller, (state, tx) => {
+    check_is_planner(tx)
     if state.networks.has(records.name) { fail refused(:name_taken, "name") }
     state.networks.insert(records.name, network)
     Created(Summary { name: records.name, cables: network.cables.size }).respond()
@@ -104,7 +105,8 @@ fn records_of(name: Name, network: Network) -> Records {
 }
 
 fn add_cable(planner: Planner, request: Request, settlement: Name, cable: NamedCable) -> Response {
-  database.write(request, planner.caller, (state, _) => {
+  database.write(request, planner.caller, (state, tx) => {
+    check_is_planner(tx)
     change_network(
       edit state,
       settlement,
@@ -120,7 +122,8 @@ fn add_subscriber(
   settlement: Name,
   new: NamedSubscriber,
 ) -> Response {
-  database.write(request, planner.caller, (state, _) => {
+  database.write(request, planner.caller, (state, tx) => {
+    check_is_planner(tx)
     change_network(
       edit state,
       settlement,
@@ -131,7 +134,8 @@ fn add_subscriber(
 }
 
 fn remove_subscriber(planner: Planner, request: Request, settlement: Name, name: Name) -> Response {
-  database.write(request, planner.caller, (state, _) => {
+  database.write(request, planner.caller, (state, tx) => {
+    check_is_planner(tx)
     change_network(edit state, settlement, network => network.remove_subscriber(name))
     http.empty(204)
   })
@@ -157,7 +161,8 @@ fn clear_fault(
   cable: Name,
   pair: PairNumber,
 ) -> Response {
-  database.write(request, planner.caller, (state, _) => {
+  database.write(request, planner.caller, (state, tx) => {
+    check_is_planner(tx)
     change_network(edit state, settlement, network => network.mark_repaired((cable, pair)))
     http.empty(204)
   })

@@ -4,7 +4,7 @@ import json { Json }
 import server/http { Created, Reply, Request, Response }
 import server/saved_state { Tx }
 import server/verbs { Verbs }
-import ./access { Planner, Technician }
+import ./access { Planner, Technician, check_is_planner }
 import ./lines { Line, outages }
 import ./names { Name }
 import ./network { Network }
@@ -74,6 +74,7 @@ fn show(_: Technician, request: Request, settlement: Name, id: Str) -> SheetView
 
 fn approve(planner: Planner, request: Request, settlement: Name, id: Str) -> Response {
   database.write(request, planner.caller, (state, tx) => {
+    check_is_planner(tx)
     network = state.network(settlement)
     var sheet = state.sheet(settlement, id)
     sheet.approve(network, stamp(tx)) catch objection { fail refused(objection) }
@@ -111,6 +112,7 @@ fn commit(
 
 fn cancel(planner: Planner, request: Request, settlement: Name, id: Str) -> Response {
   database.write(request, planner.caller, (state, tx) => {
+    check_is_planner(tx)
     var sheet = state.sheet(settlement, id)
     sheet.cancel(stamp(tx)) catch objection { fail refused(objection) }
     state.sheets.put((settlement, id), sheet)

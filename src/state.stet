@@ -40,6 +40,7 @@ pub State is saved_state.Stored {
   keeps_members = true
 
   // This runs after every change, whichever route made it. If a rule is broken, nothing is saved.
+  // A rule with a `proved require` is also proved of every route.
   fn rules(before: State, after: State, edit tx: Tx) {
     // A new table won't compile until it's listed here.
     State { networks, sheets } = after
@@ -49,7 +50,9 @@ pub State is saved_state.Stored {
       now is not none and (was is not none or is_planner)
     })
 
-    tx.guard_rule("only a planner adds a settlement, and none is removed", planner_adds)
+    kept_planner_adds =
+      tx.keeps_rule("only a planner adds a settlement, and none is removed", planner_adds)
+    proved require kept_planner_adds
 
     planner_edits = is_planner or networks.all_changes(before.networks, (_, was, now) => {
       was is some(old_network)
@@ -59,13 +62,19 @@ pub State is saved_state.Stored {
         and network.faults.has_all(old_network.faults)
     })
 
-    tx.guard_rule("only a planner changes cables or subscribers, or clears a fault", planner_edits)
+    kept_planner_edits = tx.keeps_rule(
+      "only a planner changes cables or subscribers, or clears a fault",
+      planner_edits,
+    )
+    proved require kept_planner_edits
 
     true_author = sheets.all_changes(before.sheets, (_, was, now) => {
       now is some(sheet) and sheet.uploaded.member_id == (was?.uploaded.member_id else tx.user_id)
     })
 
-    tx.guard_rule("a sheet is in the name of whoever uploaded it, and is kept", true_author)
+    kept_true_author =
+      tx.keeps_rule("a sheet is in the name of whoever uploaded it, and is kept", true_author)
+    proved require kept_true_author
 
     approved_properly = sheets.all_changes(before.sheets, ((settlement, _), was, now) => {
       now?.approved == was?.approved
@@ -77,13 +86,19 @@ pub State is saved_state.Stored {
           and check_steps(network, sheet.remaining).passes)
     })
 
-    tx.guard_rule("only a planner approves a sheet, once, and only if it passes", approved_properly)
+    kept_approved_properly = tx.keeps_rule(
+      "only a planner approves a sheet, once, and only if it passes",
+      approved_properly,
+    )
+    proved require kept_approved_properly
 
     planner_cancels = sheets.all_changes(before.sheets, (_, was, now) => {
       now?.canceled == was?.canceled or (was?.canceled is none and is_planner)
     })
 
-    tx.guard_rule("only a planner cancels a sheet, and that's final", planner_cancels)
+    kept_planner_cancels =
+      tx.keeps_rule("only a planner cancels a sheet, and that's final", planner_cancels)
+    proved require kept_planner_cancels
 
     as_reported = networks.all_changes(
       before.networks,
