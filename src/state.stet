@@ -100,6 +100,19 @@ pub State is saved_state.Stored {
       tx.keeps_rule("only a planner cancels a sheet, and that's final", planner_cancels)
     proved require kept_planner_cancels
 
+    history_kept = sheets.all_changes(before.sheets, (_, was, now) => {
+      now is some(sheet) and match was {
+        some(earlier) => follows_from(earlier, sheet, tx.user_id)
+        none => sheet.commits.is_empty()
+      }
+    })
+
+    kept_history = tx.keeps_rule(
+      "a sheet keeps its steps and its commits, and a new commit is in the sender's name",
+      history_kept,
+    )
+    proved require kept_history
+
     as_reported = networks.all_changes(
       before.networks,
       (settlement, _, _) => is_wired_as_reported(before, after, settlement),
@@ -128,6 +141,15 @@ pub State is saved_state.Stored {
       message: "The sheet that's under way has a step that needs this. Finish or cancel it first.",
     )
   }
+}
+
+// Whether `now` is `was`, but for any steps that have moved to a new commit by this member.
+fn follows_from(was: Sheet, now: Sheet, member_id: Str) -> Bool {
+  if now.commits == was.commits { return now.remaining == was.remaining }
+  new = now.commits.last() else return false
+  new.reported.member_id == member_id
+    and now.commits[..now.commits.size - 1] == was.commits
+    and Set.of(new.steps + now.remaining) == Set.of(was.remaining)
 }
 
 fn State.sheet_under_way(self, settlement: Str) -> ((Text, Text), Sheet)? {

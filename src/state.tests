@@ -3,7 +3,8 @@
 
 import ./network { Cable, Refusal, Subscriber }
 import ./sheet { Stamp }
-import ./village { cutover, village }
+import ./steps { Step }
+import ./village { cutover, move_line, numbered, village }
 
 // Returns whether the rules let someone in this role make this edit.
 fn is_allowed(before: State, role: Role, make_edit: fn(edit State)) -> Bool {
@@ -128,4 +129,50 @@ test "only a planner cancels a sheet, and that's final" {
 
   cancel(edit before)
   expect not is_allowed(before, :admin, upload)  // This would reopen it.
+}
+
+// Replaces the sheet with one that has these steps and has had these reports, and leaves the
+// network alone. Returns the message of the first rule that's broken.
+fn rule_broken_by(before: State, steps: [Step], reports: [List<Int>], sender: Role) -> Text? {
+  var after = copy before, tx = saved_state.fake_tx(sender.name, Moment.epoch(), Int(sender))
+  after.sheets.put(key, sheet_after(steps, reports))
+  saved_state.run_rules(before, after, edit tx)
+  tx.broken_rule.map(rule => "{rule.text()}")
+}
+
+fn sheet_after(steps: [Step], reports: [List<Int>]) -> Sheet {
+  {
+    var network = village(), sheet = Sheet("Cutover", stamp_of(:technician), steps)
+    sheet.approve(network, stamp_of(:planner))
+    for numbers in reports {
+      sheet.commit(edit network, Set.of(numbers), stamp_of(:technician))
+    }
+
+    sheet
+  } catch _ {
+    panic("the steps suit the village")
+  }
+}
+
+test "a sheet keeps its steps and its commits, and a new commit is in the sender's name" {
+  var before = State {}
+  add_settlement(edit before)
+  before.sheets.put(key, sheet_after(cutover(), [[1], [5]]))
+  other_steps = numbered(move_line("ane", 1, 3) + move_line("bo", 2, 2))
+
+  // A commit that's added properly only breaks the later rule, that the wiring has to change too.
+  expect rule_broken_by(before, cutover(), [[1], [5]], :technician) is none
+  expect rule_broken_by(before, cutover(), [[1], [5], [3]], :technician) is some(rule)
+    and rule.contains("wiring changes")
+
+  for refusal in [
+    rule_broken_by(before, cutover(), [[1]], :technician),
+    rule_broken_by(before, cutover(), [[1, 5]], :technician),
+    rule_broken_by(before, cutover(), [[5], [1], [3]], :technician),
+    rule_broken_by(before, cutover(), [[1], [5], [3]], :planner),
+    rule_broken_by(before, other_steps, [[1], [5]], :technician),
+    rule_broken_by(before, other_steps, [[1], [5], [3]], :technician),
+  ] {
+    expect refusal is some(rule) and rule.contains("keeps its steps")
+  }
 }
