@@ -230,7 +230,8 @@ test "a subscriber can't be removed while a join to their house is still to be r
   in_settlement((pia, tom) => {
     sheet = upload(tom, cutover())
     expect pia.post("{sheet}/approve", "").status() == 200
-    expect pia.delete("/settlements/a/subscribers/ane").status() == 409
+    refusal = pia.delete("/settlements/a/subscribers/ane")
+    expect refusal.status() == 409 and refusal.text_at("error") == "conflict"
     expect report(tom, sheet, [3, 4]).status() == 200
     expect pia.delete("/settlements/a/subscribers/ane").status() == 204
     expect report(tom, sheet, [1, 2, 5, 6, 7, 8]).text_at("status") == "finished"

@@ -136,6 +136,12 @@ fn add_subscriber(
 fn remove_subscriber(planner: Planner, request: Request, settlement: Name, name: Name) -> Response {
   database.write(request, planner.caller, (state, tx) => {
     check_is_planner(tx)
+    if state.sheet_under_way(settlement) is some((_, sheet)) and sheet.has_yet_to_join(name) {
+      fail error.conflict(
+        "The sheet that's under way has a step that needs this. Finish or cancel it first."
+      )
+    }
+
     change_network(edit state, settlement, network => network.remove_subscriber(name))
     http.empty(204)
   })

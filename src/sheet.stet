@@ -1,9 +1,11 @@
 // A cutover sheet: the steps that a technician plans, and what has become of them.
 import server/store
+import ./names { Name }
 import ./network { Network }
 import ./numbering { a_report_moves_steps, all_steps, has_each_step_once, has_every_number }
 import ./partial { a_report_keeps_the_plan, among, besides }
 import ./steps { Conflict, Step, can_be_done, carry_out, check_steps, is_outcome, is_safe }
+import ./wiring { Wire }
 
 pub const max_steps = 20_000
 
@@ -61,6 +63,11 @@ pub fn Sheet.new(title: Title, uploaded: Stamp, steps: [Step]) -> Sheet {
 
 pub fn Sheet.is_under_way(self) -> Bool {
   @approved is not none and @canceled is none and not @remaining.is_empty()
+}
+
+pub fn Sheet.has_yet_to_join(self, subscriber: Name) -> Bool {
+  house = Wire.house(subscriber)
+  @remaining.any(step => step.action == :join and (step.a == house or step.b == house))
 }
 
 // This is worked out afresh each time, so that a new fault can't leave an approval standing.

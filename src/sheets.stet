@@ -78,7 +78,7 @@ fn approve(planner: Planner, request: Request, settlement: Name, id: Str) -> Res
     network = state.network(settlement)
     var sheet = state.sheet(settlement, id)
     sheet.approve(network, stamp(tx)) catch objection { fail refused(objection) }
-    if state.sheets.has_conflict((settlement, id), sheet) {
+    if state.sheet_under_way(settlement) is not none {
       fail error.conflict("another sheet is under way here", code: "another_under_way")
     }
 

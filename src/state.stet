@@ -5,6 +5,9 @@ import server/saved_state { Tx }
 import server/store
 import ./access { Role }
 import ./network { Network }
+import ./saved_rules {
+  can_finish, has_one_sheet_at_a_time, each_report_rewires, only_reports_rewire,
+}
 import ./sheet { Sheet }
 import ./steps { carry_out, check_steps }
 
@@ -127,19 +130,22 @@ pub State is saved_state.Stored {
 
     tx.guard_rule("wiring changes by just the steps that leave the sheet under way", as_reported)
 
-    // Otherwise a technician could make a join that can't be recorded. A request may break this
-    // rule, by removing a subscriber, so it has a message.
-    can_finish = networks.all_changes(before.networks, (settlement, _, now) => {
+    // Otherwise a technician could make a join that can't be recorded.
+    is_finishable = networks.all_changes(before.networks, (settlement, _, now) => {
       (_, sheet) = after.sheet_under_way(settlement) else return true
       var network = copy now else return true
       carry_out(edit network, sheet.remaining).is_empty()
     })
 
-    tx.guard_rule(
-      "the sheet under way can always be finished",
-      can_finish,
-      message: "The sheet that's under way has a step that needs this. Finish or cancel it first.",
-    )
+    tx.guard_rule("the sheet under way can always be finished", is_finishable)
+
+    // Only the tests that break rules on purpose skip these.
+    if not tx.skips_proof {
+      proved require only_reports_rewire(before, after)
+      proved require each_report_rewires(before, after)
+      proved require if has_one_sheet_at_a_time(before) { has_one_sheet_at_a_time(after) }
+      proved require if has_one_sheet_at_a_time(before) and can_finish(before) { can_finish(after) }
+    }
   }
 }
 
@@ -152,7 +158,7 @@ fn follows_from(was: Sheet, now: Sheet, member_id: Str) -> Bool {
     and Set.of(new.steps + now.remaining) == Set.of(was.remaining)
 }
 
-fn State.sheet_under_way(self, settlement: Str) -> ((Text, Text), Sheet)? {
+pub fn State.sheet_under_way(self, settlement: Str) -> ((Text, Text), Sheet)? {
   @sheets.find(it => it.under_way, settlement)
 }
 

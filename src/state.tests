@@ -176,3 +176,16 @@ test "a sheet keeps its steps and its commits, and a new commit is in the sender
     expect refusal is some(rule) and rule.contains("keeps its steps")
   }
 }
+
+test "the sheet under way can always be finished" {
+  var before = State {}
+  add_settlement(edit before)
+  upload(edit before)
+  is_approved = each(false, true)
+  if is_approved { approve(edit before) }
+  allowed = is_allowed(before, :planner, state => {
+    edit_network(edit state, network => network.remove_subscriber("ane"))
+  })
+
+  expect allowed == not is_approved
+}
