@@ -38,7 +38,7 @@ pub spec fn each_report_rewires(before: State, after: State) -> Bool {
   }
 }
 
-spec fn has_under_way(state: State, settlement: Text, id: Text) -> Bool {
+pub spec fn has_under_way(state: State, settlement: Text, id: Text) -> Bool {
   state.sheets.row((settlement, id)) is some(sheet) and sheet.is_under_way()
 }
 

@@ -4,7 +4,7 @@ import json { Json }
 import server/http { Created, Reply, Request, Response }
 import server/verbs { Verbs }
 import ./access { Planner, Technician, check_is_planner }
-import ./lines { Line, outages, trace_line }
+import ./lines { Line, is_outage_list, is_true_line, outages, trace_line }
 import ./names { Name, Pair, PairNumber, Port }
 import ./network { Cable, Network, Refusal, Subscriber, max_pairs, max_subscribers }
 import ./state { State, database }
@@ -155,6 +155,10 @@ fn report_fault(
   pair: PairNumber,
 ) -> Response {
   database.write(request, technician.caller, (state, _) => {
+    claim if succeeds {
+      state.networks.row(settlement) is some(saved) and saved.faults.has((cable, pair))
+    }
+
     change_network(edit state, settlement, network => network.mark_faulty((cable, pair)))
     http.empty(204)
   })
@@ -182,6 +186,11 @@ fn change_network(edit state: State, settlement: Name, change: fn(edit Network) 
 
 fn show_line(_: Technician, request: Request, settlement: Name, name: Name) -> Line {
   database.read(request, state => {
+    claim if state.networks.row(settlement) is some(saved)
+        and saved.subscribers.get(name) is some(subscriber) {
+      succeeds and result.subscriber == name and is_true_line(saved, subscriber, result)
+    }
+
     network = state.network(settlement)
     trace_line(network, name, error.found(network.subscribers.get(name)))
   })
@@ -190,7 +199,13 @@ fn show_line(_: Technician, request: Request, settlement: Name, name: Name) -> L
 data Outages is Json { outages: List<Line> }
 
 fn list_outages(_: Technician, request: Request, settlement: Name) -> Outages {
-  database.read(request, state => Outages { outages: outages(state.network(settlement)) })
+  database.read(request, state => {
+    claim if state.networks.row(settlement) is some(network) {
+      succeeds and is_outage_list(network, result.outages)
+    }
+
+    Outages { outages: outages(state.network(settlement)) }
+  })
 }
 
 fn NamedCable.to_cable(self) -> Cable { Cable { from: @from, to: @to, pairs: @pairs } }

@@ -4,13 +4,15 @@ import json { Json }
 import server/http { Created, Reply, Request, Response }
 import server/saved_state { Tx }
 import server/verbs { Verbs }
-import ./access { Planner, Technician, check_is_planner }
-import ./lines { Line, outages }
+import ./access { Planner, Role, Technician, check_is_planner }
+import ./lines { Line, is_outage_list, outages }
 import ./names { Name }
 import ./network { Network }
+import ./partial { among, besides }
+import ./saved_rules { has_under_way }
 import ./sheet { Objection, Sheet, Stamp, Status, Title, max_steps }
-import ./state { database }
-import ./steps { Action, Check, Step, check_steps }
+import ./state { State, database }
+import ./steps { Action, Check, Step, can_be_done, check_steps, is_outcome, is_safe }
 import ./wiring { Wire }
 
 pub fn add_routes(edit router: http.Router<Text>) {
@@ -32,16 +34,30 @@ data Upload is Json { title: Title, steps: PlannedSteps }
 // A sheet that fails its check is saved too, so that a planner can see it. It may pass later, as
 // when a pair is repaired.
 fn upload(technician: Technician, request: Request, settlement: Name, new: Upload) -> Response {
-  steps = List.filled_by(new.steps.size, i => {
-    PlannedStep { action, at, a, b } = new.steps[i]
-    Step { number: i + 1, action, at, a, b }
-  })
-
+  steps = number_steps(new.steps)
   database.write(request, technician.caller, (state, tx) => {
+    claim succeeds == ((old state).networks.row(settlement) is not none)
+    claim if succeeds {
+      any id: Text { has_added(old state, state, settlement, id, steps) }
+    }
+
     network = state.network(settlement)
     (id, sheet) = (tx.new_id(), Sheet(new.title, stamp(tx), steps))
     state.sheets.insert((settlement, id), sheet)
     Created(view(id, sheet, network)).respond()
+  })
+}
+
+fn number_steps(planned: [PlannedStep]) -> List<Step> {
+  claim result.size == planned.size and every i, step in result {
+    step.number == i + 1
+      and (step.action, step.at, step.a, step.b)
+        == (planned[i].action, planned[i].at, planned[i].a, planned[i].b)
+  }
+
+  List.filled_by(planned.size, i => {
+    PlannedStep { action, at, a, b } = planned[i]
+    Step { number: i + 1, action, at, a, b }
   })
 }
 
@@ -69,11 +85,19 @@ fn list(_: Technician, request: Request, settlement: Name, wanted: Wanted) -> He
 }
 
 fn show(_: Technician, request: Request, settlement: Name, id: Str) -> SheetView {
-  database.read(request, state => view(id, state.sheet(settlement, id), state.network(settlement)))
+  database.read(request, state => {
+    claim if succeeds { is_saved_view(state, settlement, id, result) }
+
+    view(id, state.sheet(settlement, id), state.network(settlement))
+  })
 }
 
 fn approve(planner: Planner, request: Request, settlement: Name, id: Str) -> Response {
   database.write(request, planner.caller, (state, tx) => {
+    claim succeeds == can_approve(old state, settlement, id, tx)
+    claim if succeeds { state.sheets.row((settlement, id))?.approved is not none }
+    claim if succeeds { shows_saved(state, settlement, id, result) }
+
     check_is_planner(tx)
     network = state.network(settlement)
     var sheet = state.sheet(settlement, id)
@@ -98,6 +122,13 @@ fn commit(
   report: Report,
 ) -> Response {
   database.write(request, technician.caller, (state, tx) => {
+    claim succeeds == can_report(old state, settlement, id, Set.of(report.steps))
+    claim if succeeds {
+      has_recorded(old state, state, settlement, id, Set.of(report.steps))
+    }
+
+    claim if succeeds { shows_saved(state, settlement, id, result) }
+
     var network = state.network(settlement), sheet = state.sheet(settlement, id)
     sheet.commit(edit network, Set.of(report.steps), stamp(tx)) catch objection {
       fail refused(objection)
@@ -112,6 +143,9 @@ fn commit(
 
 fn cancel(planner: Planner, request: Request, settlement: Name, id: Str) -> Response {
   database.write(request, planner.caller, (state, tx) => {
+    claim if succeeds { state.sheets.row((settlement, id))?.canceled is not none }
+    claim if succeeds { shows_saved(state, settlement, id, result) }
+
     check_is_planner(tx)
     var sheet = state.sheet(settlement, id)
     sheet.cancel(stamp(tx)) catch objection { fail refused(objection) }
@@ -147,6 +181,12 @@ data SheetView is Json {
 }
 
 fn view(id: Str, sheet: Sheet, network: Network) -> SheetView {
+  claim result.id == id and result.remaining == sheet.remaining
+  claim result.commits.map(each => each.steps) == sheet.commits.map(each => each.steps)
+  claim is_outage_list(network, result.outages)
+  claim result.status == sheet.status(network)
+  claim identical(result.check, check_steps(network, sheet.remaining))
+
   SheetView {
     id,
     title: sheet.title,
@@ -180,4 +220,60 @@ fn refused(objection: Objection) -> error.Error {
       error.conflict("step {conflict.step} can't be done yet: {conflict.reason}", "out_of_order")
     }
   }
+}
+
+// ## What the routes claim
+
+spec fn has_added(before: State, after: State, settlement: Text, id: Text, steps: [Step]) -> Bool {
+  before.sheets.row((settlement, id)) is none
+    and after.sheets.row((settlement, id)) is some(sheet)
+    and sheet.remaining == steps
+}
+
+spec fn can_approve(state: State, settlement: Text, id: Str, tx: Tx) -> Bool {
+  network = state.networks.row(settlement) else return false
+  sheet = state.sheets.row((settlement, id)) else return false
+  tx.role >= Int(Role.planner)
+    and tx.user_id != sheet.uploaded.member_id
+    and sheet.approved is none
+    and sheet.canceled is none
+    and is_safe(network, sheet.remaining)
+    and every other: Text { not has_under_way(state, settlement, other) }
+}
+
+spec fn can_report(state: State, settlement: Text, id: Str, numbers: Set<Int>) -> Bool {
+  network = state.networks.row(settlement) else return false
+  sheet = state.sheets.row((settlement, id)) else return false
+  sheet.approved is not none
+    and sheet.canceled is none
+    and sheet.has_steps(numbers)
+    and can_be_done(network, among(sheet.remaining, numbers))
+}
+
+// Whether the saved network and sheet have changed by just the steps with these numbers.
+spec fn has_recorded(
+  before: State,
+  after: State,
+  settlement: Text,
+  id: Str,
+  numbers: Set<Int>,
+) -> Bool {
+  from = before.networks.row(settlement) else return false
+  to = after.networks.row(settlement) else return false
+  was = before.sheets.row((settlement, id)) else return false
+  now = after.sheets.row((settlement, id)) else return false
+  is_outcome(from, among(was.remaining, numbers), to)
+    and now.remaining == besides(was.remaining, numbers)
+}
+
+spec fn is_saved_view(state: State, settlement: Text, id: Str, shown: SheetView) -> Bool {
+  network = state.networks.row(settlement) else return false
+  sheet = state.sheets.row((settlement, id)) else return false
+  identical(shown, view(id, sheet, network))
+}
+
+spec fn shows_saved(state: State, settlement: Text, id: Str, response: Response) -> Bool {
+  network = state.networks.row(settlement) else return false
+  sheet = state.sheets.row((settlement, id)) else return false
+  identical(response, http.json_of(200, view(id, sheet, network)))
 }
