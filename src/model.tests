@@ -1,22 +1,22 @@
 // A slow, plain model of a settlement, written from the spec. It keeps a list of joins, and finds
 // who has service by spreading a signal from each port, so it calls none of the code that it
 // checks.
-import ./names { Name, Pair }
+import ./lines { Condition, Line }
+import ./names { Name, Pair, PairNumber, Port }
 import ./steps { Step }
-import ./wiring { Wire }
+import ./wiring { End, Wire }
 
 pub data Splice { at: Name, a: Wire, b: Wire }
+pub data Run { name: Name, from: Name, to: Name, pairs: PairNumber }
+pub data Home { name: Name, port: Port, cabinet: Name }
 
-// Each of these cables has four pairs. The subscribers all live at the quay, and have ports 1 to 3.
-pub const cables: List<(Name, Name, Name)> = [
-  ("old", "ex", "hill"),
-  ("new", "hill", "ex"),
-  ("branch", "hill", "quay"),
-]
-
-pub const houses: List<Name> = ["ane", "bo", "cai"]
-
-pub data Model { splices: List<Splice> = [], faults: List<Pair> = [] }
+// The exchange is always called "ex".
+pub data Model {
+  cables: List<Run> = [],
+  homes: List<Home> = [],
+  splices: List<Splice> = [],
+  faults: List<Pair> = [],
+}
 
 fn Splice.touches(self, at: Name, wire: Wire) -> Bool { @at == at and (@a == wire or @b == wire) }
 
@@ -24,12 +24,18 @@ pub fn Splice.is_same(self, other: Splice) -> Bool {
   @at == other.at and ((@a, @b) == (other.a, other.b) or (@b, @a) == (other.a, other.b))
 }
 
-fn ends_in(wire: Wire, at: Name) -> Bool {
+pub fn Model.has_just(self, joins: [Splice]) -> Bool {
+  joins.size == @splices.size and @splices.all(splice => joins.any(each => each.is_same(splice)))
+}
+
+fn Model.cabinets_of(self, wire: Wire) -> List<Name> {
   match wire {
-    :port(_) => at == "ex"
-    :house(name) => at == "quay" and houses.has(name)
-    :pair(cable, number) =>
-      number <= 4 and cables.any(((name, from, to)) => name == cable and (at == from or at == to))
+    :port(_) => ["ex"]
+    :house(name) => @homes.filter(home => home.name == name).map(home => home.cabinet)
+    :pair(name, number) => {
+      cable = @cables.first_where(each => each.name == name and number <= each.pairs) else return []
+      [cable.from, cable.to]
+    }
   }
 }
 
@@ -42,7 +48,7 @@ pub fn Model.perform(edit self, steps: [Step]) -> List<Int> {
       if not @splices.any(each => each.is_same(splice)) { refused.push(step.number) }
       @splices.retain(each => not each.is_same(splice))
     } else if step.a != step.b and [step.a, step.b].all(wire => {
-      ends_in(wire, step.at) and not @splices.any(each => each.touches(step.at, wire))
+      @cabinets_of(wire).has(step.at) and not @splices.any(each => each.touches(step.at, wire))
     }) {
       @splices.push(splice)
     } else {
@@ -53,20 +59,63 @@ pub fn Model.perform(edit self, steps: [Step]) -> List<Int> {
   refused
 }
 
-pub fn Model.who_is_out(self) -> List<Name> {
-  var out = List<Name>()
-  for i, name in houses {
-    var live: List<Wire> = [:port(i + 1)]
-    for _ in @splices {
-      for splice in @splices {
-        if live.has(splice.a) { live.push_unique(splice.b) }
-        if live.has(splice.b) { live.push_unique(splice.a) }
+// Whether these steps can all be done, and leave nobody out.
+pub fn Model.passes(self, steps: [Step]) -> Bool {
+  var outcome = copy self
+  outcome.perform(steps).is_empty() and outcome.lines_out().is_empty()
+}
+
+// Returns false if the name or the port is in use.
+pub fn Model.move_in(edit self, home: Home) -> Bool {
+  if @homes.any(other => other.name == home.name or other.port == home.port) { return false }
+  @homes.push(home)
+  true
+}
+
+// Whether these steps could still be done if this subscriber had gone.
+pub fn Model.can_spare(self, name: Name, to_do: [Step]) -> Bool {
+  var without = Model { ..self, homes: @homes.filter(home => home.name != name) }
+  without.perform(to_do).is_empty()
+}
+
+pub fn Model.lines_out(self) -> List<Line> {
+  @homes.map(home => @line_of(home)).filter(line => line.condition != :working)
+}
+
+// The ends that a signal from this port gets to, in the order that it does.
+fn Model.live_ends(self, port: Port) -> List<End> {
+  var live: List<End> = [End { at: "ex", wire: :port(port) }], count = 0
+  while live.size > count {
+    count = live.size
+    for splice in @splices {
+      for (near, far) in [(splice.a, splice.b), (splice.b, splice.a)] {
+        if not live.has(End { at: splice.at, wire: near }) { continue }
+        live.push_unique(End { at: splice.at, wire: far })
+        if far is not :pair(_, _) { continue }
+        for at in @cabinets_of(far) { live.push_unique(End { at, wire: far }) }
       }
     }
-
-    is_noisy = @faults.any(((cable, number)) => live.has(:pair(cable, number)))
-    if is_noisy or not live.has(:house(name)) { out.push(name) }
   }
 
-  out
+  live
+}
+
+fn Model.line_of(self, home: Home) -> Line {
+  live = @live_ends(home.port)
+  var path = List<Pair>()
+  for end in live {
+    if end.wire is :pair(cable, number) { path.push_unique((cable, number)) }
+  }
+
+  faulty_pairs = path.filter(pair => @faults.has(pair))
+  condition: Condition = if live.has(End { at: home.cabinet, wire: :house(home.name) }) {
+    if faulty_pairs.is_empty() { :working } else { :faulty_pair }
+  } else if live.count(end => end.wire is not :pair(_, _)) > 1 {
+    :crossed
+  } else {
+    :dead_end
+  }
+
+  ends = live[live.size - 1]
+  Line { subscriber: home.name, port: home.port, condition, path, faulty_pairs, ends }
 }

@@ -1,89 +1,33 @@
-// Plays generated summers of plans, reports and faults on both the real code and the model.
+// Plays generated summers of plans, reports, faults and moves on both the real code and the model.
 import ./lines { outages }
-import ./model { Model, Splice, cables, houses }
-import ./names { Name, Pair }
+import ./model { Home, Model, Splice }
+import ./names { Name }
 import ./network { Cable, Network, Subscriber }
+import ./plans { Event, Layout, Plan, home_for, house_for, on_old_cables, pair_for, with_bits }
 import ./sheet { Sheet, Stamp }
-import ./steps { Action, Step, check_steps }
-import ./village { Row, numbered }
-import ./wiring { Wire }
-
-type Small = Int where 0 <= it <= 11
-
-// A plan puts every line on one feeder, with the pairs of that and of the branch shifted along.
-data Plan { uses_new: Bool, feeder_shift: Small, branch_shift: Small, slip: Slip? }
-type Slip = forget(Small) | repeat(Small) | swap_houses | stray(Action, Small, Small, Small)
-
-// A report is of the steps whose bits are set.
-type Event = plan(Plan) | report(u32) | report_next(Small) | finish | fault(Small) | repair(Small)
-
-fn pair_for(n: Small) -> Pair { (cables[n / 4].0, n % 4 + 1) }
-
-fn wire_for(n: Small) -> Wire {
-  match n {
-    0..=1 => :port(n * 3 + 1)
-    2 => :house("ane")
-    3 => :pair("old", 5)
-    else => :pair(cables[n % 3].0, n % 4 + 1)
-  }
-}
-
-fn steps_for(plan: Plan, model: Model) -> List<Step> {
-  var wanted = List<Splice>()
-  for i in 0..3 {
-    feeder = Wire.pair(if plan.uses_new { "new" } else { "old" }, (i + plan.feeder_shift) % 4 + 1)
-    branch = Wire.pair("branch", (i + plan.branch_shift) % 4 + 1)
-    house = houses[if plan.slip is some(:swap_houses) { 2 - i } else { i }]
-    wanted.push(Splice { at: "ex", a: :port(i + 1), b: feeder })
-    wanted.push(Splice { at: "hill", a: branch, b: feeder })
-    wanted.push(Splice { at: "quay", a: branch, b: :house(house) })
-  }
-
-  var rows = List<Row>()
-  for splice in model.splices {
-    if not wanted.any(each => each.is_same(splice)) {
-      rows.push((:disconnect, splice.at, splice.b, splice.a))
-    }
-  }
-
-  for splice in wanted {
-    if not model.splices.any(each => each.is_same(splice)) {
-      rows.push((:join, splice.at, splice.a, splice.b))
-    }
-  }
-
-  cabinets: List<Name> = ["ex", "hill", "quay"]
-  match plan.slip {
-    some(:forget(i)) if i < rows.size => _ = rows.remove(i)
-    some(:repeat(i)) if i < rows.size => rows.push(rows[i])
-    some(:stray(action, at, a, b)) =>
-      rows.push((action, cabinets[at % 3], wire_for(a), wire_for(b)))
-    else => {}
-  }
-
-  numbered(rows)
-}
+import ./steps { Step, check_steps }
 
 fn by(name: Str) -> Stamp { Stamp { member_id: name, name, at: Moment.epoch() } }
 
 type Summer {
   network: Network,
   sheet: Sheet? = none,
-  model: Model = Model {},
+  model: Model,
   to_do: List<Step> = [],
+  is_canceled: Bool = false,
 }
 
 // A plan that passes takes the place of the sheet that's under way.
 fn Summer.propose(edit self, plan: Plan) {
-  planned = steps_for(plan, @model)
+  planned = plan.steps(@model)
   var outcome = copy @model
   refused = outcome.perform(planned)
   found = check_steps(@network, planned)
   expect found.conflicts.map(conflict => conflict.step) == refused
-  expect found.outages.map(line => line.subscriber) == outcome.who_is_out()
+  expect found.outages == outcome.lines_out()
 
   var new = Sheet("Plan", by("tom"), planned)
-  if not refused.is_empty() or not outcome.who_is_out().is_empty() {
+  if not @model.passes(planned) {
     expect new.approve(@network, by("pia")) fails :check_failed
     return
   }
@@ -91,11 +35,17 @@ fn Summer.propose(edit self, plan: Plan) {
   new.approve(@network, by("pia"))
   @sheet = new
   @to_do = planned
+  @is_canceled = false
 }
 
 fn Summer.report(edit self, done: [Step]) {
   var open = copy @sheet else return, outcome = copy @model
   numbers = Set.of(done.map(step => step.number))
+  if @is_canceled {
+    expect open.commit(edit @network, numbers, by("tom")) fails :canceled
+    return
+  }
+
   if not outcome.perform(done).is_empty() {
     expect open.commit(edit @network, numbers, by("tom")) fails :out_of_order(_)
     return
@@ -107,50 +57,101 @@ fn Summer.report(edit self, done: [Step]) {
   @to_do.retain(step => not done.has(step))
 }
 
+fn Summer.cancel(edit self) {
+  edit open = @sheet else return
+  if @is_canceled {
+    expect open.cancel(by("pia")) fails :canceled
+  } else if @to_do.is_empty() {
+    expect open.cancel(by("pia")) fails :finished
+  } else {
+    open.cancel(by("pia"))
+    @is_canceled = true
+  }
+}
+
+fn Summer.move_in(edit self, home: Home) {
+  subscriber = Subscriber { port: home.port, cabinet: home.cabinet }
+  if @model.move_in(home) {
+    @network.add_subscriber(home.name, subscriber)
+  } else {
+    expect @network.add_subscriber(home.name, subscriber) fails :name_taken | :port_taken
+  }
+}
+
+fn Summer.move_out(edit self, name: Name) {
+  if not @model.homes.any(home => home.name == name) {
+    expect @network.remove_subscriber(name) fails :no_such_subscriber
+    return
+  }
+
+  if @sheet is some(open) and not @is_canceled {
+    expect open.has_yet_to_join(name) == not @model.can_spare(name, @to_do)
+    if open.has_yet_to_join(name) { return }
+  }
+
+  @network.remove_subscriber(name)
+  @model.homes.retain(home => home.name != name)
+}
+
 fn Summer.compare(self) {
-  expect outages(@network).map(line => line.subscriber) == @model.who_is_out()
-  joins = @network.wiring.joins().map(join => Splice { at: join.at, a: join.a, b: join.b })
-  expect joins.size == @model.splices.size
-  expect @model.splices.all(splice => joins.any(each => each.is_same(splice)))
+  expect outages(@network) == @model.lines_out()
+  expect @model.has_just(@network.wiring.joins()
+    .map(join => Splice { at: join.at, a: join.a, b: join.b }))
+
+  open = @sheet else return
+  expect open.remaining == @to_do
+  if @is_canceled {
+    expect open.status(@network) == :canceled
+    return
+  }
 
   // Whatever has been reported, the rest can still be done.
-  open = @sheet else return
   var outcome = copy @model
-  expect open.remaining == @to_do and outcome.perform(@to_do) == []
+  expect outcome.perform(@to_do) == []
   expect open.status(@network)
     == if @to_do.is_empty() {
       :finished
-    } else if outcome.who_is_out().is_empty() {
+    } else if outcome.lines_out().is_empty() {
       :approved
     } else {
       :suspended
     }
 }
 
-test "the code agrees with the model all summer" (second: Plan, events: List<Event>) {
-  var summer = Summer { network: Network("ex") }
-  for (name, from, to) in cables { summer.network.add_cable(name, Cable { from, to, pairs: 4 }) }
-  for i, name in houses {
-    summer.network.add_subscriber(name, Subscriber { port: i + 1, cabinet: "quay" })
+test "the code agrees with the model all summer" (
+  layout: Layout,
+  second: Plan,
+  events: List<Event>,
+) {
+  var summer = Summer { network: Network("ex"), model: layout.to_model() }
+  for run in summer.model.cables {
+    summer.network.add_cable(run.name, Cable { from: run.from, to: run.to, pairs: run.pairs })
   }
 
-  first = Plan { uses_new: false, feeder_shift: 0, branch_shift: 0, slip: none }
-  opening: List<Event> = [:plan(first), :finish, :plan(second)]
+  for home in summer.model.homes {
+    summer.network.add_subscriber(home.name, Subscriber { port: home.port, cabinet: home.cabinet })
+  }
+
+  opening: List<Event> = [:plan(on_old_cables), :finish, :plan(second)]
   for event in opening + events {
     to_do = copy summer.to_do
     match event {
       :plan(plan) => summer.propose(plan)
-      :report(bits) => summer.report(to_do.filter(step => ((bits >> step.number) & 1) == 1))
+      :report(bits) => summer.report(with_bits(to_do, bits))
       :report_next(count) => summer.report(to_do.first_items(count))
       :finish => summer.report(to_do)
-      :fault(n) => {
-        summer.network.mark_faulty(pair_for(n))
-        summer.model.faults.push(pair_for(n))
+      :cancel => summer.cancel()
+      :fault(cable, number) => {
+        summer.network.mark_faulty(pair_for(cable, number))
+        summer.model.faults.push_unique(pair_for(cable, number))
       }
       :repair(n) => {
-        summer.network.mark_repaired(pair_for(n))
-        summer.model.faults.retain(pair => pair != pair_for(n))
+        pair = summer.model.faults.get(n % 3) else pair_for(n, n)
+        summer.network.mark_repaired(pair)
+        summer.model.faults.retain(other => other != pair)
       }
+      :move_in(who, port, at) => summer.move_in(home_for(who, port, at))
+      :move_out(who) => summer.move_out(house_for(who))
     }
 
     summer.compare()
