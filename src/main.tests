@@ -4,6 +4,8 @@ import tasks
 import server/access_test { Customer }
 import server/request_search
 import server/scenarios { Reply, TestClient, anonymous, as_user, kill, start }
+import ./plans { Layout, Plan }
+import ./season { Moves }
 import ./steps { Step }
 import ./village { cutover, numbered }
 
@@ -300,6 +302,13 @@ test "a report, a fault and a cancellation that arrive together lose nothing" wi
     expect tom.get("/settlements/a").int_at("faulty_pairs.size") == 2
     expect_records_agree(tom, sheet)
   })
+}
+
+test "the server agrees with the model all summer" (layout: Layout, first: Plan, moves: Moves)
+    with scenarios {
+  with_server(
+    () => season.play(hire("pia", :planner), hire("tom", :technician), layout, first, moves)
+  )
 }
 
 // Sends each route a request that works, for the next two tests to start from.

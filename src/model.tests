@@ -1,6 +1,7 @@
 // A slow, plain model of a settlement, written from the spec. It keeps a list of joins, and finds
 // who has service by spreading a signal from each port, so it calls none of the code that it
 // checks.
+import json { Json }
 import ./lines { Condition, Line }
 import ./names { Name, Pair, PairNumber, Port }
 import ./steps { Step }
@@ -9,6 +10,9 @@ import ./wiring { End, Wire }
 pub data Splice { at: Name, a: Wire, b: Wire }
 pub data Run { name: Name, from: Name, to: Name, pairs: PairNumber }
 pub data Home { name: Name, port: Port, cabinet: Name }
+pub Splice is Json
+pub Run is Json
+pub Home is Json
 
 // The exchange is always called "ex".
 pub data Model {
