@@ -316,15 +316,16 @@ fn set_up_staff(name: Str) -> Customer {
   (planner, technician) = (hire("{name}-p", :planner), hire("{name}-t", :technician))
   visitor = sign_up("{name}-v")
   path = "/settlements/{name}"
-  expect planner.post("/settlements", records_for(name)).status() == 201
 
-  // These records have each kind of wire on the other side of a join, and a second fault.
-  mirrored = records_for("{name}-2")
-    .replace(`"a":`, `"c":`)
-    .replace(`"b":`, `"a":`)
-    .replace(`"c":`, `"b":`)
-    .replace(`["new",4]`, `["new",3],["new",4]`)
-  expect planner.post("/settlements", mirrored).status() == 201
+  // To try each kind of wire in a join, the access test cuts this first request down to the first
+  // item of each list. Those have to make sense alone: the first fault is on the first cable, and
+  // the first subscriber lives in the first join's cabinet.
+  at_exchange = records_for("{name}-2")
+    .replace(`"subscribers":[`, `"subscribers":[{"name":"dina","port":4,"cabinet":"ex"},`)
+    .replace(`"joins":[`, `"joins":[{"at":"ex","a":{"port":4},"b":{"house":"dina"}},`)
+    .replace(`["new",4]`, `["old",2],["new",4]`)
+  expect planner.post("/settlements", at_exchange).status() == 201
+  expect planner.post("/settlements", records_for(name)).status() == 201
 
   cable = `{"name":"spare","from":"ex","to":"hill","pairs":4}`
   expect planner.post("{path}/cables", cable).status() == 201
