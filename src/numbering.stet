@@ -24,11 +24,7 @@ pub fn has_each_step_once(commits: [Commit], remaining: [Step]) -> Bool {
   for i, commit in commits {
     invariant steps == commits[..i].flat_map(each => each.steps) and steps.size <= max_steps
 
-    if commit.steps.size > max_steps - steps.size {
-      proof flat_map_join(commits[..i + 1], commits[i + 1..], each => each.steps)
-      return false
-    }
-
+    if commit.steps.size > max_steps - steps.size { return false }
     steps.extend(commit.steps)
   }
 
@@ -40,9 +36,6 @@ pub fn has_each_step_once(commits: [Commit], remaining: [Step]) -> Bool {
     invariant steps[..i].all(
       earlier => 1 <= earlier.number <= steps.size and seen[earlier.number - 1]
     )
-    invariant every at in 0..seen.size {
-      if seen[at] { steps[..i].any(earlier => earlier.number == at + 1) }
-    }
 
     if not (1 <= step.number <= steps.size) or seen[step.number - 1] { return false }
     seen[step.number - 1] = true
@@ -79,15 +72,6 @@ pub proof fn a_report_moves_steps(
   )
   claim is_permutation(after, before)
   claim if is_numbered(before) { is_numbered(after) }
-
-  permutation_partition(
-    remaining,
-    step => numbers.has(step.number),
-    step => not numbers.has(step.number),
-  )
-  flat_map_join(commits, [new], commit => commit.steps)
-  prove is_permutation(after, before)
-  permutation_distinct(after, before, step => step.number)
 }
 
 proof fn counts_committed(commits: [Commit]) {

@@ -76,15 +76,12 @@ pub proof fn the_rest_can_be_done(
   claim can_be_done(after, besides(steps, numbers))
 
   rest = besides(steps, numbers)
-  parts_have_no_clash(steps, numbers)
   prove every step in rest { fits(after, rest, step) } by {
-    prove steps.has(step) and fits(before, steps, step)
     (a, b) = (step.splice().end_a(), step.splice().end_b())
     if step.action == :join {
       is_left_ready(before, steps, numbers, after, step, a)
       is_left_ready(before, steps, numbers, after, step, b)
     } else {
-      is_left_alone(steps, numbers, step, a)
       prove not has_step(among(steps, numbers), :disconnect, a, b)
     }
   }
@@ -137,8 +134,6 @@ pub proof fn a_report_keeps_the_plan(
 pub proof fn nobody_is_out_at_the_end(network: Network, steps: [Step]) {
   require is_safe(network, steps), steps.size == 0
   claim every name, subscriber in network.subscribers { has_service(network, name, subscriber) }
-
-  prove is_outcome(network, steps, network)
 }
 
 // ## Steps of those proofs
@@ -182,21 +177,13 @@ proof fn is_left_ready(
 
 proof fn is_left_alone(steps: [Step], numbers: Set<Int>, left: Step, end: End) {
   require has_no_clash(steps), steps.has(left), not numbers.has(left.number), left.touches(end)
-  claim every done in among(steps, numbers) {
-    done.action != left.action or not done.touches(end)
-  } by {
-    if done.action == left.action and done.touches(end) {
-      one_step_at_an_end(steps, done, left, end)
-    }
-  }
+  claim every done in among(steps, numbers) { done.action != left.action or not done.touches(end) }
 }
 
 proof fn one_step_at_an_end(steps: [Step], one: Step, other: Step, end: End) {
   require has_no_clash(steps), steps.has(one), steps.has(other)
   require one.action == other.action, one.touches(end), other.touches(end)
   claim one == other
-
-  prove clash(one, other) and clash(other, one)
 }
 
 proof fn parts_have_no_clash(steps: [Step], numbers: Set<Int>) {
