@@ -34,15 +34,16 @@ data Upload is Json { title: Title, steps: PlannedSteps }
 // A sheet that fails its check is saved too, so that a planner can see it. It may pass later, as
 // when a pair is repaired.
 fn upload(technician: Technician, request: Request, settlement: Name, new: Upload) -> Response {
-  steps = number_steps(new.steps)
   database.write(request, technician.caller, (state, tx) => {
     claim succeeds == ((old state).networks.row(settlement) is not none)
     claim if succeeds {
-      any id: Text { has_added(old state, state, settlement, id, steps) }
+      any id: Text {
+        has_added(old state, state, settlement, id, number_steps(new.steps))
+      }
     }
 
     network = state.network(settlement)
-    (id, sheet) = (tx.new_id(), Sheet(new.title, stamp(tx), steps))
+    (id, sheet) = (tx.new_id(), Sheet(new.title, stamp(tx), number_steps(new.steps)))
     state.sheets.insert((settlement, id), sheet)
     Created(view(id, sheet, network)).respond()
   })
