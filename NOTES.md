@@ -12,6 +12,9 @@
 4. A commit records the steps that were reported done and no others, or else nothing. The rest stay on the remaining list.
 5. No work is recorded from a sheet until a planner, other than its author, has approved it.
 6. A settlement has one sheet under way at a time, so two plans can't spoil each other.
+7. The remaining steps of the sheet under way can always be done, whatever has been reported.
+8. A sheet's commits are only added to, and each uploaded step is either in one of them or remaining.
+9. No two subscribers have the same port.
 
 ## Other rules
 - The two wires of a pair are handled together, so a split pair can't be recorded or found.

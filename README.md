@@ -67,13 +67,27 @@ A name is up to 32 lower-case letters, digits or hyphens. A settlement may have 
 
 ## What's proved, and what isn't
 
-These are proved of the functions that the routes call, for every network and every sheet:
-- No wire end is ever joined to two others.
-- A sheet is approved, and is shown as `approved`, only if its remaining steps leave every subscriber connected to their own port over sound pairs. A sheet like that passes its check, unless a step is found to conflict.
-- The outage list names exactly the subscribers who aren't connected like that, and a trace always ends.
-- A commit changes the wiring by just the reported steps, and leaves just the others remaining. One that's refused changes nothing.
-- A sheet takes no commit before it's approved or after it's canceled, and its author isn't its approver.
+These are proved for every network and every sheet:
+- No wire end is ever joined to two others, and no two subscribers have the same port.
+- The outage list names exactly the subscribers whose own port doesn't reach their house over sound pairs, once each. The path, the faulty pairs, the end and the condition that are given for a line are true of the records, and a trace always ends.
+- A sheet passes its check if and only if its steps can all be done, and would leave every subscriber with service. Steps can be done if each disconnection is of a real join, each join is of two different, real ends that are free or being freed, and no end is disconnected twice or joined twice. A sheet's status is `approved` only while its remaining steps pass.
+- Of steps that can all be done, any part can be done first, so long as no join comes before a disconnection that frees one of its ends. The rest can then still be done. If the sheet passed before the report it passes afterward, so once it's finished nobody is out, unless a fault or a change of subscribers has suspended it meanwhile.
+- Each of a sheet's steps is either in one commit or remaining, and they're numbered from 1 with no gaps.
 
-These are checked at run time, on every write: a settlement has one sheet under way; an approval or a cancellation comes from a planner; and the wiring changes by just the steps that leave the sheet under way.
+These are proved of every write, by any route, including one that's added later:
+- An approval is saved only by a planner who isn't the author, only once, and only if the sheet passes against the saved network. Only a planner cancels a sheet, adds a settlement, changes its cables or subscribers, or clears a fault.
+- A sheet is never removed, its steps never change and its commits are only added to, each in its sender's name.
+- The wiring changes only with a new commit on a sheet that was under way, and by just that commit's steps.
+- A settlement has one sheet under way at most, and its remaining steps can all be done. This is proved to be true of a new server, and to stay true.
 
-The rest is only tested. A plain model checks which steps conflict, that good sheets and reports are accepted, and that what remains can always be finished. Examples check the reason and the path that are given for an outage. Tests of the whole server cover the routes and their JSON, the roles, crashes, disk faults, simultaneous writes and the largest settlement.
+These are proved of what particular routes do with the store:
+- An upload to a settlement that exists is saved with the steps that were sent.
+- A planner's approval is accepted if and only if the sheet is someone else's, is still proposed and passes, and no other is under way.
+- A report is accepted if and only if the sheet is approved and not canceled, has steps with those numbers, and those of them that remain can be done. The saved wiring then changes by just those steps, and just the others remain.
+- The reply to a commit, an approval, a cancellation or a look at a sheet has the saved sheet's commits, remaining steps, status and check, and the saved network's outages. The outage list and a traced line are of the saved network too, and a fault that's reported is saved.
+
+The proofs stop at the library. They take its word that the store saves a change whole or not at all, that a caller is who it says, and that JSON is read and written faithfully. They say nothing of a request that panics or runs out of time or memory.
+
+The rules on every write are also checked at run time, which saves nothing if one is broken. That two of those checks, on the wiring and on finishing a sheet, never refuse good work is only tested.
+
+The rest is only tested too. Generated summers of plans, reports, cancellations, faults and subscribers who come and go are played on generated networks, both on the functions and through the routes, and compared with a plain model. They check which steps are named as conflicts, the outages shown beside conflicts, the order of the outage list, the reply to an upload, the list of sheets, the error codes, and entering, editing and showing a settlement's records through the routes. Other tests cover the reason given for a conflict, the JSON, who may use each route, crashes, disk faults, simultaneous writes and the largest settlement.
