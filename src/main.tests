@@ -240,6 +240,26 @@ test "a subscriber can't be removed while a join to their house is still to be r
   })
 }
 
+test "a house that's still joined in one cabinet can't be given an end in another" with scenarios {
+  in_settlement((pia, tom) => {
+    subscribers = "/settlements/a/subscribers"
+    moved = `{"name":"ane","port":3,"cabinet":"ex"}`
+    expect pia.delete("{subscribers}/ane").status() == 204
+    refusal = pia.post(subscribers, moved)
+    expect refusal.status() == 409 and refusal.text_at("error") == "joined_elsewhere"
+
+    // She can come back to where she was, and her line is as she left it.
+    expect pia.post(subscribers, `{"name":"ane","port":1,"cabinet":"hill"}`).status() == 201
+    expect names_out(tom) == []
+
+    expect pia.delete("{subscribers}/ane").status() == 204
+    sheet = upload(tom, numbered([(:disconnect, "hill", :house("ane"), :pair("old", 1))]))
+    expect pia.post("{sheet}/approve", "").status() == 200
+    expect report(tom, sheet, [1]).status() == 200
+    expect pia.post(subscribers, moved).status() == 201 and names_out(tom) == ["ane"]
+  })
+}
+
 test "a sheet that's canceled halfway makes way for one that starts from there" with scenarios {
   in_settlement((pia, tom) => {
     sheet = upload(tom, cutover())
