@@ -51,14 +51,43 @@ pub type Network {
   claim every port, name in @owners { @subscribers.get(name)?.port == port }
   claim @pair_count == @cables.values().sum(cable => cable.pairs)
 
+  // As a plain claim, this would be tested at startup, and refuse a network that was saved without
+  // it.
+  claim every method {
+    if has_single_ends(old self) { has_single_ends(self) }
+  }
+
 pub Network is store.Row, Equal
+
+// Whether each port and each house is joined only at its one end. A house that has no subscriber
+// may have that in any one cabinet.
+pub spec fn has_single_ends(network: Network) -> Bool {
+  every end, _ in network.wiring.mates {
+    match end.wire {
+      :pair(_, _) => true
+      :port(_) => end.at == network.exchange
+      :house(name) => (network.subscribers.get(name)?.cabinet else end.at) == end.at
+        and every other, _ in network.wiring.mates { other.wire != end.wire or other.at == end.at }
+    }
+  }
+}
+
+pub proof fn no_port_or_house_is_joined_to_two(network: Network, one: End, other: End) {
+  require has_single_ends(network), one.wire == other.wire, one.wire is not :pair(_, _)
+  require network.wiring.mates.has(one) and network.wiring.mates.has(other)
+  claim network.wiring.mates[one] == network.wiring.mates[other]
+}
 
 pub proof fn no_port_is_shared(network: Network, one: Name, other: Name) {
   require network.subscribers.has(one) and network.subscribers.has(other) and one != other
   claim network.subscribers[one].port != network.subscribers[other].port
 }
 
-pub fn Network.new(exchange: Name) -> Network { Network { exchange } }
+pub fn Network.new(exchange: Name) -> Network {
+  claim has_single_ends(result)
+
+  Network { exchange }
+}
 
 pub fn Network.add_cable(edit self, name: Name, cable: Cable) {
   claim succeeds
