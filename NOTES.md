@@ -28,6 +28,7 @@
 - A sheet is under way from its approval until it's finished or canceled, even while it's suspended.
 - Canceling keeps what's been committed, and ends all reports. Work that wasn't reported by then needs a new sheet.
 - After a settlement is entered, its joins change only by commits. Settlements, cables and sheets are never removed.
-- A new subscriber is out until a sheet joins them up, so adding one suspends a sheet that's under way and doesn't.
+- A subscriber with a new name is out until a sheet joins them up, so adding one suspends a sheet that's under way and doesn't.
 - A subscriber who's removed keeps their joins until a sheet disconnects them. They can't be removed while the sheet under way has yet to join their house.
+- While a removed subscriber's house is still joined, their name can be added again only at that cabinet, and it then stands for the same house, with the same joins.
 - An admin can't change their own role, or another admin's.

@@ -69,6 +69,7 @@ A name is up to 32 lower-case letters, digits or hyphens. A settlement may have 
 
 These are proved for every network and every sheet:
 - No wire end is ever joined to two others, and no two subscribers have the same port.
+- A port or a house is joined in one cabinet at most, so it can't get round that by having two ends. This is proved to be true of a new settlement, and to stay true through every edit.
 - The outage list names exactly the subscribers whose own port doesn't reach their house over sound pairs, once each. The path, the faulty pairs, the end and the condition that are given for a line are true of the records, and a trace always ends.
 - A sheet passes its check if and only if its steps can all be done, and would leave every subscriber with service. Steps can be done if each disconnection is of a real join, each join is of two different, real ends that are free or being freed, and no end is disconnected twice or joined twice. A sheet's status is `approved` only while its remaining steps pass.
 - Of steps that can all be done, any part can be done first, so long as no join comes before a disconnection that frees one of its ends. The rest can then still be done. If the sheet passed before the report it passes afterward, so once it's finished nobody is out, unless a fault or a change of subscribers has suspended it meanwhile.

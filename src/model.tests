@@ -69,9 +69,13 @@ pub fn Model.passes(self, steps: [Step]) -> Bool {
   outcome.perform(steps).is_empty() and outcome.lines_out().is_empty()
 }
 
-// Returns false if the name or the port is in use.
+// Returns false if the name or the port is in use, or the house would have two ends.
 pub fn Model.move_in(edit self, home: Home) -> Bool {
   if @homes.any(other => other.name == home.name or other.port == home.port) { return false }
+  if @splices.any(each => each.at != home.cabinet and each.touches(each.at, :house(home.name))) {
+    return false
+  }
+
   @homes.push(home)
   true
 }

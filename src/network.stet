@@ -2,7 +2,7 @@
 import json { Json }
 import server/store
 import ./names { Name, Pair, PairNumber, Port }
-import ./wiring { End, Join, Wiring }
+import ./wiring { End, Join, Wire, Wiring }
 
 // Every join uses wire ends, so this also limits how many joins there are to store and trace.
 pub const max_pairs = 50_000
@@ -18,6 +18,7 @@ pub data Subscriber { port: Port, cabinet: Name }
 pub type Refusal =
   | name_taken
   | port_taken
+  | joined_elsewhere
   | same_cabinet
   | too_many_pairs
   | too_many_subscribers
@@ -105,10 +106,15 @@ pub fn Network.add_cable(edit self, name: Name, cable: Cable) {
   @pair_count += cable.pairs
 }
 
+// A name that's been used before gets back its drop wire, if that's still joined.
 pub fn Network.add_subscriber(edit self, name: Name, subscriber: Subscriber) {
   claim succeeds
     == ((old @subscribers).size < max_subscribers
-      and every other, each in old @subscribers { other != name and each.port != subscriber.port })
+      and (every other, each in old @subscribers { other != name and each.port != subscriber.port })
+      and every end, _ in @wiring.mates {
+        end.wire != :house(name) or end.at == subscriber.cabinet
+      })
+
   claim every other: Name {
     @subscribers.get(other)
       == if succeeds and other == name { subscriber } else { (old @subscribers).get(other) }
@@ -117,6 +123,11 @@ pub fn Network.add_subscriber(edit self, name: Name, subscriber: Subscriber) {
   if @subscribers.has(name) { fail Refusal.name_taken }
   if @owners.has(subscriber.port) { fail Refusal.port_taken }
   if @subscribers.size >= max_subscribers { fail Refusal.too_many_subscribers }
+  house = Wire.house(name)
+  if @wiring.mates.any((end, _) => end.wire == house and end.at != subscriber.cabinet) {
+    fail Refusal.joined_elsewhere
+  }
+
   @subscribers[name] = subscriber
   @owners[subscriber.port] = name
 }

@@ -1,5 +1,3 @@
-import ./wiring { Wire }
-
 test "a cable needs a new name and two different cabinets" {
   var network = Network("ex")
   network.add_cable("old", Cable { from: "ex", to: "hill", pairs: 10 })

@@ -219,6 +219,7 @@ fn refused(refusal: Refusal, field: Str) -> error.Error {
   reason: error.Sentence = match refusal {
     :name_taken => "that name is in use"
     :port_taken => "that port belongs to another subscriber"
+    :joined_elsewhere => "that house is still joined in another cabinet"
     :same_cabinet => "a cable has to run between two different cabinets"
     :too_many_pairs => "a settlement's cables can hold {max_pairs} pairs in all"
     :too_many_subscribers => "a settlement can have {max_subscribers} subscribers"

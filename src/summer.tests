@@ -75,6 +75,7 @@ fn Summer.move_in(edit self, home: Home) {
     @network.add_subscriber(home.name, subscriber)
   } else {
     expect @network.add_subscriber(home.name, subscriber) fails :name_taken | :port_taken
+      | :joined_elsewhere
   }
 }
 
