@@ -1,40 +1,6 @@
 #!/usr/bin/env python3
-"""Takes the built server through a cutover of the largest settlement that it allows.
-
-It starts in an empty folder, with the program's path in PROGRAM and its address in URL.
-"""
-import json
-import os
-import subprocess
-import time
-import urllib.error
-import urllib.request
-
-PASSWORD = "a long password"
-
-
-def start():
-    env = dict(os.environ, ADMIN_NAME="root", ADMIN_PASSWORD=PASSWORD)
-    server = subprocess.Popen([os.environ["PROGRAM"]], env=env, stdout=subprocess.PIPE)
-    assert server.stdout.readline(), "the server didn't start"
-    return server
-
-
-def call(token, method, path, status, body=None):
-    data = None if body is None else json.dumps(body).encode()
-    request = urllib.request.Request(os.environ["URL"] + path, data, method=method)
-    request.add_header("Content-Type", "application/json")
-    if token:
-        request.add_header("Authorization", f"Bearer {token}")
-    began = time.monotonic()
-    try:
-        reply = urllib.request.urlopen(request, timeout=60)
-    except urllib.error.HTTPError as refusal:
-        reply = refusal
-    text = reply.read()
-    print(f"{method} {path}: {reply.status}, {len(text)} bytes, {time.monotonic() - began:.2f} s")
-    assert reply.status == status, text[:500]
-    return json.loads(text) if text else None
+"""Takes the built server through a cutover of the largest settlement that it allows."""
+from client import call, hire_staff, start
 
 
 def name(text):
@@ -91,16 +57,9 @@ def largest_sheet():
     return {"title": "x" * 200, "steps": steps}
 
 
-def hire(root, who, role):
-    token = call(None, "POST", "/join", 200, {"name": who, "password": PASSWORD})["token"]
-    call(root, "PUT", f"/members/{who}/role", 204, {"role": role})
-    return token
-
-
 server = start()
 try:
-    root = call(None, "POST", "/login", 200, {"name": "root", "password": PASSWORD})["token"]
-    pia, tom = hire(root, "pia", "planner"), hire(root, "tom", "technician")
+    pia, tom = hire_staff()
     nuuk, records = "/settlements/nuuk", largest_records()
     call(pia, "POST", "/settlements", 201, records)
     assert call(tom, "GET", nuuk, 200) == records

@@ -1,0 +1,53 @@
+"""Starts the built server and calls it, for the scripts in this folder.
+
+Each starts in an empty folder, with the program's path in PROGRAM and its address in URL.
+"""
+import json
+import os
+import subprocess
+import time
+import urllib.error
+import urllib.request
+
+PASSWORD = "a long password"
+
+
+def start(**settings):
+    env = dict(os.environ, ADMIN_NAME="root", ADMIN_PASSWORD=PASSWORD, **settings)
+    server = subprocess.Popen([os.environ["PROGRAM"]], env=env, stdout=subprocess.PIPE)
+    assert server.stdout.readline(), "the server didn't start"
+    return server
+
+
+def send(token, method, path, body=None):
+    data = None if body is None else json.dumps(body).encode()
+    request = urllib.request.Request(os.environ["URL"] + path, data, method=method)
+    request.add_header("Content-Type", "application/json")
+    if token:
+        request.add_header("Authorization", f"Bearer {token}")
+    began = time.monotonic()
+    try:
+        reply = urllib.request.urlopen(request, timeout=60)
+    except urllib.error.HTTPError as refusal:
+        reply = refusal
+    text = reply.read()
+    print(f"{method} {path}: {reply.status}, {len(text)} bytes, {time.monotonic() - began:.2f} s")
+    return reply.status, json.loads(text) if text else None
+
+
+def call(token, method, path, status, body=None):
+    got, answer = send(token, method, path, body)
+    assert got == status, str(answer)[:500]
+    return answer
+
+
+def hire(root, who, role):
+    token = call(None, "POST", "/join", 200, {"name": who, "password": PASSWORD})["token"]
+    call(root, "PUT", f"/members/{who}/role", 204, {"role": role})
+    return token
+
+
+def hire_staff():
+    """Returns the tokens of a planner and a technician."""
+    root = call(None, "POST", "/login", 200, {"name": "root", "password": PASSWORD})["token"]
+    return hire(root, "pia", "planner"), hire(root, "tom", "technician")
