@@ -31,4 +31,5 @@
 - A subscriber with a new name is out until a sheet joins them up, so adding one suspends a sheet that's under way and doesn't.
 - A subscriber who's removed keeps their joins until a sheet disconnects them. They can't be removed while the sheet under way has yet to join their house.
 - While a removed subscriber's house is still joined, their name can be added again only at that cabinet, and it then stands for the same house, with the same joins.
+- When the server's memory or disk is full, uploads get 507, but reports of steps and of faults may use the store's reserve.
 - An admin can't change their own role, or another admin's.

@@ -154,11 +154,12 @@ fn report_fault(
   cable: Name,
   pair: PairNumber,
 ) -> Response {
-  database.write(request, technician.caller, (state, _) => {
+  database.write(request, technician.caller, (state, tx) => {
     claim if succeeds {
       state.networks.row(settlement) is some(saved) and saved.faults.has((cable, pair))
     }
 
+    tx.allow_when_full()  // The fault is there already, so the outage list is wrong without it.
     change_network(edit state, settlement, network => network.mark_faulty((cable, pair)))
     http.empty(204)
   })

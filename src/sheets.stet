@@ -130,6 +130,7 @@ fn commit(
 
     claim if succeeds { shows_saved(state, settlement, id, result) }
 
+    tx.allow_when_full()  // The work is done already, so the outage list is wrong without it.
     var network = state.network(settlement), sheet = state.sheet(settlement, id)
     sheet.commit(edit network, Set.of(report.steps), stamp(tx)) catch objection {
       fail refused(objection)
