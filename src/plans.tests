@@ -50,6 +50,16 @@ pub fn home_for(who: Small, port: Small, at: Small) -> Home {
   Home { name: house_for(who), port: port % 5 + 1, cabinet: cabinets[3 - at % 4] }
 }
 
+// The smallest numbers give a cable that can be added, and the largest a name that's in use.
+pub fn run_for(name: Small, from: Small, to: Small, pairs: Small) -> Run {
+  Run {
+    name: if name < 10 { "spare-{name % 3}" } else { cable_to("hill", name == 10) },
+    from: cabinets[from % 4],
+    to: cabinets[3 - to % 4],
+    pairs: pairs + 2,
+  }
+}
+
 pub fn pair_for(cable: Small, number: Small) -> Pair {
   (cable_to(cabinets[3 - cable % 3], cable >= 6), number % 4 + 1)
 }

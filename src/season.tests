@@ -6,7 +6,7 @@ import ./lines { Line }
 import ./model { Home, Model, Run, Splice }
 import ./names { Name, Pair }
 import ./plans {
-  Event, Layout, Plan, Small, home_for, house_for, on_old_cables, pair_for, with_bits,
+  Event, Layout, Plan, Small, home_for, house_for, on_old_cables, pair_for, run_for, with_bits,
 }
 import ./sheet { Status }
 import ./steps { Action, Check, Step }
@@ -14,7 +14,14 @@ import ./wiring { Wire }
 
 // Reports, approvals and cancellations go to the sheet in hand, which `take_up` changes. `resend`
 // reports every number in a range, whether or not it's still to do.
-pub type Move = work(Event) | take_up(Small) | approve | resend(Small, Small) | restart
+pub type Move =
+  | work(Event)
+  | lay_cable(Small, Small, Small, Small)
+  | take_up(Small)
+  | approve
+  | resend(Small, Small)
+  | restart
+
 pub type Moves = List<Move> where it.size <= 24
 
 data Records is Json {
@@ -99,6 +106,7 @@ fn Season.make(edit self, move: Move) {
     :work(:repair(n)) => @repair(@model.faults.get(n % 3) else pair_for(n, n))
     :work(:move_in(who, port, at)) => @move_in(home_for(who, port, at))
     :work(:move_out(who)) => @move_out(house_for(who))
+    :lay_cable(name, from, to, pairs) => @lay_cable(run_for(name, from, to, pairs))
     :take_up(n) => if @papers.size > 0 { @in_hand = n % @papers.size }
     :approve => if @papers.size > 0 { @approve(@in_hand) }
     :resend(from, more) => @report(List.filled_by(more + 1, i => from + i))
@@ -181,6 +189,17 @@ fn Season.report_fault(edit self, pair: Pair) {
 fn Season.repair(edit self, pair: Pair) {
   expect @planner.delete("{settlement}/faults/{pair.0}/{pair.1}").status() == 204
   @model.faults.retain(other => other != pair)
+}
+
+fn Season.lay_cable(edit self, run: Run) {
+  reply = @planner.post("{settlement}/cables", json.encode(run))
+  if @model.cables.any(other => other.name == run.name) {
+    return expect_refusal(reply, "name_taken")
+  }
+
+  if run.from == run.to { return expect_refusal(reply, "same_cabinet") }
+  expect reply.status() == 201
+  @model.cables.push(run)
 }
 
 fn Season.move_in(edit self, home: Home) {
