@@ -77,7 +77,7 @@ These are proved for every network and every sheet:
 
 These are proved of every write, by any route, including one that's added later:
 - An approval is saved only by a planner who isn't the author, only once, and only if the sheet passes against the saved network. Only a planner cancels a sheet, adds a settlement, changes its cables or subscribers, or clears a fault.
-- A sheet is never removed, its steps never change and its commits are only added to, each in its sender's name.
+- A sheet is never removed, its steps never change and its commits are only added to, each under its sender's member id. That the name and the time beside that id are right is only tested.
 - The wiring changes only with a new commit on a sheet that was under way, and by just that commit's steps.
 - A settlement has one sheet under way at most, and its remaining steps can all be done. This is proved to be true of a new server, and to stay true.
 

@@ -3,7 +3,7 @@ import json
 import tasks
 import server/access_test { Customer }
 import server/request_search
-import server/scenarios { Reply, TestClient, anonymous, as_user, kill, start }
+import server/scenarios { Reply, TestClient, anonymous, as_user, kill, start, wait }
 import ./plans { Layout, Plan }
 import ./season { Moves }
 import ./steps { Step }
@@ -224,6 +224,32 @@ test "a commit answers with the steps that remain and the subscribers who are ou
     expect report(tom, sheet, [6, 7, 8]).text_at("status") == "finished" and names_out(tom) == []
     expect tom.get("/settlements/a/subscribers/bo").json_at("path") == `[["new",2]]`
     expect pia.post("{next}/approve", "").text_at("error") == "check_failed"  // It's out of date.
+  })
+}
+
+test "a sheet says who did each thing, and when" with scenarios {
+  in_settlement((pia, tom) => {
+    (tina, per) = (hire("tina", :technician), hire("per", :planner))
+    sheet = upload(tom, cutover())
+    wait(1h)
+    expect pia.post("{sheet}/approve", "").status() == 200
+    wait(1h)
+    expect report(tina, sheet, [1]).status() == 200
+    wait(1h)
+    expect report(tom, sheet, [1, 2]).status() == 200
+    wait(1h)
+    shown = per.post("{sheet}/cancel", "")
+
+    // A scene starts just after 09:00.
+    for (part, name, hour) in [
+      ("uploaded", "tom", "T09:"),
+      ("approved", "pia", "T10:"),
+      ("commits.0", "tina", "T11:"),
+      ("commits.1", "tom", "T12:"),
+      ("canceled", "per", "T13:"),
+    ] {
+      expect shown.text_at("{part}.by") == name and shown.text_at("{part}.at").contains(hour)
+    }
   })
 }
 

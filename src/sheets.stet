@@ -184,7 +184,8 @@ data SheetView is Json {
 
 fn view(id: Str, sheet: Sheet, network: Network) -> SheetView {
   claim result.id == id and result.remaining == sheet.remaining
-  claim result.commits.map(each => each.steps) == sheet.commits.map(each => each.steps)
+  claim result.commits.map(each => (each.by, each.at, each.steps))
+    == sheet.commits.map(each => (each.reported.name, each.reported.at, each.steps))
   claim is_outage_list(network, result.outages)
   claim result.status == sheet.status(network)
   claim identical(result.check, check_steps(network, sheet.remaining))
