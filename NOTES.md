@@ -4,6 +4,11 @@
 - **Is a line over a known faulty pair "broken"?** Here it is, and so is a crossed line. A subscriber is on the outage list unless their own port reaches their own house over sound pairs, and each entry says why.
 - **May a sheet be approved while someone whom it doesn't touch is already out?** The spec says "every subscriber", so it may not. The sheet has to mend that line too, or a planner has to remove the subscriber.
 - **What if a fault is found after approval?** The sheet then shows as `suspended`, and not `approved`, for as long as finishing it would leave someone out. Steps that are reported done are still recorded, since the technician may have been out of reach and the record has to match the cabinets.
+- **Should work that's reported after a cancellation be recorded?** It isn't, so if a planner cancels while the technician is out of reach, the records miss what he did until a new sheet with those steps is approved. The alternative is to accept a late report for as long as no other sheet has been approved.
+- **Should one sheet be able to move a subscriber's drop wire to another cabinet?** Under the same name it takes two: one to disconnect the house after they're removed, and one to join it after they're added again. In between they aren't on the outage list. The alternative is a new kind of step.
+- **May a removed subscriber's name go to someone else?** Nothing stops that, but a name stands for a house. So a newcomer with the same name, cabinet and port takes over any joins that were left, and shows as working. The alternative is to refuse the name until its house is disconnected, and then a removal couldn't be undone.
+- **How many sheets may be kept?** There's no limit and none is removed, so one technician can fill the server's memory, at about 5 MB for a sheet of the largest size. Uploads then stop everywhere until `STET_MEMORY` is raised, and a very large settlement may have no room for its reports or its outage list either. The alternative is a quota on sheets that await approval, and removing those that are turned down.
+- **Who can dismiss an admin?** Nobody, even if the role was given by mistake, and no route changes a password. The alternative is a higher role for the admin whom the operator names at startup.
 
 ## Rules that must always hold
 1. No wire end is ever joined to two others.
@@ -23,10 +28,12 @@
 - A sheet's steps are numbered from 1 as uploaded. Within a sheet or a report, disconnections count as done before joins, so a sheet can't make a temporary join and then remove it.
 - Steps may be reported in any order, except that a join can't be reported before the disconnections that free its ends. Such a report is refused whole.
 - A step that's reported twice is recorded once. A commit can't be undone, except by a new sheet.
+- A write that's sent again under the same `idempotency-key` gets its first reply, with the outages as they were then, or 409 `already_done` if that reply was too large to keep.
 - Any technician may report a sheet's steps, and the sheet says who did. All staff see every settlement.
 - A sheet can't be edited. One that fails its check is kept as `proposed`, and can be approved if it passes later.
 - A sheet is under way from its approval until it's finished or canceled, even while it's suspended.
 - Canceling keeps what's been committed, and ends all reports. Work that wasn't reported by then needs a new sheet.
+- A settlement can't be entered with a join to a house that has no subscriber, though its records may come to show one after a removal.
 - After a settlement is entered, its joins change only by commits. Settlements, cables and sheets are never removed.
 - A subscriber with a new name is out until a sheet joins them up, so adding one suspends a sheet that's under way and doesn't.
 - A subscriber who's removed keeps their joins until a sheet disconnects them. They can't be removed while the sheet under way has yet to join their house.

@@ -63,7 +63,7 @@ Anyone may `POST /join`, `/login` and `/logout`, but sees nothing until an admin
 
 A sheet is shown with its `status` (`proposed`, `approved`, `suspended`, `finished` or `canceled`), its `commits`, its `remaining` steps, the settlement's `outages` now, and a `check` of what the remaining steps would leave. The check has `passes`, the `conflicts` of steps that can't be done, and its own `outages`. A traced line has its `condition` (`working`, `crossed`, `dead_end` or `faulty_pair`), its `path`, its `faulty_pairs` and where it `ends`. A refusal has an `error` code and a `message`.
 
-A name is up to 32 lower-case letters, digits or hyphens. A settlement may have 10,000 subscribers, on ports 1 to 99,999, and 50,000 pairs, with 4,800 in a cable. A sheet may have 20,000 steps. At that size a commit takes about a second, during which other writes wait.
+A name is up to 32 lower-case letters, digits or hyphens. A settlement may have 10,000 subscribers, on ports 1 to 99,999, and 50,000 pairs, with 4,800 in a cable. A sheet may have 20,000 steps. At that size any change to the settlement or its sheets may take about a second, during which other writes wait.
 
 ## What's proved, and what isn't
 
@@ -89,6 +89,6 @@ These are proved of what particular routes do with the store:
 
 The proofs stop at the library. They take its word that the store saves a change whole or not at all, that a caller is who it says, and that JSON is read and written faithfully. They say nothing of a request that panics or runs out of time or memory.
 
-The rules on every write are also checked at run time, which saves nothing if one is broken. That two of those checks, on the wiring and on finishing a sheet, never refuse good work is only tested.
+The rules on every write are also checked at run time, which saves nothing if one is broken. That two of those checks, on the wiring and on finishing a sheet, never refuse good work is only tested. No rule says that it takes a technician to upload a sheet, or to report steps or a fault. Each route asks for that role, which is only tested.
 
 The rest is only tested too. Generated summers of plans, reports, cancellations, faults and subscribers who come and go are played on generated networks, both on the functions and through the routes, and compared with a plain model. They check which steps are named as conflicts, the outages shown beside conflicts, the order of the outage list, the reply to an upload, the list of sheets, the error codes, and entering, editing and showing a settlement's records through the routes. Other tests cover the reason given for a conflict, the JSON, who may use each route, crashes, disk faults, simultaneous writes, a full memory and the largest settlement.

@@ -4,7 +4,7 @@ import server/store
 import ./names { Name, Pair, PairNumber, Port }
 import ./wiring { End, Join, Wire, Wiring }
 
-// Every join uses wire ends, so this also limits how many joins there are to store and trace.
+// No two lines share a pair, so this also limits how long it takes to trace them all.
 pub const max_pairs = 50_000
 pub const max_subscribers = 10_000
 
