@@ -135,9 +135,15 @@ fn sheet_with(steps: [Step]) -> Text {
 }
 
 // Returns the new sheet's path.
-fn upload(client: TestClient, steps: [Step], settlement: Str = "a") -> Text {
+fn upload_body(client: TestClient, body: Str, settlement: Str = "a") -> Text {
   path = "/settlements/{settlement}/sheets"
-  "{path}/{client.post(path, sheet_with(steps)).text_at("id")}"
+  reply = client.post(path, body)
+  expect reply.status() == 201
+  "{path}/{reply.text_at("id")}"
+}
+
+fn upload(client: TestClient, steps: [Step], settlement: Str = "a") -> Text {
+  upload_body(client, sheet_with(steps), settlement)
 }
 
 // Runs a scene with Pia the planner and Tom the technician, in the settlement "a".
@@ -347,6 +353,96 @@ test "a report, a fault and a cancellation that arrive together lose nothing" wi
     expect tom.get(sheet).text_at("status") == "canceled"
     expect tom.get("/settlements/a").int_at("faulty_pairs.size") == 2
     expect_records_agree(tom, sheet)
+  })
+}
+
+// Runs a scene in the settlement of README.md's walk-through, which is called "a" here too. There's
+// also an empty one, "b".
+fn in_saattut(scene: fn(TestClient, TestClient)) {
+  records = [
+    `{"name":"a","exchange":"ex",`,
+    `"cables":[{"name":"old","from":"ex","to":"hill","pairs":10},`,
+    `{"name":"new","from":"ex","to":"hill","pairs":20}],`,
+    `"subscribers":[{"name":"ane","port":1,"cabinet":"hill"}],`,
+    `"joins":[{"at":"ex","a":{"port":1},"b":{"pair":["old",3]}},`,
+    `{"at":"hill","a":{"pair":["old",3]},"b":{"house":"ane"}}],`,
+    `"faulty_pairs":[["new",1]]}`,
+  ].join("")
+
+  with_server(() => {
+    (pia, tom) = (hire("pia", :planner), hire("tom", :technician))
+    expect pia.post("/settlements", records).status() == 201
+    expect pia.post("/settlements", `{"name":"b","exchange":"ex"}`).status() == 201
+    scene(pia, tom)
+  })
+}
+
+// The walk-through's four steps, which move Ane to the new cable's pair 2.
+fn hill_sheet() -> Text {
+  sheet_with(numbered([
+    (:disconnect, "ex", :port(1), :pair("old", 3)),
+    (:join, "ex", :port(1), :pair("new", 2)),
+    (:disconnect, "hill", :pair("old", 3), :house("ane")),
+    (:join, "hill", :pair("new", 2), :house("ane")),
+  ]))
+}
+
+fn filler(size: Size) -> Text {
+  step = `{"action":"join","at":"x","a":{"port":1},"b":{"port":2}}`
+  `{"title":"Filler","steps":[` + List.filled(size, step).join(",") + "]}"
+}
+
+fn is_conflict(reply: Reply, code: Str) -> Bool {
+  reply.status() == 409 and reply.text_at("error") == code
+}
+
+fn expect_no_room(client: TestClient, body: Str, limit: Str, settlement: Str = "a") {
+  path = "/settlements/{settlement}/sheets"
+  listed = client.get(path).body
+  reply = client.post(path, body)
+  expect is_conflict(reply, "too_many_drafts") and reply.text_at("message").contains(limit)
+  expect client.get(path).body == listed
+}
+
+test "a member's drafts may hold 60,000 steps, even if they're canceled" with scenarios {
+  set_time_limit(2m)
+  in_saattut((pia, tom) => {
+    fillers = List.filled_by(3, _ => upload_body(tom, filler(20_000)))
+    expect_no_room(tom, hill_sheet(), "60000")
+    expect_no_room(tom, filler(1), "60000", "b")
+    _ = upload_body(pia, hill_sheet())
+
+    expect pia.post("{fillers[0]}/cancel", "").status() == 200
+    expect_no_room(tom, hill_sheet(), "60000")
+    kill()
+    start([])
+    expect_no_room(tom, hill_sheet(), "60000")
+  })
+}
+
+test "a member may have 100 drafts in all, and one that's approved stops counting" with scenarios {
+  in_saattut((pia, tom) => {
+    author = if each(false, true) { log_in("root") } else { tom }
+    hill = upload_body(author, hill_sheet())
+    for _ in 0..99 { _ = upload_body(author, filler(1), "b") }
+    for settlement in ["a", "b"] { expect_no_room(author, filler(1), "100", settlement) }
+
+    expect pia.post("{hill}/approve", "").status() == 200
+    _ = upload_body(author, filler(1))
+    expect_no_room(author, filler(1), "100")
+  })
+}
+
+test "of three uploads that arrive together, only the one that there's room for is saved"
+    with scenarios {
+  set_time_limit(5m)
+  in_saattut((_, tom) => {
+    for _ in 0..99 { _ = upload_body(tom, filler(1), "b") }
+    path = "/settlements/a/sheets"
+    replies = simulate(only: [], () => tasks.map_index(3, _ => tom.post(path, hill_sheet())))
+    expect replies.count(reply => reply.status() == 201) == 1
+    expect replies.count(reply => is_conflict(reply, "too_many_drafts")) == 2
+    expect tom.get(path).int_at("sheets.size") == 1
   })
 }
 
