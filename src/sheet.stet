@@ -61,6 +61,9 @@ pub fn Sheet.new(title: Title, uploaded: Stamp, steps: [Step]) -> Sheet {
   Sheet { title, uploaded, remaining: copy steps }
 }
 
+// A sheet that's canceled before its approval is still a draft.
+pub fn Sheet.is_draft(self) -> Bool { @approved is none }
+
 pub fn Sheet.is_under_way(self) -> Bool {
   @approved is not none and @canceled is none and not @remaining.is_empty()
 }

@@ -11,12 +11,22 @@ import ./saved_rules {
 import ./sheet { Sheet }
 import ./steps { carry_out, check_steps }
 
-pub data SheetIndexes { under_way: store.Index<Text> }
+// The limits on one member's drafts, across all settlements.
+pub const max_drafts = 100
+pub const max_draft_steps = 60_000
+
+pub data SheetIndexes {
+  under_way: store.Index<Text>,  // by settlement
+  drafts: store.Index<Text>,     // by author, with a total of their steps
+}
 
 pub SheetIndexes is store.Indexes<(Text, Text), Sheet> {
   fn add_keys(edit self, key: (Text, Text), sheet: Sheet) {
     // Each sheet is checked by itself, so the store mustn't let a settlement have two under way.
     if sheet.is_under_way() { @under_way.add_unique(key.0) }
+    if sheet.is_draft() {
+      @drafts.add_amount(sheet.uploaded.member_id, sheet.remaining.size)
+    }
   }
 }
 
@@ -37,6 +47,11 @@ pub fn State.network(self, settlement: Str) -> Network { error.found(@networks.g
 // Fails with 404 if that settlement has no such sheet.
 pub fn State.sheet(self, settlement: Str, id: Str) -> Sheet {
   error.found(@sheets.get((settlement, id)))
+}
+
+pub fn State.is_within_draft_limits(self, member_id: Str) -> Bool {
+  @sheets.count_by(it => it.drafts, member_id) <= max_drafts
+    and @sheets.sum_by(it => it.drafts, member_id) <= max_draft_steps
 }
 
 pub State is saved_state.Stored {
@@ -78,6 +93,16 @@ pub State is saved_state.Stored {
     kept_true_author =
       tx.keeps_rule("a sheet is in the name of whoever uploaded it, and is kept", true_author)
     proved require kept_true_author
+
+    // Only a new sheet is tested, since older data may have members who are over a limit.
+    drafts_fit = sheets.all_new_values(
+      before.sheets,
+      sheet => sheet.uploaded.member_id,
+      author => after.is_within_draft_limits(author),
+    )
+
+    kept_drafts_fit = tx.keeps_rule("no upload takes a member's drafts over a limit", drafts_fit)
+    proved require kept_drafts_fit
 
     approved_properly = sheets.all_changes(before.sheets, ((settlement, _), was, now) => {
       now?.approved == was?.approved

@@ -89,6 +89,61 @@ test "only a planner approves a sheet, once, and only if it passes" {
   expect not is_allowed(before, :technician, upload)  // This would erase the approval.
 }
 
+fn filler(author: Role, size: Size) -> Sheet {
+  step = copy cutover()[0]
+  Sheet("Filler", stamp_of(author), List.filled_by(size, i => Step { ..step, number: i + 1 }))
+}
+
+// Some sheets that are already saved. The sizes are such that totals often land beside a limit.
+table Batch      | count: Size | size: Size {
+  one_step       | 1           | 1
+  many           | 49          | 1
+  nearly_largest | 1           | 19_999
+  largest        | 1           | 20_000
+}
+
+type Fate = proposed | canceled | approved
+data Saved { batch: Batch, fate: Fate, is_own: Bool, is_here: Bool }
+type History = List<Saved> where it.size <= 10
+
+test "no upload takes a member's drafts over a limit" (history: History, is_large: Bool) {
+  var before = State {}, drafts = List<Int>()
+  add_settlement(edit before)
+  for i, saved in history {
+    author: Role = if saved.is_own { :technician } else { :admin }
+    var sheet = filler(author, saved.batch.size)
+    if saved.fate == :approved {
+      sheet = Sheet("Cutover", stamp_of(author), cutover())
+      sheet.approve(village(), stamp_of(:planner))
+    }
+
+    if saved.fate != :proposed { sheet.cancel(stamp_of(:planner)) }
+    for n in 0..saved.batch.count {
+      before.sheets.insert((if saved.is_here { key.0 } else { "other" }, "{i}-{n}"), sheet)
+      if saved.is_own and saved.fate != :approved { drafts.push(saved.batch.size) }
+    }
+  }
+
+  size = if is_large { 20_000 } else { 1 }
+  expect is_allowed(before, :technician, state => state.sheets.put(key, filler(:technician, size)))
+    == (drafts.size + 1 <= 100 and drafts.sum() + size <= 60_000)
+}
+
+test "the drafts of someone who's over a limit can still be approved or canceled" {
+  var before = State {}
+  add_settlement(edit before)
+  upload(edit before)
+  (count, size) = each((101, 1), (4, 20_000))
+  for n in 0..count {
+    before.sheets.insert(("other", "{n}"), filler(:technician, size))
+  }
+
+  expect is_allowed(before, :planner, approve) and is_allowed(before, :planner, cancel)
+  expect not is_allowed(before, :technician, state => {
+    state.sheets.put(("saattut", "2"), filler(:technician, 1))
+  })
+}
+
 // Saves a report of the sheet's first step, or one half of that change.
 fn report(edit state: State, saves_network: Bool, saves_sheet: Bool) {
   {
