@@ -7,7 +7,6 @@
 - **Should work that's reported after a cancellation be recorded?** It isn't, so if a planner cancels while the technician is out of reach, the records miss what he did until a new sheet with those steps is approved. The alternative is to accept a late report for as long as no other sheet has been approved.
 - **Should one sheet be able to move a subscriber's drop wire to another cabinet?** Under the same name it takes two: one to disconnect the house after they're removed, and one to join it after they're added again. In between they aren't on the outage list. The alternative is a new kind of step.
 - **May a removed subscriber's name go to someone else?** Nothing stops that, but a name stands for a house. So a newcomer with the same name, cabinet and port takes over any joins that were left, and shows as working. The alternative is to refuse the name until its house is disconnected, and then a removal couldn't be undone.
-- **How many sheets may be kept?** There's no limit and none is removed, so one technician can fill the server's memory, at about 5 MB for a sheet of the largest size. Uploads then stop everywhere until `STET_MEMORY` is raised, and a very large settlement may have no room for its reports or its outage list either. The alternative is a quota on sheets that await approval, and removing those that are turned down.
 - **Who can dismiss an admin?** Nobody, even if the role was given by mistake, and no route changes a password. The alternative is a higher role for the admin whom the operator names at startup.
 
 ## Rules that must always hold
@@ -20,6 +19,7 @@
 7. The remaining steps of the sheet under way can always be done, whatever has been reported.
 8. A sheet's commits are only added to, and each uploaded step is either in one of them or remaining.
 9. No two subscribers have the same port.
+10. No upload takes a member's drafts over 100, or over 60,000 steps in all, even when uploads arrive together.
 
 ## Other rules
 - The two wires of a pair are handled together, so a split pair can't be recorded or found.
@@ -31,6 +31,7 @@
 - A write that's sent again under the same `idempotency-key` gets its first reply, with the outages as they were then, or 409 `already_done` if that reply was too large to keep.
 - Any technician may report a sheet's steps, and the sheet says who did. All staff see every settlement.
 - A sheet can't be edited. One that fails its check is kept as `proposed`, and can be approved if it passes later.
+- Someone who's over a limit on drafts in older data keeps them all, and is refused uploads until there's room.
 - A sheet is under way from its approval until it's finished or canceled, even while it's suspended.
 - Canceling keeps what's been committed, and ends all reports. Work that wasn't reported by then needs a new sheet.
 - A settlement can't be entered with a join to a house that has no subscriber, though its records may come to show one after a removal.

@@ -63,6 +63,8 @@ Anyone may `POST /join`, `/login` and `/logout`, but sees nothing until an admin
 
 A sheet is shown with its `status` (`proposed`, `approved`, `suspended`, `finished` or `canceled`), its `commits`, its `remaining` steps, the settlement's `outages` now, and a `check` of what the remaining steps would leave. The check has `passes`, the `conflicts` of steps that can't be done, and its own `outages`. A traced line has its `condition` (`working`, `crossed`, `dead_end` or `faulty_pair`), its `path`, its `faulty_pairs` and where it `ends`. A refusal has an `error` code and a `message`.
 
+A draft is a sheet that has never been approved, whether it's proposed or canceled. A member's drafts, across all settlements, may number 100 and hold 60,000 steps in all. An upload that would go over either limit gets 409 `too_many_drafts`, whatever the member's role.
+
 A name is up to 32 lower-case letters, digits or hyphens. A settlement may have 10,000 subscribers, on ports 1 to 99,999, and 50,000 pairs, with 4,800 in a cable. A sheet may have 20,000 steps. At that size any change to the settlement or its sheets may take about a second, during which other writes wait.
 
 ## What's proved, and what isn't

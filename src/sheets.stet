@@ -11,7 +11,7 @@ import ./network { Network }
 import ./partial { among, besides }
 import ./saved_rules { has_under_way }
 import ./sheet { Objection, Sheet, Stamp, Status, Title, max_steps }
-import ./state { State, database }
+import ./state { State, database, max_draft_steps, max_drafts }
 import ./steps { Action, Check, Step, can_be_done, check_steps, is_outcome, is_safe }
 import ./wiring { Wire }
 
@@ -35,8 +35,10 @@ data Upload is Json { title: Title, steps: PlannedSteps }
 // when a pair is repaired.
 fn upload(technician: Technician, request: Request, settlement: Name, new: Upload) -> Response {
   database.write(request, technician.caller, (state, tx) => {
-    claim succeeds == ((old state).networks.row(settlement) is not none)
-    claim if succeeds {
+    claim succeeds
+      == ((old state).networks.row(settlement) is not none
+        and state.is_within_draft_limits(tx.user_id))
+    claim if (old state).networks.row(settlement) is not none {
       any id: Text {
         has_added(old state, state, settlement, id, number_steps(new.steps))
       }
@@ -45,6 +47,13 @@ fn upload(technician: Technician, request: Request, settlement: Name, new: Uploa
     network = state.network(settlement)
     (id, sheet) = (tx.new_id(), Sheet(new.title, stamp(tx), number_steps(new.steps)))
     state.sheets.insert((settlement, id), sheet)
+    if not state.is_within_draft_limits(tx.user_id) {
+      fail error.conflict(
+        "a member's drafts may number {max_drafts} and hold {max_draft_steps} steps in all",
+        code: "too_many_drafts",
+      )
+    }
+
     Created(view(id, sheet, network)).respond()
   })
 }

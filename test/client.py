@@ -47,7 +47,11 @@ def hire(root, who, role):
     return token
 
 
+def log_in(who):
+    return call(None, "POST", "/login", 200, {"name": who, "password": PASSWORD})["token"]
+
+
 def hire_staff():
     """Returns the tokens of a planner and a technician."""
-    root = call(None, "POST", "/login", 200, {"name": "root", "password": PASSWORD})["token"]
+    root = log_in("root")
     return hire(root, "pia", "planner"), hire(root, "tom", "technician")

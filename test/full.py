@@ -1,8 +1,8 @@
 #!/usr/bin/env python3
 """Fills the built server's memory with sheets, and then reports work and a fault elsewhere."""
-from client import call, hire_staff, send, start
+from client import call, hire, hire_staff, log_in, send, start
 
-LINES = 200
+LINES, CREW = 200, 20
 
 
 def joins_on(cable):
@@ -28,14 +28,24 @@ cutover = [{"action": "disconnect", **join} for join in joins_on("old")]
 cutover += [{"action": "join", **join} for join in joins_on("new")]
 
 
-def fill(token, sheets):
-    """Uploads ever smaller sheets, until there's no room even for one step."""
+def junk(size):
     wire = {"house": "x" * 32}
     step = {"action": "join", "at": "x" * 32, "a": wire, "b": wire}
+    return {"title": "Junk", "steps": [step] * size}
+
+
+def fill(crew, sheets):
+    """Uploads ever smaller sheets, until there's no room even for one step.
+
+    A technician who reaches a limit on drafts leaves the crew.
+    """
     for size in [1_000, 30, 1]:
         for _ in range(2_000):
-            status, _ = send(token, "POST", sheets, {"title": "Junk", "steps": [step] * size})
-            if status != 201:
+            status, answer = send(crew[0], "POST", sheets, junk(size))
+            if status == 409:
+                assert answer["error"] == "too_many_drafts"
+                crew.pop(0)
+            elif status != 201:
                 break
     assert status == 507, status
 
@@ -43,6 +53,8 @@ def fill(token, sheets):
 server = start(STET_MEMORY="128M")
 try:
     pia, tom = hire_staff()
+    root = log_in("root")
+    crew = [hire(root, f"filler{n}", "technician") for n in range(CREW)]
     saattut = "/settlements/saattut"
     call(pia, "POST", "/settlements", 201, records)
     call(pia, "POST", "/settlements", 201, {"name": "other", "exchange": "ex"})
@@ -50,15 +62,16 @@ try:
     sheet = f"{saattut}/sheets/{uploaded['id']}"
     call(pia, "POST", f"{sheet}/approve", 200)
 
-    fill(tom, "/settlements/other/sheets")
+    fill(crew, "/settlements/other/sheets")
+    assert len(crew) < CREW, "one technician filled the server"
     opened = call(tom, "POST", f"{sheet}/commits", 200, {"steps": [1]})
     assert [line["subscriber"] for line in opened["outages"]] == ["house1"]
 
-    fill(tom, "/settlements/other/sheets")
+    fill(crew, "/settlements/other/sheets")
     finished = call(tom, "POST", f"{sheet}/commits", 200, {"steps": list(range(1, 4 * LINES + 1))})
     assert finished["status"] == "finished" and finished["outages"] == []
 
-    fill(tom, "/settlements/other/sheets")
+    fill(crew, "/settlements/other/sheets")
     call(tom, "PUT", f"{saattut}/faults/new/2", 204)
     outages = call(tom, "GET", f"{saattut}/outages", 200)["outages"]
     assert [line["subscriber"] for line in outages] == ["house2"]
