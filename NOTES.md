@@ -20,6 +20,7 @@
 8. A sheet's commits are only added to, and each uploaded step is either in one of them or remaining.
 9. No two subscribers have the same port.
 10. No upload takes a member's drafts over 100, or over 60,000 steps in all, even when uploads arrive together.
+11. A sheet that has ever been approved is never removed, and nor is any of its commits.
 
 ## Other rules
 - The two wires of a pair are handled together, so a split pair can't be recorded or found.
@@ -32,12 +33,13 @@
 - Any technician may report a sheet's steps, and the sheet says who did. All staff see every settlement.
 - A sheet can't be edited. One that fails its check is kept as `proposed`, and can be approved if it passes later.
 - Someone who's over a limit on drafts in older data keeps them all, and is refused uploads until there's room.
+- A technician who asks to remove someone else's sheet gets 403, whether or not it's a draft. So does an author who's now a visitor.
 - A sheet is under way from its approval until it's finished or canceled, even while it's suspended.
 - Canceling keeps what's been committed, and ends all reports. Work that wasn't reported by then needs a new sheet.
 - A settlement can't be entered with a join to a house that has no subscriber, though its records may come to show one after a removal.
-- After a settlement is entered, its joins change only by commits. Settlements, cables and sheets are never removed.
+- After a settlement is entered, its joins change only by commits. Settlements and cables are never removed.
 - A subscriber with a new name is out until a sheet joins them up, so adding one suspends a sheet that's under way and doesn't.
 - A subscriber who's removed keeps their joins until a sheet disconnects them. They can't be removed while the sheet under way has yet to join their house.
 - While a removed subscriber's house is still joined, their name can be added again only at that cabinet, and it then stands for the same house, with the same joins.
-- When the server's memory or disk is full, uploads get 507, but reports of steps and of faults may use the store's reserve.
+- When the server's memory or disk is full, uploads get 507, but reports of steps and of faults, and the removal of a draft, may use the store's reserve.
 - An admin can't change their own role, or another admin's.

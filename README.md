@@ -60,10 +60,11 @@ Anyone may `POST /join`, `/login` and `/logout`, but sees nothing until an admin
 | `GET S/sheets`, `GET S/sheets/ID` | technician | Lists sheets, newest first (`?limit=`, and `?from=` with the last page's `next`), or shows one |
 | `POST S/sheets/ID/approve`, `…/cancel` | planner | Approves a sheet, or ends it |
 | `POST S/sheets/ID/commits` | technician | Records the steps with these numbers as done |
+| `DELETE S/sheets/ID` | its author, or a planner | Removes a draft, also when the server is full |
 
 A sheet is shown with its `status` (`proposed`, `approved`, `suspended`, `finished` or `canceled`), its `commits`, its `remaining` steps, the settlement's `outages` now, and a `check` of what the remaining steps would leave. The check has `passes`, the `conflicts` of steps that can't be done, and its own `outages`. A traced line has its `condition` (`working`, `crossed`, `dead_end` or `faulty_pair`), its `path`, its `faulty_pairs` and where it `ends`. A refusal has an `error` code and a `message`.
 
-A draft is a sheet that has never been approved, whether it's proposed or canceled. A member's drafts, across all settlements, may number 100 and hold 60,000 steps in all. An upload that would go over either limit gets 409 `too_many_drafts`, whatever the member's role.
+A draft is a sheet that has never been approved, whether it's proposed or canceled. A member's drafts, across all settlements, may number 100 and hold 60,000 steps in all. An upload that would go over either limit gets 409 `too_many_drafts`, whatever the member's role. A draft stops counting once it's approved or removed. A sheet that has ever been approved can't be removed, and gets 409 `already_approved`.
 
 A name is up to 32 lower-case letters, digits or hyphens. A settlement may have 10,000 subscribers, on ports 1 to 99,999, and 50,000 pairs, with 4,800 in a cable. A sheet may have 20,000 steps. At that size any change to the settlement or its sheets may take about a second, during which other writes wait.
 
@@ -79,7 +80,8 @@ These are proved for every network and every sheet:
 
 These are proved of every write, by any route, including one that's added later:
 - An approval is saved only by a planner who isn't the author, only once, and only if the sheet passes against the saved network. Only a planner cancels a sheet, adds a settlement, changes its cables or subscribers, or clears a fault.
-- A sheet is never removed, its steps never change and its commits are only added to, each under its sender's member id. That the name and the time beside that id are right is only tested.
+- A sheet is removed only by its author or a planner, and never once it has been approved.
+- A sheet's steps never change and its commits are only added to, each under its sender's member id. That the name and the time beside that id are right is only tested.
 - The wiring changes only with a new commit on a sheet that was under way, and by just that commit's steps.
 - A settlement has one sheet under way at most, and its remaining steps can all be done. This is proved to be true of a new server, and to stay true.
 

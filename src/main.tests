@@ -404,7 +404,7 @@ fn expect_no_room(client: TestClient, body: Str, limit: Str, settlement: Str = "
   expect client.get(path).body == listed
 }
 
-test "a member's drafts may hold 60,000 steps, even if they're canceled" with scenarios {
+test "a member's drafts may hold 60,000 steps, and count until they're removed" with scenarios {
   set_time_limit(2m)
   in_saattut((pia, tom) => {
     fillers = List.filled_by(3, _ => upload_body(tom, filler(20_000)))
@@ -417,6 +417,12 @@ test "a member's drafts may hold 60,000 steps, even if they're canceled" with sc
     kill()
     start([])
     expect_no_room(tom, hill_sheet(), "60000")
+
+    expect tom.delete(fillers[0]).status() == 204
+    expect tom.get(fillers[0]).status() == 404
+    listed = tom.get("/settlements/a/sheets")
+    expect listed.int_at("sheets.size") == 3 and not listed.contains("canceled")
+    _ = upload_body(tom, hill_sheet())
   })
 }
 
@@ -443,6 +449,36 @@ test "of three uploads that arrive together, only the one that there's room for 
     expect replies.count(reply => reply.status() == 201) == 1
     expect replies.count(reply => is_conflict(reply, "too_many_drafts")) == 2
     expect tom.get(path).int_at("sheets.size") == 1
+  })
+}
+
+test "a draft can be removed by its author or a planner, and an approved sheet by nobody"
+    with scenarios {
+  in_saattut((pia, tom) => {
+    tina = hire("tina", :technician)
+    draft = upload_body(tom, hill_sheet())
+    expect tina.delete(draft).status() == 403
+    expect pia.delete(draft.replace("/a/", "/b/")).status() == 404
+    expect pia.delete(draft).status() == 204
+    expect pia.delete(draft).status() == 404
+
+    sheet = upload_body(tom, hill_sheet())
+    for action in ["approve", "cancel"] {
+      expect pia.post("{sheet}/{action}", "").status() == 200
+      for member in [tom, pia] { expect is_conflict(member.delete(sheet), "already_approved") }
+      expect tina.delete(sheet).status() == 403
+    }
+  })
+}
+
+test "of an approval and a removal that arrive together, only one goes ahead" with scenarios {
+  in_saattut((pia, tom) => {
+    sheet = upload_body(tom, hill_sheet())
+    statuses = simulate(only: [], () => tasks.map_index(2, i => {
+      if i == 0 { pia.post("{sheet}/approve", "").status() } else { tom.delete(sheet).status() }
+    }))
+
+    expect statuses == if tom.get(sheet).status() == 200 { [200, 409] } else { [404, 204] }
   })
 }
 
@@ -479,6 +515,7 @@ fn set_up_staff(name: Str) -> Customer {
   expect planner.post("{sheet}/approve", "").status() == 200
   expect report(technician, sheet, [1, 2]).status() == 200
   expect planner.post("{upload(technician, cutover(), name)}/cancel", "").status() == 200
+  expect technician.delete(upload(technician, cutover(), name)).status() == 204
   Customer {
     people: [log_in("root"), planner, technician, visitor],
     refused: [

@@ -12,13 +12,14 @@ import ./sheet { Status }
 import ./steps { Action, Check, Step }
 import ./wiring { Wire }
 
-// Reports, approvals and cancellations go to the sheet in hand, which `take_up` changes. `resend`
-// reports every number in a range, whether or not it's still to do.
+// Reports, approvals, cancellations and removals go to the sheet in hand, which `take_up` changes.
+// `resend` reports every number in a range, whether or not it's still to do.
 pub type Move =
   | work(Event)
   | lay_cable(Small, Small, Small, Small)
   | take_up(Small)
   | approve
+  | remove
   | resend(Small, Small)
   | restart
 
@@ -109,6 +110,7 @@ fn Season.make(edit self, move: Move) {
     :lay_cable(name, from, to, pairs) => @lay_cable(run_for(name, from, to, pairs))
     :take_up(n) => if @papers.size > 0 { @in_hand = n % @papers.size }
     :approve => if @papers.size > 0 { @approve(@in_hand) }
+    :remove => @remove()
     :resend(from, more) => @report(List.filled_by(more + 1, i => from + i))
     :restart => {
       kill()
@@ -179,6 +181,16 @@ fn Season.cancel(edit self) {
 
   @papers[@in_hand].is_canceled = true
   @expect_shown(reply, @papers[@in_hand])
+}
+
+fn Season.remove(edit self) {
+  paper = @papers.get(@in_hand) else return
+  reply = @technician.delete(paper.path)
+  if paper.is_approved { return expect_refusal(reply, "already_approved") }
+
+  expect reply.status() == 204 and @technician.get(paper.path).status() == 404
+  _ = @papers.remove(@in_hand)
+  @in_hand = 0
 }
 
 fn Season.report_fault(edit self, pair: Pair) {

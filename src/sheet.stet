@@ -38,7 +38,9 @@ pub type Sheet {
   pub readonly approved: Stamp? = none,
   pub readonly canceled: Stamp? = none,
   pub readonly commits: List<Commit> = [],
-  pub readonly remaining: List<Step>,
+  // The store copies a sheet to check the rules, and a full server has no room to copy its steps.
+  // They're frozen so that it can still remove a draft.
+  pub readonly remaining: Frozen<List<Step>>,
 }
   claim @commits.is_empty() or @approved is not none
   claim @approved?.member_id != @uploaded.member_id
@@ -58,7 +60,7 @@ pub fn Sheet.new(title: Title, uploaded: Stamp, steps: [Step]) -> Sheet {
   require steps.size <= max_steps, every i, step in steps { step.number == i + 1 }
   claim result.remaining == steps and result.commits.is_empty()
 
-  Sheet { title, uploaded, remaining: copy steps }
+  Sheet { title, uploaded, remaining: Frozen.of(copy steps) }
 }
 
 // A sheet that's canceled before its approval is still a draft.
@@ -157,7 +159,7 @@ pub fn Sheet.commit(edit self, edit network: Network, numbers: Set<Int>, reporte
   proof a_report_keeps_the_plan(network, @remaining, numbers, rewired)
   proof a_report_moves_steps(@commits, @remaining, numbers, Commit { reported, steps: done })
   network = rewired
-  @remaining = @remaining.filter(step => not numbers.has(step.number))
+  @remaining = Frozen.of(@remaining.filter(step => not numbers.has(step.number)))
   if not done.is_empty() { @commits.push(Commit { reported, steps: done }) }
 }
 

@@ -25,6 +25,7 @@ pub fn add_routes(edit router: http.Router<Text>) {
   router.read("GET /settlements/:settlement/sheets/:id", show)
   router.write("POST /settlements/:settlement/sheets/:id/approve", approve)
   router.write("POST /settlements/:settlement/sheets/:id/cancel", cancel)
+  router.write("DELETE /settlements/:settlement/sheets/:id", remove)
 }
 
 data PlannedStep is Json { action: Action, at: Name, a: Wire, b: Wire }
@@ -165,6 +166,21 @@ fn cancel(planner: Planner, request: Request, settlement: Name, id: Str) -> Resp
   })
 }
 
+fn remove(technician: Technician, request: Request, settlement: Name, id: Str) -> Response {
+  database.write(request, technician.caller, (state, tx) => {
+    claim succeeds == can_remove(old state, settlement, id, tx)
+    claim if succeeds { state.sheets.row((settlement, id)) is none }
+    claim state.sheets.differs_only_at((old state).sheets, (settlement, id))
+
+    tx.allow_when_full()  // This is how room is made.
+    sheet = state.sheet(settlement, id)
+    if sheet.uploaded.member_id != tx.user_id { check_is_planner(tx) }
+    if not sheet.is_draft() { fail refused(:already_approved) }
+    state.sheets.remove((settlement, id))
+    http.empty(204)
+  })
+}
+
 fn stamp(tx: Tx) -> Stamp {
   member = tx.members.get(tx.user_id) else panic("only a member can be signed in")
   Stamp { member_id: tx.user_id, name: member.name, at: tx.now }
@@ -260,6 +276,12 @@ spec fn can_report(state: State, settlement: Text, id: Str, numbers: Set<Int>) -
     and sheet.canceled is none
     and sheet.has_steps(numbers)
     and can_be_done(network, among(sheet.remaining, numbers))
+}
+
+spec fn can_remove(state: State, settlement: Text, id: Str, tx: Tx) -> Bool {
+  sheet = state.sheets.row((settlement, id)) else return false
+  sheet.approved is none
+    and (tx.user_id == sheet.uploaded.member_id or tx.role >= Int(Role.planner))
 }
 
 // Whether the saved network and sheet have changed by just the steps with these numbers.

@@ -86,12 +86,25 @@ pub State is saved_state.Stored {
     )
     proved require kept_planner_edits
 
-    true_author = sheets.all_changes(before.sheets, (_, was, now) => {
-      now is some(sheet) and sheet.uploaded.member_id == (was?.uploaded.member_id else tx.user_id)
+    removed_properly = sheets.all_changes(before.sheets, (_, was, now) => {
+      now is not none
+        or (was is some(sheet)
+          and sheet.approved is none
+          and sheet.commits.is_empty()
+          and (is_planner or sheet.uploaded.member_id == tx.user_id))
     })
 
-    kept_true_author =
-      tx.keeps_rule("a sheet is in the name of whoever uploaded it, and is kept", true_author)
+    kept_removed_properly = tx.keeps_rule(
+      "a sheet is removed only by its author or a planner, and never once it's been approved",
+      removed_properly,
+    )
+    proved require kept_removed_properly
+
+    true_author = sheets.all_changes(before.sheets, (_, was, now) => {
+      now is none or now?.uploaded.member_id == (was?.uploaded.member_id else tx.user_id)
+    })
+
+    kept_true_author = tx.keeps_rule("a sheet is in the name of whoever uploaded it", true_author)
     proved require kept_true_author
 
     // Only a new sheet is tested, since older data may have members who are over a limit.
@@ -121,7 +134,7 @@ pub State is saved_state.Stored {
     proved require kept_approved_properly
 
     planner_cancels = sheets.all_changes(before.sheets, (_, was, now) => {
-      now?.canceled == was?.canceled or (was?.canceled is none and is_planner)
+      now is none or now?.canceled == was?.canceled or (was?.canceled is none and is_planner)
     })
 
     kept_planner_cancels =
@@ -129,7 +142,8 @@ pub State is saved_state.Stored {
     proved require kept_planner_cancels
 
     history_kept = sheets.all_changes(before.sheets, (_, was, now) => {
-      now is some(sheet) and match was {
+      sheet = now else return true
+      match was {
         some(earlier) => follows_from(earlier, sheet, tx.user_id)
         none => sheet.commits.is_empty()
       }
@@ -147,6 +161,7 @@ pub State is saved_state.Stored {
     )
       and sheets.all_changes(before.sheets, ((settlement, _), was, now) => {
         was is none
+          or now is none
           or was?.remaining == now?.remaining
           or (was is some(sheet)
             and sheet.is_under_way()

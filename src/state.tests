@@ -56,14 +56,16 @@ fn upload(edit state: State) {
   state.sheets.put(key, Sheet("Cutover", stamp_of(:technician), cutover()))
 }
 
-test "a sheet is in the name of whoever uploaded it, and is kept" {
+test "a sheet is in the name of whoever uploaded it" {
   var before = State {}
   add_settlement(edit before)
   expect is_allowed(before, :technician, upload)
   expect not is_allowed(before, :planner, upload)
 
   upload(edit before)
-  expect not is_allowed(before, :admin, state => state.sheets.remove(key))
+  expect not is_allowed(before, :admin, state => {
+    state.sheets.put(key, Sheet("Cutover", stamp_of(:admin), cutover()))
+  })
 }
 
 // Approves the sheet for the village as it first was, whatever the State's network is like.
@@ -129,7 +131,7 @@ test "no upload takes a member's drafts over a limit" (history: History, is_larg
     == (drafts.size + 1 <= 100 and drafts.sum() + size <= 60_000)
 }
 
-test "the drafts of someone who's over a limit can still be approved or canceled" {
+test "the drafts of someone who's over a limit can still be approved, canceled or removed" {
   var before = State {}
   add_settlement(edit before)
   upload(edit before)
@@ -139,6 +141,7 @@ test "the drafts of someone who's over a limit can still be approved or canceled
   }
 
   expect is_allowed(before, :planner, approve) and is_allowed(before, :planner, cancel)
+  expect is_allowed(before, :technician, state => state.sheets.remove(key))
   expect not is_allowed(before, :technician, state => {
     state.sheets.put(("saattut", "2"), filler(:technician, 1))
   })
@@ -184,6 +187,20 @@ test "only a planner cancels a sheet, and that's final" {
 
   cancel(edit before)
   expect not is_allowed(before, :admin, upload)  // This would reopen it.
+}
+
+test "a sheet is removed only by its author or a planner, and never once it's been approved" {
+  var before = State {}
+  add_settlement(edit before)
+  (author, remover) = (each(Role.technician, :admin), each(Role.technician, :planner, :admin))
+  before.sheets.put(key, Sheet("Cutover", stamp_of(author), cutover()))
+  is_approved = each(false, true)
+  if is_approved { approve(edit before) }
+  if is_approved and each(false, true) { report(edit before, true, true) }
+  if each(false, true) { cancel(edit before) }
+
+  expect is_allowed(before, remover, state => state.sheets.remove(key))
+    == (not is_approved and (remover == author or remover != :technician))
 }
 
 // Replaces the sheet with one that has these steps and has had these reports, and leaves the

@@ -100,7 +100,7 @@ fn Summer.compare(self) {
     .map(join => Splice { at: join.at, a: join.a, b: join.b }))
 
   open = @sheet else return
-  expect open.remaining == @to_do
+  expect open.remaining.value == @to_do
   if @is_canceled {
     expect open.status(@network) == :canceled
     return

@@ -1,5 +1,5 @@
 #!/usr/bin/env python3
-"""Fills the built server's memory with sheets, and then reports work and a fault elsewhere."""
+"""Fills the built server's memory with sheets, reports work and a fault, and then makes room."""
 from client import call, hire, hire_staff, log_in, send, start
 
 LINES, CREW = 200, 20
@@ -55,25 +55,34 @@ try:
     pia, tom = hire_staff()
     root = log_in("root")
     crew = [hire(root, f"filler{n}", "technician") for n in range(CREW)]
-    saattut = "/settlements/saattut"
+    saattut, other = "/settlements/saattut", "/settlements/other/sheets"
     call(pia, "POST", "/settlements", 201, records)
     call(pia, "POST", "/settlements", 201, {"name": "other", "exchange": "ex"})
     uploaded = call(tom, "POST", f"{saattut}/sheets", 201, {"title": "Cutover", "steps": cutover})
     sheet = f"{saattut}/sheets/{uploaded['id']}"
     call(pia, "POST", f"{sheet}/approve", 200)
+    draft = call(tom, "POST", other, 201, junk(20_000))
 
-    fill(crew, "/settlements/other/sheets")
+    fill(crew, other)
     assert len(crew) < CREW, "one technician filled the server"
     opened = call(tom, "POST", f"{sheet}/commits", 200, {"steps": [1]})
     assert [line["subscriber"] for line in opened["outages"]] == ["house1"]
 
-    fill(crew, "/settlements/other/sheets")
+    fill(crew, other)
     finished = call(tom, "POST", f"{sheet}/commits", 200, {"steps": list(range(1, 4 * LINES + 1))})
     assert finished["status"] == "finished" and finished["outages"] == []
 
-    fill(crew, "/settlements/other/sheets")
+    fill(crew, other)
     call(tom, "PUT", f"{saattut}/faults/new/2", 204)
     outages = call(tom, "GET", f"{saattut}/outages", 200)["outages"]
     assert [line["subscriber"] for line in outages] == ["house2"]
+
+    # One member removes their own draft, and then a planner removes the rest.
+    fill(crew, other)
+    call(tom, "DELETE", f"{other}/{draft['id']}", 204)
+    while page := call(pia, "GET", other, 200)["sheets"]:
+        for heading in page:
+            call(pia, "DELETE", f"{other}/{heading['id']}", 204)
+    call(tom, "POST", other, 201, junk(1_000))
 finally:
     server.kill()
