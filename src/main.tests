@@ -3,7 +3,7 @@ import json
 import tasks
 import server/access_test { Customer }
 import server/request_search
-import server/scenarios { Reply, TestClient, anonymous, as_user, kill, start, wait }
+import server/scenarios { Reply, TestClient, anonymous, as_user, kill, move_clock, start, wait }
 import ./plans { Layout, Plan }
 import ./season { Moves }
 import ./steps { Step }
@@ -301,9 +301,10 @@ test "a sheet that's canceled halfway makes way for one that starts from there" 
     undo = upload(tom, numbered([(:join, "ex", :port(1), :pair("old", 1))]))
     expect pia.post("{undo}/approve", "").text_at("error") == "another_under_way"
     expect pia.post("{sheet}/cancel", "").text_at("canceled.by") == "pia"
-    expect report(tom, sheet, [2]).text_at("error") == "canceled" and names_out(tom) == ["ane"]
+    expect names_out(tom) == ["ane"]
 
     expect pia.post("{undo}/approve", "").status() == 200
+    expect report(tom, sheet, [2]).text_at("error") == "canceled" and names_out(tom) == ["ane"]
     expect report(tom, undo, [1]).text_at("status") == "finished" and names_out(tom) == []
   })
 }
@@ -349,7 +350,7 @@ test "a report, a fault and a cancellation that arrive together lose nothing" wi
       else => pia.post("{sheet}/cancel", "").status()
     }))
 
-    expect statuses == [if names_out(tom) == ["ane"] { 200 } else { 409 }, 204, 200]
+    expect statuses == [200, 204, 200] and names_out(tom) == ["ane"]
     expect tom.get(sheet).text_at("status") == "canceled"
     expect tom.get("/settlements/a").int_at("faulty_pairs.size") == 2
     expect_records_agree(tom, sheet)
@@ -479,6 +480,118 @@ test "of an approval and a removal that arrive together, only one goes ahead" wi
     }))
 
     expect statuses == if tom.get(sheet).status() == 200 { [200, 409] } else { [404, 204] }
+  })
+}
+
+fn approve(planner: TestClient, sheet: Str) {
+  expect planner.post("{sheet}/approve", "").status() == 200
+}
+
+fn cancel(planner: TestClient, sheet: Str) {
+  expect planner.post("{sheet}/cancel", "").status() == 200
+}
+
+// Returns the path of a hill sheet that's been approved, and then canceled.
+fn call_off_hill_sheet(pia: TestClient, tom: TestClient) -> Text {
+  sheet = upload_body(tom, hill_sheet())
+  approve(pia, sheet)
+  cancel(pia, sheet)
+  sheet
+}
+
+test "work that's reported after a cancellation is recorded" with scenarios {
+  in_saattut((pia, tom) => {
+    sheet = call_off_hill_sheet(pia, tom)
+    expect is_conflict(report(tom, sheet, [2]), "out_of_order")
+
+    partial = report(tom, sheet, [1, 2])
+    expect partial.status() == 200 and partial.text_at("status") == "canceled"
+    expect json.decode<List<Step>>(partial.json_at("remaining")).map(step => step.number) == [3, 4]
+    expect names_out(tom) == ["ane"] and partial.text_at("outages.0.condition") == "dead_end"
+    expect partial.json_at("outages.0.ends") == `{"at":"hill","wire":{"pair":["new",2]}}`
+
+    // The second is a repeat.
+    for _ in 0..2 {
+      last = report(tom, sheet, [3, 4])
+      expect last.text_at("status") == "canceled" and last.int_at("remaining.size") == 0
+      expect last.int_at("commits.size") == 2 and names_out(tom) == []
+    }
+  })
+}
+
+test "a late report counts in the check of a sheet that's been uploaded since" with scenarios {
+  in_saattut((pia, tom) => {
+    first = call_off_hill_sheet(pia, tom)
+    second = upload_body(tom, hill_sheet())
+    expect report(tom, first, [1]).status() == 200
+    expect tom.get(second).json_at("check.conflicts") == `[{"step":1,"reason":"not_joined"}]`
+    expect is_conflict(pia.post("{second}/approve", ""), "check_failed")
+  })
+}
+
+test "a later approval ends a canceled sheet's reports for good, whatever the clock says"
+    with scenarios {
+  in_saattut((pia, tom) => {
+    first = call_off_hill_sheet(pia, tom)
+    move_clock(each(0s, -30s, -1h))
+    second = upload_body(tom, hill_sheet())
+    approve(pia, second)
+    expect is_conflict(report(tom, first, [1]), "canceled")
+
+    cancel(pia, second)
+    kill()
+    start([])
+    expect is_conflict(report(tom, first, [1]), "canceled") and names_out(tom) == []
+    expect report(tom, second, [1]).status() == 200 and names_out(tom) == ["ane"]
+  })
+}
+
+test "only an approval in the same settlement ends them, even of a sheet that's older"
+    with scenarios {
+  in_saattut((pia, tom) => {
+    older = upload_body(tom, hill_sheet())
+    sheet = call_off_hill_sheet(pia, tom)
+    expect pia.post("/settlements", records_for("c")).status() == 201
+    approve(pia, upload(tom, cutover(), "c"))
+    expect report(tom, sheet, [5]).text_at("error") == "no_such_step"
+
+    approve(pia, older)
+    expect report(tom, older, [1, 2, 3, 4]).text_at("status") == "finished"
+    expect is_conflict(report(tom, sheet, [5]), "canceled")
+  })
+}
+
+test "a canceled draft takes no reports" with scenarios {
+  in_saattut((pia, tom) => {
+    sheet = upload_body(tom, hill_sheet())
+    cancel(pia, sheet)
+    expect is_conflict(report(tom, sheet, [1]), "canceled") and names_out(tom) == []
+  })
+}
+
+test "a canceled sheet doesn't hold up a subscriber's removal" with scenarios {
+  in_saattut((pia, tom) => {
+    sheet = call_off_hill_sheet(pia, tom)
+    expect report(tom, sheet, [1]).status() == 200
+    expect pia.delete("/settlements/a/subscribers/ane").status() == 204
+    expect is_conflict(report(tom, sheet, [3, 4]), "out_of_order")
+    expect report(tom, sheet, [3]).status() == 200
+  })
+}
+
+test "of a late report and an approval that arrive together, only one goes ahead" with scenarios {
+  in_saattut((pia, tom) => {
+    first = call_off_hill_sheet(pia, tom)
+    second = upload_body(tom, hill_sheet())
+    replies = simulate(only: [], () => tasks.map_index(2, i => {
+      if i == 0 { report(tom, first, [1]) } else { pia.post("{second}/approve", "") }
+    }))
+
+    if names_out(tom) == ["ane"] {
+      expect replies[0].status() == 200 and is_conflict(replies[1], "check_failed")
+    } else {
+      expect is_conflict(replies[0], "canceled") and replies[1].status() == 200
+    }
   })
 }
 
