@@ -4,8 +4,8 @@ import tasks
 import server/access_test { Customer }
 import server/request_search
 import server/scenarios { Reply, TestClient, anonymous, as_user, kill, move_clock, start, wait }
-import ./plans { Layout, Plan }
-import ./season { Moves }
+import ./plans { Layout, Plan, on_old_cables }
+import ./season { Moves, Rounds }
 import ./steps { Step }
 import ./village { cutover, numbered }
 
@@ -599,6 +599,14 @@ test "the server agrees with the model all summer" (layout: Layout, first: Plan,
     with scenarios {
   with_server(
     () => season.play(hire("pia", :planner), hire("tom", :technician), layout, first, moves)
+  )
+}
+
+test "the server agrees with the model on late reports" (layout: Layout, rounds: Rounds)
+    with scenarios {
+  moves = season.moves_for(rounds)
+  with_server(
+    () => season.play(hire("pia", :planner), hire("tom", :technician), layout, on_old_cables, moves)
   )
 }
 

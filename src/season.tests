@@ -6,7 +6,8 @@ import ./lines { Line }
 import ./model { Home, Model, Run, Splice }
 import ./names { Name, Pair }
 import ./plans {
-  Event, Layout, Plan, Small, home_for, house_for, on_old_cables, pair_for, run_for, with_bits,
+  Choice, Event, Layout, Plan, Small, home_for, house_for, on_old_cables, pair_for, run_for,
+  with_bits,
 }
 import ./sheet { Status }
 import ./steps { Action, Check, Step }
@@ -24,6 +25,26 @@ pub type Move =
   | restart
 
 pub type Moves = List<Move> where it.size <= 24
+
+// A sheet that's partly done and usually canceled, and then two reports on any of the sheets so
+// far. `Moves` seldom has several of those.
+pub data Round { steps_done: Small, fate: Small, late: [(Small, Small); 2] }
+pub type Rounds = List<Round> where 1 <= it.size <= 4
+
+// Each round's plan passes, and moves the lines to other pairs of the new cables.
+pub fn moves_for(rounds: Rounds) -> List<Move> {
+  var moves = List<Move>()
+  for shift, round in rounds {
+    plan = Plan { choices: [Choice { uses_new: true, shift }; 3], slip: none }
+    moves.extend([:work(:plan(plan)), :work(:report_next(round.steps_done))])
+    moves.push(if round.fate < 9 { :work(:cancel) } else { :work(:finish) })
+    for (sheet, more) in round.late {
+      moves.extend([:take_up(sheet), :work(:report_next(more % 3 + 1))])
+    }
+  }
+
+  moves
+}
 
 data Records is Json {
   name: Text,
@@ -53,6 +74,7 @@ data Paper {
   commits: List<List<Step>> = [],
   is_approved: Bool = false,
   is_canceled: Bool = false,
+  has_later_approval: Bool = false,
 }
 
 fn Paper.is_under_way(self) -> Bool { @is_approved and not @is_canceled and @to_do.size > 0 }
@@ -148,6 +170,7 @@ fn Season.approve(edit self, at: Int) {
     return expect_refusal(reply, "another_under_way")
   }
 
+  for edit paper in @papers { paper.has_later_approval = paper.is_approved }
   @papers[at].is_approved = true
   @in_hand = at
   @expect_shown(reply, @papers[at])
@@ -157,7 +180,10 @@ fn Season.report(edit self, numbers: List<Int>) {
   var paper = @papers.get(@in_hand) else return, outcome = copy @model
   if numbers.is_empty() { return }
   reply = @technician.post("{paper.path}/commits", json.object().put("steps", numbers).finish())
-  if paper.is_canceled { return expect_refusal(reply, "canceled") }
+  if paper.is_canceled and (paper.has_later_approval or not paper.is_approved) {
+    return expect_refusal(reply, "canceled")
+  }
+
   if not paper.is_approved { return expect_refusal(reply, "not_approved") }
   if numbers.any(n => n < 1 or n > paper.step_count) {
     return expect_refusal(reply, "no_such_step")

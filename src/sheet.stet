@@ -124,7 +124,6 @@ pub fn Sheet.commit(edit self, edit network: Network, numbers: Set<Int>, reporte
   spec finished = among(old @remaining, numbers)
   claim succeeds
     == ((old @approved) is not none
-      and (old @canceled) is none
       and (old self).has_steps(numbers)
       and can_be_done(old network, finished))
   claim if succeeds {

@@ -41,11 +41,6 @@ fn Summer.propose(edit self, plan: Plan) {
 fn Summer.report(edit self, done: [Step]) {
   var open = copy @sheet else return, outcome = copy @model
   numbers = Set.of(done.map(step => step.number))
-  if @is_canceled {
-    expect open.commit(edit @network, numbers, by("tom")) fails :canceled
-    return
-  }
-
   if not outcome.perform(done).is_empty() {
     expect open.commit(edit @network, numbers, by("tom")) fails :out_of_order(_)
     return
