@@ -4,7 +4,6 @@
 - **Is a line over a known faulty pair "broken"?** Here it is, and so is a crossed line. A subscriber is on the outage list unless their own port reaches their own house over sound pairs, and each entry says why.
 - **May a sheet be approved while someone whom it doesn't touch is already out?** The spec says "every subscriber", so it may not. The sheet has to mend that line too, or a planner has to remove the subscriber.
 - **What if a fault is found after approval?** The sheet then shows as `suspended`, and not `approved`, for as long as finishing it would leave someone out. Steps that are reported done are still recorded, since the technician may have been out of reach and the record has to match the cabinets.
-- **Should work that's reported after a cancellation be recorded?** It isn't, so if a planner cancels while the technician is out of reach, the records miss what he did until a new sheet with those steps is approved. The alternative is to accept a late report for as long as no other sheet has been approved.
 - **Should one sheet be able to move a subscriber's drop wire to another cabinet?** Under the same name it takes two: one to disconnect the house after they're removed, and one to join it after they're added again. In between they aren't on the outage list. The alternative is a new kind of step.
 - **May a removed subscriber's name go to someone else?** Nothing stops that, but a name stands for a house. So a newcomer with the same name, cabinet and port takes over any joins that were left, and shows as working. The alternative is to refuse the name until its house is disconnected, and then a removal couldn't be undone.
 - **Who can dismiss an admin?** Nobody, even if the role was given by mistake, and no route changes a password. The alternative is a higher role for the admin whom the operator names at startup.
@@ -21,6 +20,7 @@
 9. No two subscribers have the same port.
 10. No upload takes a member's drafts over 100, or over 60,000 steps in all, even when uploads arrive together.
 11. A sheet that has ever been approved is never removed, and nor is any of its commits.
+12. A report on one sheet never changes the wiring once a later sheet has been approved in that settlement.
 
 ## Other rules
 - The two wires of a pair are handled together, so a split pair can't be recorded or found.
@@ -35,7 +35,8 @@
 - Someone who's over a limit on drafts in older data keeps them all, and is refused uploads until there's room.
 - A technician who asks to remove someone else's sheet gets 403, whether or not it's a draft. So does an author who's now a visitor.
 - A sheet is under way from its approval until it's finished or canceled, even while it's suspended.
-- Canceling keeps what's been committed, and ends all reports. Work that wasn't reported by then needs a new sheet.
+- Canceling keeps what's been committed. A canceled sheet isn't under way, so it holds up neither an approval nor a subscriber's removal. A late report that joins the house of someone who's been removed gets 409 `out_of_order`.
+- In data from before approvals were noted in order, their times say which was last. If the latest are tied, none of those sheets takes late reports. A sheet that's under way is always the last.
 - A settlement can't be entered with a join to a house that has no subscriber, though its records may come to show one after a removal.
 - After a settlement is entered, its joins change only by commits. Settlements and cables are never removed.
 - A subscriber with a new name is out until a sheet joins them up, so adding one suspends a sheet that's under way and doesn't.

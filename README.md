@@ -66,6 +66,8 @@ A sheet is shown with its `status` (`proposed`, `approved`, `suspended`, `finish
 
 A draft is a sheet that has never been approved, whether it's proposed or canceled. A member's drafts, across all settlements, may number 100 and hold 60,000 steps in all. An upload that would go over either limit gets 409 `too_many_drafts`, whatever the member's role. A draft stops counting once it's approved or removed. A sheet that has ever been approved can't be removed, and gets 409 `already_approved`.
 
+A sheet that was approved and then canceled still takes reports, since its technician may have been out of reach. It stays `canceled`, even when no step remains. Once a later sheet has been approved in that settlement, those reports get 409 `canceled` for good, and so do reports on a canceled draft.
+
 A name is up to 32 lower-case letters, digits or hyphens. A settlement may have 10,000 subscribers, on ports 1 to 99,999, and 50,000 pairs, with 4,800 in a cable. A sheet may have 20,000 steps. At that size any change to the settlement or its sheets may take about a second, during which other writes wait.
 
 ## What's proved, and what isn't
@@ -82,13 +84,13 @@ These are proved of every write, by any route, including one that's added later:
 - An approval is saved only by a planner who isn't the author, only once, and only if the sheet passes against the saved network. Only a planner cancels a sheet, adds a settlement, changes its cables or subscribers, or clears a fault.
 - A sheet is removed only by its author or a planner, and never once it has been approved.
 - A sheet's steps never change and its commits are only added to, each under its sender's member id. That the name and the time beside that id are right is only tested.
-- The wiring changes only with a new commit on a sheet that was under way, and by just that commit's steps.
+- The wiring changes only with a new commit on the last sheet to be approved in that settlement, and by just that commit's steps. A sheet is the last from its own approval until the next one there, and never again. For approvals in older data, this takes their times' word for their order.
 - A settlement has one sheet under way at most, and its remaining steps can all be done. This is proved to be true of a new server, and to stay true.
 
 These are proved of what particular routes do with the store:
 - An upload to a settlement that exists is saved with the steps that were sent.
 - A planner's approval is accepted if and only if the sheet is someone else's, is still proposed and passes, and no other is under way.
-- A report is accepted if and only if the sheet is approved and not canceled, has steps with those numbers, and those of them that remain can be done. The saved wiring then changes by just those steps, and just the others remain.
+- A report is accepted if and only if the sheet has been approved, either isn't canceled or is still the last to be approved, has steps with those numbers, and those of them that remain can be done. The saved wiring then changes by just those steps, and just the others remain.
 - The reply to a commit, an approval, a cancellation or a look at a sheet has the saved sheet's commits, remaining steps, status and check, and the saved network's outages. The outage list and a traced line are of the saved network too, and a fault that's reported is saved.
 
 The proofs stop at the library. They take its word that the store saves a change whole or not at all, that a caller is who it says, and that JSON is read and written faithfully. They say nothing of a request that panics or runs out of time or memory.

@@ -115,7 +115,8 @@ pub spec fn Sheet.has_steps(self, numbers: Set<Int>) -> Bool {
 }
 
 // Records the steps with these numbers as done. It doesn't matter whom they cut off, since the work
-// has already happened. A step that's already recorded is ignored, so a report can be sent again.
+// has already happened, and nor does a cancellation. A step that's already recorded is ignored, so
+// a report can be sent again.
 pub fn Sheet.commit(edit self, edit network: Network, numbers: Set<Int>, reported: Stamp) {
   claim if fails {
     identical(self, old self) and identical(network, old network)
@@ -126,6 +127,7 @@ pub fn Sheet.commit(edit self, edit network: Network, numbers: Set<Int>, reporte
     == ((old @approved) is not none
       and (old self).has_steps(numbers)
       and can_be_done(old network, finished))
+  claim @approved == old @approved and @canceled == old @canceled
   claim if succeeds {
     is_outcome(old network, finished, network)
       and @remaining == besides(old @remaining, numbers)
@@ -141,8 +143,10 @@ pub fn Sheet.commit(edit self, edit network: Network, numbers: Set<Int>, reporte
   claim if can_be_done(old network, old @remaining) { can_be_done(network, @remaining) }
   claim if is_safe(old network, old @remaining) { is_safe(network, @remaining) }
 
-  if @canceled is not none { fail Objection.canceled }
-  if @approved is none { fail Objection.not_approved }
+  if @is_draft() {
+    fail if @canceled is none { Objection.not_approved } else { Objection.canceled }
+  }
+
   step_count = @remaining.size + @commits.sum(commit => commit.steps.size)
   proof has_every_number(@commits, @remaining)
   for number in numbers {

@@ -75,15 +75,24 @@ test "work is still recorded while its sheet is suspended" {
   expect outages(network).map(line => (line.subscriber, line.condition)) == [("ane", :faulty_pair)]
 }
 
-test "nothing more can be done with a sheet that's canceled, and a finished one can't be" {
+test "a canceled sheet can't be approved or canceled again, and a finished one can't be canceled" {
   var network = village(), sheet = each(toms_sheet(cutover()), approved_cutover())
   sheet.cancel(by("pia"))
   expect sheet.status(network) == :canceled
   expect sheet.approve(network, by("pia")) fails :canceled
-  expect sheet.report(edit network, [1]) fails :canceled
   expect sheet.cancel(by("pia")) fails :canceled
 
   var finished = approved_cutover()
   finished.report(edit network, [1, 2, 3, 4, 5, 6, 7, 8])
   expect finished.cancel(by("pia")) fails :finished
+}
+
+test "a canceled sheet takes reports only if it was approved, and stays canceled" {
+  var network = village(), draft = toms_sheet(cutover()), sheet = approved_cutover()
+  draft.cancel(by("pia"))
+  expect draft.report(edit network, [1]) fails :canceled
+
+  sheet.cancel(by("pia"))
+  sheet.report(edit network, [1, 2, 3, 4, 5, 6, 7, 8])
+  expect sheet.remaining.is_empty() and sheet.status(network) == :canceled
 }

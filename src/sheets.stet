@@ -9,7 +9,7 @@ import ./lines { Line, is_outage_list, outages }
 import ./names { Name }
 import ./network { Network }
 import ./partial { among, besides }
-import ./saved_rules { has_under_way }
+import ./saved_rules { has_under_way, was_approved_last }
 import ./sheet { Objection, Sheet, Stamp, Status, Title, max_steps }
 import ./state { State, database, max_draft_steps, max_drafts }
 import ./steps { Action, Check, Step, can_be_done, check_steps, is_outcome, is_safe }
@@ -117,7 +117,7 @@ fn approve(planner: Planner, request: Request, settlement: Name, id: Str) -> Res
       fail error.conflict("another sheet is under way here", code: "another_under_way")
     }
 
-    state.sheets.put((settlement, id), sheet)
+    state.update_sheet(settlement, id, sheet)
     http.json_of(200, view(id, sheet, network))
   })
 }
@@ -142,13 +142,17 @@ fn commit(
 
     tx.allow_when_full()  // The work is done already, so the outage list is wrong without it.
     var network = state.network(settlement), sheet = state.sheet(settlement, id)
+    if sheet.canceled is not none and state.last_approved_id(settlement) != id {
+      fail refused(:canceled)
+    }
+
     sheet.commit(edit network, Set.of(report.steps), stamp(tx)) catch objection {
       fail refused(objection)
     }
 
     response = http.json_of(200, view(id, sheet, network))
     state.networks.put(settlement, network)
-    state.sheets.put((settlement, id), sheet)
+    state.update_sheet(settlement, id, sheet)
     response
   })
 }
@@ -161,7 +165,7 @@ fn cancel(planner: Planner, request: Request, settlement: Name, id: Str) -> Resp
     check_is_planner(tx)
     var sheet = state.sheet(settlement, id)
     sheet.cancel(stamp(tx)) catch objection { fail refused(objection) }
-    state.sheets.put((settlement, id), sheet)
+    state.update_sheet(settlement, id, sheet)
     http.json_of(200, view(id, sheet, state.network(settlement)))
   })
 }
@@ -273,7 +277,7 @@ spec fn can_report(state: State, settlement: Text, id: Str, numbers: Set<Int>) -
   network = state.networks.row(settlement) else return false
   sheet = state.sheets.row((settlement, id)) else return false
   sheet.approved is not none
-    and sheet.canceled is none
+    and (sheet.canceled is none or was_approved_last(state, settlement, id))
     and sheet.has_steps(numbers)
     and can_be_done(network, among(sheet.remaining, numbers))
 }

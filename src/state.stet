@@ -6,7 +6,8 @@ import server/store
 import ./access { Role }
 import ./network { Network }
 import ./saved_rules {
-  can_finish, has_one_sheet_at_a_time, each_report_rewires, only_reports_rewire,
+  can_finish, each_approval_is_last, each_report_rewires, has_latest_time, has_one_sheet_at_a_time,
+  only_approvals_change_the_last, only_reports_rewire, was_approved_last,
 }
 import ./sheet { Sheet }
 import ./steps { carry_out, check_steps }
@@ -35,6 +36,8 @@ pub type State {
   pub networks: store.Table<Text, Network> = store.Table(),  // by settlement
   // by settlement and id
   pub sheets: store.Table<(Text, Text), Sheet, store.InMemory, SheetIndexes> = store.Table(),
+  // A sheet's id, by settlement. It's kept because the times of approvals can tie, or go back.
+  pub last_approved: store.Table<Text, Text> = store.Table(),
 }
 
 pub State is store.Tables
@@ -49,6 +52,55 @@ pub fn State.sheet(self, settlement: Str, id: Str) -> Sheet {
   error.found(@sheets.get((settlement, id)))
 }
 
+// Saves a sheet that has just been approved, reported on or canceled.
+pub fn State.update_sheet(edit self, settlement: Str, id: Str, take sheet: Sheet) {
+  was = @sheets.get((settlement, id)) else panic("the sheet was read in this change")
+
+  // One that's under way in older data isn't in `last_approved` yet.
+  if was.approved != sheet.approved or was.is_under_way() { @last_approved.put(settlement, id) }
+  @sheets.put((settlement, id), sheet)
+}
+
+// The id of the one sheet whose reports can change this settlement's wiring.
+pub fn State.last_approved_id(self, settlement: Str) -> Text? {
+  claim every id: Text {
+    if @sheets.row((settlement, id))?.approved is not none {
+      (result == id) == was_approved_last(self, settlement, id)
+    }
+  }
+
+  if @sheet_under_way(settlement) is some(((_, id), _)) { return id }
+  @last_approved.get(settlement) else @last_approved_by_clock(settlement)
+}
+
+// Older data has only the approvals' times to go by. If the latest are tied, this returns none.
+fn State.last_approved_by_clock(self, settlement: Str) -> Text? {
+  claim every id: Text { (result == id) == has_latest_time(self, settlement, id) }
+
+  keys = @sheets.all().under(settlement).reversed().keys()
+  prove every key in keys { key.0 == settlement }
+  prove every id: Text {
+    if @sheets.row((settlement, id)) is not none { keys.has((settlement, id)) }
+  }
+
+  for i, key in keys {
+    invariant every earlier in keys[..i] { not has_latest_time(self, settlement, earlier.1) }
+
+    at = @approval_time(key) else continue
+    if not keys.any(other => other != key and @approval_time(other) is some(time) and time >= at) {
+      return key.1
+    }
+  }
+
+  none
+}
+
+fn State.approval_time(self, key: (Text, Text)) -> Moment? {
+  claim result == @sheets.row(key)?.approved?.at
+
+  try @sheets.read(key, sheet => sheet.approved?.at)
+}
+
 pub fn State.is_within_draft_limits(self, member_id: Str) -> Bool {
   @sheets.count_by(it => it.drafts, member_id) <= max_drafts
     and @sheets.sum_by(it => it.drafts, member_id) <= max_draft_steps
@@ -61,7 +113,7 @@ pub State is saved_state.Stored {
   // A rule with a `proved require` is also proved of every route.
   fn rules(before: State, after: State, edit tx: Tx) {
     // A new table won't compile until it's listed here.
-    State { networks, sheets } = after
+    State { networks, sheets, last_approved } = after
     is_planner = tx.role >= Int(Role.planner)
 
     planner_adds = networks.all_changes(before.networks, (_, was, now) => {
@@ -133,6 +185,19 @@ pub State is saved_state.Stored {
     )
     proved require kept_approved_properly
 
+    approval_noted = sheets.all_changes(before.sheets, ((settlement, id), was, now) => {
+      now?.approved == was?.approved or last_approved.get(settlement) == id
+    })
+      and last_approved.all_changes(before.last_approved, (settlement, _, now) => {
+        now is some(id)
+          and before.sheets.get((settlement, id)) is some(was)
+          and (was.is_under_way() or was.approved != sheets.get((settlement, id))?.approved)
+      })
+
+    kept_approval_noted =
+      tx.keeps_rule("a settlement's last approval is noted, and never goes back", approval_noted)
+    proved require kept_approval_noted
+
     planner_cancels = sheets.all_changes(before.sheets, (_, was, now) => {
       now is none or now?.canceled == was?.canceled or (was?.canceled is none and is_planner)
     })
@@ -159,16 +224,18 @@ pub State is saved_state.Stored {
       before.networks,
       (settlement, _, _) => is_wired_as_reported(before, after, settlement),
     )
-      and sheets.all_changes(before.sheets, ((settlement, _), was, now) => {
+      and sheets.all_changes(before.sheets, ((settlement, id), was, now) => {
         was is none
           or now is none
           or was?.remaining == now?.remaining
-          or (was is some(sheet)
-            and sheet.is_under_way()
+          or (before.last_approved_id(settlement) == id
             and is_wired_as_reported(before, after, settlement))
       })
 
-    tx.guard_rule("wiring changes by just the steps that leave the sheet under way", as_reported)
+    tx.guard_rule(
+      "wiring changes by just the steps that leave the last approved sheet",
+      as_reported,
+    )
 
     // Otherwise a technician could make a join that can't be recorded.
     is_finishable = networks.all_changes(before.networks, (settlement, _, now) => {
@@ -184,6 +251,11 @@ pub State is saved_state.Stored {
       proved require only_reports_rewire(before, after)
       proved require each_report_rewires(before, after)
       proved require if has_one_sheet_at_a_time(before) { has_one_sheet_at_a_time(after) }
+      proved require each_approval_is_last(before, after)
+      proved require if has_one_sheet_at_a_time(before) {
+        only_approvals_change_the_last(before, after)
+      }
+
       proved require if has_one_sheet_at_a_time(before) and can_finish(before) { can_finish(after) }
     }
   }
@@ -204,12 +276,15 @@ pub fn State.sheet_under_way(self, settlement: Str) -> ((Text, Text), Sheet)? {
 
 fn is_wired_as_reported(before: State, after: State, settlement: Str) -> Bool {
   var expected = before.networks.get(settlement) else return true
-  if before.sheet_under_way(settlement) is some((key, sheet)) {
-    still_to_do = after.sheets.get(key)?.remaining else return false
-    left = Set.of(still_to_do)
-    if not Set.of(sheet.remaining).has_all(left) { return false }
-    done = sheet.remaining.filter(step => not left.has(step))
-    if not carry_out(edit expected, done).is_empty() { return false }
+  if before.last_approved_id(settlement) is some(id) {
+    to_do = before.sheets.read((settlement, id), sheet => sheet.remaining) else return false
+    still_to_do = after.sheets.read((settlement, id), sheet => sheet.remaining) else return false
+    if still_to_do != to_do {
+      left = Set.of(still_to_do)
+      if not Set.of(to_do).has_all(left) { return false }
+      done = to_do.filter(step => not left.has(step))
+      if not carry_out(edit expected, done).is_empty() { return false }
+    }
   }
 
   after.networks.get(settlement)?.wiring == expected.wiring

@@ -70,9 +70,9 @@ test "a sheet is in the name of whoever uploaded it" {
 
 // Approves the sheet for the village as it first was, whatever the State's network is like.
 fn approve(edit state: State) {
-  _ = state.sheets.update(key, sheet => sheet.approve(village(), stamp_of(:planner))) catch _ {
-    panic("the cutover suits the village")
-  }
+  var sheet = state.sheets.get(key) else panic("it's been uploaded")
+  sheet.approve(village(), stamp_of(:planner)) catch _ { panic("the cutover suits the village") }
+  state.update_sheet(key.0, key.1, sheet)
 }
 
 test "only a planner approves a sheet, once, and only if it passes" {
@@ -155,11 +155,11 @@ fn report(edit state: State, saves_network: Bool, saves_sheet: Bool) {
     if saves_network { state.networks.put(key.0, network) }
     if saves_sheet { state.sheets.put(key, sheet) }
   } catch _ {
-    panic("the sheet is under way")
+    panic("the sheet is approved")
   }
 }
 
-test "wiring changes by just the steps that leave the sheet under way" {
+test "wiring changes by just the steps that leave the last approved sheet" {
   var before = State {}
   add_settlement(edit before)
   upload(edit before)
@@ -168,9 +168,69 @@ test "wiring changes by just the steps that leave the sheet under way" {
   })
 
   approve(edit before)
+  is_canceled = each(false, true)
+  if is_canceled { cancel(edit before) }
   expect is_allowed(before, :technician, state => report(edit state, true, true))
   expect not is_allowed(before, :technician, state => report(edit state, true, false))
   expect not is_allowed(before, :technician, state => report(edit state, false, true))
+  if not is_canceled { return }
+
+  var later = sheet_after(cutover(), [])
+  if each(false, true) { later.cancel(stamp_of(:planner)) }
+  before.sheets.put((key.0, "2"), Sheet("Cutover", stamp_of(:technician), cutover()))
+  before.update_sheet(key.0, "2", later)
+  expect not is_allowed(before, :technician, state => report(edit state, true, true))
+}
+
+test "a settlement's last approval is noted, and never goes back" {
+  var before = State {}
+  add_settlement(edit before)
+  upload(edit before)
+  expect not is_allowed(
+    before,
+    :planner,
+    state => state.sheets.put(key, sheet_after(cutover(), [])),
+  )
+  expect not is_allowed(before, :planner, state => state.last_approved.put(key.0, key.1))
+
+  approve(edit before)
+  cancel(edit before)
+  expect not is_allowed(before, :admin, state => state.last_approved.remove(key.0))
+  before.last_approved.put(key.0, "2")
+  expect not is_allowed(before, :admin, state => state.last_approved.put(key.0, key.1))
+}
+
+// Data from before `last_approved` was kept. The sheets have the ids "0", "1" and so on, and were
+// approved at these seconds, or never. They're all canceled but for `under_way`.
+fn older_data(approvals: [Int?], under_way: Int? = none) -> State {
+  var state = State {}
+  for i, second in approvals {
+    var sheet = Sheet("Cutover", stamp_of(:technician), cutover())
+    if second is some(at) {
+      sheet.approve(village(), Stamp { ..stamp_of(:planner), at: Moment.from_seconds(at) })
+    }
+
+    if under_way != i { sheet.cancel(stamp_of(:planner)) }
+    state.sheets.insert(("saattut", "{i}"), sheet)
+  }
+
+  state
+}
+
+test "in older data, the last approval is the one with the latest time" {
+  expect older_data([5, 9, none, 7]).last_approved_id("saattut") == "1"
+  expect older_data([5, 5, 9]).last_approved_id("saattut") == "2"
+  expect older_data([5, 9, 9]).last_approved_id("saattut") is none
+  expect older_data([none]).last_approved_id("saattut") is none
+  expect older_data([5]).last_approved_id("saat") is none
+}
+
+test "in older data, a sheet that's under way was approved last, even if the clock went back" {
+  var state = older_data([9, 5], under_way: 1), sheet = state.sheet("saattut", "1")
+  expect state.last_approved_id("saattut") == "1"
+  sheet.cancel(stamp_of(:planner))
+  state.update_sheet("saattut", "1", sheet)
+  expect state.last_approved_id("saattut") == "1"
 }
 
 fn cancel(edit state: State) {

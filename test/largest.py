@@ -90,6 +90,16 @@ try:
     finished = call(tom, "POST", f"{sheet}/commits", 200, {"steps": list(range(1, 20_001))})
     assert finished["status"] == "finished" and finished["outages"] == []
 
+    # A sheet that puts the lines back is canceled, and all of its work is reported afterward.
+    undo = largest_sheet()
+    for step in undo["steps"]:
+        step["action"] = "join" if step["action"] == "disconnect" else "disconnect"
+    sheet = f"{nuuk}/sheets/" + call(tom, "POST", f"{nuuk}/sheets", 201, undo)["id"]
+    call(pia, "POST", f"{sheet}/approve", 200)
+    call(pia, "POST", f"{sheet}/cancel", 200)
+    late = call(tom, "POST", f"{sheet}/commits", 200, {"steps": list(range(1, 20_001))})
+    assert late["status"] == "canceled" and late["remaining"] == [] and late["outages"] == []
+
     server.terminate()
     assert server.wait(20) == 0, "the server didn't stop cleanly"
 finally:
