@@ -63,6 +63,18 @@ test "only an admin gives roles, and one that's taken away ends at once" with sc
   })
 }
 
+test "the admin who's named at startup can dismiss another admin" with scenarios {
+  with_server(() => {
+    (root, eve) = (log_in("root"), hire("eve", :admin))
+    _ = hire("ida", :admin)
+    for name in ["ida", "root", "eve"] { expect give_role(eve, name, :visitor) == 403 }
+
+    expect give_role(root, "eve", :visitor) == 204
+    expect eve.get("/settlements").status() == 403
+    expect give_role(root, "root", :planner) == 403
+  })
+}
+
 test "a settlement needs a planner, and survives a crash" with scenarios {
   with_server(() => {
     records = records_for("saattut")
