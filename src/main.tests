@@ -75,6 +75,46 @@ test "the admin who's named at startup can dismiss another admin" with scenarios
   })
 }
 
+// Root and Boss are named at startup, and the others join.
+type Person = root | boss | eve | ida | tom
+data RoleChange { by: Person, of: Person, role: Role }
+type RoleChanges = List<RoleChange> where it.size <= 12
+
+fn Person.is_named_at_startup(self) -> Bool { self is :root | :boss }
+
+test "whatever roles have been given, just the right people can change them" (changes: RoleChanges)
+    with scenarios {
+  with_server(() => {
+    kill()
+    start(["ADMIN_NAME=boss", "ADMIN_PASSWORD=boss password"])
+    clients = [
+      log_in("root"),
+      log_in("boss"),
+      hire("eve", :admin),
+      hire("ida", :admin),
+      sign_up("tom"),
+    ]
+    var roles: List<Role> = [:admin, :admin, :admin, :admin, :visitor]
+
+    // At the end, Root takes back every role that the route has given.
+    dismissals = Person.all.map(person => RoleChange { by: :root, of: person, role: :visitor })
+    for change in changes + dismissals {
+      (by, of) = (Int(change.by), Int(change.of))
+      is_allowed = if change.by.is_named_at_startup() {
+        not change.of.is_named_at_startup()
+      } else {
+        roles[by] == :admin and roles[of] != :admin
+      }
+
+      expect give_role(clients[by], change.of.name, change.role)
+        == if is_allowed { 204 } else { 403 }
+      if is_allowed { roles[of] = change.role }
+      expect clients[of].get("/settlements").status()
+        == if roles[of] == :visitor { 403 } else { 200 }
+    }
+  })
+}
+
 test "a settlement needs a planner, and survives a crash" with scenarios {
   with_server(() => {
     records = records_for("saattut")
