@@ -6,7 +6,6 @@
 - **What if a fault is found after approval?** The sheet then shows as `suspended`, and not `approved`, for as long as finishing it would leave someone out. Steps that are reported done are still recorded, since the technician may have been out of reach and the record has to match the cabinets.
 - **Should one sheet be able to move a subscriber's drop wire to another cabinet?** Under the same name it takes two: one to disconnect the house after they're removed, and one to join it after they're added again. In between they aren't on the outage list. The alternative is a new kind of step.
 - **May a removed subscriber's name go to someone else?** Nothing stops that, but a name stands for a house. So a newcomer with the same name, cabinet and port takes over any joins that were left, and shows as working. The alternative is to refuse the name until its house is disconnected, and then a removal couldn't be undone.
-- **Who can dismiss an admin?** Nobody, even if the role was given by mistake, and no route changes a password. The alternative is a higher role for the admin whom the operator names at startup.
 
 ## Rules that must always hold
 1. No wire end is ever joined to two others.
@@ -43,4 +42,4 @@
 - A subscriber who's removed keeps their joins until a sheet disconnects them. They can't be removed while the sheet under way has yet to join their house.
 - While a removed subscriber's house is still joined, their name can be added again only at that cabinet, and it then stands for the same house, with the same joins.
 - When the server's memory or disk is full, uploads get 507, but reports of steps and of faults, and the removal of a draft, may use the store's reserve.
-- An admin can't change their own role, or another admin's.
+- Two admins who were both named at startup can't change each other's role. The reply to a login gives such an admin's `role` as 4, and any other admin's as 3.

@@ -44,7 +44,13 @@ After the first of these reports, steps 3 and 4 remain and Ane's line has a dead
 
 ## Routes
 
-Anyone may `POST /join`, `/login` and `/logout`, but sees nothing until an admin gives them a role by `PUT /members/NAME/role`. The roles are `visitor`, `technician`, `planner` and `admin`, and each includes those before it. Below, `S` is `/settlements/NAME`.
+Anyone may `POST /join`, `/login` and `/logout`, but sees nothing until an admin gives them a role by `PUT /members/NAME/role`. The roles are `visitor`, `technician`, `planner` and `admin`, and each includes those before it.
+
+An admin who's named by `ADMIN_NAME` at startup may also change the role of any admin who was given it by that route. Other admins can't change an admin's role, nobody can change their own, and the route can't give anyone this extra power. A change applies from the member's next request.
+
+In data from an earlier version, the first admin is an ordinary one. Start the server with a new `ADMIN_NAME`, which no member has, to get one with this power. The new one can change the first one's role too.
+
+Below, `S` is `/settlements/NAME`.
 
 | Route | Role | What it does |
 |-|-|-|

@@ -7,6 +7,10 @@ import server/verbs
 // Each role includes those above it. The store keeps a role's position, so don't reorder them.
 pub type Role = visitor | technician | planner | admin
 
+// The role of an admin whom the operator names at startup, who outranks other admins. It isn't a
+// case of Role, so that no request can ask for it.
+pub const startup_admin_role = Int(Role.admin) + 1
+
 // A handler that takes one of these runs only for a caller who has at least that role.
 pub type Technician = verbs.HasRole<Text, 1>
 pub type Planner = verbs.HasRole<Text, 2>

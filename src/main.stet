@@ -9,7 +9,7 @@ import server/config
 import server/http
 import server/members
 import server/saved_state
-import ./access { Role }
+import ./access { Role, startup_admin_role }
 import ./accounts
 import ./settlements
 import ./sheets
@@ -40,7 +40,7 @@ fn main() {
   // Check the settings first, since opening the data may upgrade it, and that can't be undone.
   http_config.validate(host)
   with saved_state.Store = database.open() {
-    members.add_admin_from_env("ADMIN_NAME", "ADMIN_PASSWORD", database, Int(Role.admin))
+    members.add_admin_from_env("ADMIN_NAME", "ADMIN_PASSWORD", database, startup_admin_role)
     cores.each(config.core_count(port), _ => {
       http.serve(
         host,

@@ -72,6 +72,7 @@ test "the admin who's named at startup can dismiss another admin" with scenarios
     expect give_role(root, "eve", :visitor) == 204
     expect eve.get("/settlements").status() == 403
     expect give_role(root, "root", :planner) == 403
+    expect root.put("/members/ida/role", `{"role":4}`).status() == 400
   })
 }
 
