@@ -1,11 +1,7 @@
 # Notes
 
 ## Open questions
-- **Is a line over a known faulty pair "broken"?** Here it is, and so is a crossed line. A subscriber is on the outage list unless their own port reaches their own house over sound pairs, and each entry says why.
-- **May a sheet be approved while someone whom it doesn't touch is already out?** The spec says "every subscriber", so it may not. The sheet has to mend that line too, or a planner has to remove the subscriber.
-- **What if a fault is found after approval?** The sheet then shows as `suspended`, and not `approved`, for as long as finishing it would leave someone out. Steps that are reported done are still recorded, since the technician may have been out of reach and the record has to match the cabinets.
-- **Should one sheet be able to move a subscriber's drop wire to another cabinet?** Under the same name it takes two: one to disconnect the house after they're removed, and one to join it after they're added again. In between they aren't on the outage list. The alternative is a new kind of step.
-- **May a removed subscriber's name go to someone else?** Nothing stops that, but a name stands for a house. So a newcomer with the same name, cabinet and port takes over any joins that were left, and shows as working. The alternative is to refuse the name until its house is disconnected, and then a removal couldn't be undone.
+- **Should a member's idempotency keys be limited more tightly?** The library keeps up to 100,000 for each member, in memory, for a day. With `STET_MEMORY=128M`, about 50,000 small writes under new keys fill the server until they expire, and the limits on drafts don't count them. The alternative is a lower `max_idempotency_keys_per_caller`.
 
 ## Rules that must always hold
 1. No wire end is ever joined to two others.
@@ -22,6 +18,11 @@
 12. A report on one sheet never changes the wiring once a later sheet has been approved in that settlement.
 
 ## Other rules
+- A crossed line is an outage, and so is one over a known faulty pair. A subscriber is on the list unless their own port reaches their own house over sound pairs, and each entry says why.
+- Anyone whom a sheet would leave out blocks its approval, even if it doesn't touch their line. The sheet has to mend that line too, or a planner has to remove the subscriber.
+- After a later fault, an approved sheet shows as `suspended` for as long as finishing it would leave someone out. Steps that are reported done are still recorded.
+- Moving a drop wire to another cabinet under the same name takes two sheets: one to disconnect the house after the subscriber is removed, and one to join it after they're added again. In between they aren't on the outage list.
+- A name stands for a house, and may be used again. A newcomer with a removed subscriber's name, cabinet and port takes over any joins that were left.
 - The two wires of a pair are handled together, so a split pair can't be recorded or found.
 - A line is traced from its port. So if Ane's port reaches Bo's house while Bo's port reaches nothing, hers is `crossed` and his is a `dead_end`.
 - A cabinet exists by being named, and the exchange counts as one. A cable runs between two different cabinets, and a wire can only be joined where it ends.
@@ -40,6 +41,6 @@
 - After a settlement is entered, its joins change only by commits. Settlements and cables are never removed.
 - A subscriber with a new name is out until a sheet joins them up, so adding one suspends a sheet that's under way and doesn't.
 - A subscriber who's removed keeps their joins until a sheet disconnects them. They can't be removed while the sheet under way has yet to join their house.
-- While a removed subscriber's house is still joined, their name can be added again only at that cabinet, and it then stands for the same house, with the same joins.
+- While a removed subscriber's house is still joined, their name can be added again only at that cabinet.
 - When the server's memory or disk is full, uploads get 507, but reports of steps and of faults, and the removal of a draft, may use the store's reserve.
 - Two admins who were both named at startup can't change each other's role. The reply to a login gives such an admin's `role` as 4, and any other admin's as 3.

@@ -94,13 +94,16 @@ These are proved of every write, by any route, including one that's added later:
 - A settlement has one sheet under way at most, and its remaining steps can all be done. This is proved to be true of a new server, and to stay true.
 
 These are proved of what particular routes do with the store:
-- An upload to a settlement that exists is saved with the steps that were sent.
+- An upload to a settlement that exists is saved with the steps that were sent, unless the check on drafts refuses it.
+- A removal is accepted if and only if the sheet has never been approved, and the caller is its author or a planner. That sheet is then gone, and the others are left alone.
 - A planner's approval is accepted if and only if the sheet is someone else's, is still proposed and passes, and no other is under way.
 - A report is accepted if and only if the sheet has been approved, either isn't canceled or is still the last to be approved, has steps with those numbers, and those of them that remain can be done. The saved wiring then changes by just those steps, and just the others remain.
 - The reply to a commit, an approval, a cancellation or a look at a sheet has the saved sheet's commits, remaining steps, status and check, and the saved network's outages. The outage list and a traced line are of the saved network too, and a fault that's reported is saved.
 
 The proofs stop at the library. They take its word that the store saves a change whole or not at all, that a caller is who it says, and that JSON is read and written faithfully. They say nothing of a request that panics or runs out of time or memory.
 
-The rules on every write are also checked at run time, which saves nothing if one is broken. That two of those checks, on the wiring and on finishing a sheet, never refuse good work is only tested. No rule says that it takes a technician to upload a sheet, or to report steps or a fault. Each route asks for that role, which is only tested.
+The limits on a member's drafts are checked on every write that adds a sheet, and no route can skip that check. It takes its totals from an index in the store. That those are the right totals is only tested.
 
-The rest is only tested too. Generated summers of plans, reports, cancellations, faults and subscribers who come and go are played on generated networks, both on the functions and through the routes, and compared with a plain model. They check which steps are named as conflicts, the outages shown beside conflicts, the order of the outage list, the reply to an upload, the list of sheets, the error codes, and entering, editing and showing a settlement's records through the routes. Other tests cover the reason given for a conflict, the JSON, who may use each route, crashes, disk faults, simultaneous writes, a full memory and the largest settlement.
+The rules on every write are also checked at run time, which saves nothing if one is broken. That two of those checks, on the wiring and on finishing a sheet, never refuse good work is only tested. No rule says that it takes a technician to upload a sheet, or to report steps or a fault. Each route asks for that role, which is only tested, as is who may change whose role.
+
+The rest is only tested too. Generated summers of plans, reports, cancellations, faults and subscribers who come and go are played on generated networks, both on the functions and through the routes, and compared with a plain model. Those through the routes also remove drafts, and send late reports to earlier sheets. They check which steps are named as conflicts, the outages shown beside conflicts, the order of the outage list, the reply to an upload, the list of sheets, the error codes, and entering, editing and showing a settlement's records through the routes. Other tests cover the reason given for a conflict, the JSON, who may use each route, crashes, disk faults, simultaneous writes, reports and removals with a full memory, and the largest settlement.
