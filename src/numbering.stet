@@ -32,6 +32,7 @@ pub fn has_each_step_once(commits: [Commit], remaining: [Step]) -> Bool {
   steps.extend(remaining)
   var seen = List.filled(steps.size, false)
   for i, step in steps {
+    // No number has come twice so far.
     invariant seen.size == steps.size and steps[..i].all_distinct(earlier => earlier.number)
     invariant steps[..i].all(
       earlier => 1 <= earlier.number <= steps.size and seen[earlier.number - 1]
