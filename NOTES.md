@@ -1,7 +1,7 @@
 # Notes
 
 ## Open questions
-- **Should a member's idempotency keys be limited more tightly?** The library keeps up to 100,000 for each member, in memory, for a day. With `STET_MEMORY=128M`, about 50,000 small writes under new keys fill the server until they expire, and the limits on drafts don't count them. The alternative is a lower `max_idempotency_keys_per_caller`.
+- **What should happen to work that was done on a step before its technician heard that it was dropped?** His report is refused whole with `step_dropped`, so the records and the outage list don't show that work. He has to undo it in the cabinet, or get the step added again by an amendment that passes. The alternative is to record it, as on a canceled sheet, but then a dropped step would change the wiring.
 
 ## Rules that must always hold
 1. No wire end is ever joined to two others.
@@ -11,11 +11,13 @@
 5. No work is recorded from a sheet until a planner, other than its author, has approved it.
 6. A settlement has one sheet under way at a time, so two plans can't spoil each other.
 7. The remaining steps of the sheet under way can always be done, whatever has been reported.
-8. A sheet's commits are only added to, and each uploaded step is either in one of them or remaining.
+8. A sheet's commits are only added to. A step never changes, nor does its number, and each is in one commit, or dropped by one approved amendment, or remaining.
 9. No two subscribers have the same port.
 10. No upload takes a member's drafts over 100, or over 60,000 steps in all, even when uploads arrive together.
 11. A sheet that has ever been approved is never removed, and nor is any of its commits.
 12. A report on one sheet never changes the wiring once a later sheet has been approved in that settlement.
+13. A step is added to a sheet, or dropped from it, only when a planner approves someone else's amendment, and only if the steps then remaining can all be done and would leave every subscriber with service.
+14. Neither an amendment nor a dropped step ever changes the wiring.
 
 ## Other rules
 - A crossed line is an outage, and so is one over a known faulty pair. A subscriber is on the list unless their own port reaches their own house over sound pairs, and each entry says why.
@@ -26,12 +28,16 @@
 - The two wires of a pair are handled together, so a split pair can't be recorded or found.
 - A line is traced from its port. So if Ane's port reaches Bo's house while Bo's port reaches nothing, hers is `crossed` and his is a `dead_end`.
 - A cabinet exists by being named, and the exchange counts as one. A cable runs between two different cabinets, and a wire can only be joined where it ends.
-- A sheet's steps are numbered from 1 as uploaded. Within a sheet or a report, disconnections count as done before joins, so a sheet can't make a temporary join and then remove it.
+- A sheet's steps are numbered from 1 as uploaded, and an amendment's go on from the highest. Among the remaining steps or in a report, disconnections count as done before joins, so a sheet can't plan a temporary join and its removal. An amendment can remove a join that's been reported.
 - Steps may be reported in any order, except that a join can't be reported before the disconnections that free its ends. Such a report is refused whole.
 - A step that's reported twice is recorded once. A commit can't be undone, except by a new sheet.
 - A write that's sent again under the same `idempotency-key` gets its first reply, with the outages as they were then, or 409 `already_done` if that reply was too large to keep.
+- The library keeps up to 100,000 idempotency keys for each member, in memory, for a day, and the limits on drafts don't count them. With `STET_MEMORY=128M`, about 50,000 small writes under new keys fill the server until they expire.
 - Any technician may report a sheet's steps, and the sheet says who did. All staff see every settlement.
-- A sheet can't be edited. One that fails its check is kept as `proposed`, and can be approved if it passes later.
+- A draft can't be edited. One that fails its check is kept as `proposed`, and can be approved if it passes later.
+- A sheet that's under way can be amended, with one amendment waiting at a time. That one holds nothing up, and goes when its sheet is finished or canceled. An approved one stays for good.
+- An amendment's lists have no limit but the 8 MB of its request, so one that adds over 20,000 steps gets 409 `too_many_steps`, where an upload gets 400. It can't drop a step that it adds itself.
+- A technician who asks to withdraw someone else's amendment gets 403, whether or not it's been approved.
 - Someone who's over a limit on drafts in older data keeps them all, and is refused uploads until there's room.
 - A technician who asks to remove someone else's sheet gets 403, whether or not it's a draft. So does an author who's now a visitor.
 - A sheet is under way from its approval until it's finished or canceled, even while it's suspended.
@@ -42,5 +48,5 @@
 - A subscriber with a new name is out until a sheet joins them up, so adding one suspends a sheet that's under way and doesn't.
 - A subscriber who's removed keeps their joins until a sheet disconnects them. They can't be removed while the sheet under way has yet to join their house.
 - While a removed subscriber's house is still joined, their name can be added again only at that cabinet.
-- When the server's memory or disk is full, uploads get 507, but reports of steps and of faults, and the removal of a draft, may use the store's reserve.
+- When the server's memory or disk is full, uploads and proposals get 507, but reports of steps and of faults, the removal of a draft and the withdrawal of an amendment may use the store's reserve.
 - Two admins who were both named at startup can't change each other's role. The reply to a login gives such an admin's `role` as 4, and any other admin's as 3.
