@@ -227,15 +227,12 @@ pub State is saved_state.Stored {
       and sheets.all_changes(before.sheets, ((settlement, id), was, now) => {
         was is none
           or now is none
-          or was?.remaining == now?.remaining
+          or was?.commits.size == now?.commits.size
           or (before.last_approved_id(settlement) == id
             and is_wired_as_reported(before, after, settlement))
       })
 
-    tx.guard_rule(
-      "wiring changes by just the steps that leave the last approved sheet",
-      as_reported,
-    )
+    tx.guard_rule("wiring changes by just the new commits of the last approved sheet", as_reported)
 
     // Otherwise a technician could make a join that can't be recorded.
     is_finishable = networks.all_changes(before.networks, (settlement, _, now) => {
@@ -277,14 +274,12 @@ pub fn State.sheet_under_way(self, settlement: Str) -> ((Text, Text), Sheet)? {
 fn is_wired_as_reported(before: State, after: State, settlement: Str) -> Bool {
   var expected = before.networks.get(settlement) else return true
   if before.last_approved_id(settlement) is some(id) {
-    to_do = before.sheets.read((settlement, id), sheet => sheet.remaining) else return false
-    still_to_do = after.sheets.read((settlement, id), sheet => sheet.remaining) else return false
-    if still_to_do != to_do {
-      left = Set.of(still_to_do)
-      if not Set.of(to_do).has_all(left) { return false }
-      done = to_do.filter(step => not left.has(step))
-      if not carry_out(edit expected, done).is_empty() { return false }
-    }
+    known = before.sheets.read((settlement, id), sheet => sheet.commits.size) else return false
+    done = after.sheets.read((settlement, id), sheet => {
+      sheet.commits.last_items(max(sheet.commits.size - known, 0)).flat_map(commit => commit.steps)
+    }) else return false
+
+    if not carry_out(edit expected, done).is_empty() { return false }
   }
 
   after.networks.get(settlement)?.wiring == expected.wiring

@@ -159,7 +159,7 @@ fn report(edit state: State, saves_network: Bool, saves_sheet: Bool) {
   }
 }
 
-test "wiring changes by just the steps that leave the last approved sheet" {
+test "wiring changes by just the new commits of the last approved sheet" {
   var before = State {}
   add_settlement(edit before)
   upload(edit before)
