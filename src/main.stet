@@ -11,6 +11,7 @@ import server/members
 import server/saved_state
 import ./access { Role, startup_admin_role }
 import ./accounts
+import ./amendments
 import ./settlements
 import ./sheets
 import ./state { database }
@@ -22,6 +23,7 @@ fn add_routes(edit router: http.Router<Text>) {
   router.with(http.Options { cpu: 10s, memory: 1 << 30 }, group => {
     settlements.add_routes(edit group)
     sheets.add_routes(edit group)
+    amendments.add_routes(edit group)
   })
 
   router.health("/healthz", () => true)

@@ -6,8 +6,10 @@ import server/request_search
 import server/scenarios { Reply, TestClient, anonymous, as_user, kill, move_clock, start, wait }
 import ./plans { Layout, Plan, on_old_cables }
 import ./season { Moves, Rounds }
-import ./steps { Step }
-import ./village { cutover, numbered }
+import ./names { PairNumber }
+import ./sheets { PlannedStep }
+import ./steps { Check, Step }
+import ./village { Row, cutover, numbered }
 
 const admin_settings: List<Text> = ["ADMIN_NAME=root", "ADMIN_PASSWORD=root password"]
 
@@ -181,10 +183,13 @@ test "the outage list follows faults, repairs and subscribers who come and go" w
   })
 }
 
+// Steps as they're sent, without their numbers.
+fn planned(steps: [Step]) -> List<PlannedStep> {
+  steps.map(step => PlannedStep { action: step.action, at: step.at, a: step.a, b: step.b })
+}
+
 fn sheet_with(steps: [Step]) -> Text {
-  var body = json.object().put("title", "Cutover").put("steps", copy steps).finish()
-  for step in steps { body = body.replace(`"number":` + "{step.number},", "") }
-  body
+  json.object().put("title", "Cutover").put("steps", planned(steps)).finish()
 }
 
 // Returns the new sheet's path.
@@ -648,6 +653,119 @@ test "of a late report and an approval that arrive together, only one goes ahead
   })
 }
 
+// Runs a scene in which Pia has approved Tom's hill sheet. It's given that sheet's path.
+fn under_way(scene: fn(TestClient, TestClient, Str)) {
+  in_saattut((pia, tom) => {
+    sheet = upload_body(tom, hill_sheet())
+    approve(pia, sheet)
+    scene(pia, tom, sheet)
+  })
+}
+
+fn propose(client: TestClient, sheet: Str, drop: List<Int>, add: [Row]) -> Reply {
+  body = json.object().put("reason", "Spare").put("drop", drop).put("add", planned(numbered(add)))
+  client.post("{sheet}/amendments", body.finish())
+}
+
+// The joins that take Ane's line over this pair of the new cable.
+fn ane_over(number: PairNumber) -> List<Row> {
+  [
+    (:join, "ex", :port(1), :pair("new", number)),
+    (:join, "hill", :pair("new", number), :house("ane")),
+  ]
+}
+
+fn propose_spare(client: TestClient, sheet: Str) -> Reply {
+  propose(client, sheet, [2, 4], ane_over(3))
+}
+
+fn numbers_at(reply: Reply, field: Str) -> List<Int> {
+  json.decode<List<Step>>(reply.json_at(field)).map(step => step.number)
+}
+
+fn is_listed_as_waiting(client: TestClient) -> Bool {
+  json.decode<Bool>(client.get("/settlements/a/sheets").json_at("sheets.0.amendment_waiting"))
+}
+
+fn is_bad_step(reply: Reply) -> Bool {
+  reply.status() == 400 and reply.text_at("error") == "no_such_step"
+}
+
+test "a waiting amendment is shown with its own check, and changes nothing else" with scenarios {
+  under_way((_, tom, sheet) => {
+    expect tom.put("/settlements/a/faults/new/2", "").status() == 204
+    before = tom.get(sheet)
+    expect before.json_at("amendments") == "[]" and not is_listed_as_waiting(tom)
+
+    wait(1h)
+    reply = propose(hire("tina", :technician), sheet, [4, 2, 4], ane_over(3))
+    expect reply.status() == 201 and is_listed_as_waiting(tom)
+    expect reply.json_at("amendments.0")
+      == [
+        `{"id":` + reply.json_at("amendments.0.id") + `,"reason":"Spare",`,
+        `"proposed":{"by":"tina","at":` + reply.json_at("amendments.0.proposed.at") + "},",
+        `"drop":[{"number":2,"action":"join","at":"ex","a":{"port":1},"b":{"pair":["new",2]}},`,
+        `{"number":4,"action":"join","at":"hill","a":{"pair":["new",2]},"b":{"house":"ane"}}],`,
+        `"add":[{"number":5,"action":"join","at":"ex","a":{"port":1},"b":{"pair":["new",3]}},`,
+        `{"number":6,"action":"join","at":"hill","a":{"pair":["new",3]},"b":{"house":"ane"}}],`,
+        `"check":{"passes":true,"conflicts":[],"outages":[]}}`,
+      ].join("")
+    expect reply.text_at("amendments.0.proposed.at").contains("T10:")
+    expect reply.body.replace(reply.json_at("amendments"), "[]") == before.body
+
+    kill()
+    start([])
+    expect tom.get(sheet).body == reply.body
+  })
+}
+
+test "a proposal needs a sheet under way, a reason, and numbers that fit" with scenarios {
+  set_time_limit(2m)
+  in_saattut((pia, tom) => {
+    sheet = upload_body(tom, hill_sheet())
+    expect is_conflict(propose_spare(tom, sheet), "not_approved")
+    approve(pia, sheet)
+    for _ in 0..3 { _ = upload_body(tom, filler(20_000)) }
+
+    for body in [
+      `{"reason":" ","drop":[2]}`,
+      `{"reason":"x"}`,
+      `{"reason":"x","drop":[],"add":[]}`,
+    ] {
+      expect tom.post("{sheet}/amendments", body).status() == 400
+    }
+
+    for number in [5, 0, -1] {
+      expect is_bad_step(propose(tom, sheet, [number], ane_over(3)))
+    }
+
+    adding = filler(19_997).replace("title", "reason").replace("steps", "add")
+    expect is_conflict(tom.post("{sheet}/amendments", adding), "too_many_steps")
+
+    join = copy ane_over(3)[0]
+    expect is_bad_step(propose(tom, sheet, [5], List.filled(19_997, join)))
+    expect is_conflict(propose(tom, sheet, [], List.filled(20_001, join)), "too_many_steps")
+    largest = propose(tom, sheet, [], List.filled(19_996, join))
+    expect largest.status() == 201 and numbers_at(largest, "amendments.0.add").last() == 20_000
+    expect is_conflict(propose(tom, sheet, [5], []), "amendment_waiting")
+  })
+}
+
+test "a waiting amendment goes when its sheet is finished or canceled" with scenarios {
+  under_way((pia, tom, sheet) => {
+    expect propose_spare(tom, sheet).status() == 201
+    ending = each("finished", "canceled")
+    if ending == "canceled" { cancel(pia, sheet) }
+    if ending == "finished" { expect report(tom, sheet, [1, 2, 3, 4]).status() == 200 }
+    expect tom.get(sheet).json_at("amendments") == "[]" and not is_listed_as_waiting(tom)
+    expect is_conflict(propose(tom, sheet, [9], []), ending)
+
+    draft = upload_body(tom, hill_sheet())
+    cancel(pia, draft)
+    expect is_conflict(propose_spare(tom, draft), "canceled")
+  })
+}
+
 test "the server agrees with the model all summer" (layout: Layout, first: Plan, moves: Moves)
     with scenarios {
   with_server(
@@ -688,6 +806,8 @@ fn set_up_staff(name: Str) -> Customer {
   sheet = upload(technician, cutover(), name)
   expect planner.post("{sheet}/approve", "").status() == 200
   expect report(technician, sheet, [1, 2]).status() == 200
+  expect propose(technician, sheet, [], [(:join, "ex", :port(9), :pair("spare", 1))]).status()
+    == 201
   expect planner.post("{upload(technician, cutover(), name)}/cancel", "").status() == 200
   expect technician.delete(upload(technician, cutover(), name)).status() == 204
   Customer {

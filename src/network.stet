@@ -28,6 +28,7 @@ pub type Refusal =
   | same_end
   | end_in_use
   | not_joined
+  | not_remaining  // Only an amendment's check gives this, for a step that it can't drop.
 
 pub Refusal is Json
 

@@ -1,4 +1,5 @@
 // A sheet's steps are spread over its commits and its remaining list, and each keeps its number.
+import ./amendment { Amendment }
 import ./partial { among, besides }
 import ./sheet { Commit, max_steps }
 import ./steps { Step }
@@ -14,11 +15,19 @@ pub spec fn is_numbered(steps: [Step]) -> Bool {
     and steps.all_distinct(step => step.number)
 }
 
+// Whether these have the numbers that come next after `highest`, in order.
+pub spec fn are_numbered_after(highest: Int, steps: [Step]) -> Bool {
+  highest + steps.size <= max_steps and every i, step in steps { step.number == highest + i + 1 }
+}
+
 // This runs on each sheet that's read from disk, so it doesn't compare every two steps.
-pub fn has_each_step_once(commits: [Commit], remaining: [Step]) -> Bool {
+pub fn has_each_step_once(commits: [Commit], remaining: [Step], waiting: Amendment?) -> Bool {
   claim never panics
   claim terminates
-  claim result == is_numbered(all_steps(commits, remaining))
+  spec all = all_steps(commits, remaining)
+  claim result
+    == (is_numbered(all)
+      and if waiting is some(amendment) { are_numbered_after(all.size, amendment.add) })
 
   var steps = List<Step>()
   for i, commit in commits {
@@ -42,7 +51,9 @@ pub fn has_each_step_once(commits: [Commit], remaining: [Step]) -> Bool {
     seen[step.number - 1] = true
   }
 
-  true
+  next = waiting else return true
+  next.add.size <= max_steps - steps.size
+    and every i, step in next.add { step.number == steps.size + i + 1 }
 }
 
 pub proof fn has_every_number(commits: [Commit], remaining: [Step]) {

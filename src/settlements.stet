@@ -230,6 +230,7 @@ fn refused(refusal: Refusal, field: Str) -> error.Error {
     :same_end => "a wire can't be joined to itself"
     :end_in_use => "one of those ends is already joined"
     :not_joined => "those ends aren't joined to each other"
+    :not_remaining => "that step is already done or dropped"
   }
 
   // With no field at fault, it's the path that names something that isn't there.

@@ -1,5 +1,6 @@
 // A cutover sheet: the steps that a technician plans, and what has become of them.
 import server/store
+import ./amendment { Amendment }
 import ./names { Name }
 import ./network { Network }
 import ./numbering { a_report_moves_steps, all_steps, has_each_step_once, has_every_number }
@@ -31,6 +32,8 @@ pub type Objection =
   | finished
   | no_such_step(Int)
   | out_of_order(Conflict)
+  | amendment_waiting
+  | too_many_steps
 
 pub type Sheet {
   pub readonly title: Title,
@@ -41,12 +44,15 @@ pub type Sheet {
   // The store copies a sheet to check the rules, and a full server has no room to copy its steps.
   // They're frozen so that it can still remove a draft.
   pub readonly remaining: Frozen<List<Step>>,
+  pub readonly waiting: Amendment? = none,
 }
   claim @commits.is_empty() or @approved is not none
   claim @approved?.member_id != @uploaded.member_id
+  claim @waiting is none or (@approved is not none and @canceled is none and @remaining.size > 0)
 
-  // Each step is either in one commit or remaining, and they're numbered from 1 with no gaps.
-  claim has_each_step_once(@commits, @remaining)
+  // Each step is either in one commit or remaining, and they're numbered from 1 with no gaps. The
+  // steps that are waiting to be added have the next numbers.
+  claim has_each_step_once(@commits, @remaining, @waiting)
 
   // Commits are only added to, and no step is ever lost, added or changed.
   claim every method {
@@ -107,10 +113,34 @@ pub fn Sheet.approve(edit self, network: Network, by: Stamp) {
   @approved = by
 }
 
+// This is also the highest number.
+pub fn Sheet.step_count(self) -> Int {
+  claim result == all_steps(@commits, @remaining).size
+
+  proof has_every_number(@commits, @remaining)
+  @remaining.size + @commits.sum(commit => commit.steps.size)
+}
+
+// Its steps that have these numbers, in order.
+pub fn Sheet.steps_numbered(self, numbers: Set<Int>) -> List<Step> {
+  steps = @commits.flat_map(commit => commit.steps) + @remaining
+  steps.filter(step => numbers.has(step.number)).sorted_by(step => step.number)
+}
+
 // Whether each of these is the number of one of its steps, done or not.
 pub spec fn Sheet.has_steps(self, numbers: Set<Int>) -> Bool {
   every number in numbers {
     any step in all_steps(@commits, @remaining) { step.number == number }
+  }
+}
+
+fn Sheet.check_has_steps(self, numbers: Set<Int>) {
+  claim succeeds == @has_steps(numbers)
+
+  step_count = @step_count()
+  proof has_every_number(@commits, @remaining)
+  for number in numbers {
+    if not (1 <= number <= step_count) { fail Objection.no_such_step(number) }
   }
 }
 
@@ -128,6 +158,7 @@ pub fn Sheet.commit(edit self, edit network: Network, numbers: Set<Int>, reporte
       and (old self).has_steps(numbers)
       and can_be_done(old network, finished))
   claim @approved == old @approved and @canceled == old @canceled
+  claim @waiting == if @remaining.is_empty() { none } else { old @waiting }
   claim if succeeds {
     is_outcome(old network, finished, network)
       and @remaining == besides(old @remaining, numbers)
@@ -147,12 +178,7 @@ pub fn Sheet.commit(edit self, edit network: Network, numbers: Set<Int>, reporte
     fail if @canceled is none { Objection.not_approved } else { Objection.canceled }
   }
 
-  step_count = @remaining.size + @commits.sum(commit => commit.steps.size)
-  proof has_every_number(@commits, @remaining)
-  for number in numbers {
-    if not (1 <= number <= step_count) { fail Objection.no_such_step(number) }
-  }
-
+  @check_has_steps(numbers)
   done = @remaining.filter(step => numbers.has(step.number))
   var rewired = copy network
   if carry_out(edit rewired, done).first() is some(conflict) {
@@ -164,15 +190,59 @@ pub fn Sheet.commit(edit self, edit network: Network, numbers: Set<Int>, reporte
   network = rewired
   @remaining = Frozen.of(@remaining.filter(step => not numbers.has(step.number)))
   if not done.is_empty() { @commits.push(Commit { reported, steps: done }) }
+  if @remaining.is_empty() { @waiting = none }
 }
 
 // Turns a sheet down, or gives up on the rest of it. What's been committed stays as it is.
 pub fn Sheet.cancel(edit self, by: Stamp) {
   claim succeeds == ((old @canceled) is none and not @remaining.is_empty())
   claim @canceled == if succeeds { by } else { old @canceled }
-  claim identical(self, Sheet { ..old self, canceled: @canceled })
+  claim @waiting == if succeeds { none } else { old @waiting }
+  claim identical(self, Sheet { ..old self, canceled: @canceled, waiting: @waiting })
 
   if @canceled is not none { fail Objection.canceled }
   if @remaining.is_empty() { fail Objection.finished }
   @canceled = by
+  @waiting = none
+}
+
+// ## Amendments
+
+pub fn Sheet.propose(
+  edit self,
+  id: Str,
+  reason: Title,
+  proposed: Stamp,
+  drop: Set<Int>,
+  add: [Step],
+) {
+  proved require every i, step in add { step.number == @step_count() + i + 1 }
+  claim succeeds
+    == ((old self).is_under_way()
+      and (old @waiting) is none
+      and @has_steps(drop)
+      and @step_count() + add.size <= max_steps)
+  claim if fails { @waiting == old @waiting }
+  claim if succeeds {
+    @waiting is some(new)
+      and (new.id, new.reason, new.proposed) == (id, reason, proposed)
+      and new.add == add
+      and every number: Int { new.drop.has(number) == drop.has(number) }
+  }
+
+  claim identical(self, Sheet { ..old self, waiting: @waiting })
+
+  if @canceled is not none { fail Objection.canceled }
+  if @is_draft() { fail Objection.not_approved }
+  if @remaining.is_empty() { fail Objection.finished }
+  if @waiting is not none { fail Objection.amendment_waiting }
+  @check_has_steps(drop)
+  if add.size > max_steps - @step_count() { fail Objection.too_many_steps }
+  @waiting = Amendment {
+    id,
+    reason,
+    proposed,
+    drop: drop.keys().sorted(),
+    add: Frozen.of(copy add),
+  }
 }

@@ -5,6 +5,7 @@ import server/http { Created, Reply, Request, Response }
 import server/saved_state { Tx }
 import server/verbs { Verbs }
 import ./access { Planner, Role, Technician, check_is_planner }
+import ./amendment { Amendment }
 import ./lines { Line, is_outage_list, outages }
 import ./names { Name }
 import ./network { Network }
@@ -15,8 +16,11 @@ import ./state { State, database, max_draft_steps, max_drafts }
 import ./steps { Action, Check, Step, can_be_done, check_steps, is_outcome, is_safe }
 import ./wiring { Wire }
 
+// This has room for a sheet's most steps, with the longest names.
+pub const max_body = 8 << 20
+
 pub fn add_routes(edit router: http.Router<Text>) {
-  router.with(http.Options { max_body: 8 << 20 }, group => {
+  router.with(http.Options { max_body }, group => {
     group.write("POST /settlements/:settlement/sheets", upload)
     group.write("POST /settlements/:settlement/sheets/:id/commits", commit)
   })
@@ -28,7 +32,9 @@ pub fn add_routes(edit router: http.Router<Text>) {
   router.write("DELETE /settlements/:settlement/sheets/:id", remove)
 }
 
-data PlannedStep is Json { action: Action, at: Name, a: Wire, b: Wire }
+pub data PlannedStep { action: Action, at: Name, a: Wire, b: Wire }
+pub PlannedStep is Json
+
 type PlannedSteps = List<PlannedStep> where 1 <= it.size <= max_steps
 data Upload is Json { title: Title, steps: PlannedSteps }
 
@@ -59,22 +65,30 @@ fn upload(technician: Technician, request: Request, settlement: Name, new: Uploa
   })
 }
 
-fn number_steps(planned: [PlannedStep]) -> List<Step> {
+pub fn number_steps(planned: [PlannedStep], after: Int = 0) -> List<Step> {
   claim result.size == planned.size and every i, step in result {
-    step.number == i + 1
+    step.number == after + i + 1
       and (step.action, step.at, step.a, step.b)
         == (planned[i].action, planned[i].at, planned[i].a, planned[i].b)
   }
 
   List.filled_by(planned.size, i => {
     PlannedStep { action, at, a, b } = planned[i]
-    Step { number: i + 1, action, at, a, b }
+    Step { number: after + i + 1, action, at, a, b }
   })
 }
 
 type PageSize = Int where 1 <= it <= 200
 data Wanted is http.Query { from: Text = "", limit: PageSize = 50 }
-data Heading is Json { id: Text, title: Text, status: Status, steps_remaining: Int }
+
+data Heading is Json {
+  id: Text,
+  title: Text,
+  status: Status,
+  steps_remaining: Int,
+  amendment_waiting: Bool,
+}
+
 data Headings is Json { sheets: List<Heading>, next: Text? }
 
 // The newest comes first.
@@ -88,6 +102,7 @@ fn list(_: Technician, request: Request, settlement: Name, wanted: Wanted) -> He
         title: sheet.title,
         status: sheet.status(network),
         steps_remaining: sheet.remaining.size,
+        amendment_waiting: sheet.waiting is not none,
       }
     })
 
@@ -185,7 +200,7 @@ fn remove(technician: Technician, request: Request, settlement: Name, id: Str) -
   })
 }
 
-fn stamp(tx: Tx) -> Stamp {
+pub fn stamp(tx: Tx) -> Stamp {
   member = tx.members.get(tx.user_id) else panic("only a member can be signed in")
   Stamp { member_id: tx.user_id, name: member.name, at: tx.now }
 }
@@ -196,9 +211,18 @@ data StampView is Json { by: Text, at: Moment }
 
 data CommitView is Json { by: Text, at: Moment, steps: List<Step> }
 
+data AmendmentView is Json {
+  id: Text,
+  reason: Text,
+  proposed: StampView,
+  drop: List<Step>,
+  add: List<Step>,
+  check: Check? = none,
+}
+
 // `outages` are the settlement's as it is now, and `check` says what the remaining steps would
 // leave.
-data SheetView is Json {
+pub data SheetView is Json {
   id: Text,
   title: Text,
   status: Status,
@@ -207,17 +231,26 @@ data SheetView is Json {
   canceled: StampView?,
   commits: List<CommitView>,
   remaining: List<Step>,
+  amendments: List<AmendmentView>,
   outages: List<Line>,
   check: Check,
 }
 
-fn view(id: Str, sheet: Sheet, network: Network) -> SheetView {
+pub fn view(id: Str, sheet: Sheet, network: Network) -> SheetView {
   claim result.id == id and result.remaining == sheet.remaining
   claim result.commits.map(each => (each.by, each.at, each.steps))
     == sheet.commits.map(each => (each.reported.name, each.reported.at, each.steps))
   claim is_outage_list(network, result.outages)
   claim result.status == sheet.status(network)
   claim identical(result.check, check_steps(network, sheet.remaining))
+
+  var amendments = List<AmendmentView>()
+  if sheet.waiting is some(waiting) {
+    amendments.push(AmendmentView {
+      ..view_amendment(waiting, sheet.steps_numbered(Set.of(waiting.drop))),
+      check: waiting.check(network, sheet.remaining),
+    })
+  }
 
   SheetView {
     id,
@@ -232,14 +265,25 @@ fn view(id: Str, sheet: Sheet, network: Network) -> SheetView {
       steps: each.steps,
     }),
     remaining: sheet.remaining,
+    amendments,
     outages: outages(network),
     check: check_steps(network, sheet.remaining),
   }
 }
 
+fn view_amendment(amendment: Amendment, drop: [Step]) -> AmendmentView {
+  AmendmentView {
+    id: amendment.id,
+    reason: amendment.reason,
+    proposed: view_stamp(amendment.proposed),
+    drop,
+    add: amendment.add,
+  }
+}
+
 fn view_stamp(stamp: Stamp) -> StampView { StampView { by: stamp.name, at: stamp.at } }
 
-fn refused(objection: Objection) -> error.Error {
+pub fn refused(objection: Objection) -> error.Error {
   match objection {
     :already_approved => error.conflict("the sheet has already been approved", "already_approved")
     :own_sheet => error.forbidden("a sheet can't be approved by its author", "own_sheet")
@@ -251,6 +295,8 @@ fn refused(objection: Objection) -> error.Error {
     :out_of_order(conflict) => {
       error.conflict("step {conflict.step} can't be done yet: {conflict.reason}", "out_of_order")
     }
+    :amendment_waiting => error.conflict("an amendment is already waiting", "amendment_waiting")
+    :too_many_steps => error.conflict("a step's number can't pass {max_steps}", "too_many_steps")
   }
 }
 

@@ -52,7 +52,7 @@ pub fn State.sheet(self, settlement: Str, id: Str) -> Sheet {
   error.found(@sheets.get((settlement, id)))
 }
 
-// Saves a sheet that has just been approved, reported on or canceled.
+// Saves a sheet that has just been approved, reported on, amended or canceled.
 pub fn State.update_sheet(edit self, settlement: Str, id: Str, take sheet: Sheet) {
   was = @sheets.get((settlement, id)) else panic("the sheet was read in this change")
 
@@ -219,6 +219,18 @@ pub State is saved_state.Stored {
       history_kept,
     )
     proved require kept_history
+
+    proposed_properly = sheets.all_changes(before.sheets, (_, was, now) => {
+      amendment = now?.waiting else return true
+      if was?.waiting is some(earlier) { return amendment == earlier }
+      amendment.proposed.member_id == tx.user_id
+    })
+
+    kept_proposed_properly = tx.keeps_rule(
+      "an amendment is in the name of whoever proposed it, and isn't edited while it waits",
+      proposed_properly,
+    )
+    proved require kept_proposed_properly
 
     as_reported = networks.all_changes(
       before.networks,

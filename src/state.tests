@@ -2,7 +2,7 @@
 // would notice if a rule were weakened or removed.
 
 import ./network { Cable, Refusal, Subscriber }
-import ./sheet { Stamp }
+import ./sheet { Stamp, Title }
 import ./steps { Step }
 import ./village { cutover, move_line, numbered, village }
 
@@ -320,4 +320,36 @@ test "the sheet under way can always be finished" {
   })
 
   expect allowed == not is_approved
+}
+
+// Proposes to move Ane to the new cable's pair 3, where the cutover has pair 1.
+fn propose(edit state: State, author: Role, reason: Title = "Spare") {
+  moved = move_line("ane", 1, 3)
+  add = numbered([moved[1], moved[3]]).map(step => Step { ..step, number: step.number + 8 })
+  _ = state.sheets.update(key, sheet => {
+    sheet.propose("spare", reason, stamp_of(author), Set.of([2, 4]), add)
+  }) catch _ {
+    panic("the sheet is under way")
+  }
+}
+
+fn with_sheet_under_way() -> State {
+  var state = State {}
+  add_settlement(edit state)
+  upload(edit state)
+  approve(edit state)
+  state
+}
+
+test "an amendment is in the name of whoever proposed it, and isn't edited while it waits" {
+  var before = with_sheet_under_way()
+  expect is_allowed(before, :technician, state => propose(edit state, :technician))
+  expect not is_allowed(before, :admin, state => propose(edit state, :technician))
+
+  unamended = before.sheet(key.0, key.1)
+  propose(edit before, :admin)
+  expect not is_allowed(before, :admin, state => {
+    state.sheets.put(key, unamended)
+    propose(edit state, :admin, "Another reason")
+  })
 }

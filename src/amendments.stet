@@ -1,0 +1,39 @@
+// The routes for amending a sheet that's under way.
+import json { Json }
+import server/http { Created, Reply, Request, Response }
+import server/verbs { Verbs }
+import ./access { Technician }
+import ./names { Name }
+import ./sheet { Title }
+import ./sheets { PlannedStep, max_body, number_steps, refused, stamp, view }
+import ./state { database }
+
+pub fn add_routes(edit router: http.Router<Text>) {
+  router.with(http.Options { max_body }, group => {
+    group.write("POST /settlements/:settlement/sheets/:id/amendments", propose)
+  })
+}
+
+data Proposal is Json { reason: Title, drop: List<Int> = [], add: List<PlannedStep> = [] }
+  where not (drop.is_empty() and add.is_empty()), "must drop or add a step"
+
+// Like a sheet, an amendment is saved even if it fails its check.
+fn propose(
+  technician: Technician,
+  request: Request,
+  settlement: Name,
+  id: Str,
+  new: Proposal,
+) -> Response {
+  database.write(request, technician.caller, (state, tx) => {
+    var sheet = state.sheet(settlement, id)
+    add = number_steps(new.add, after: sheet.step_count())
+    sheet.propose(tx.new_id(), new.reason, stamp(tx), Set.of(new.drop), add) catch objection {
+      fail refused(objection)
+    }
+
+    response = Created(view(id, sheet, state.network(settlement))).respond()
+    state.update_sheet(settlement, id, sheet)
+    response
+  })
+}
