@@ -1,8 +1,9 @@
 // The routes for amending a sheet that's under way.
+import error
 import json { Json }
 import server/http { Created, Reply, Request, Response }
 import server/verbs { Verbs }
-import ./access { Technician }
+import ./access { Technician, check_is_planner }
 import ./names { Name }
 import ./sheet { Title }
 import ./sheets { PlannedStep, max_body, number_steps, refused, stamp, view }
@@ -12,6 +13,8 @@ pub fn add_routes(edit router: http.Router<Text>) {
   router.with(http.Options { max_body }, group => {
     group.write("POST /settlements/:settlement/sheets/:id/amendments", propose)
   })
+
+  router.write("DELETE /settlements/:settlement/sheets/:id/amendments/:amendment_id", withdraw)
 }
 
 data Proposal is Json { reason: Title, drop: List<Int> = [], add: List<PlannedStep> = [] }
@@ -35,5 +38,23 @@ fn propose(
     response = Created(view(id, sheet, state.network(settlement))).respond()
     state.update_sheet(settlement, id, sheet)
     response
+  })
+}
+
+fn withdraw(
+  technician: Technician,
+  request: Request,
+  settlement: Name,
+  id: Str,
+  amendment_id: Str,
+) -> Response {
+  database.write(request, technician.caller, (state, tx) => {
+    tx.allow_when_full()  // This makes room.
+    var sheet = state.sheet(settlement, id)
+    amendment = error.found(sheet.find_amendment(amendment_id))
+    if amendment.proposed.member_id != tx.user_id { check_is_planner(tx) }
+    sheet.withdraw(amendment_id) catch objection { fail refused(objection) }
+    state.update_sheet(settlement, id, sheet)
+    http.empty(204)
   })
 }

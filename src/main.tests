@@ -766,6 +766,31 @@ test "a waiting amendment goes when its sheet is finished or canceled" with scen
   })
 }
 
+// The path of the amendment that this reply to a proposal has added.
+fn path_of(proposed: Reply, sheet: Str) -> Text {
+  expect proposed.status() == 201
+  last = proposed.int_at("amendments.size") - 1
+  "{sheet}/amendments/{proposed.text_at("amendments.{last}.id")}"
+}
+
+test "a waiting amendment can be withdrawn by its author or a planner" with scenarios {
+  under_way((pia, tom, sheet) => {
+    (tina, draft) = (hire("tina", :technician), upload_body(tom, hill_sheet()))
+    before = tom.get(sheet).body
+    first = path_of(propose_spare(tina, sheet), sheet)
+    expect tom.delete(first).status() == 403  // The sheet is his, but the amendment isn't.
+    expect pia.delete(first.replace(sheet, draft)).status() == 404
+    expect (if each(false, true) { pia } else { tina }).delete(first).status() == 204
+    expect tom.get(sheet).body == before
+
+    kill()
+    start([])
+    second = propose_spare(tina, sheet)
+    expect numbers_at(second, "amendments.0.add") == [5, 6] and path_of(second, sheet) != first
+    for member in [pia, tom, tina] { expect member.delete(first).status() == 404 }
+  })
+}
+
 test "the server agrees with the model all summer" (layout: Layout, first: Plan, moves: Moves)
     with scenarios {
   with_server(
@@ -806,8 +831,9 @@ fn set_up_staff(name: Str) -> Customer {
   sheet = upload(technician, cutover(), name)
   expect planner.post("{sheet}/approve", "").status() == 200
   expect report(technician, sheet, [1, 2]).status() == 200
-  expect propose(technician, sheet, [], [(:join, "ex", :port(9), :pair("spare", 1))]).status()
-    == 201
+  expect technician.delete(path_of(propose(technician, sheet, [3], ane_over(3)), sheet)).status()
+    == 204
+  expect propose(technician, sheet, [4], []).status() == 201
   expect planner.post("{upload(technician, cutover(), name)}/cancel", "").status() == 200
   expect technician.delete(upload(technician, cutover(), name)).status() == 204
   Customer {

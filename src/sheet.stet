@@ -34,6 +34,7 @@ pub type Objection =
   | out_of_order(Conflict)
   | amendment_waiting
   | too_many_steps
+  | no_such_amendment
 
 pub type Sheet {
   pub readonly title: Title,
@@ -245,4 +246,21 @@ pub fn Sheet.propose(
     drop: drop.keys().sorted(),
     add: Frozen.of(copy add),
   }
+}
+
+pub fn Sheet.find_amendment(self, id: Str) -> Amendment? {
+  if @waiting?.id == id { @waiting } else { none }
+}
+
+fn Sheet.waiting_amendment(self, id: Str) -> Amendment {
+  @find_amendment(id) else fail Objection.no_such_amendment
+}
+
+pub fn Sheet.withdraw(edit self, id: Str) {
+  claim succeeds == ((old @waiting)?.id == id)
+  claim @waiting == if succeeds { none } else { old @waiting }
+  claim identical(self, Sheet { ..old self, waiting: @waiting })
+
+  _ = @waiting_amendment(id)
+  @waiting = none
 }

@@ -297,6 +297,7 @@ pub fn refused(objection: Objection) -> error.Error {
     }
     :amendment_waiting => error.conflict("an amendment is already waiting", "amendment_waiting")
     :too_many_steps => error.conflict("a step's number can't pass {max_steps}", "too_many_steps")
+    :no_such_amendment => error.not_found()
   }
 }
 

@@ -232,6 +232,20 @@ pub State is saved_state.Stored {
     )
     proved require kept_proposed_properly
 
+    withdrawn_properly = is_planner or sheets.all_changes(before.sheets, (_, was, now) => {
+      amendment = was?.waiting else return true
+      sheet = now else return false
+      sheet.waiting is not none
+        or amendment.proposed.member_id == tx.user_id
+        or sheet.remaining.is_empty()
+    })
+
+    kept_withdrawn_properly = tx.keeps_rule(
+      "until its sheet is finished, only its author or a planner ends an amendment's wait",
+      withdrawn_properly,
+    )
+    proved require kept_withdrawn_properly
+
     as_reported = networks.all_changes(
       before.networks,
       (settlement, _, _) => is_wired_as_reported(before, after, settlement),

@@ -353,3 +353,12 @@ test "an amendment is in the name of whoever proposed it, and isn't edited while
     propose(edit state, :admin, "Another reason")
   })
 }
+
+test "until its sheet is finished, only its author or a planner ends an amendment's wait" {
+  var before = with_sheet_under_way()
+  unamended = before.sheet(key.0, key.1)
+  (author, member) = (each(Role.technician, :admin), each(Role.technician, :planner, :admin))
+  propose(edit before, author)
+  expect is_allowed(before, member, state => state.sheets.put(key, unamended))
+    == (member == author or member != :technician)
+}
