@@ -12,6 +12,9 @@ pub data Amendment {
   add: Frozen<List<Step>>,
 }
 
+// `dropped` has the steps that it took off the remaining list.
+pub data ApprovedAmendment { amendment: Amendment, approved: Stamp, dropped: Frozen<List<Step>> }
+
 // The steps that would remain if this were approved.
 pub fn Amendment.applied_to(self, remaining: [Step]) -> List<Step> {
   claim result == besides(remaining, Set.of(@drop)) + @add

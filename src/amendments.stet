@@ -3,7 +3,7 @@ import error
 import json { Json }
 import server/http { Created, Reply, Request, Response }
 import server/verbs { Verbs }
-import ./access { Technician, check_is_planner }
+import ./access { Planner, Technician, check_is_planner }
 import ./names { Name }
 import ./sheet { Title }
 import ./sheets { PlannedStep, max_body, number_steps, refused, stamp, view }
@@ -14,6 +14,7 @@ pub fn add_routes(edit router: http.Router<Text>) {
     group.write("POST /settlements/:settlement/sheets/:id/amendments", propose)
   })
 
+  router.write("POST /settlements/:settlement/sheets/:id/amendments/:amendment_id/approve", approve)
   router.write("DELETE /settlements/:settlement/sheets/:id/amendments/:amendment_id", withdraw)
 }
 
@@ -36,6 +37,27 @@ fn propose(
     }
 
     response = Created(view(id, sheet, state.network(settlement))).respond()
+    state.update_sheet(settlement, id, sheet)
+    response
+  })
+}
+
+fn approve(
+  planner: Planner,
+  request: Request,
+  settlement: Name,
+  id: Str,
+  amendment_id: Str,
+) -> Response {
+  database.write(request, planner.caller, (state, tx) => {
+    check_is_planner(tx)
+    network = state.network(settlement)
+    var sheet = state.sheet(settlement, id)
+    sheet.approve_amendment(network, amendment_id, stamp(tx)) catch objection {
+      fail refused(objection)
+    }
+
+    response = http.json_of(200, view(id, sheet, network))
     state.update_sheet(settlement, id, sheet)
     response
   })

@@ -791,6 +791,51 @@ test "a waiting amendment can be withdrawn by its author or a planner" with scen
   })
 }
 
+fn approval(planner: TestClient, amendment: Str) -> Reply {
+  planner.post("{amendment}/approve", "")
+}
+
+fn expect_sheet(reply: Reply, status: Str, remaining: List<Int>) {
+  expect reply.status() == 200 and reply.text_at("status") == status
+  expect numbers_at(reply, "remaining") == remaining
+}
+
+// Expects that Ane alone is out, with a dead end at the hill on this pair of the new cable.
+fn expect_dead_end(reply: Reply, number: PairNumber, list: Str = "outages") {
+  expect reply.int_at("{list}.size") == 1 and reply.text_at("{list}.0.subscriber") == "ane"
+  expect reply.text_at("{list}.0.condition") == "dead_end"
+  expect reply.json_at("{list}.0.ends") == `{"at":"hill","wire":{"pair":["new",` + "{number}]}}"
+}
+
+test "an amendment moves a line from a faulty pair to a spare" with scenarios {
+  under_way((pia, tom, sheet) => {
+    expect tom.put("/settlements/a/faults/new/2", "").status() == 204
+    spare = path_of(propose_spare(tom, sheet), sheet)
+    expect_sheet(tom.get(sheet), "suspended", [1, 2, 3, 4])
+    expect is_bad_step(report(tom, sheet, [5]))
+    expect approval(tom, spare).status() == 403
+
+    wait(1h)
+    amended = approval(pia, spare)
+    expect_sheet(amended, "approved", [1, 3, 5, 6])
+    expect amended.text_at("amendments.0.approved.by") == "pia"
+    expect amended.text_at("amendments.0.approved.at").contains("T10:")
+    expect not amended.json_at("amendments").contains("check") and not is_listed_as_waiting(tom)
+
+    kill()
+    start([])
+    expect tom.get(sheet).body == amended.body
+    expect is_conflict(report(tom, sheet, [1, 2]), "step_dropped") and names_out(tom) == []
+    expect is_conflict(report(tom, sheet, [5]), "out_of_order")
+    expect report(tom, sheet, [5, 4, 2]).text_at("message") == "step 2 has been dropped"
+    expect is_bad_step(report(tom, sheet, [2, 7]))
+
+    expect_dead_end(report(tom, sheet, [1, 5]), 3)
+    expect_sheet(report(tom, sheet, [3, 6]), "finished", [])
+    expect names_out(tom) == []
+  })
+}
+
 test "the server agrees with the model all summer" (layout: Layout, first: Plan, moves: Moves)
     with scenarios {
   with_server(
@@ -833,7 +878,10 @@ fn set_up_staff(name: Str) -> Customer {
   expect report(technician, sheet, [1, 2]).status() == 200
   expect technician.delete(path_of(propose(technician, sheet, [3], ane_over(3)), sheet)).status()
     == 204
-  expect propose(technician, sheet, [4], []).status() == 201
+  spare =
+    path_of(propose(technician, sheet, [], [(:join, "ex", :port(9), :pair("spare", 1))]), sheet)
+  expect approval(planner, spare).status() == 200
+  expect propose(technician, sheet, [9], []).status() == 201
   expect planner.post("{upload(technician, cutover(), name)}/cancel", "").status() == 200
   expect technician.delete(upload(technician, cutover(), name)).status() == 204
   Customer {
@@ -843,6 +891,7 @@ fn set_up_staff(name: Str) -> Customer {
       (technician, "POST DELETE /* except /join /login /logout /settlements/:settlement/sheets/*"),
       (technician, "/settlements/:settlement/sheets/:id/approve"),
       (technician, "/settlements/:settlement/sheets/:id/cancel"),
+      (technician, "/settlements/:settlement/sheets/:id/amendments/:amendment_id/approve"),
       (technician, "/members/*"),
       (planner, "/members/*"),
     ],

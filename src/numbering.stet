@@ -1,11 +1,24 @@
-// A sheet's steps are spread over its commits and its remaining list, and each keeps its number.
-import ./amendment { Amendment }
+// A sheet's steps are spread over its commits, the amendments that dropped them and its remaining
+// list, and each keeps its number.
+import ./amendment { Amendment, ApprovedAmendment }
 import ./partial { among, besides }
 import ./sheet { Commit, max_steps }
 import ./steps { Step }
 
-pub spec fn all_steps(commits: [Commit], remaining: [Step]) -> [Step] {
-  commits.flat_map(commit => commit.steps) + remaining
+pub spec fn dropped_by(amendments: [ApprovedAmendment]) -> [Step] {
+  amendments.flat_map(each => each.dropped.value)
+}
+
+pub spec fn added_by(amendments: [ApprovedAmendment]) -> [Step] {
+  amendments.flat_map(each => each.amendment.add.value)
+}
+
+pub spec fn all_steps(
+  commits: [Commit],
+  amendments: [ApprovedAmendment],
+  remaining: [Step],
+) -> [Step] {
+  commits.flat_map(commit => commit.steps) + dropped_by(amendments) + remaining
 }
 
 // Whether these have the numbers from 1 to their count, in any order.
@@ -21,10 +34,15 @@ pub spec fn are_numbered_after(highest: Int, steps: [Step]) -> Bool {
 }
 
 // This runs on each sheet that's read from disk, so it doesn't compare every two steps.
-pub fn has_each_step_once(commits: [Commit], remaining: [Step], waiting: Amendment?) -> Bool {
+pub fn has_each_step_once(
+  commits: [Commit],
+  amendments: [ApprovedAmendment],
+  remaining: [Step],
+  waiting: Amendment?,
+) -> Bool {
   claim never panics
   claim terminates
-  spec all = all_steps(commits, remaining)
+  spec all = all_steps(commits, amendments, remaining)
   claim result
     == (is_numbered(all)
       and if waiting is some(amendment) { are_numbered_after(all.size, amendment.add) })
@@ -35,6 +53,14 @@ pub fn has_each_step_once(commits: [Commit], remaining: [Step], waiting: Amendme
 
     if commit.steps.size > max_steps - steps.size { return false }
     steps.extend(commit.steps)
+  }
+
+  spec committed = steps
+  for i, each in amendments {
+    invariant steps == committed + dropped_by(amendments[..i]) and steps.size <= max_steps
+
+    if each.dropped.size > max_steps - steps.size { return false }
+    steps.extend(each.dropped)
   }
 
   if remaining.size > max_steps - steps.size { return false }
@@ -56,30 +82,40 @@ pub fn has_each_step_once(commits: [Commit], remaining: [Step], waiting: Amendme
     and every i, step in next.add { step.number == steps.size + i + 1 }
 }
 
-pub proof fn has_every_number(commits: [Commit], remaining: [Step]) {
-  require is_numbered(all_steps(commits, remaining))
+pub proof fn has_every_number(
+  commits: [Commit],
+  amendments: [ApprovedAmendment],
+  remaining: [Step],
+) {
+  require is_numbered(all_steps(commits, amendments, remaining))
 
-  spec steps = all_steps(commits, remaining)
-  claim steps.size == remaining.size + commits.sum(commit => commit.steps.size)
+  spec steps = all_steps(commits, amendments, remaining)
+  claim steps.size
+    == remaining.size
+      + commits.sum(commit => commit.steps.size)
+      + amendments.sum(each => each.dropped.size)
   claim every number in 1..steps.size + 1 {
     any step in steps { step.number == number }
   }
 
   counts_committed(commits)
+  counts_dropped(amendments)
   pigeonhole_in_range(steps, step => step.number, 1, steps.size + 1)
 }
 
 pub proof fn a_report_moves_steps(
   commits: [Commit],
+  amendments: [ApprovedAmendment],
   remaining: [Step],
   numbers: Set<Int>,
   new: Commit,
 ) {
   require new.steps == among(remaining, numbers)
 
-  spec before = all_steps(commits, remaining)
+  spec before = all_steps(commits, amendments, remaining)
   spec after = all_steps(
     if new.steps.size == 0 { commits } else { commits + [new] },
+    amendments,
     besides(remaining, numbers),
   )
   claim is_permutation(after, before)
@@ -88,4 +124,8 @@ pub proof fn a_report_moves_steps(
 
 proof fn counts_committed(commits: [Commit]) {
   claim commits.flat_map(commit => commit.steps).size == commits.sum(commit => commit.steps.size)
+}
+
+proof fn counts_dropped(amendments: [ApprovedAmendment]) {
+  claim dropped_by(amendments).size == amendments.sum(each => each.dropped.size)
 }

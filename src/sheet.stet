@@ -1,9 +1,11 @@
 // A cutover sheet: the steps that a technician plans, and what has become of them.
 import server/store
-import ./amendment { Amendment }
+import ./amendment { Amendment, ApprovedAmendment }
 import ./names { Name }
 import ./network { Network }
-import ./numbering { a_report_moves_steps, all_steps, has_each_step_once, has_every_number }
+import ./numbering {
+  a_report_moves_steps, added_by, all_steps, dropped_by, has_each_step_once, has_every_number,
+}
 import ./partial { a_report_keeps_the_plan, among, besides }
 import ./steps { Conflict, Step, can_be_done, carry_out, check_steps, is_outcome, is_safe }
 import ./wiring { Wire }
@@ -31,10 +33,14 @@ pub type Objection =
   | canceled
   | finished
   | no_such_step(Int)
+  | step_dropped(Int)
   | out_of_order(Conflict)
   | amendment_waiting
   | too_many_steps
   | no_such_amendment
+  | amendment_approved
+  | own_amendment
+  | amendment_check_failed
 
 pub type Sheet {
   pub readonly title: Title,
@@ -45,20 +51,27 @@ pub type Sheet {
   // The store copies a sheet to check the rules, and a full server has no room to copy its steps.
   // They're frozen so that it can still remove a draft.
   pub readonly remaining: Frozen<List<Step>>,
+  pub readonly amendments: List<ApprovedAmendment> = [],
   pub readonly waiting: Amendment? = none,
 }
-  claim @commits.is_empty() or @approved is not none
+  claim (@commits.is_empty() and @amendments.is_empty()) or @approved is not none
   claim @approved?.member_id != @uploaded.member_id
   claim @waiting is none or (@approved is not none and @canceled is none and @remaining.size > 0)
 
-  // Each step is either in one commit or remaining, and they're numbered from 1 with no gaps. The
-  // steps that are waiting to be added have the next numbers.
-  claim has_each_step_once(@commits, @remaining, @waiting)
+  // Each step is in one commit, dropped by one amendment or remaining, and they're numbered from 1
+  // with no gaps. The steps that are waiting to be added have the next numbers.
+  claim has_each_step_once(@commits, @amendments, @remaining, @waiting)
 
-  // Commits are only added to, and no step is ever lost, added or changed.
+  // Commits and approved amendments are only added to. No step is ever lost or changed, and only
+  // such an amendment adds one.
   claim every method {
     (old @commits).is_prefix_of(@commits)
-      and is_permutation(all_steps(@commits, @remaining), all_steps(old @commits, old @remaining))
+      and (old @amendments).is_prefix_of(@amendments)
+      and is_permutation(
+        all_steps(@commits, @amendments, @remaining),
+        all_steps(old @commits, old @amendments, old @remaining)
+          + added_by(@amendments[(old @amendments).size..]),
+      )
   }
 
 pub Sheet is store.Row, Equal
@@ -116,30 +129,38 @@ pub fn Sheet.approve(edit self, network: Network, by: Stamp) {
 
 // This is also the highest number.
 pub fn Sheet.step_count(self) -> Int {
-  claim result == all_steps(@commits, @remaining).size
+  claim result == all_steps(@commits, @amendments, @remaining).size
 
-  proof has_every_number(@commits, @remaining)
-  @remaining.size + @commits.sum(commit => commit.steps.size)
+  proof has_every_number(@commits, @amendments, @remaining)
+  @remaining.size
+    + @commits.sum(commit => commit.steps.size)
+    + @amendments.sum(each => each.dropped.size)
 }
+
+fn Sheet.dropped(self) -> List<Step> { @amendments.flat_map(each => copy each.dropped.value) }
 
 // Its steps that have these numbers, in order.
 pub fn Sheet.steps_numbered(self, numbers: Set<Int>) -> List<Step> {
-  steps = @commits.flat_map(commit => commit.steps) + @remaining
+  steps = @commits.flat_map(commit => commit.steps) + @dropped() + @remaining
   steps.filter(step => numbers.has(step.number)).sorted_by(step => step.number)
 }
 
-// Whether each of these is the number of one of its steps, done or not.
+// Whether each of these is the number of one of its steps, whatever has become of it.
 pub spec fn Sheet.has_steps(self, numbers: Set<Int>) -> Bool {
   every number in numbers {
-    any step in all_steps(@commits, @remaining) { step.number == number }
+    any step in all_steps(@commits, @amendments, @remaining) { step.number == number }
   }
+}
+
+pub spec fn Sheet.has_dropped_any(self, numbers: Set<Int>) -> Bool {
+  any step in dropped_by(@amendments) { numbers.has(step.number) }
 }
 
 fn Sheet.check_has_steps(self, numbers: Set<Int>) {
   claim succeeds == @has_steps(numbers)
 
   step_count = @step_count()
-  proof has_every_number(@commits, @remaining)
+  proof has_every_number(@commits, @amendments, @remaining)
   for number in numbers {
     if not (1 <= number <= step_count) { fail Objection.no_such_step(number) }
   }
@@ -157,8 +178,9 @@ pub fn Sheet.commit(edit self, edit network: Network, numbers: Set<Int>, reporte
   claim succeeds
     == ((old @approved) is not none
       and (old self).has_steps(numbers)
+      and not (old self).has_dropped_any(numbers)
       and can_be_done(old network, finished))
-  claim @approved == old @approved and @canceled == old @canceled
+  claim @approved == old @approved and @canceled == old @canceled and @amendments == old @amendments
   claim @waiting == if @remaining.is_empty() { none } else { old @waiting }
   claim if succeeds {
     is_outcome(old network, finished, network)
@@ -180,6 +202,11 @@ pub fn Sheet.commit(edit self, edit network: Network, numbers: Set<Int>, reporte
   }
 
   @check_has_steps(numbers)
+  if @dropped().map(step => step.number).filter(number => numbers.has(number)).min()
+      is some(lowest) {
+    fail Objection.step_dropped(lowest)
+  }
+
   done = @remaining.filter(step => numbers.has(step.number))
   var rewired = copy network
   if carry_out(edit rewired, done).first() is some(conflict) {
@@ -187,7 +214,11 @@ pub fn Sheet.commit(edit self, edit network: Network, numbers: Set<Int>, reporte
   }
 
   proof a_report_keeps_the_plan(network, @remaining, numbers, rewired)
-  proof a_report_moves_steps(@commits, @remaining, numbers, Commit { reported, steps: done })
+  proof a_report_moves_steps(@commits, @amendments, @remaining, numbers, Commit {
+    reported,
+    steps: done,
+  })
+
   network = rewired
   @remaining = Frozen.of(@remaining.filter(step => not numbers.has(step.number)))
   if not done.is_empty() { @commits.push(Commit { reported, steps: done }) }
@@ -248,12 +279,16 @@ pub fn Sheet.propose(
   }
 }
 
+// It may be waiting or approved.
 pub fn Sheet.find_amendment(self, id: Str) -> Amendment? {
-  if @waiting?.id == id { @waiting } else { none }
+  if @waiting?.id == id { return @waiting }
+  @amendments.first_where(each => each.amendment.id == id)?.amendment
 }
 
 fn Sheet.waiting_amendment(self, id: Str) -> Amendment {
-  @find_amendment(id) else fail Objection.no_such_amendment
+  amendment = @find_amendment(id) else fail Objection.no_such_amendment
+  if @waiting?.id != id { fail Objection.amendment_approved }
+  amendment
 }
 
 pub fn Sheet.withdraw(edit self, id: Str) {
@@ -263,4 +298,46 @@ pub fn Sheet.withdraw(edit self, id: Str) {
 
   _ = @waiting_amendment(id)
   @waiting = none
+}
+
+pub fn Sheet.approve_amendment(edit self, network: Network, id: Str, by: Stamp) {
+  claim succeeds
+    == ((old @waiting) is some(amendment)
+      and amendment.id == id
+      and amendment.proposed.member_id != by.member_id
+      and amendment.suits(network, old @remaining))
+  claim if fails { identical(self, old self) }
+  claim if succeeds {
+    is_amended(old self, self)
+      and @amendments.last()?.approved == by
+      and is_safe(network, @remaining)
+  }
+
+  claim identical(self, Sheet {
+    ..old self,
+    remaining: @remaining,
+    amendments: @amendments,
+    waiting: @waiting,
+  })
+
+  amendment = @waiting_amendment(id)
+  if by.member_id == amendment.proposed.member_id { fail Objection.own_amendment }
+  if not amendment.check(network, @remaining).passes { fail Objection.amendment_check_failed }
+
+  numbers = Set.of(amendment.drop)
+  dropped = Frozen.of(@remaining.filter(step => numbers.has(step.number)))
+  @remaining = Frozen.of(amendment.applied_to(@remaining))
+  @amendments.push(ApprovedAmendment { amendment, approved: by, dropped })
+  @waiting = none
+}
+
+// Whether the amendment that waited on `was` has taken effect in `now`.
+pub spec fn is_amended(was: Sheet, now: Sheet) -> Bool {
+  amendment = was.waiting else return false
+  new = now.amendments.last() else return false
+  now.waiting is none
+    and now.amendments == was.amendments + [new]
+    and new.amendment == amendment
+    and new.dropped == among(was.remaining, Set.of(amendment.drop))
+    and now.remaining == besides(was.remaining, Set.of(amendment.drop)) + amendment.add
 }

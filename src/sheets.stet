@@ -218,6 +218,7 @@ data AmendmentView is Json {
   drop: List<Step>,
   add: List<Step>,
   check: Check? = none,
+  approved: StampView? = none,
 }
 
 // `outages` are the settlement's as it is now, and `check` says what the remaining steps would
@@ -244,7 +245,11 @@ pub fn view(id: Str, sheet: Sheet, network: Network) -> SheetView {
   claim result.status == sheet.status(network)
   claim identical(result.check, check_steps(network, sheet.remaining))
 
-  var amendments = List<AmendmentView>()
+  var amendments = sheet.amendments.map(each => AmendmentView {
+    ..view_amendment(each.amendment, each.dropped),
+    approved: view_stamp(each.approved),
+  })
+
   if sheet.waiting is some(waiting) {
     amendments.push(AmendmentView {
       ..view_amendment(waiting, sheet.steps_numbered(Set.of(waiting.drop))),
@@ -292,12 +297,19 @@ pub fn refused(objection: Objection) -> error.Error {
     :canceled => error.conflict("the sheet has been canceled", "canceled")
     :finished => error.conflict("the sheet is finished", "finished")
     :no_such_step(number) => error.bad_request("the sheet has no step {number}", "no_such_step")
+    :step_dropped(number) => error.conflict("step {number} has been dropped", "step_dropped")
     :out_of_order(conflict) => {
       error.conflict("step {conflict.step} can't be done yet: {conflict.reason}", "out_of_order")
     }
     :amendment_waiting => error.conflict("an amendment is already waiting", "amendment_waiting")
     :too_many_steps => error.conflict("a step's number can't pass {max_steps}", "too_many_steps")
     :no_such_amendment => error.not_found()
+    :amendment_approved =>
+      error.conflict("the amendment has already been approved", "already_approved")
+    :own_amendment =>
+      error.forbidden("an amendment can't be approved by its author", "own_amendment")
+    :amendment_check_failed =>
+      error.conflict("the amendment doesn't pass its check", "check_failed")
   }
 }
 
@@ -326,6 +338,7 @@ spec fn can_report(state: State, settlement: Text, id: Str, numbers: Set<Int>) -
   sheet.approved is not none
     and (sheet.canceled is none or was_approved_last(state, settlement, id))
     and sheet.has_steps(numbers)
+    and not sheet.has_dropped_any(numbers)
     and can_be_done(network, among(sheet.remaining, numbers))
 }
 

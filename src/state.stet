@@ -210,12 +210,12 @@ pub State is saved_state.Stored {
       sheet = now else return true
       match was {
         some(earlier) => follows_from(earlier, sheet, tx.user_id)
-        none => sheet.commits.is_empty()
+        none => sheet.commits.is_empty() and sheet.amendments.is_empty()
       }
     })
 
     kept_history = tx.keeps_rule(
-      "a sheet keeps its steps and its commits, and a new commit is in the sender's name",
+      "a sheet keeps its steps, commits and amendments, and a new commit is in the sender's name",
       history_kept,
     )
     proved require kept_history
@@ -231,6 +231,24 @@ pub State is saved_state.Stored {
       proposed_properly,
     )
     proved require kept_proposed_properly
+
+    amended_properly = sheets.all_changes(before.sheets, ((settlement, _), was, now) => {
+      earlier = was else return true
+      sheet = now else return true
+      sheet.amendments == earlier.amendments
+        or (is_planner
+          and sheet.amendments.last() is some(new)
+          and new.approved.member_id == tx.user_id
+          and new.amendment.proposed.member_id != tx.user_id
+          and networks.get(settlement) is some(network)
+          and check_steps(network, sheet.remaining).passes)
+    })
+
+    kept_amended_properly = tx.keeps_rule(
+      "only a planner approves an amendment, never their own, and only if the sheet then passes",
+      amended_properly,
+    )
+    proved require kept_amended_properly
 
     withdrawn_properly = is_planner or sheets.all_changes(before.sheets, (_, was, now) => {
       amendment = was?.waiting else return true
@@ -284,13 +302,25 @@ pub State is saved_state.Stored {
   }
 }
 
-// Whether `now` is `was`, but for any steps that have moved to a new commit by this member.
+// Whether `now` is `was`, but for any steps that have moved to a new commit by this member, or
+// for the approval of the amendment that was waiting.
 fn follows_from(was: Sheet, now: Sheet, member_id: Str) -> Bool {
+  if now.amendments != was.amendments { return takes_in_amendment(was, now) }
   if now.commits == was.commits { return now.remaining == was.remaining }
   new = now.commits.last() else return false
   new.reported.member_id == member_id
     and now.commits[..now.commits.size - 1] == was.commits
     and Set.of(new.steps + now.remaining) == Set.of(was.remaining)
+}
+
+fn takes_in_amendment(was: Sheet, now: Sheet) -> Bool {
+  new = now.amendments.last() else return false
+  numbers = Set.of(new.amendment.drop)
+  now.commits == was.commits
+    and now.amendments[..now.amendments.size - 1] == was.amendments
+    and was.waiting == new.amendment
+    and new.dropped.value == was.remaining.filter(step => numbers.has(step.number))
+    and now.remaining.value == new.amendment.applied_to(was.remaining)
 }
 
 pub fn State.sheet_under_way(self, settlement: Str) -> ((Text, Text), Sheet)? {

@@ -5,6 +5,7 @@ import ./network { Cable, Refusal, Subscriber }
 import ./sheet { Stamp, Title }
 import ./steps { Step }
 import ./village { cutover, move_line, numbered, village }
+import ./wiring { Join }
 
 // Returns whether the rules let someone in this role make this edit.
 fn is_allowed(before: State, role: Role, make_edit: fn(edit State)) -> Bool {
@@ -286,7 +287,7 @@ fn sheet_after(steps: [Step], reports: [List<Int>]) -> Sheet {
   }
 }
 
-test "a sheet keeps its steps and its commits, and a new commit is in the sender's name" {
+test "a sheet keeps its steps, commits and amendments, and a new commit is in the sender's name" {
   var before = State {}
   add_settlement(edit before)
   before.sheets.put(key, sheet_after(cutover(), [[1], [5]]))
@@ -361,4 +362,45 @@ test "until its sheet is finished, only its author or a planner ends an amendmen
   propose(edit before, author)
   expect is_allowed(before, member, state => state.sheets.put(key, unamended))
     == (member == author or member != :technician)
+}
+
+// Approves the amendment for the village as it first was, whatever the State's network is like.
+fn approve_amendment(edit state: State, planner: Role) {
+  _ = state.sheets.update(key, sheet => {
+    sheet.approve_amendment(village(), "spare", stamp_of(planner))
+  }) catch _ {
+    panic("the amendment suits the village")
+  }
+}
+
+test "only a planner approves an amendment, never their own, and only if the sheet then passes" {
+  var before = with_sheet_under_way()
+  propose(edit before, :admin)
+  expect is_allowed(before, :planner, state => approve_amendment(edit state, :planner))
+  expect not is_allowed(before, :planner, state => approve_amendment(edit state, :technician))
+  expect not is_allowed(before, :technician, state => approve_amendment(edit state, :technician))
+  expect not is_allowed(before, :admin, state => approve_amendment(edit state, :planner))
+
+  edit_network(edit before, network => network.mark_faulty(("new", 3)))
+  expect not is_allowed(before, :planner, state => approve_amendment(edit state, :planner))
+}
+
+test "only the amendment that was waiting takes effect, for good, and it changes no wiring" {
+  var before = with_sheet_under_way()
+  unamended = before.sheet(key.0, key.1)
+  expect not is_allowed(before, :planner, state => {
+    propose(edit state, :technician)
+    approve_amendment(edit state, :planner)
+  })
+
+  propose(edit before, :technician)
+  expect not is_allowed(before, :planner, state => {
+    approve_amendment(edit state, :planner)
+    edit_network(edit state, network => {
+      network.connect(Join { at: "ex", a: :port(9), b: :pair("new", 4) })
+    })
+  })
+
+  approve_amendment(edit before, :planner)
+  expect not is_allowed(before, :planner, state => state.sheets.put(key, unamended))
 }
