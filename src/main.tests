@@ -836,6 +836,166 @@ test "an amendment moves a line from a faulty pair to a spare" with scenarios {
   })
 }
 
+// For when Ane's port has already been joined to pair 2.
+fn propose_undo_and_spare(client: TestClient, sheet: Str) -> Reply {
+  undo: List<Row> = [(:disconnect, "ex", :port(1), :pair("new", 2))]
+  propose(client, sheet, [4], undo + ane_over(3))
+}
+
+test "a line that's half moved can be sent elsewhere, twice" with scenarios {
+  under_way((pia, tom, sheet) => {
+    commits = report(tom, sheet, [1, 2]).json_at("commits")
+    expect tom.put("/settlements/a/faults/new/2", "").status() == 204
+    amended = approval(pia, path_of(propose_undo_and_spare(tom, sheet), sheet))
+    expect_sheet(amended, "approved", [3, 5, 6, 7])
+    expect amended.json_at("commits") == commits
+    expect_dead_end(amended, 2)
+
+    expect tom.put("/settlements/a/faults/new/3", "").status() == 204
+    second = propose(tom, sheet, [7, 6, 7], ane_over(4))
+    expect numbers_at(second, "amendments.1.drop") == [6, 7]
+    expect numbers_at(second, "amendments.1.add") == [8, 9]
+    expect approval(pia, path_of(second, sheet)).status() == 200
+
+    finished = report(tom, sheet, [3, 5, 8, 9])
+    expect_sheet(finished, "finished", [])
+    expect finished.int_at("amendments.size") == 2
+    expect numbers_at(finished, "amendments.0.drop") == [4]
+    expect numbers_at(finished, "amendments.1.drop") == [6, 7]
+    line = tom.get("/settlements/a/subscribers/ane")
+    expect line.text_at("condition") == "working" and line.json_at("path") == `[["new",4]]`
+  })
+}
+
+test "reports go on while an amendment waits, and may overtake it" with scenarios {
+  under_way((pia, tom, sheet) => {
+    spare = path_of(propose_spare(tom, sheet), sheet)
+    reported = report(tom, sheet, [1, 2])
+    expect reported.status() == 200 and numbers_at(reported, "amendments.0.drop") == [2, 4]
+    expect reported.json_at("amendments.0.check.conflicts")
+      == `[{"step":2,"reason":"not_remaining"},{"step":5,"reason":"end_in_use"}]`
+    expect is_conflict(approval(pia, spare), "check_failed")
+    expect is_conflict(propose_spare(tom, sheet), "amendment_waiting")
+    expect hire("tina", :technician).delete(spare).status() == 403
+    expect tom.delete(spare).status() == 204
+
+    second = propose_undo_and_spare(tom, sheet)
+    expect numbers_at(second, "amendments.0.add") == [5, 6, 7]
+    expect approval(pia, spare).status() == 404
+    finished = report(tom, sheet, [3, 4])
+    expect_sheet(finished, "finished", [])
+    expect finished.json_at("amendments") == "[]"
+    expect approval(pia, path_of(second, sheet)).status() == 404
+  })
+}
+
+test "an amendment can't leave anyone out, but may drop every step" with scenarios {
+  under_way((pia, tom, sheet) => {
+    short = propose(tom, sheet, [4], [])
+    expect short.json_at("amendments.0.check.conflicts") == "[]"
+    expect_dead_end(short, 2, "amendments.0.check.outages")
+    expect is_conflict(approval(pia, path_of(short, sheet)), "check_failed")
+    expect pia.delete(path_of(short, sheet)).status() == 204
+
+    all = path_of(pia.post("{sheet}/amendments", `{"reason":"Not now","drop":[1,2,3,4]}`), sheet)
+    own = approval(pia, all)
+    expect own.status() == 403 and own.text_at("error") == "own_amendment"
+    per = hire("per", :planner)
+    finished = approval(per, all)
+    expect_sheet(finished, "finished", [])
+    expect finished.json_at("commits") == "[]" and names_out(tom) == []
+
+    for planner in [pia, per] {
+      expect is_conflict(approval(planner, all), "already_approved")
+      expect is_conflict(planner.delete(all), "already_approved")
+    }
+
+    expect tom.delete(all).status() == 403
+    expect is_conflict(propose_spare(tom, sheet), "finished")
+    approve(pia, upload_body(tom, hill_sheet()))
+  })
+}
+
+test "a planner may approve an amendment to their own sheet" with scenarios {
+  in_saattut((pia, tom) => {
+    sheet = upload_body(pia, hill_sheet())
+    approve(hire("per", :planner), sheet)
+    expect_sheet(approval(pia, path_of(propose_spare(tom, sheet), sheet)), "approved", [1, 3, 5, 6])
+  })
+}
+
+test "an amendment can join up a new subscriber, who can be removed until it's approved"
+    with scenarios {
+  under_way((pia, tom, sheet) => {
+    (subscribers, bo) = ("/settlements/a/subscribers", `{"name":"bo","port":2,"cabinet":"hill"}`)
+    expect pia.post(subscribers, bo).status() == 201
+    proposed = propose(
+      tom,
+      sheet,
+      [],
+      [(:join, "ex", :port(2), :pair("new", 5)), (:join, "hill", :pair("new", 5), :house("bo"))],
+    )
+
+    expect proposed.text_at("status") == "suspended"
+    expect proposed.json_at("amendments.0.check.passes") == "true"
+    expect pia.delete("{subscribers}/bo").status() == 204
+    expect tom.get(sheet).text_at("status") == "approved"
+    expect tom.get(sheet).json_at("amendments.0.check.conflicts")
+      == `[{"step":6,"reason":"no_such_end"}]`
+
+    expect pia.post(subscribers, bo).status() == 201
+    expect_sheet(approval(pia, path_of(proposed, sheet)), "approved", [1, 2, 3, 4, 5, 6])
+    expect pia.delete("{subscribers}/bo").status() == 409
+    expect_sheet(report(tom, sheet, [1, 2, 3, 4]), "approved", [5, 6])
+    expect names_out(tom) == ["bo"]
+  })
+}
+
+test "a canceled sheet keeps its approved amendments, which late reports go by" with scenarios {
+  under_way((pia, tom, sheet) => {
+    spare = approval(pia, path_of(propose_spare(tom, sheet), sheet)).json_at("amendments")
+    again = propose(tom, sheet, [2], [])
+    expect numbers_at(again, "amendments.1.drop") == [2]
+    expect again.json_at("amendments.1.check")
+      == `{"passes":false,"conflicts":[{"step":2,"reason":"not_remaining"}],"outages":[]}`
+
+    expect pia.post("{sheet}/cancel", "").json_at("amendments") == spare
+    expect is_conflict(propose_spare(tom, sheet), "canceled")
+    expect is_conflict(report(tom, sheet, [2]), "step_dropped")
+    late = report(tom, sheet, [1, 5])
+    expect_sheet(late, "canceled", [3, 6])
+    expect_dead_end(late, 3)
+  })
+}
+
+test "of a report and an approval that drops its step, only one goes ahead" with scenarios {
+  under_way((pia, tom, sheet) => {
+    spare = path_of(propose_spare(tom, sheet), sheet)
+    replies = simulate(only: [], () => tasks.map_index(2, i => {
+      if i == 0 { report(tom, sheet, [1, 2]) } else { approval(pia, spare) }
+    }))
+
+    if names_out(tom) == ["ane"] {
+      expect replies[0].status() == 200 and is_conflict(replies[1], "check_failed")
+    } else {
+      expect is_conflict(replies[0], "step_dropped") and replies[1].status() == 200
+      expect names_out(tom) == []
+    }
+  })
+}
+
+test "of an amendment's approval and its withdrawal, only one goes ahead" with scenarios {
+  under_way((pia, tom, sheet) => {
+    spare = path_of(propose_spare(tom, sheet), sheet)
+    statuses = simulate(only: [], () => tasks.map_index(2, i => {
+      if i == 0 { approval(pia, spare).status() } else { tom.delete(spare).status() }
+    }))
+
+    is_amended = numbers_at(tom.get(sheet), "remaining") == [1, 3, 5, 6]
+    expect statuses == if is_amended { [200, 409] } else { [404, 204] }
+  })
+}
+
 test "the server agrees with the model all summer" (layout: Layout, first: Plan, moves: Moves)
     with scenarios {
   with_server(
