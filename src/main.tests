@@ -5,7 +5,7 @@ import server/access_test { Customer }
 import server/request_search
 import server/scenarios { Reply, TestClient, anonymous, as_user, kill, move_clock, start, wait }
 import ./plans { Layout, Plan, on_old_cables }
-import ./season { Moves, Rounds }
+import ./season { Detours, Moves, Rounds }
 import ./names { PairNumber }
 import ./sheets { PlannedStep }
 import ./steps { Check, Step }
@@ -1006,6 +1006,14 @@ test "the server agrees with the model all summer" (layout: Layout, first: Plan,
 test "the server agrees with the model on late reports" (layout: Layout, rounds: Rounds)
     with scenarios {
   moves = season.moves_for(rounds)
+  with_server(
+    () => season.play(hire("pia", :planner), hire("tom", :technician), layout, on_old_cables, moves)
+  )
+}
+
+test "the server agrees with the model on amendments" (layout: Layout, detours: Detours)
+    with scenarios {
+  moves = season.moves_with(detours)
   with_server(
     () => season.play(hire("pia", :planner), hire("tom", :technician), layout, on_old_cables, moves)
   )

@@ -11,10 +11,11 @@ import ./plans {
 }
 import ./sheet { Status }
 import ./steps { Action, Check, Step }
+import ./village { numbered }
 import ./wiring { Wire }
 
-// Reports, approvals, cancellations and removals go to the sheet in hand, which `take_up` changes.
-// `resend` reports every number in a range, whether or not it's still to do.
+// Reports, approvals, amendments, cancellations and removals go to the sheet in hand, which
+// `take_up` changes. `resend` reports every number in a range, whether or not it's still to do.
 pub type Move =
   | work(Event)
   | lay_cable(Small, Small, Small, Small)
@@ -23,6 +24,13 @@ pub type Move =
   | remove
   | resend(Small, Small)
   | restart
+  | propose(Revision)
+  | approve_amendment
+  | withdraw
+
+// An amendment that turns what remains into this plan. It may also drop a number, whatever has
+// become of that step.
+pub data Revision { plan: Plan, also_drops: Small?, is_by_planner: Bool }
 
 pub type Moves = List<Move> where it.size <= 24
 
@@ -46,6 +54,24 @@ pub fn moves_for(rounds: Rounds) -> List<Move> {
   moves
 }
 
+// Some work, an amendment, and something that happens while it waits. Then the planner tries to
+// approve it. `Moves` seldom gets one approved.
+pub data Detour { steps_done: Small, revision: Revision, meanwhile: Move?, resent: (Small, Small) }
+pub type Detours = List<Detour> where 1 <= it.size <= 4
+
+pub fn moves_with(detours: Detours) -> List<Move> {
+  plan = Plan { choices: [Choice { uses_new: true, shift: 0 }; 3], slip: none }
+  var moves: List<Move> = [:work(:plan(plan))]
+  for detour in detours {
+    moves.extend([:work(:report_next(detour.steps_done % 4)), :propose(detour.revision)])
+    if detour.meanwhile is some(move) { moves.push(move) }
+    moves.extend([:approve_amendment, :withdraw, :resend(detour.resent.0, detour.resent.1 % 3)])
+  }
+
+  moves.push(:work(:finish))
+  moves
+}
+
 data Records is Json {
   name: Text,
   exchange: Text,
@@ -56,25 +82,51 @@ data Records is Json {
 }
 
 data Planned is Json { action: Action, at: Name, a: Wire, b: Wire }
+
+fn planned(step: Step) -> Planned {
+  Planned { action: step.action, at: step.at, a: step.a, b: step.b }
+}
+
 data ShownCommit is Json { steps: List<Step> }
+
+data ShownStamp is Json { by: Text }
+
+data ShownAmendment is Json {
+  id: Text,
+  drop: List<Step>,
+  add: List<Step>,
+  check: Check?,
+  approved: ShownStamp?,
+}
 
 data Shown is Json {
   status: Status,
   commits: List<ShownCommit>,
   remaining: List<Step>,
+  amendments: List<ShownAmendment>,
   outages: List<Line>,
   check: Check,
+}
+
+// What the model knows of an amendment.
+data Rider { id: Text, is_by_planner: Bool, drop: List<Step>, add: List<Step> }
+
+fn Rider.leaves(self, to_do: [Step]) -> List<Step> {
+  (to_do + @add).filter(step => not @drop.has(step))
 }
 
 // What the model knows of a sheet.
 data Paper {
   path: Text,
-  step_count: Int,
+  steps: List<Step>,  // all that it has ever had, in order
   to_do: List<Step>,
   commits: List<List<Step>> = [],
   is_approved: Bool = false,
   is_canceled: Bool = false,
   has_later_approval: Bool = false,
+  riders: List<Rider> = [],
+  waiting: Rider? = none,
+  last_rider_id: Text = "none",  // This one may have gone.
 }
 
 fn Paper.is_under_way(self) -> Bool { @is_approved and not @is_canceled and @to_do.size > 0 }
@@ -134,6 +186,9 @@ fn Season.make(edit self, move: Move) {
     :approve => if @papers.size > 0 { @approve(@in_hand) }
     :remove => @remove()
     :resend(from, more) => @report(List.filled_by(more + 1, i => from + i))
+    :propose(revision) => @propose(revision)
+    :approve_amendment => @approve_amendment()
+    :withdraw => @withdraw()
     :restart => {
       kill()
       start([])
@@ -144,17 +199,12 @@ fn Season.make(edit self, move: Move) {
 // The planner tries to approve it at once.
 fn Season.upload(edit self, plan: Plan) {
   steps = plan.steps(@model)
-  planned = steps.map(step => Planned { action: step.action, at: step.at, a: step.a, b: step.b })
-  body = json.object().put("title", "Plan").put("steps", planned).finish()
+  body = json.object().put("title", "Plan").put("steps", steps.map(planned)).finish()
   reply = @technician.post("{settlement}/sheets", body)
   expect reply.status() == if steps.is_empty() { 400 } else { 201 }
   if steps.is_empty() { return }
 
-  paper = Paper {
-    path: "{settlement}/sheets/{reply.text_at("id")}",
-    step_count: steps.size,
-    to_do: steps,
-  }
+  paper = Paper { path: "{settlement}/sheets/{reply.text_at("id")}", steps, to_do: steps }
 
   @expect_shown(reply, paper)
   @papers.push(paper)
@@ -185,8 +235,15 @@ fn Season.report(edit self, numbers: List<Int>) {
   }
 
   if not paper.is_approved { return expect_refusal(reply, "not_approved") }
-  if numbers.any(n => n < 1 or n > paper.step_count) {
+  if numbers.any(n => n < 1 or n > paper.steps.size) {
     return expect_refusal(reply, "no_such_step")
+  }
+
+  for step in paper.steps {
+    if numbers.has(step.number) and paper.riders.any(rider => rider.drop.has(step)) {
+      expect reply.text_at("message").contains("step {step.number} ")
+      return expect_refusal(reply, "step_dropped")
+    }
   }
 
   done = paper.to_do.filter(step => numbers.has(step.number))
@@ -194,6 +251,7 @@ fn Season.report(edit self, numbers: List<Int>) {
 
   paper.to_do.retain(step => not done.has(step))
   if not done.is_empty() { paper.commits.push(done) }
+  if paper.to_do.is_empty() { paper.waiting = none }
   @model = outcome
   @expect_shown(reply, paper)
   @papers[@in_hand] = paper
@@ -206,6 +264,7 @@ fn Season.cancel(edit self) {
   if paper.to_do.is_empty() { return expect_refusal(reply, "finished") }
 
   @papers[@in_hand].is_canceled = true
+  @papers[@in_hand].waiting = none
   @expect_shown(reply, @papers[@in_hand])
 }
 
@@ -217,6 +276,77 @@ fn Season.remove(edit self) {
   expect reply.status() == 204 and @technician.get(paper.path).status() == 404
   _ = @papers.remove(@in_hand)
   @in_hand = 0
+}
+
+fn Season.propose(edit self, revision: Revision) {
+  var paper = @papers.get(@in_hand) else return
+  wanted = revision.plan.steps(@model).map(planned)
+  var drop = paper.to_do.filter(step => not wanted.has(planned(step))).map(step => step.number)
+  if revision.also_drops is some(number) { drop.push(number) }
+  add = wanted.filter(step => not paper.to_do.map(planned).has(step))
+
+  body = json.object().put("reason", "Revised").put("drop", drop).put("add", add).finish()
+  author = if revision.is_by_planner { @planner } else { @technician }
+  reply = author.post("{paper.path}/amendments", body)
+  if drop.is_empty() and add.is_empty() {
+    expect reply.status() == 400
+    return
+  }
+
+  if paper.is_canceled { return expect_refusal(reply, "canceled") }
+  if not paper.is_approved { return expect_refusal(reply, "not_approved") }
+  if paper.to_do.is_empty() { return expect_refusal(reply, "finished") }
+  if paper.waiting is not none { return expect_refusal(reply, "amendment_waiting") }
+  if drop.any(n => n < 1 or n > paper.steps.size) { return expect_refusal(reply, "no_such_step") }
+
+  id = reply.text_at("amendments.{paper.riders.size}.id")
+  expect id != paper.last_rider_id
+  paper.last_rider_id = id
+  paper.waiting = Rider {
+    id,
+    is_by_planner: revision.is_by_planner,
+    drop: paper.steps.filter(step => drop.has(step.number)),
+    add: numbered(add.map(step => (step.action, step.at, step.a, step.b)))
+      .map(step => Step { ..step, number: paper.steps.size + step.number }),
+  }
+
+  @expect_shown(reply, paper)
+  @papers[@in_hand] = paper
+}
+
+fn Paper.rider_path(self) -> Text { "{@path}/amendments/{@last_rider_id}" }
+
+fn Paper.expect_none_waits(self, reply: Reply) {
+  if @riders.last()?.id == @last_rider_id { return expect_refusal(reply, "already_approved") }
+  expect reply.status() == 404
+}
+
+fn Season.approve_amendment(edit self) {
+  var paper = @papers.get(@in_hand) else return
+  reply = @planner.post("{paper.rider_path()}/approve", "")
+  rider = paper.waiting else return paper.expect_none_waits(reply)
+  if rider.is_by_planner { return expect_refusal(reply, "own_amendment") }
+  if not rider.drop.all(step => paper.to_do.has(step))
+      or not @model.passes(rider.leaves(paper.to_do)) {
+    return expect_refusal(reply, "check_failed")
+  }
+
+  paper.to_do = rider.leaves(paper.to_do)
+  paper.steps.extend(rider.add)
+  paper.riders.push(rider)
+  paper.waiting = none
+  @expect_shown(reply, paper)
+  @papers[@in_hand] = paper
+}
+
+// The technician tries first, and then the planner if it's hers.
+fn Season.withdraw(edit self) {
+  paper = @papers.get(@in_hand) else return
+  reply = @technician.delete(paper.rider_path())
+  rider = paper.waiting else return paper.expect_none_waits(reply)
+  expect reply.status() == if rider.is_by_planner { 403 } else { 204 }
+  if rider.is_by_planner { expect @planner.delete(paper.rider_path()).status() == 204 }
+  @papers[@in_hand].waiting = none
 }
 
 fn Season.report_fault(edit self, pair: Pair) {
@@ -266,10 +396,29 @@ fn Season.expect_shown(self, reply: Reply, paper: Paper) {
   expect shown.remaining == paper.to_do and shown.commits.map(each => each.steps) == paper.commits
   expect shown.outages == @model.lines_out() and shown.status == @status_of(paper)
 
+  @expect_check(shown.check, paper.to_do, [])
+
+  var riders = copy paper.riders
+  if paper.waiting is some(rider) { riders.push(rider) }
+  expect shown.amendments.map(each => (each.id, each.drop, each.add))
+    == riders.map(rider => (rider.id, rider.drop, rider.add))
+  for i, each in shown.amendments {
+    is_approved = i < paper.riders.size
+    expect (each.approved is not none) == is_approved and (each.check is none) == is_approved
+    check = each.check else continue
+    gone = riders[i].drop.filter(step => not paper.to_do.has(step)).map(step => step.number)
+    @expect_check(check, riders[i].leaves(paper.to_do), gone)
+  }
+}
+
+// `gone` has the numbers of the steps that can't be dropped.
+fn Season.expect_check(self, check: Check, steps: [Step], gone: [Int]) {
   var outcome = copy @model
-  expect shown.check.conflicts.map(conflict => conflict.step) == outcome.perform(paper.to_do)
-  expect shown.check.outages == outcome.lines_out()
-  expect shown.check.passes == @model.passes(paper.to_do)
+  expect check.conflicts.map(conflict => conflict.step) == gone + outcome.perform(steps)
+  expect check.conflicts.filter(each => each.reason == :not_remaining).map(each => each.step)
+    == gone
+  expect check.outages == outcome.lines_out()
+  expect check.passes == (gone.is_empty() and @model.passes(steps))
 }
 
 fn Season.status_of(self, paper: Paper) -> Status {
@@ -290,6 +439,7 @@ fn Season.compare(self) {
   expect listed.int_at("sheets.size") == @papers.size
   for i, paper in @papers.reversed() {
     expect listed.text_at("sheets.{i}.status") == @status_of(paper).name
+    expect listed.json_at("sheets.{i}.amendment_waiting") == "{paper.waiting is not none}"
     @expect_shown(@technician.get(paper.path), paper)
   }
 }
