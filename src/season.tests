@@ -16,6 +16,7 @@ import ./wiring { Wire }
 
 // Reports, approvals, amendments, cancellations and removals go to the sheet in hand, which
 // `take_up` changes. `resend` reports every number in a range, whether or not it's still to do.
+// `resend_dropped` reports some remaining steps, along with all that have been dropped.
 pub type Move =
   | work(Event)
   | lay_cable(Small, Small, Small, Small)
@@ -23,6 +24,7 @@ pub type Move =
   | approve
   | remove
   | resend(Small, Small)
+  | resend_dropped(Small)
   | restart
   | propose(Revision)
   | approve_amendment
@@ -56,7 +58,7 @@ pub fn moves_for(rounds: Rounds) -> List<Move> {
 
 // Some work, an amendment, and something that happens while it waits. Then the planner tries to
 // approve it. `Moves` seldom gets one approved.
-pub data Detour { steps_done: Small, revision: Revision, meanwhile: Move?, resent: (Small, Small) }
+pub data Detour { steps_done: Small, revision: Revision, meanwhile: Move?, resent: Small }
 pub type Detours = List<Detour> where 1 <= it.size <= 4
 
 pub fn moves_with(detours: Detours) -> List<Move> {
@@ -65,7 +67,7 @@ pub fn moves_with(detours: Detours) -> List<Move> {
   for detour in detours {
     moves.extend([:work(:report_next(detour.steps_done % 4)), :propose(detour.revision)])
     if detour.meanwhile is some(move) { moves.push(move) }
-    moves.extend([:approve_amendment, :withdraw, :resend(detour.resent.0, detour.resent.1 % 3)])
+    moves.extend([:approve_amendment, :withdraw, :resend_dropped(detour.resent % 3)])
   }
 
   moves.push(:work(:finish))
@@ -189,6 +191,10 @@ fn Season.make(edit self, move: Move) {
     :propose(revision) => @propose(revision)
     :approve_amendment => @approve_amendment()
     :withdraw => @withdraw()
+    :resend_dropped(count) => {
+      dropped = @papers.get(@in_hand)?.riders.flat_map(rider => rider.drop) else []
+      @report((dropped + to_do.first_items(count)).reversed().map(step => step.number))
+    }
     :restart => {
       kill()
       start([])
