@@ -2,6 +2,7 @@
 
 ## Open questions
 - **What should happen to work that was done on a step before its technician heard that it was dropped?** His report is refused whole with `step_dropped`, so the records and the outage list don't show that work. He has to undo it in the cabinet, or get the step added again by an amendment that passes. The alternative is to record it, as on a canceled sheet, but then a dropped step would change the wiring.
+- **May a report's reply leave out a waiting amendment's steps when the server is full?** A request then has about 2 MB, and a reply shows the whole sheet. So with `STET_MEMORY=128M` full, a report that would go through gets 507 while an amendment of some 4,000 steps waits, as it already does in a settlement of 500 lines. Withdrawing the amendment still works, and lets the report through.
 
 ## Rules that must always hold
 1. No wire end is ever joined to two others.

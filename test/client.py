@@ -55,3 +55,9 @@ def hire_staff():
     """Returns the tokens of a planner and a technician."""
     root = log_in("root")
     return hire(root, "pia", "planner"), hire(root, "tom", "technician")
+
+
+def propose(token, sheet, body):
+    """Returns the new amendment's path."""
+    amendments = call(token, "POST", f"{sheet}/amendments", 201, body)["amendments"]
+    return f"{sheet}/amendments/{amendments[-1]['id']}"

@@ -1,6 +1,6 @@
 #!/usr/bin/env python3
 """Fills the built server's memory with sheets, reports work and a fault, and then makes room."""
-from client import call, hire, hire_staff, log_in, send, start
+from client import call, hire, hire_staff, log_in, propose, send, start
 
 LINES, CREW = 200, 20
 
@@ -50,6 +50,10 @@ def fill(crew, sheets):
     assert status == 507, status
 
 
+def drafts_at(token, sheets):
+    return [each for each in call(token, "GET", sheets, 200)["sheets"] if each["status"] == "proposed"]
+
+
 server = start(STET_MEMORY="128M")
 try:
     pia, tom = hire_staff()
@@ -62,11 +66,22 @@ try:
     sheet = f"{saattut}/sheets/{uploaded['id']}"
     call(pia, "POST", f"{sheet}/approve", 200)
     draft = call(tom, "POST", other, 201, junk(20_000))
+    propose(tom, sheet, {"reason": "Junk", "add": junk(1_000)["steps"]})
+
+    ports = {"action": "join", "at": "ex", "a": {"port": 1}, "b": {"port": 2}}
+    amended = f"{other}/" + call(tom, "POST", other, 201, {"title": "Ports", "steps": [ports]})["id"]
+    call(pia, "POST", f"{amended}/approve", 200)
+    largest = propose(tom, amended, {"reason": "Junk", "add": junk(19_999)["steps"]})
 
     fill(crew, other)
     assert len(crew) < CREW, "one technician filled the server"
     opened = call(tom, "POST", f"{sheet}/commits", 200, {"steps": [1]})
     assert [line["subscriber"] for line in opened["outages"]] == ["house1"]
+
+    # There's no room for a reply that shows the largest amendment, but it can be withdrawn.
+    fill(crew, other)
+    call(tom, "DELETE", largest, 204)
+    assert call(tom, "POST", f"{amended}/commits", 200, {"steps": [1]})["status"] == "finished"
 
     fill(crew, other)
     finished = call(tom, "POST", f"{sheet}/commits", 200, {"steps": list(range(1, 4 * LINES + 1))})
@@ -80,8 +95,8 @@ try:
     # One member removes their own draft, and then a planner removes the rest.
     fill(crew, other)
     call(tom, "DELETE", f"{other}/{draft['id']}", 204)
-    while page := call(pia, "GET", other, 200)["sheets"]:
-        for heading in page:
+    while drafts := drafts_at(pia, other):
+        for heading in drafts:
             call(pia, "DELETE", f"{other}/{heading['id']}", 204)
     call(tom, "POST", other, 201, junk(1_000))
 finally:

@@ -1,6 +1,6 @@
 #!/usr/bin/env python3
 """Takes the built server through a cutover of the largest settlement that it allows."""
-from client import call, hire_staff, start
+from client import call, hire_staff, propose, start
 
 
 def name(text):
@@ -57,6 +57,15 @@ def largest_sheet():
     return {"title": "x" * 200, "steps": steps}
 
 
+# Opens a line at each end of its second leg, and joins it again as it was.
+def rejoin(line):
+    return [
+        {"action": action, "at": at, "a": pair(leg, line), "b": pair(1, line)}
+        for at, leg in [(cabinet(1), 0), (cabinet(2), 2)]
+        for action in ["disconnect", "join"]
+    ]
+
+
 server = start()
 try:
     pia, tom = hire_staff()
@@ -99,6 +108,28 @@ try:
     call(pia, "POST", f"{sheet}/cancel", 200)
     late = call(tom, "POST", f"{sheet}/commits", 200, {"steps": list(range(1, 20_001))})
     assert late["status"] == "canceled" and late["remaining"] == [] and late["outages"] == []
+
+    # The largest amendments: one grows a sheet of four steps to the most, and one drops them all.
+    first_line = {"title": "One line", "steps": rejoin(0)}
+    sheet = f"{nuuk}/sheets/" + call(tom, "POST", f"{nuuk}/sheets", 201, first_line)["id"]
+    call(pia, "POST", f"{sheet}/approve", 200)
+    others = [step for line in range(1, LINES // 2) for step in rejoin(line)]
+    growth = {"reason": "x" * 200, "add": others}
+    call(tom, "DELETE", propose(tom, sheet, growth), 204)
+    amendment = propose(tom, sheet, growth)
+    assert len(call(tom, "POST", f"{sheet}/commits", 200, {"steps": [1, 2]})["remaining"]) == 2
+    grown = call(pia, "POST", f"{amendment}/approve", 200)
+    assert [step["number"] for step in grown["remaining"]] == list(range(3, 20_001))
+
+    amendment = propose(tom, sheet, {"reason": "Too late", "drop": list(range(3, 20_001)) * 50})
+    emptied = call(pia, "POST", f"{amendment}/approve", 200)
+    assert emptied["status"] == "finished" and emptied["outages"] == []
+    assert emptied["amendments"][1]["drop"] == grown["remaining"]
+
+    server.kill()
+    server.wait()
+    server = start()
+    assert call(tom, "GET", sheet, 200) == emptied
 
     server.terminate()
     assert server.wait(20) == 0, "the server didn't stop cleanly"
