@@ -51,6 +51,8 @@ pub fn has_each_step_once(
   for i, commit in commits {
     invariant steps == commits[..i].flat_map(each => each.steps) and steps.size <= max_steps
 
+    prove commits == commits[..i] + [commit] + commits[i + 1..]
+    prove all.size >= steps.size + commit.steps.size
     if commit.steps.size > max_steps - steps.size { return false }
     steps.extend(commit.steps)
   }
@@ -59,12 +61,16 @@ pub fn has_each_step_once(
   for i, each in amendments {
     invariant steps == committed + dropped_by(amendments[..i]) and steps.size <= max_steps
 
+    prove amendments == amendments[..i] + [each] + amendments[i + 1..]
+    prove dropped_by(amendments).size >= dropped_by(amendments[..i]).size + each.dropped.size
+    prove all.size >= steps.size + each.dropped.size
     if each.dropped.size > max_steps - steps.size { return false }
     steps.extend(each.dropped)
   }
 
   if remaining.size > max_steps - steps.size { return false }
   steps.extend(remaining)
+  prove steps == all
   var seen = List.filled(steps.size, false)
   for i, step in steps {
     // No number has come twice so far.
@@ -72,14 +78,28 @@ pub fn has_each_step_once(
     invariant steps[..i].all(
       earlier => 1 <= earlier.number <= steps.size and seen[earlier.number - 1]
     )
+    invariant every at, is_seen in seen {
+      not is_seen or steps[..i].any(earlier => earlier.number == at + 1)
+    }
 
     if not (1 <= step.number <= steps.size) or seen[step.number - 1] { return false }
     seen[step.number - 1] = true
   }
 
+  prove is_numbered(all)
   next = waiting else return true
-  next.add.size <= max_steps - steps.size
-    and every i, step in next.add { step.number == steps.size + i + 1 }
+  come_next(steps.size, next.add)
+}
+
+fn come_next(highest: Size, steps: [Step]) -> Bool {
+  claim result == are_numbered_after(highest, steps)
+
+  if steps.size > max_steps - highest { return false }
+  for i, step in steps {
+    if step.number != highest + i + 1 { return false }
+  }
+
+  true
 }
 
 pub proof fn has_every_number(
@@ -120,6 +140,34 @@ pub proof fn a_report_moves_steps(
   )
   claim is_permutation(after, before)
   claim if is_numbered(before) { is_numbered(after) }
+}
+
+pub proof fn an_amendment_moves_steps(
+  commits: [Commit],
+  amendments: [ApprovedAmendment],
+  remaining: [Step],
+  numbers: Set<Int>,
+  new: ApprovedAmendment,
+) {
+  require new.dropped == among(remaining, numbers)
+
+  spec add = new.amendment.add.value
+  spec before = all_steps(commits, amendments, remaining)
+  spec after = all_steps(commits, amendments + [new], besides(remaining, numbers) + add)
+  claim is_permutation(after, before + add)
+  claim if is_numbered(before) and are_numbered_after(before.size, add) { is_numbered(after) }
+
+  prove dropped_by(amendments + [new]) == dropped_by(amendments) + among(remaining, numbers)
+  prove is_permutation(after, before + add)
+  if is_numbered(before) and are_numbered_after(before.size, add) {
+    numbering_goes_on(before, add)
+    permutation_distinct(after, before + add, step => step.number)
+  }
+}
+
+proof fn numbering_goes_on(steps: [Step], more: [Step]) {
+  require is_numbered(steps), are_numbered_after(steps.size, more)
+  claim is_numbered(steps + more)
 }
 
 proof fn counts_committed(commits: [Commit]) {

@@ -4,7 +4,8 @@ import ./amendment { Amendment, ApprovedAmendment }
 import ./names { Name }
 import ./network { Network }
 import ./numbering {
-  a_report_moves_steps, added_by, all_steps, dropped_by, has_each_step_once, has_every_number,
+  a_report_moves_steps, added_by, all_steps, an_amendment_moves_steps, dropped_by,
+  has_each_step_once, has_every_number,
 }
 import ./partial { a_report_keeps_the_plan, among, besides }
 import ./steps { Conflict, Step, can_be_done, carry_out, check_steps, is_outcome, is_safe }
@@ -193,6 +194,16 @@ pub fn Sheet.commit(edit self, edit network: Network, numbers: Set<Int>, reporte
         }
   }
 
+  // The same again, as the rules on saved data put it.
+  claim if @commits == old @commits {
+    identical(network, old network) and identical(self, old self)
+  } else {
+    @commits.size == (old @commits).size + 1
+      and @commits.last() is some(new)
+      and is_outcome(old network, new.steps, network)
+      and Set.of(new.steps + @remaining) == Set.of(old @remaining)
+  }
+
   // No report leaves steps that can't be done, or spoils a plan that was safe.
   claim if can_be_done(old network, old @remaining) { can_be_done(network, @remaining) }
   claim if is_safe(old network, old @remaining) { is_safe(network, @remaining) }
@@ -208,6 +219,7 @@ pub fn Sheet.commit(edit self, edit network: Network, numbers: Set<Int>, reporte
   }
 
   done = @remaining.filter(step => numbers.has(step.number))
+  if done.is_empty() { return }
   var rewired = copy network
   if carry_out(edit rewired, done).first() is some(conflict) {
     fail Objection.out_of_order(conflict)
@@ -221,7 +233,7 @@ pub fn Sheet.commit(edit self, edit network: Network, numbers: Set<Int>, reporte
 
   network = rewired
   @remaining = Frozen.of(@remaining.filter(step => not numbers.has(step.number)))
-  if not done.is_empty() { @commits.push(Commit { reported, steps: done }) }
+  @commits.push(Commit { reported, steps: done })
   if @remaining.is_empty() { @waiting = none }
 }
 
@@ -286,9 +298,12 @@ pub fn Sheet.find_amendment(self, id: Str) -> Amendment? {
 }
 
 fn Sheet.waiting_amendment(self, id: Str) -> Amendment {
-  amendment = @find_amendment(id) else fail Objection.no_such_amendment
-  if @waiting?.id != id { fail Objection.amendment_approved }
-  amendment
+  claim succeeds == (@waiting?.id == id)
+  claim if succeeds { @waiting == result }
+
+  if @waiting is some(amendment) and amendment.id == id { return amendment }
+  if @amendments.any(each => each.amendment.id == id) { fail Objection.amendment_approved }
+  fail Objection.no_such_amendment
 }
 
 pub fn Sheet.withdraw(edit self, id: Str) {
@@ -326,8 +341,10 @@ pub fn Sheet.approve_amendment(edit self, network: Network, id: Str, by: Stamp) 
 
   numbers = Set.of(amendment.drop)
   dropped = Frozen.of(@remaining.filter(step => numbers.has(step.number)))
+  approved = ApprovedAmendment { amendment, approved: by, dropped }
+  proof an_amendment_moves_steps(@commits, @amendments, @remaining, numbers, approved)
   @remaining = Frozen.of(amendment.applied_to(@remaining))
-  @amendments.push(ApprovedAmendment { amendment, approved: by, dropped })
+  @amendments.push(approved)
   @waiting = none
 }
 

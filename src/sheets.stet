@@ -244,6 +244,9 @@ pub fn view(id: Str, sheet: Sheet, network: Network) -> SheetView {
   claim is_outage_list(network, result.outages)
   claim result.status == sheet.status(network)
   claim identical(result.check, check_steps(network, sheet.remaining))
+  claim if sheet.waiting is some(waiting) {
+    result.amendments.last()?.check?.passes == waiting.suits(network, sheet.remaining)
+  }
 
   var amendments = sheet.amendments.map(each => AmendmentView {
     ..view_amendment(each.amendment, each.dropped),
@@ -370,7 +373,7 @@ spec fn is_saved_view(state: State, settlement: Text, id: Str, shown: SheetView)
   identical(shown, view(id, sheet, network))
 }
 
-spec fn shows_saved(state: State, settlement: Text, id: Str, response: Response) -> Bool {
+pub spec fn shows_saved(state: State, settlement: Text, id: Str, response: Response) -> Bool {
   network = state.networks.row(settlement) else return false
   sheet = state.sheets.row((settlement, id)) else return false
   identical(response, http.json_of(200, view(id, sheet, network)))

@@ -7,7 +7,7 @@ import ./access { Role }
 import ./network { Network }
 import ./saved_rules {
   can_finish, each_approval_is_last, each_report_rewires, has_latest_time, has_one_sheet_at_a_time,
-  only_approvals_change_the_last, only_reports_rewire, was_approved_last,
+  has_under_way, only_approvals_change_the_last, only_reports_rewire, was_approved_last,
 }
 import ./sheet { Sheet }
 import ./steps { carry_out, check_steps }
@@ -54,6 +54,10 @@ pub fn State.sheet(self, settlement: Str, id: Str) -> Sheet {
 
 // Saves a sheet that has just been approved, reported on, amended or canceled.
 pub fn State.update_sheet(edit self, settlement: Str, id: Str, take sheet: Sheet) {
+  claim if every other: Text { not has_under_way(old self, settlement, other) } {
+    each_approval_is_last(old self, self)
+  }
+
   was = @sheets.get((settlement, id)) else panic("the sheet was read in this change")
 
   // One that's under way in older data isn't in `last_approved` yet.
