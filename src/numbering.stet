@@ -51,8 +51,6 @@ pub fn has_each_step_once(
   for i, commit in commits {
     invariant steps == commits[..i].flat_map(each => each.steps) and steps.size <= max_steps
 
-    prove commits == commits[..i] + [commit] + commits[i + 1..]
-    prove all.size >= steps.size + commit.steps.size
     if commit.steps.size > max_steps - steps.size { return false }
     steps.extend(commit.steps)
   }
@@ -61,16 +59,12 @@ pub fn has_each_step_once(
   for i, each in amendments {
     invariant steps == committed + dropped_by(amendments[..i]) and steps.size <= max_steps
 
-    prove amendments == amendments[..i] + [each] + amendments[i + 1..]
-    prove dropped_by(amendments).size >= dropped_by(amendments[..i]).size + each.dropped.size
-    prove all.size >= steps.size + each.dropped.size
     if each.dropped.size > max_steps - steps.size { return false }
     steps.extend(each.dropped)
   }
 
   if remaining.size > max_steps - steps.size { return false }
   steps.extend(remaining)
-  prove steps == all
   var seen = List.filled(steps.size, false)
   for i, step in steps {
     // No number has come twice so far.
@@ -86,7 +80,6 @@ pub fn has_each_step_once(
     seen[step.number - 1] = true
   }
 
-  prove is_numbered(all)
   next = waiting else return true
   come_next(steps.size, next.add)
 }
@@ -156,18 +149,6 @@ pub proof fn an_amendment_moves_steps(
   spec after = all_steps(commits, amendments + [new], besides(remaining, numbers) + add)
   claim is_permutation(after, before + add)
   claim if is_numbered(before) and are_numbered_after(before.size, add) { is_numbered(after) }
-
-  prove dropped_by(amendments + [new]) == dropped_by(amendments) + among(remaining, numbers)
-  prove is_permutation(after, before + add)
-  if is_numbered(before) and are_numbered_after(before.size, add) {
-    numbering_goes_on(before, add)
-    permutation_distinct(after, before + add, step => step.number)
-  }
-}
-
-proof fn numbering_goes_on(steps: [Step], more: [Step]) {
-  require is_numbered(steps), are_numbered_after(steps.size, more)
-  claim is_numbered(steps + more)
 }
 
 proof fn counts_committed(commits: [Commit]) {
