@@ -327,11 +327,12 @@ test "the sheet under way can always be finished" {
 fn propose(edit state: State, author: Role, reason: Title = "Spare") {
   moved = move_line("ane", 1, 3)
   add = numbered([moved[1], moved[3]]).map(step => Step { ..step, number: step.number + 8 })
-  _ = state.sheets.update(key, sheet => {
-    sheet.propose("spare", reason, stamp_of(author), Set.of([2, 4]), add)
-  }) catch _ {
+  var sheet = state.sheets.get(key) else panic("it's been uploaded")
+  sheet.propose("spare", reason, stamp_of(author), Set.of([2, 4]), add) catch _ {
     panic("the sheet is under way")
   }
+
+  state.update_sheet(key.0, key.1, sheet)
 }
 
 fn with_sheet_under_way() -> State {
@@ -366,11 +367,12 @@ test "until its sheet is finished, only its author or a planner ends an amendmen
 
 // Approves the amendment for the village as it first was, whatever the State's network is like.
 fn approve_amendment(edit state: State, planner: Role) {
-  _ = state.sheets.update(key, sheet => {
-    sheet.approve_amendment(village(), "spare", stamp_of(planner))
-  }) catch _ {
+  var sheet = state.sheets.get(key) else panic("it's been uploaded")
+  sheet.approve_amendment(village(), "spare", stamp_of(planner)) catch _ {
     panic("the amendment suits the village")
   }
+
+  state.update_sheet(key.0, key.1, sheet)
 }
 
 test "only a planner approves an amendment, never their own, and only if the sheet then passes" {
@@ -403,4 +405,14 @@ test "only the amendment that was waiting takes effect, for good, and it changes
 
   approve_amendment(edit before, :planner)
   expect not is_allowed(before, :planner, state => state.sheets.put(key, unamended))
+}
+
+test "a sheet that's under way in older data can be amended, and is still the last approved" {
+  var state = with_sheet_under_way()
+  state.last_approved.remove(key.0)
+  expect is_allowed(state, :technician, edited => propose(edit edited, :technician))
+  propose(edit state, :technician)
+  expect is_allowed(state, :planner, edited => approve_amendment(edit edited, :planner))
+  approve_amendment(edit state, :planner)
+  expect state.last_approved.get(key.0) == key.1
 }
