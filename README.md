@@ -37,10 +37,20 @@ The technician plans to move Ane to the new cable, and the planner approves:
       {"action": "join", "at": "hill", "a": {"pair": ["new", 2]}, "b": {"house": "ane"}}]}' | field id)
     curl -X POST $sheets/$id/approve --oauth2-bearer $pia
 
-After the first of these reports, steps 3 and 4 remain and Ane's line has a dead end at the hill. After the second, the sheet is finished and nobody is out.
+Then pair 2 of the new cable proves faulty, which suspends the sheet. The technician proposes to use pair 3 instead, and the planner approves the amendment. Steps 1 and 3 keep their numbers, and the new joins are 5 and 6:
 
-    curl $sheets/$id/commits --oauth2-bearer $tom --json '{"steps": [1, 2]}'
-    curl $sheets/$id/commits --oauth2-bearer $tom --json '{"steps": [3, 4]}'
+    curl -X PUT $U/settlements/saattut/faults/new/2 --oauth2-bearer $tom
+    aid=$(curl -s $sheets/$id/amendments --oauth2-bearer $tom --json '{
+      "reason": "Pair 2 is faulty", "drop": [2, 4], "add": [
+      {"action": "join", "at": "ex", "a": {"port": 1}, "b": {"pair": ["new", 3]}},
+      {"action": "join", "at": "hill", "a": {"pair": ["new", 3]}, "b": {"house": "ane"}}]}' |
+      python3 -c "import json, sys; print(json.load(sys.stdin)['amendments'][-1]['id'])")
+    curl -X POST $sheets/$id/amendments/$aid/approve --oauth2-bearer $pia
+
+After the first of these reports, steps 3 and 6 remain and Ane's line has a dead end at the hill. After the second, the sheet is finished and nobody is out.
+
+    curl $sheets/$id/commits --oauth2-bearer $tom --json '{"steps": [1, 5]}'
+    curl $sheets/$id/commits --oauth2-bearer $tom --json '{"steps": [3, 6]}'
 
 ## Routes
 
@@ -50,7 +60,7 @@ An admin who's named by `ADMIN_NAME` at startup may also change the role of any 
 
 In data from an earlier version, the first admin is an ordinary one. Start the server with a new `ADMIN_NAME`, which no member has, to get one with this power. The new one can change the first one's role too.
 
-Below, `S` is `/settlements/NAME`.
+Below, `S` is `/settlements/NAME`, and `A` is `S/sheets/ID/amendments`.
 
 | Route | Role | What it does |
 |-|-|-|
@@ -67,14 +77,34 @@ Below, `S` is `/settlements/NAME`.
 | `POST S/sheets/ID/approve`, `…/cancel` | planner | Approves a sheet, or ends it |
 | `POST S/sheets/ID/commits` | technician | Records the steps with these numbers as done |
 | `DELETE S/sheets/ID` | its author, or a planner | Removes a draft, also when the server is full |
+| `POST A` | technician | Proposes an amendment to a sheet that's under way |
+| `POST A/AID/approve` | planner | Approves someone else's amendment, even to their own sheet |
+| `DELETE A/AID` | its author, or a planner | Withdraws a waiting amendment, also when the server is full |
 
-A sheet is shown with its `status` (`proposed`, `approved`, `suspended`, `finished` or `canceled`), its `commits`, its `remaining` steps, the settlement's `outages` now, and a `check` of what the remaining steps would leave. The check has `passes`, the `conflicts` of steps that can't be done, and its own `outages`. A traced line has its `condition` (`working`, `crossed`, `dead_end` or `faulty_pair`), its `path`, its `faulty_pairs` and where it `ends`. A refusal has an `error` code and a `message`.
+A sheet is shown with its `status` (`proposed`, `approved`, `suspended`, `finished` or `canceled`), its `commits`, its `remaining` steps, its `amendments`, the settlement's `outages` now, and a `check` of what the remaining steps would leave. The check has `passes`, the `conflicts` of steps that can't be done, and its own `outages`. A traced line has its `condition` (`working`, `crossed`, `dead_end` or `faulty_pair`), its `path`, its `faulty_pairs` and where it `ends`. A refusal has an `error` code and a `message`.
 
 A draft is a sheet that has never been approved, whether it's proposed or canceled. A member's drafts, across all settlements, may number 100 and hold 60,000 steps in all. An upload that would go over either limit gets 409 `too_many_drafts`, whatever the member's role. A draft stops counting once it's approved or removed. A sheet that has ever been approved can't be removed, and gets 409 `already_approved`.
 
 A sheet that was approved and then canceled still takes reports, since its technician may have been out of reach. It stays `canceled`, even when no step remains. Once a later sheet has been approved in that settlement, those reports get 409 `canceled` for good, and so do reports on a canceled draft.
 
-A name is up to 32 lower-case letters, digits or hyphens. A settlement may have 10,000 subscribers, on ports 1 to 99,999, and 50,000 pairs, with 4,800 in a cable. A sheet may have 20,000 steps. At that size any change to the settlement or its sheets may take about a second, during which other writes wait.
+### Amendments
+
+A proposal has a `reason`, which follows a title's rules, and at least one of `drop`, a list of step numbers, and `add`, a list of steps as in an upload. Added steps are numbered after the sheet's highest number, counting dropped steps but not withdrawn amendments. An amendment doesn't count among drafts.
+
+One amendment may wait on a sheet, and the list of sheets says so in `amendment_waiting`. Until it's approved it changes nothing, and its added steps can't be reported. It goes if it's withdrawn, or if the sheet is finished or canceled, and its id then gets 404. Approving it takes the dropped steps out of `remaining` and puts the added ones in, where they're like any others. If none remains, the sheet is finished.
+
+A sheet's `amendments` are shown oldest first, each with its `id`, `reason`, `proposed` (`by` and `at`), and `drop` and `add` as whole steps in number order. An approved one has `approved`. A waiting one has its own `check`, of the steps that would remain. Its conflicts begin with any steps to drop that are already done or dropped, as `not_remaining`. One that fails its check is kept, and may pass later.
+
+| Request | Its refusals, in order |
+|-|-|
+| Proposing | 409 `not_approved`, `canceled` or `finished`; 409 `amendment_waiting`; 400 `no_such_step`; 409 `too_many_steps` if a number would pass 20,000 |
+| Approving | 409 `already_approved`; 403 `own_amendment`; 409 `check_failed` |
+| Withdrawing | 403 for another technician; 409 `already_approved` |
+| Reporting steps | 400 `no_such_step`; 409 `step_dropped`, which names the lowest; 409 `out_of_order` |
+
+### Limits
+
+A name is up to 32 lower-case letters, digits or hyphens. A settlement may have 10,000 subscribers, on ports 1 to 99,999, and 50,000 pairs, with 4,800 in a cable. A sheet may have 20,000 steps, counting those that were added or dropped. At that size any change to the settlement or its sheets may take about a second, during which other writes wait.
 
 ## What's proved, and what isn't
 
@@ -84,26 +114,31 @@ These are proved for every network and every sheet:
 - The outage list names exactly the subscribers whose own port doesn't reach their house over sound pairs, once each. The path, the faulty pairs, the end and the condition that are given for a line are true of the records, and a trace always ends.
 - A sheet passes its check if and only if its steps can all be done, and would leave every subscriber with service. Steps can be done if each disconnection is of a real join, each join is of two different, real ends that are free or being freed, and no end is disconnected twice or joined twice. A sheet's status is `approved` only while its remaining steps pass.
 - Of steps that can all be done, any part can be done first, so long as no join comes before a disconnection that frees one of its ends. The rest can then still be done. If the sheet passed before the report it passes afterward, so once it's finished nobody is out, unless a fault or a change of subscribers has suspended it meanwhile.
-- Each of a sheet's steps is either in one commit or remaining, and they're numbered from 1 with no gaps.
+- Each of a sheet's steps is in one commit, or dropped by one approved amendment, or remaining, and they're numbered from 1 with no gaps. An amendment waits only on a sheet that's under way, and its added steps have the next numbers.
+- An amendment passes its check if and only if each step that it drops still remains, and the steps that would then remain pass as a sheet's do.
 
 These are proved of every write, by any route, including one that's added later:
 - An approval is saved only by a planner who isn't the author, only once, and only if the sheet passes against the saved network. Only a planner cancels a sheet, adds a settlement, changes its cables or subscribers, or clears a fault.
 - A sheet is removed only by its author or a planner, and never once it has been approved.
-- A sheet's steps never change and its commits are only added to, each under its sender's member id. That the name and the time beside that id are right is only tested.
-- The wiring changes only with a new commit on the last sheet to be approved in that settlement, and by just that commit's steps. A sheet is the last from its own approval until the next one there, and never again. For approvals in older data, this takes their times' word for their order.
+- A sheet's steps and their numbers never change. Its commits and approved amendments are only added to, and each commit, proposal and approval is under its sender's member id. That the name and the time beside that id are right is only tested.
+- A step is added or dropped only when a planner approves the waiting amendment, which is someone else's, and only if the steps then remaining pass against the saved network. Just that amendment's steps are added and dropped.
+- A waiting amendment isn't edited. Unless its sheet is finished, only its author or a planner can take it away.
+- The wiring changes only with a new commit on the last sheet to be approved in that settlement, and by just that commit's steps, so never by an amendment or a dropped step. A sheet is the last from its own approval until the next one there, and never again. For approvals in older data, this takes their times' word for their order.
 - A settlement has one sheet under way at most, and its remaining steps can all be done. This is proved to be true of a new server, and to stay true.
 
 These are proved of what particular routes do with the store:
 - An upload to a settlement that exists is saved with the steps that were sent, unless the check on drafts refuses it.
 - A removal is accepted if and only if the sheet has never been approved, and the caller is its author or a planner. That sheet is then gone, and the others are left alone.
 - A planner's approval is accepted if and only if the sheet is someone else's, is still proposed and passes, and no other is under way.
-- A report is accepted if and only if the sheet has been approved, either isn't canceled or is still the last to be approved, has steps with those numbers, and those of them that remain can be done. The saved wiring then changes by just those steps, and just the others remain.
-- The reply to a commit, an approval, a cancellation or a look at a sheet has the saved sheet's commits, remaining steps, status and check, and the saved network's outages. The outage list and a traced line are of the saved network too, and a fault that's reported is saved.
+- A report is accepted if and only if the sheet has been approved, either isn't canceled or is still the last to be approved, has steps with those numbers, none of them dropped, and those of them that remain can be done. The saved wiring then changes by just those steps, and just the others remain.
+- A well-formed proposal is accepted if and only if the sheet is under way, has no amendment waiting, has the steps to drop, and has numbers left for those to add. It's saved with the numbers and steps that were sent.
+- A planner's approval of an amendment is accepted if and only if it's waiting, is someone else's and passes. A withdrawal is accepted if and only if it's waiting, and the caller is its author or a planner.
+- The reply to a commit, either kind of approval, a cancellation or a look at a sheet has the saved sheet's commits, remaining steps, status and check, whether its waiting amendment passes, and the saved network's outages. The outage list and a traced line are of the saved network too, and a fault that's reported is saved.
 
 The proofs stop at the library. They take its word that the store saves a change whole or not at all, that a caller is who it says, and that JSON is read and written faithfully. They say nothing of a request that panics or runs out of time or memory.
 
 The limits on a member's drafts are checked on every write that adds a sheet, and no route can skip that check. It takes its totals from an index in the store. That those are the right totals is only tested.
 
-The rules on every write are also checked at run time, which saves nothing if one is broken. That two of those checks, on the wiring and on finishing a sheet, never refuse good work is only tested. No rule says that it takes a technician to upload a sheet, or to report steps or a fault. Each route asks for that role, which is only tested, as is who may change whose role.
+The rules on every write are also checked at run time, which saves nothing if one is broken. That two of those checks, on the wiring and on finishing a sheet, never refuse good work is only tested. No rule says that it takes a technician to upload a sheet, to propose an amendment, or to report steps or a fault. Each route asks for that role, which is only tested, as is who may change whose role.
 
-The rest is only tested too. Generated summers of plans, reports, cancellations, faults and subscribers who come and go are played on generated networks, both on the functions and through the routes, and compared with a plain model. Those through the routes also remove drafts, and send late reports to earlier sheets. They check which steps are named as conflicts, the outages shown beside conflicts, the order of the outage list, the reply to an upload, the list of sheets, the error codes, and entering, editing and showing a settlement's records through the routes. Other tests cover the reason given for a conflict, the JSON, who may use each route, crashes, disk faults, simultaneous writes, reports and removals with a full memory, and the largest settlement.
+The rest is only tested too. Generated summers of plans, reports, cancellations, faults and subscribers who come and go are played on generated networks, both on the functions and through the routes, and compared with a plain model. Those through the routes also remove drafts, send late reports to earlier sheets, and propose, approve and withdraw amendments. They check how amendments are shown, which steps are named as conflicts, the outages shown beside conflicts, the order of the outage list, the reply to an upload, the list of sheets, the error codes, and entering, editing and showing a settlement's records through the routes. Other tests cover the reason given for a conflict, the JSON, who may use each route, crashes, disk faults, simultaneous writes, reports, removals and withdrawals with a full memory, and the largest settlement and amendments.
