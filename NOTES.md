@@ -1,8 +1,7 @@
 # Notes
 
 ## Open questions
-- **What should happen to work that was done on a step before its technician heard that it was dropped?** His report is refused whole with `step_dropped`, so the records and the outage list don't show that work. He has to undo it in the cabinet, or get the step added again by an amendment that passes. The alternative is to record it, as on a canceled sheet, but then a dropped step would change the wiring.
-- **May a report's reply leave out a waiting amendment's steps when the server is full?** A request then has about 2 MB, and a reply shows the whole sheet. So with `STET_MEMORY=128M` full, a report that would go through gets 507 while an amendment of some 4,000 steps waits, as it already does in a settlement of 500 lines. Withdrawing the amendment still works, and lets the report through.
+- **May a cable be removed while the sheet under way has yet to join one of its pairs?** The ticket on removing cables refuses only one that's joined, but rule 7 outranks it: the technician would make a join that can't be recorded. So that removal gets 409 `conflict`, as a subscriber's does, until the sheet is canceled or an amendment drops those joins. The alternative is to have the removal cancel the sheet.
 
 ## Rules that must always hold
 1. No wire end is ever joined to two others.
@@ -19,6 +18,8 @@
 12. A report on one sheet never changes the wiring once a later sheet has been approved in that settlement.
 13. A step is added to a sheet, or dropped from it, only when a planner approves someone else's amendment, and only if the steps then remaining can all be done and would leave every subscriber with service.
 14. Neither an amendment nor a dropped step ever changes the wiring.
+15. Only a planner removes a cable, and removing one changes no join and no subscriber's line.
+16. Every pair that's on record as joined or faulty belongs to a cable that's on record.
 
 ## Other rules
 - A crossed line is an outage, and so is one over a known faulty pair. A subscriber is on the list unless their own port reaches their own house over sound pairs, and each entry says why.
@@ -31,6 +32,7 @@
 - A cabinet exists by being named, and the exchange counts as one. A cable runs between two different cabinets, and a wire can only be joined where it ends.
 - A sheet's steps are numbered from 1 as uploaded, and an amendment's go on from the highest. Among the remaining steps or in a report, disconnections count as done before joins, so a sheet can't plan a temporary join and its removal. An amendment can remove a join that's been reported.
 - Steps may be reported in any order, except that a join can't be reported before the disconnections that free its ends. Such a report is refused whole.
+- A report that names a dropped step is refused whole, even if the step was done before its technician heard. He has to undo it in the cabinet, or get it added again by an amendment.
 - A step that's reported twice is recorded once. A commit can't be undone, except by a new sheet.
 - A write that's sent again under the same `idempotency-key` gets its first reply, with the outages as they were then, or 409 `already_done` if that reply was too large to keep.
 - The library keeps up to 100,000 idempotency keys for each member, in memory, for a day, and the limits on drafts don't count them. With `STET_MEMORY=128M`, about 50,000 small writes under new keys fill the server until they expire.
@@ -42,12 +44,14 @@
 - Someone who's over a limit on drafts in older data keeps them all, and is refused uploads until there's room.
 - A technician who asks to remove someone else's sheet gets 403, whether or not it's a draft. So does an author who's now a visitor.
 - A sheet is under way from its approval until it's finished or canceled, even while it's suspended.
-- Canceling keeps what's been committed. A canceled sheet isn't under way, so it holds up neither an approval nor a subscriber's removal. A late report that joins the house of someone who's been removed gets 409 `out_of_order`.
+- Canceling keeps what's been committed. A canceled sheet isn't under way, so it holds up neither an approval nor the removal of a subscriber or a cable. A late report that joins a house or a cable that's been removed gets 409 `out_of_order`.
 - In data from before approvals were noted in order, their times say which was last. If the latest are tied, none of those sheets takes late reports. A sheet that's under way is always the last.
 - A settlement can't be entered with a join to a house that has no subscriber, though its records may come to show one after a removal.
-- After a settlement is entered, its joins change only by commits. Settlements and cables are never removed.
+- After a settlement is entered, its joins change only by commits. Settlements are never removed.
+- A cable can be removed once none of its pairs is joined, and its faulty pairs go with it. One that's joined gets `cable_in_use` even if the sheet under way also needs it. A draft or a waiting amendment doesn't hold it up.
+- A step names a cable by its name alone. So once that name is used again, a draft, a waiting amendment or a late report goes by the new cable.
 - A subscriber with a new name is out until a sheet joins them up, so adding one suspends a sheet that's under way and doesn't.
 - A subscriber who's removed keeps their joins until a sheet disconnects them. They can't be removed while the sheet under way has yet to join their house.
 - While a removed subscriber's house is still joined, their name can be added again only at that cabinet.
-- When the server's memory or disk is full, uploads and proposals get 507, but reports of steps and of faults, the removal of a draft and the withdrawal of an amendment may use the store's reserve.
+- When the server's memory or disk is full, uploads and proposals get 507, but reports of steps and of faults, the removal of a draft and the withdrawal of an amendment may use the store's reserve. A report's reply is never shortened to fit, so a report whose reply is too large gets 507 there, and records nothing.
 - Two admins who were both named at startup can't change each other's role. The reply to a login gives such an admin's `role` as 4, and any other admin's as 3.
