@@ -32,6 +32,10 @@ pub type Refusal =
 
 pub Refusal is Json
 
+// Why a cable can't be removed. One that's in use has its lowest joined pair, and where that's
+// joined.
+pub type CableRefusal = no_such_cable | cable_in_use(PairNumber, Name)
+
 pub type Network {
   pub readonly exchange: Name,
   pub readonly cables: Map<Name, Cable> = Map(),
@@ -107,6 +111,22 @@ pub fn Network.add_cable(edit self, name: Name, cable: Cable) {
   @pair_count += cable.pairs
 }
 
+// Its faulty pairs go with it, so a cable that takes its name starts with none.
+pub fn Network.remove_cable(edit self, name: Name) {
+  cable = copy @cables.get(name) else fail CableRefusal.no_such_cable
+  for number in 1..=cable.pairs {
+    for at in [cable.from, cable.to] {
+      if @wiring.mates.has(End { at, wire: :pair(name, number) }) {
+        fail CableRefusal.cable_in_use(number, at)
+      }
+    }
+  }
+
+  @cables.retain((other, _) => other != name)
+  @pair_count -= cable.pairs
+  @faults.retain(pair => pair.0 != name)
+}
+
 // A name that's been used before gets back its drop wire, if that's still joined.
 pub fn Network.add_subscriber(edit self, name: Name, subscriber: Subscriber) {
   claim succeeds
@@ -172,7 +192,7 @@ fn Network.has_pair(self, pair: Pair) -> Bool {
 
 // Where a cable that's entered at `near` comes out.
 pub fn Network.far_cabinet(self, name: Name, near: Name) -> Name {
-  cable = @cables.get(name) else panic("only a known cable is joined, and none is removed")
+  cable = @cables.get(name) else panic("a cable that's joined is on record")
   if near == cable.from { cable.to } else { cable.from }
 }
 
