@@ -415,10 +415,9 @@ test "a report, a fault and a cancellation that arrive together lose nothing" wi
   })
 }
 
-// Runs a scene in the settlement of README.md's walk-through, which is called "a" here too. There's
-// also an empty one, "b".
-fn in_saattut(scene: fn(TestClient, TestClient)) {
-  records = [
+// The settlement of README.md's walk-through, which is called "a" here too.
+fn saattut_records() -> Text {
+  [
     `{"name":"a","exchange":"ex",`,
     `"cables":[{"name":"old","from":"ex","to":"hill","pairs":10},`,
     `{"name":"new","from":"ex","to":"hill","pairs":20}],`,
@@ -427,10 +426,13 @@ fn in_saattut(scene: fn(TestClient, TestClient)) {
     `{"at":"hill","a":{"pair":["old",3]},"b":{"house":"ane"}}],`,
     `"faulty_pairs":[["new",1]]}`,
   ].join("")
+}
 
+// Runs a scene in that settlement. There's also an empty one, "b".
+fn in_saattut(scene: fn(TestClient, TestClient)) {
   with_server(() => {
     (pia, tom) = (hire("pia", :planner), hire("tom", :technician))
-    expect pia.post("/settlements", records).status() == 201
+    expect pia.post("/settlements", saattut_records()).status() == 201
     expect pia.post("/settlements", `{"name":"b","exchange":"ex"}`).status() == 201
     scene(pia, tom)
   })
@@ -996,6 +998,69 @@ test "of an amendment's approval and its withdrawal, only one goes ahead" with s
   })
 }
 
+fn remove_cable(client: TestClient, name: Str) -> Reply {
+  client.delete("/settlements/a/cables/{name}")
+}
+
+fn expect_in_use(reply: Reply, message: Str) {
+  expect is_conflict(reply, "cable_in_use") and reply.text_at("message") == message
+}
+
+test "the old cable is removed after its cutover, and the sheet still shows it" with scenarios {
+  under_way((pia, tom, sheet) => {
+    finished = report(tom, sheet, [1, 2, 3, 4])
+    expect_sheet(finished, "finished", [])
+    expect numbers_at(finished, "commits.0.steps") == [1, 2, 3, 4]
+    expect remove_cable(tom, "old").status() == 403
+    expect remove_cable(pia, "old").status() == 204
+
+    kill()
+    start([])
+    expect tom.get("/settlements/a").body
+      == [
+        `{"name":"a","exchange":"ex","cables":[{"name":"new","from":"ex","to":"hill","pairs":20}],`,
+        `"subscribers":[{"name":"ane","port":1,"cabinet":"hill"}],`,
+        `"joins":[{"at":"ex","a":{"port":1},"b":{"pair":["new",2]}},`,
+        `{"at":"hill","a":{"pair":["new",2]},"b":{"house":"ane"}}],`,
+        `"faulty_pairs":[["new",1]]}`,
+      ].join("")
+    expect names_out(tom) == [] and tom.get(sheet).body == finished.body
+    repeated = report(tom, sheet, [1])
+    expect repeated.status() == 200 and repeated.body == finished.body
+
+    again = remove_cable(pia, "old")
+    expect again.status() == 404 and again.text_at("error") == "no_such_cable"
+    expect tom.put("/settlements/a/faults/old/3", "").status() == 404
+    expect pia.delete("/settlements/nowhere/cables/new").status() == 404
+  })
+}
+
+test "a cable can be removed as soon as its last end is disconnected" with scenarios {
+  in_saattut((pia, tom) => {
+    expect_in_use(remove_cable(pia, "old"), "pair 3 is joined at ex")
+    sheet = upload_body(tom, hill_sheet())
+    approve(pia, sheet)
+    expect report(tom, sheet, [1, 2]).status() == 200
+    expect_in_use(remove_cable(pia, "old"), "pair 3 is joined at hill")
+
+    expect report(tom, sheet, [3]).status() == 200
+    expect remove_cable(pia, "old").status() == 204
+    expect_sheet(tom.get(sheet), "approved", [4])
+    expect_dead_end(tom.get(sheet), 2)
+    expect report(tom, sheet, [4]).status() == 200 and names_out(tom) == []
+  })
+}
+
+test "a cable can't be removed while the sheet under way has yet to join it" with scenarios {
+  under_way((pia, tom, sheet) => {
+    expect is_conflict(remove_cable(pia, "new"), "conflict")
+    expect tom.get("/settlements/a").body == saattut_records()
+    expect report(tom, sheet, [1, 2]).status() == 200
+    expect_in_use(remove_cable(pia, "new"), "pair 2 is joined at ex")
+    expect_sheet(report(tom, sheet, [3, 4]), "finished", [])
+  })
+}
+
 test "the server agrees with the model all summer" (layout: Layout, first: Plan, moves: Moves)
     with scenarios {
   with_server(
@@ -1037,6 +1102,8 @@ fn set_up_staff(name: Str) -> Customer {
 
   cable = `{"name":"spare","from":"ex","to":"hill","pairs":4}`
   expect planner.post("{path}/cables", cable).status() == 201
+  expect planner.post("{path}/cables", cable.replace("spare", "wrong")).status() == 201
+  expect planner.delete("{path}/cables/wrong").status() == 204
   expect planner.post("{path}/subscribers", cai).status() == 201
   expect planner.delete("{path}/subscribers/cai").status() == 204
   expect technician.put("{path}/faults/new/3", "").status() == 204

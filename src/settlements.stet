@@ -6,7 +6,7 @@ import server/verbs { Verbs }
 import ./access { Planner, Technician, check_is_planner }
 import ./lines { Line, is_outage_list, is_true_line, outages, trace_line }
 import ./names { Name, Pair, PairNumber, Port }
-import ./network { Cable, Network, Refusal, Subscriber, max_pairs, max_subscribers }
+import ./network { Cable, CableRefusal, Network, Refusal, Subscriber, max_pairs, max_subscribers }
 import ./state { State, database }
 import ./wiring { Join }
 
@@ -19,6 +19,7 @@ pub fn add_routes(edit router: http.Router<Text>) {
   router.read("GET /settlements", list)
   router.read("GET /settlements/:settlement", show)
   router.write("POST /settlements/:settlement/cables", add_cable)
+  router.write("DELETE /settlements/:settlement/cables/:name", remove_cable)
   router.read("GET /settlements/:settlement/subscribers/:name", show_line)
   router.read("GET /settlements/:settlement/outages", list_outages)
   router.write("POST /settlements/:settlement/subscribers", add_subscriber)
@@ -113,6 +114,22 @@ fn add_cable(planner: Planner, request: Request, settlement: Name, cable: NamedC
       network => network.add_cable(cable.name, cable.to_cable()),
     )
     Created(cable).respond()
+  })
+}
+
+fn remove_cable(planner: Planner, request: Request, settlement: Name, name: Name) -> Response {
+  database.write(request, planner.caller, (state, tx) => {
+    check_is_planner(tx)
+    var network = state.network(settlement)
+    network.remove_cable(name) catch why { fail cable_refused(why) }
+    if state.sheet_under_way(settlement) is some((_, sheet)) and sheet.has_yet_to_join_cable(name) {
+      fail error.conflict(
+        "The sheet that's under way has yet to join this cable. Amend or cancel it first."
+      )
+    }
+
+    state.networks.put(settlement, network)
+    http.empty(204)
   })
 }
 
@@ -236,4 +253,13 @@ fn refused(refusal: Refusal, field: Str) -> error.Error {
   // With no field at fault, it's the path that names something that isn't there.
   is_missing = field == "" and refusal is :no_such_subscriber | :no_such_pair
   error.with_field(error.new(if is_missing { 404 } else { 409 }, reason, code: "{refusal}"), field)
+}
+
+fn cable_refused(refusal: CableRefusal) -> error.Error {
+  match refusal {
+    :no_such_cable => error.new(404, "there's no such cable", code: "no_such_cable")
+    // A cabinet's name is safe to log and to send, since its type allows so few characters.
+    :cable_in_use(number, cabinet) =>
+      error.conflict(error.any_text("pair {number} is joined at {cabinet}"), "cable_in_use")
+  }
 }

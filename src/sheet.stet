@@ -96,6 +96,10 @@ pub fn Sheet.has_yet_to_join(self, subscriber: Name) -> Bool {
   @remaining.any(step => step.action == :join and (step.a == house or step.b == house))
 }
 
+pub fn Sheet.has_yet_to_join_cable(self, cable: Name) -> Bool {
+  @remaining.any(step => step.action == :join and (step.a.is_in(cable) or step.b.is_in(cable)))
+}
+
 // This is worked out afresh each time, so that a new fault can't leave an approval standing.
 pub fn Sheet.status(self, network: Network) -> Status {
   claim (result == :approved) == (@is_under_way() and is_safe(network, @remaining))

@@ -38,9 +38,10 @@ test "only a planner changes cables or subscribers, or clears a fault" {
   edit_network(edit before, network => network.mark_faulty(("old", 1)))
 
   role = each(Role.technician, :planner)
-  change = each("cable", "subscriber", "repair", "fault")
+  change = each("cable", "removal", "subscriber", "repair", "fault")
   allowed = is_allowed(before, role, state => edit_network(edit state, network => match change {
     "cable" => network.add_cable("spare", Cable { from: "ex", to: "hill", pairs: 2 })
+    "removal" => network.remove_cable("new") catch _ { panic("it isn't joined") }
     "subscriber" => network.add_subscriber("cai", Subscriber { port: 3, cabinet: "hill" })
     "repair" => network.mark_repaired(("old", 1))
     else => network.mark_faulty(("old", 2))
@@ -316,9 +317,11 @@ test "the sheet under way can always be finished" {
   upload(edit before)
   is_approved = each(false, true)
   if is_approved { approve(edit before) }
-  allowed = is_allowed(before, :planner, state => {
-    edit_network(edit state, network => network.remove_subscriber("ane"))
-  })
+  removes_cable = each(false, true)
+  allowed = is_allowed(before, :planner, state => edit_network(edit state, network => {
+    if not removes_cable { return network.remove_subscriber("ane") }
+    network.remove_cable("new") catch _ { panic("it isn't joined") }
+  }))
 
   expect allowed == not is_approved
 }

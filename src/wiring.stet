@@ -8,6 +8,8 @@ import ./names { Name, PairNumber, Port }
 pub type Wire = port(Port) | pair(Name, PairNumber) | house(Name)
 pub Wire is Json
 
+pub fn Wire.is_in(self, cable: Name) -> Bool { self is :pair(name, _) and name == cable }
+
 // A wire's end in one cabinet. A pair has two ends, and a port or a house has one.
 pub data End { at: Name, wire: Wire }
 pub End is Json
