@@ -1061,6 +1061,141 @@ test "a cable can't be removed while the sheet under way has yet to join it" wit
   })
 }
 
+fn add_cable(planner: TestClient, name: Str, pairs: Int, to: Str = "hill") -> Reply {
+  cable = json.object().put("name", name).put("from", "ex").put("to", to).put("pairs", pairs)
+  planner.post("/settlements/a/cables", cable.finish())
+}
+
+fn cable_names(client: TestClient) -> List<Text> {
+  records = client.get("/settlements/a")
+  List.filled_by(records.int_at("cables.size"), i => records.text_at("cables.{i}.name"))
+}
+
+test "a cable that's joined is in use, even if no line runs over it" with scenarios {
+  in_saattut((pia, tom) => {
+    expect pia.delete("/settlements/a/subscribers/ane").status() == 204
+    expect_in_use(remove_cable(pia, "old"), "pair 3 is joined at ex")
+
+    sheet = upload(tom, numbered([
+      (:disconnect, "ex", :port(1), :pair("old", 3)),
+      (:disconnect, "hill", :pair("old", 3), :house("ane")),
+    ]))
+
+    approve(pia, sheet)
+    expect report(tom, sheet, [1, 2]).status() == 200
+    for name in ["old", "new"] { expect remove_cable(pia, name).status() == 204 }
+    expect tom.get("/settlements/a").body
+      == `{"name":"a","exchange":"ex","cables":[],"subscribers":[],"joins":[],"faulty_pairs":[]}`
+  })
+}
+
+const new_is_missing = `[{"step":2,"reason":"no_such_end"},{"step":4,"reason":"no_such_end"}]`
+
+test "a draft doesn't hold up a cable's removal, and passes once that's entered again"
+    with scenarios {
+  in_saattut((pia, tom) => {
+    sheet = upload_body(tom, hill_sheet())
+    expect remove_cable(pia, "new").status() == 204 and names_out(tom) == []
+    expect tom.get(sheet).json_at("check.conflicts") == new_is_missing
+    expect is_conflict(pia.post("{sheet}/approve", ""), "check_failed")
+
+    expect add_cable(pia, "new", 30).status() == 201
+    expect tom.get("/settlements/a").json_at("faulty_pairs") == "[]"
+    approve(pia, sheet)
+  })
+}
+
+test "a canceled sheet doesn't hold it up, and its late reports go by the cable of that name"
+    with scenarios {
+  in_saattut((pia, tom) => {
+    sheet = call_off_hill_sheet(pia, tom)
+    expect remove_cable(pia, "new").status() == 204
+    expect tom.get(sheet).json_at("check.conflicts") == new_is_missing
+    expect is_conflict(report(tom, sheet, [1, 2]), "out_of_order") and names_out(tom) == []
+
+    expect add_cable(pia, "new", 2, to: "quay").status() == 201
+    expect report(tom, sheet, [1, 2]).text_at("outages.0.ends.at") == "quay"
+    expect is_conflict(report(tom, sheet, [3, 4]), "out_of_order")
+  })
+}
+
+test "an amendment holds up or frees a cable only once it's approved" with scenarios {
+  under_way((pia, tom, sheet) => {
+    expect add_cable(pia, "spare", 1).status() == 201
+    moved = path_of(
+      propose(
+        tom,
+        sheet,
+        [2, 4],
+        [
+          (:join, "ex", :port(1), :pair("spare", 1)),
+          (:join, "hill", :pair("spare", 1), :house("ane")),
+        ],
+      ),
+      sheet,
+    )
+
+    expect is_conflict(remove_cable(pia, "new"), "conflict")
+    expect remove_cable(pia, "spare").status() == 204
+    expect tom.get(sheet).json_at("amendments.0.check.conflicts")
+      == `[{"step":5,"reason":"no_such_end"},{"step":6,"reason":"no_such_end"}]`
+    expect is_conflict(approval(pia, moved), "check_failed")
+
+    expect add_cable(pia, "spare", 1).status() == 201
+    amended = approval(pia, moved)
+    expect_sheet(amended, "approved", [1, 3, 5, 6])
+    expect is_conflict(remove_cable(pia, "spare"), "conflict")
+    expect remove_cable(pia, "new").status() == 204 and tom.get(sheet).body == amended.body
+  })
+}
+
+test "a removed cable's pairs no longer count, and the other cables keep their order"
+    with scenarios {
+  in_saattut((pia, tom) => {
+    names = List.filled_by(11, i => "c{i}")
+    for i, name in names {
+      expect add_cable(pia, name, if i < 10 { 4_800 } else { 1_970 }).status() == 201
+    }
+
+    expect is_conflict(add_cable(pia, "last", 20), "too_many_pairs")
+    expect remove_cable(pia, "new").status() == 204
+    expect is_conflict(add_cable(pia, "last", 21), "too_many_pairs")
+    expect add_cable(pia, "last", 20).status() == 201
+    expect cable_names(tom) == ["old"] + names + ["last"]
+  })
+}
+
+test "a fault that arrives with its cable's removal isn't left behind" with scenarios {
+  in_saattut((pia, tom) => {
+    twin = saattut_records().replace(`"name":"a"`, `"name":"c"`)
+    expect pia.post("/settlements", twin).status() == 201
+    statuses = simulate(only: [], () => tasks.map_index(2, i => match i {
+      0 => remove_cable(pia, "new").status()
+      else => tom.put("/settlements/a/faults/new/5", "").status()
+    }))
+
+    expect statuses[0] == 204 and statuses[1] is 204 | 404
+    expect tom.get("/settlements/a").json_at("faulty_pairs") == "[]"
+    expect tom.get("/settlements/c").body == twin
+  })
+}
+
+test "of a cable's removal and the approval of a sheet that joins it, only one goes ahead"
+    with scenarios {
+  in_saattut((pia, tom) => {
+    sheet = upload_body(tom, hill_sheet())
+    replies = simulate(only: [], () => tasks.map_index(2, i => {
+      if i == 0 { remove_cable(pia, "new") } else { pia.post("{sheet}/approve", "") }
+    }))
+
+    if cable_names(tom).has("new") {
+      expect is_conflict(replies[0], "conflict") and replies[1].status() == 200
+    } else {
+      expect replies[0].status() == 204 and is_conflict(replies[1], "check_failed")
+    }
+  })
+}
+
 test "the server agrees with the model all summer" (layout: Layout, first: Plan, moves: Moves)
     with scenarios {
   with_server(
