@@ -5,7 +5,7 @@ import server/access_test { Customer }
 import server/request_search
 import server/scenarios { Reply, TestClient, anonymous, as_user, kill, move_clock, start, wait }
 import ./plans { Layout, Plan, on_old_cables }
-import ./season { Detours, Moves, Rounds }
+import ./season { Clearances, Detours, Moves, Rounds }
 import ./names { PairNumber }
 import ./sheets { PlannedStep }
 import ./steps { Check, Step }
@@ -1214,6 +1214,14 @@ test "the server agrees with the model on late reports" (layout: Layout, rounds:
 test "the server agrees with the model on amendments" (layout: Layout, detours: Detours)
     with scenarios {
   moves = season.moves_with(detours)
+  with_server(
+    () => season.play(hire("pia", :planner), hire("tom", :technician), layout, on_old_cables, moves)
+  )
+}
+
+test "the server agrees with the model on removing cables" (layout: Layout, clearances: Clearances)
+    with scenarios {
+  moves = season.moves_around(clearances)
   with_server(
     () => season.play(hire("pia", :planner), hire("tom", :technician), layout, on_old_cables, moves)
   )

@@ -20,6 +20,7 @@ pub data Model {
   homes: List<Home> = [],
   splices: List<Splice> = [],
   faults: List<Pair> = [],
+  feeds: List<Name> = [],  // Plans reach each cabinet from these, even if its cables have gone.
 }
 
 fn Splice.touches(self, at: Name, wire: Wire) -> Bool { @at == at and (@a == wire or @b == wire) }
@@ -40,6 +41,28 @@ fn Model.cabinets_of(self, wire: Wire) -> List<Name> {
       cable = @cables.first_where(each => each.name == name and number <= each.pairs) else return []
       [cable.from, cable.to]
     }
+  }
+}
+
+pub fn Model.has_pair(self, pair: Pair) -> Bool { @cabinets_of(:pair(pair.0, pair.1)).size > 0 }
+
+// The lowest of this cable's pairs that's joined, and where. Its `from` cabinet wins a tie.
+pub fn Model.first_joined(self, cable: Run) -> (PairNumber, Name)? {
+  var joined = List<(PairNumber, Name)>()
+  for splice in @splices {
+    for wire in [splice.a, splice.b] {
+      if wire is :pair(name, number) and name == cable.name { joined.push((number, splice.at)) }
+    }
+  }
+
+  joined.sorted_by(((number, at)) => (number, at != cable.from)).first()
+}
+
+pub fn Model.without_cable(self, name: Name) -> Model {
+  Model {
+    ..self,
+    cables: @cables.filter(cable => cable.name != name),
+    faults: @faults.filter(pair => pair.0 != name),
   }
 }
 

@@ -32,6 +32,7 @@ pub fn Layout.to_model(self) -> Model {
   var model = Model {}
   for i, feed in @feeds {
     (near, far) = (cabinets[feed % (i + 1)], cabinets[i + 1])
+    model.feeds.push(near)
     model.cables.push(Run { name: cable_to(far, false), from: near, to: far, pairs: 4 })
     model.cables.push(Run { name: cable_to(far, true), from: far, to: near, pairs: 4 })
   }
@@ -83,7 +84,7 @@ fn Plan.joins(self, model: Model) -> List<Splice> {
       choice = @choices[place - 1]
       pair = Wire.pair(cable_to(at, choice.uses_new), (i + choice.shift) % 4 + 1)
       joins.push(Splice { at, a: pair, b: wire })
-      (at, wire) = (model.cables[2 * (place - 1)].from, pair)
+      (at, wire) = (model.feeds[place - 1], pair)
     }
 
     joins.push(Splice { at, a: :port(home.port), b: wire })

@@ -17,6 +17,7 @@ import ./wiring { Wire }
 // Reports, approvals, amendments, cancellations and removals go to the sheet in hand, which
 // `take_up` changes. `resend` reports every number in a range, whether or not it's still to do.
 // `resend_dropped` reports some remaining steps, along with all that have been dropped.
+// `lay_again` enters the cable that was removed last, as it was or with other cabinets and pairs.
 pub type Move =
   | work(Event)
   | lay_cable(Small, Small, Small, Small)
@@ -29,6 +30,10 @@ pub type Move =
   | propose(Revision)
   | approve_amendment
   | withdraw
+  | remove_cable(Small)
+  | lay_again(Shape?)
+
+pub data Shape { from: Small, to: Small, pairs: Small }
 
 // An amendment that turns what remains into this plan. It may also drop a number, whatever has
 // become of that step.
@@ -71,6 +76,34 @@ pub fn moves_with(detours: Detours) -> List<Move> {
   }
 
   moves.push(:work(:finish))
+  moves
+}
+
+// A fault and a sheet that's partly done, and perhaps canceled. Then the planner tries to remove
+// some cables and enter one again, and the work goes on. `Moves` seldom reuses a cable's name.
+pub data Clearance {
+  fault: (Small, Small),
+  plan: Plan,
+  steps_done: Small,
+  is_canceled: Bool,
+  meanwhile: Move?,
+  cables: [Small; 3],
+  shape: Shape?,
+}
+
+pub type Clearances = List<Clearance> where 1 <= it.size <= 3
+
+pub fn moves_around(clearances: Clearances) -> List<Move> {
+  var moves = List<Move>()
+  for each in clearances {
+    moves.extend([:work(:fault(each.fault.0, each.fault.1)), :work(:plan(each.plan))])
+    moves.push(:work(:report_next(each.steps_done)))
+    if each.is_canceled { moves.push(:work(:cancel)) }
+    if each.meanwhile is some(move) { moves.push(move) }
+    for cable in each.cables { moves.push(:remove_cable(cable)) }
+    moves.extend([:lay_again(each.shape), :work(:finish)])
+  }
+
   moves
 }
 
@@ -141,6 +174,7 @@ type Season {
   model: Model,
   papers: List<Paper> = [],
   in_hand: Int = 0,
+  last_removed: Run? = none,
 }
 
 // The settlement starts with every line on the old cables.
@@ -184,6 +218,8 @@ fn Season.make(edit self, move: Move) {
     :work(:move_in(who, port, at)) => @move_in(home_for(who, port, at))
     :work(:move_out(who)) => @move_out(house_for(who))
     :lay_cable(name, from, to, pairs) => @lay_cable(run_for(name, from, to, pairs))
+    :remove_cable(n) => @remove_cable(n)
+    :lay_again(shape) => @lay_again(shape)
     :take_up(n) => if @papers.size > 0 { @in_hand = n % @papers.size }
     :approve => if @papers.size > 0 { @approve(@in_hand) }
     :remove => @remove()
@@ -356,12 +392,16 @@ fn Season.withdraw(edit self) {
 }
 
 fn Season.report_fault(edit self, pair: Pair) {
-  expect @technician.put("{settlement}/faults/{pair.0}/{pair.1}", "").status() == 204
+  reply = @technician.put("{settlement}/faults/{pair.0}/{pair.1}", "")
+  if not @model.has_pair(pair) { return expect_refusal(reply, "no_such_pair") }
+  expect reply.status() == 204
   @model.faults.push_unique(pair)
 }
 
 fn Season.repair(edit self, pair: Pair) {
-  expect @planner.delete("{settlement}/faults/{pair.0}/{pair.1}").status() == 204
+  reply = @planner.delete("{settlement}/faults/{pair.0}/{pair.1}")
+  if not @model.has_pair(pair) { return expect_refusal(reply, "no_such_pair") }
+  expect reply.status() == 204
   @model.faults.retain(other => other != pair)
 }
 
@@ -374,6 +414,35 @@ fn Season.lay_cable(edit self, run: Run) {
   if run.from == run.to { return expect_refusal(reply, "same_cabinet") }
   expect reply.status() == 201
   @model.cables.push(run)
+}
+
+// A number past the last cable gives a name that may not be on record.
+fn Season.remove_cable(edit self, n: Small) {
+  name = copy @model.cables.get(n)?.name else pair_for(n, n).0
+  reply = @planner.delete("{settlement}/cables/{name}")
+  run = @model.cables.first_where(each => each.name == name)
+    else return expect_refusal(reply, "no_such_cable")
+
+  if @model.first_joined(run) is some((number, at)) {
+    expect reply.text_at("message") == "pair {number} is joined at {at}"
+    return expect_refusal(reply, "cable_in_use")
+  }
+
+  without = @model.without_cable(name)
+  for paper in @papers.filter(each => each.is_under_way()) {
+    var outcome = copy without
+    if not outcome.perform(paper.to_do).is_empty() { return expect_refusal(reply, "conflict") }
+  }
+
+  expect reply.status() == 204
+  @last_removed = run
+  @model = without
+}
+
+fn Season.lay_again(edit self, shape: Shape?) {
+  run = copy @last_removed else return
+  other = shape else return @lay_cable(run)
+  @lay_cable(Run { ..run_for(0, other.from, other.to, other.pairs), name: run.name })
 }
 
 fn Season.move_in(edit self, home: Home) {
