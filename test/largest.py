@@ -66,6 +66,30 @@ def rejoin(line):
     ]
 
 
+# The same settlement, but the lines of its last cable have gone, and all of that cable is faulty.
+def records_with_unused_cable():
+    records, kept = largest_records(), LINES - 2500
+    return {
+        **records,
+        "name": "sisimiut",
+        "subscribers": records["subscribers"][:kept],
+        "joins": records["joins"][: kept * (LEGS + 1)],
+        "faulty_pairs": [pair(LEGS - 1, line)["pair"] for line in range(kept, LINES)],
+    }
+
+
+def records_with_most_cables():
+    names = [name(f"cable{n}") for n in range(50_000)]
+    return {
+        "name": "ilulissat",
+        "exchange": cabinet(0),
+        "cables": [{"name": each, "from": cabinet(0), "to": cabinet(1), "pairs": 1} for each in names],
+        "subscribers": [],
+        "joins": [],
+        "faulty_pairs": [[each, 1] for each in names],
+    }
+
+
 server = start()
 try:
     pia, tom = hire_staff()
@@ -130,6 +154,22 @@ try:
     server.wait()
     server = start()
     assert call(tom, "GET", sheet, 200) == emptied
+
+    # A cable is removed while the largest sheet is under way, and so is the first of 50,000.
+    in_use = call(pia, "DELETE", f"{nuuk}/cables/{name('4-3')}", 409)
+    assert in_use["message"] == f"pair 1 is joined at {cabinet(4)}"
+
+    path, records = "/settlements/sisimiut", records_with_unused_cable()
+    call(pia, "POST", "/settlements", 201, records)
+    sheet = f"{path}/sheets/" + call(tom, "POST", f"{path}/sheets", 201, largest_sheet())["id"]
+    call(pia, "POST", f"{sheet}/approve", 200)
+    call(pia, "DELETE", f"{path}/cables/{records['cables'].pop()['name']}", 204)
+    assert call(tom, "GET", path, 200) == {**records, "faulty_pairs": []}
+
+    path, records = "/settlements/ilulissat", records_with_most_cables()
+    call(pia, "POST", "/settlements", 201, records)
+    call(pia, "DELETE", f"{path}/cables/{records['cables'].pop(0)['name']}", 204)
+    assert call(tom, "GET", path, 200) == {**records, "faulty_pairs": records["faulty_pairs"][1:]}
 
     server.terminate()
     assert server.wait(20) == 0, "the server didn't stop cleanly"
