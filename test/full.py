@@ -1,5 +1,8 @@
 #!/usr/bin/env python3
-"""Fills the built server's memory with sheets, reports work and a fault, and then makes room."""
+"""Fills the built server's memory with sheets, reports work and a fault, and then makes room.
+
+Then it tries each way of making room for a report whose reply doesn't fit.
+"""
 from client import call, hire, hire_staff, log_in, propose, send, start
 
 LINES, CREW = 200, 20
@@ -54,11 +57,21 @@ def drafts_at(token, sheets):
     return [each for each in call(token, "GET", sheets, 200)["sheets"] if each["status"] == "proposed"]
 
 
+def remove_drafts(planner, sheets):
+    while drafts := drafts_at(planner, sheets):
+        for heading in drafts:
+            call(planner, "DELETE", f"{sheets}/{heading['id']}", 204)
+
+
+def hire_crew():
+    root = log_in("root")
+    return [hire(root, f"filler{n}", "technician") for n in range(CREW)]
+
+
 server = start(STET_MEMORY="128M")
 try:
     pia, tom = hire_staff()
-    root = log_in("root")
-    crew = [hire(root, f"filler{n}", "technician") for n in range(CREW)]
+    crew = hire_crew()
     saattut, other = "/settlements/saattut", "/settlements/other/sheets"
     call(pia, "POST", "/settlements", 201, records)
     call(pia, "POST", "/settlements", 201, {"name": "other", "exchange": "ex"})
@@ -95,9 +108,38 @@ try:
     # One member removes their own draft, and then a planner removes the rest.
     fill(crew, other)
     call(tom, "DELETE", f"{other}/{draft['id']}", 204)
-    while drafts := drafts_at(pia, other):
-        for heading in drafts:
-            call(pia, "DELETE", f"{other}/{heading['id']}", 204)
+    remove_drafts(pia, other)
     call(tom, "POST", other, 201, junk(1_000))
 finally:
     server.kill()
+    server.wait()
+
+# Each starts with new data. Filling one store again would have it compact its journal while it's
+# full, and the writes that run out of memory doing that get 500.
+for remedy in ["withdraw", "remove-drafts", "add-memory"]:
+    server = start(STET_MEMORY="128M", DATA=remedy)
+    try:
+        pia, tom = hire_staff()
+        crew = hire_crew()
+        call(pia, "POST", "/settlements", 201, {"name": "other", "exchange": "ex"})
+        steps = [ports, {**ports, "a": {"port": 3}, "b": {"port": 4}}]
+        sheet = f"{other}/" + call(tom, "POST", other, 201, {"title": "Ports", "steps": steps})["id"]
+        call(pia, "POST", f"{sheet}/approve", 200)
+        largest = propose(tom, sheet, {"reason": "Junk", "add": junk(19_998)["steps"]})
+
+        fill(crew, other)
+        call(tom, "POST", f"{sheet}/commits", 507, {"steps": [1]})
+        assert call(tom, "GET", "/settlements/other", 200)["joins"] == []
+
+        if remedy == "withdraw":
+            call(tom, "DELETE", largest, 204)
+        elif remedy == "remove-drafts":
+            remove_drafts(pia, other)
+        else:
+            server.kill()
+            server.wait()
+            server = start(STET_MEMORY="256M", DATA=remedy)
+        assert len(call(tom, "POST", f"{sheet}/commits", 200, {"steps": [1]})["commits"]) == 1
+    finally:
+        server.kill()
+        server.wait()
