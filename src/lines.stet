@@ -1,7 +1,7 @@
 // Traces each subscriber's line from their exchange port.
 import json { Json }
 import ./names { Name, Pair, Port }
-import ./network { Network, Subscriber }
+import ./network { Network, Subscriber, lacks_just }
 import ./wiring { End }
 
 // ## What it means to have service
@@ -167,6 +167,41 @@ pub fn outages(network: Network) -> List<Line> {
   }
 
   broken
+}
+
+// Removing a cable changes no line's path, faulty pairs, end or condition.
+pub proof fn a_removal_changes_no_line(
+  before: Network,
+  cable: Name,
+  after: Network,
+  subscriber: Subscriber,
+  line: Line,
+) {
+  require lacks_just(before, cable, after)
+  claim is_true_line(before, subscriber, line) == is_true_line(after, subscriber, line)
+
+  port = End { at: before.exchange, wire: :port(subscriber.port) }
+  a_removal_changes_no_path(before, cable, after, port, line.path)
+  unfold is_true_line(before, subscriber, line)
+  unfold is_true_line(after, subscriber, line)
+}
+
+proof fn a_removal_changes_no_path(
+  before: Network,
+  cable: Name,
+  after: Network,
+  start: End,
+  path: [Pair],
+) {
+  require lacks_just(before, cable, after)
+  claim end_after(before, start, path) == end_after(after, start, path)
+  claim if end_after(before, start, path) is not none {
+    path.filter(pair => before.faults.has(pair)) == path.filter(pair => after.faults.has(pair))
+  }
+
+  if path.size > 0 {
+    a_removal_changes_no_path(before, cable, after, start, path[..path.size - 1])
+  }
 }
 
 // A path to a house either ends at the next join, or goes on from the far end of a sound pair.

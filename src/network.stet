@@ -45,12 +45,16 @@ pub type Network {
   pub readonly wiring: Wiring = Wiring(),
   pub readonly faults: Set<Pair> = Set(),
 }
-  // A pair is only joined where its cable ends.
+  // A pair that's joined or faulty is in a cable on record, and is only joined where that ends.
   claim every end, _ in @wiring.mates {
-    if end.wire is :pair(name, _) {
-      @cables.get(name) is some(cable) and (end.at == cable.from or end.at == cable.to)
+    if end.wire is :pair(name, number) {
+      @cables.get(name) is some(cable)
+        and number <= cable.pairs
+        and (end.at == cable.from or end.at == cable.to)
     }
   }
+
+  claim every pair in @faults { @cables.get(pair.0) is some(cable) and pair.1 <= cable.pairs }
 
   // `owners` has each subscriber under their port, and nobody else.
   claim every name, subscriber in @subscribers { @owners.get(subscriber.port) == name }
@@ -111,10 +115,35 @@ pub fn Network.add_cable(edit self, name: Name, cable: Cable) {
   @pair_count += cable.pairs
 }
 
+// Whether any pair of this cable is joined, in any cabinet.
+pub spec fn Network.uses_cable(self, name: Name) -> Bool {
+  any end, _ in @wiring.mates { end.wire is :pair(cable, _) and cable == name }
+}
+
+// Whether `after` is `before` without this cable and its faulty pairs.
+pub spec fn lacks_just(before: Network, name: Name, after: Network) -> Bool {
+  after.exchange == before.exchange
+    and identical(after.wiring, before.wiring)
+    and identical(after.subscribers, before.subscribers)
+    and (every other: Name {
+      after.cables.get(other) == if other == name { none } else { before.cables.get(other) }
+    })
+    and every pair: Pair {
+      after.faults.has(pair) == (before.faults.has(pair) and pair.0 != name)
+    }
+}
+
 // Its faulty pairs go with it, so a cable that takes its name starts with none.
 pub fn Network.remove_cable(edit self, name: Name) {
+  claim succeeds == ((old @cables).has(name) and not (old self).uses_cable(name))
+  claim if succeeds { lacks_just(old self, name, self) } else { identical(self, old self) }
+
   cable = copy @cables.get(name) else fail CableRefusal.no_such_cable
-  for number in 1..=cable.pairs {
+  for number in 1..cable.pairs + 1 {
+    invariant every end, _ in @wiring.mates {
+      if end.wire is :pair(other, joined) and other == name { joined >= number }
+    }
+
     for at in [cable.from, cable.to] {
       if @wiring.mates.has(End { at, wire: :pair(name, number) }) {
         fail CableRefusal.cable_in_use(number, at)

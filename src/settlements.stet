@@ -2,12 +2,16 @@
 import error
 import json { Json }
 import server/http { Created, Reply, Request, Response }
+import server/saved_state { Tx }
 import server/verbs { Verbs }
-import ./access { Planner, Technician, check_is_planner }
+import ./access { Planner, Role, Technician, check_is_planner }
 import ./lines { Line, is_outage_list, is_true_line, outages, trace_line }
 import ./names { Name, Pair, PairNumber, Port }
-import ./network { Cable, CableRefusal, Network, Refusal, Subscriber, max_pairs, max_subscribers }
+import ./network {
+  Cable, CableRefusal, Network, Refusal, Subscriber, lacks_just, max_pairs, max_subscribers,
+}
 import ./state { State, database }
+import ./steps { Step }
 import ./wiring { Join }
 
 pub fn add_routes(edit router: http.Router<Text>) {
@@ -119,6 +123,11 @@ fn add_cable(planner: Planner, request: Request, settlement: Name, cable: NamedC
 
 fn remove_cable(planner: Planner, request: Request, settlement: Name, name: Name) -> Response {
   database.write(request, planner.caller, (state, tx) => {
+    claim succeeds == can_remove_cable(old state, settlement, name, tx)
+    claim if succeeds { has_removed_cable(old state, state, settlement, name) }
+    claim state.networks.differs_only_at((old state).networks, settlement)
+    claim identical(state.sheets, (old state).sheets)
+
     check_is_planner(tx)
     var network = state.network(settlement)
     network.remove_cable(name) catch why { fail cable_refused(why) }
@@ -262,4 +271,32 @@ fn cable_refused(refusal: CableRefusal) -> error.Error {
     :cable_in_use(number, cabinet) =>
       error.conflict(error.any_text("pair {number} is joined at {cabinet}"), "cable_in_use")
   }
+}
+
+// ## What the routes claim
+
+spec fn can_remove_cable(state: State, settlement: Text, name: Name, tx: Tx) -> Bool {
+  network = state.networks.row(settlement) else return false
+  tx.role >= Int(Role.planner)
+    and network.cables.has(name)
+    and not network.uses_cable(name)
+    and every id: Text {
+      if state.sheets.row((settlement, id)) is some(sheet) and sheet.is_under_way() {
+        not plans_to_join(sheet.remaining, name)
+      }
+    }
+}
+
+spec fn plans_to_join(steps: [Step], name: Name) -> Bool {
+  any step in steps {
+    step.action == :join
+      and ((step.a is :pair(one, _) and one == name)
+        or (step.b is :pair(other, _) and other == name))
+  }
+}
+
+spec fn has_removed_cable(before: State, after: State, settlement: Text, name: Name) -> Bool {
+  from = before.networks.row(settlement) else return false
+  to = after.networks.row(settlement) else return false
+  lacks_just(from, name, to)
 }

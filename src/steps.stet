@@ -131,6 +131,12 @@ pub fn carry_out(edit network: Network, steps: [Step]) -> List<Conflict> {
     invariant if conflicts.is_empty() { are_possible(old network, steps, :join, i) }
 
     if step.action != :join { continue }
+    prove if conflicts.is_empty() {
+      can_connect(network, step.splice()) == is_possible(old network, steps, i)
+    } by {
+      when_a_join_is_possible(old network, opened, network, steps, i)
+    }
+
     network.connect(step.splice()) catch reason {
       conflicts.push(Conflict { step: step.number, reason })
     }
@@ -142,8 +148,84 @@ pub fn carry_out(edit network: Network, steps: [Step]) -> List<Conflict> {
 // What `can_be_done` asks of the steps with this action, among the first `count`.
 spec fn are_possible(network: Network, steps: [Step], action: Action, count: Int) -> Bool {
   every i, step in steps {
-    if i < count and step.action == action {
-      fits(network, steps, step) and every j in 0..i { not clash(steps[j], step) }
+    if i < count and step.action == action { is_possible(network, steps, i) }
+  }
+}
+
+spec fn is_possible(network: Network, steps: [Step], i: Int) -> Bool {
+  step = steps.get(i) else return false
+  fits(network, steps, step) and every j in 0..i { not clash(steps[j], step) }
+}
+
+spec fn can_connect(network: Network, join: Join) -> Bool {
+  join.a != join.b
+    and can_take_join(network, [], join.end_a())
+    and can_take_join(network, [], join.end_b())
+}
+
+// Whether `opened` is `before` with every disconnection made, and `now` is that with the joins
+// among the first `count` steps.
+spec fn is_midway(
+  before: Network,
+  opened: Network,
+  now: Network,
+  steps: [Step],
+  count: Int,
+) -> Bool {
+  0 <= count < steps.size
+    and now.differs_only_in_wiring(before)
+    and are_possible(before, steps, :disconnect, steps.size)
+    and (every one: End {
+      every other: End {
+        (opened.wiring.mates.get(one) == other)
+          == (before.wiring.mates.get(one) == other
+            and not has_step(steps, :disconnect, one, other))
+      }
+    })
+    and every one: End {
+      every other: End {
+        (now.wiring.mates.get(one) == other)
+          == (opened.wiring.mates.get(one) == other or has_step(steps[..count], :join, one, other))
+      }
+    }
+}
+
+proof fn when_a_join_is_possible(
+  before: Network,
+  opened: Network,
+  now: Network,
+  steps: [Step],
+  i: Int,
+) {
+  require is_midway(before, opened, now, steps, i), steps[i].action == :join
+  claim can_connect(now, steps[i].splice()) == is_possible(before, steps, i)
+
+  when_an_end_is_free(before, opened, now, steps, i, steps[i].splice().end_a())
+  when_an_end_is_free(before, opened, now, steps, i, steps[i].splice().end_b())
+}
+
+proof fn when_an_end_is_free(
+  before: Network,
+  opened: Network,
+  now: Network,
+  steps: [Step],
+  count: Int,
+  end: End,
+) {
+  require is_midway(before, opened, now, steps, count)
+  claim can_take_join(now, [], end)
+    == (can_take_join(before, steps, end)
+      and every j in 0..count { not (steps[j].action == :join and steps[j].touches(end)) })
+
+  prove opened.wiring.mates.has(end)
+    == (before.wiring.mates.has(end)
+      and not any step in steps { step.action == :disconnect and step.touches(end) })
+  prove every j in 0..count {
+    if steps[j].action == :join and steps[j].touches(end) { now.wiring.mates.has(end) }
+  } by {
+    (a, b) = (steps[j].splice().end_a(), steps[j].splice().end_b())
+    prove if steps[j].action == :join {
+      has_step(steps[..count], :join, a, b) and has_step(steps[..count], :join, b, a)
     }
   }
 }
