@@ -182,8 +182,6 @@ pub proof fn a_removal_changes_no_line(
 
   port = End { at: before.exchange, wire: :port(subscriber.port) }
   a_removal_changes_no_path(before, cable, after, port, line.path)
-  unfold is_true_line(before, subscriber, line)
-  unfold is_true_line(after, subscriber, line)
 }
 
 proof fn a_removal_changes_no_path(
