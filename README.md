@@ -52,6 +52,10 @@ After the first of these reports, steps 3 and 6 remain and Ane's line has a dead
     curl $sheets/$id/commits --oauth2-bearer $tom --json '{"steps": [1, 5]}'
     curl $sheets/$id/commits --oauth2-bearer $tom --json '{"steps": [3, 6]}'
 
+Nothing is joined to the old cable now, so the planner removes it:
+
+    curl -X DELETE $U/settlements/saattut/cables/old --oauth2-bearer $pia
+
 ## Routes
 
 Anyone may `POST /join`, `/login` and `/logout`, but sees nothing until an admin gives them a role by `PUT /members/NAME/role`. The roles are `visitor`, `technician`, `planner` and `admin`, and each includes those before it.
@@ -67,6 +71,7 @@ Below, `S` is `/settlements/NAME`, and `A` is `S/sheets/ID/amendments`.
 | `POST /settlements` | planner | Enters a settlement's records |
 | `GET /settlements`, `GET S` | technician | Lists the settlements, or shows one's records as they are now |
 | `POST S/cables`, `POST S/subscribers` | planner | Adds one, written as in the records |
+| `DELETE S/cables/CABLE` | planner | Removes a cable that's out of use |
 | `DELETE S/subscribers/NAME` | planner | Removes a subscriber |
 | `PUT S/faults/CABLE/PAIR` | technician | Marks a pair as faulty |
 | `DELETE S/faults/CABLE/PAIR` | planner | Marks it as repaired |
@@ -102,15 +107,32 @@ A sheet's `amendments` are shown oldest first, each with its `id`, `reason`, `pr
 | Withdrawing | 403 for another technician; 409 `already_approved` |
 | Reporting steps | 400 `no_such_step`; 409 `step_dropped`, which names the lowest; 409 `out_of_order` |
 
+### Removing a cable
+
+A cable leaves the records with its faulty pairs, and its pairs stop counting toward the settlement's limit. The other cables keep their order. It's then like one that was never entered, so a step that joins it is a `no_such_end` conflict, though commits and amendments still show their steps as they were written. Its name may be used again, with any cabinets and size. The refusals are, in order:
+- 404 `no_such_cable`.
+- 409 `cable_in_use` if a pair is joined at either end, even with no line over it. The message has the lowest such pair and where it's joined, which is the cable's `from` cabinet if it's joined in both.
+- 409 `conflict` if the sheet under way has yet to join one of its pairs. Cancel that sheet, or drop those joins by an amendment.
+
 ### Limits
 
 A name is up to 32 lower-case letters, digits or hyphens. A settlement may have 10,000 subscribers, on ports 1 to 99,999, and 50,000 pairs, with 4,800 in a cable. A sheet may have 20,000 steps, counting those that were added or dropped. At that size any change to the settlement or its sheets may take about a second, during which other writes wait.
+
+### When the server is full
+
+The server is full once three quarters of its memory limit (`STET_MEMORY`) is in use, and uploads and proposals then get 507. Reports are still taken, but a request has only about 2 MB, and a report traces the whole settlement and replies with the whole sheet. One that doesn't fit gets 507 too, and records nothing. With `STET_MEMORY=128M`, a report on a cutover of 300 lines went through, and one on 500 lines didn't. In a cutover of 200 lines, a waiting amendment of 1,500 steps was fine, and one of 4,000 wasn't.
+
+Make room in any of these ways, and then send the report again:
+- Withdraw the sheet's waiting amendment, if that's what is large.
+- Remove drafts, in any settlement. A report on 2,000 lines needed about 80,000 steps of them to go.
+- Restart the server with a larger `STET_MEMORY`.
 
 ## What's proved, and what isn't
 
 These are proved for every network and every sheet:
 - No wire end is ever joined to two others, and no two subscribers have the same port.
 - A port or a house is joined in one cabinet at most, so it can't get round that by having two ends. This is proved to be true of a new settlement, and to stay true through every edit.
+- Every pair that's joined or faulty is one of the pairs of a cable on record. Older data is checked for this when it's opened.
 - The outage list names exactly the subscribers whose own port doesn't reach their house over sound pairs, once each. The path, the faulty pairs, the end and the condition that are given for a line are true of the records, and a trace always ends.
 - A sheet passes its check if and only if its steps can all be done, and would leave every subscriber with service. Steps can be done if each disconnection is of a real join, each join is of two different, real ends that are free or being freed, and no end is disconnected twice or joined twice. A sheet's status is `approved` only while its remaining steps pass.
 - Of steps that can all be done, any part can be done first, so long as no join comes before a disconnection that frees one of its ends. The rest can then still be done. If the sheet passed before the report it passes afterward, so once it's finished nobody is out, unless a fault or a change of subscribers has suspended it meanwhile.
@@ -128,7 +150,8 @@ These are proved of every write, by any route, including one that's added later:
 
 These are proved of what particular routes do with the store:
 - An upload to a settlement that exists is saved with the steps that were sent, unless the check on drafts refuses it.
-- A removal is accepted if and only if the sheet has never been approved, and the caller is its author or a planner. That sheet is then gone, and the others are left alone.
+- A sheet's removal is accepted if and only if it has never been approved, and the caller is its author or a planner. That sheet is then gone, and the others are left alone.
+- A planner's removal of a cable is accepted if and only if it's on record, none of its pairs is joined, and the sheet under way has no join to it remaining. Just that cable and its faulty pairs go. No join, sheet or other settlement changes, and nor does any subscriber's path, faulty pairs, end or condition. The pair and the cabinet that a refusal names, and the order of the other cables, are only tested.
 - A planner's approval is accepted if and only if the sheet is someone else's, is still proposed and passes, and no other is under way.
 - A report is accepted if and only if the sheet has been approved, either isn't canceled or is still the last to be approved, has steps with those numbers, none of them dropped, and those of them that remain can be done. The saved wiring then changes by just those steps, and just the others remain.
 - A well-formed proposal is accepted if and only if the sheet is under way, has no amendment waiting, has the steps to drop, and has numbers left for those to add. It's saved with the numbers and steps that were sent.
@@ -141,4 +164,4 @@ The limits on a member's drafts are checked on every write that adds a sheet, an
 
 The rules on every write are also checked at run time, which saves nothing if one is broken. That two of those checks, on the wiring and on finishing a sheet, never refuse good work is only tested. No rule says that it takes a technician to upload a sheet, to propose an amendment, or to report steps or a fault. Each route asks for that role, which is only tested, as is who may change whose role.
 
-The rest is only tested too. Generated summers of plans, reports, cancellations, faults and subscribers who come and go are played on generated networks, both on the functions and through the routes, and compared with a plain model. Those through the routes also remove drafts, send late reports to earlier sheets, and propose, approve and withdraw amendments. They check how amendments are shown, which steps are named as conflicts, the outages shown beside conflicts, the order of the outage list, the reply to an upload, the list of sheets, the error codes, and entering, editing and showing a settlement's records through the routes. Other tests cover the reason given for a conflict, the JSON, who may use each route, crashes, disk faults, simultaneous writes, reports, removals and withdrawals with a full memory, and the largest settlement and amendments.
+The rest is only tested too. Generated summers of plans, reports, cancellations, faults and subscribers who come and go are played on generated networks, both on the functions and through the routes, and compared with a plain model. Those through the routes also remove drafts, send late reports to earlier sheets, propose, approve and withdraw amendments, and remove cables and use their names again. They check how amendments are shown, which steps are named as conflicts, the outages shown beside conflicts, the order of the outage list, the reply to an upload, the list of sheets, the error codes, and entering, editing and showing a settlement's records through the routes. Other tests cover the reason given for a conflict, the JSON, who may use each route, crashes, disk faults, simultaneous writes, reports, removals and withdrawals with a full memory, and the largest settlement and amendments.
