@@ -48,7 +48,7 @@
 - In data from before approvals were noted in order, their times say which was last. If the latest are tied, none of those sheets takes late reports. A sheet that's under way is always the last.
 - A settlement can't be entered with a join to a house that has no subscriber, though its records may come to show one after a removal.
 - After a settlement is entered, its joins change only by commits. Settlements are never removed.
-- A cable can be removed once none of its pairs is joined, and its faulty pairs go with it. One that's joined gets `cable_in_use` even if the sheet under way also needs it. A draft or a waiting amendment doesn't hold it up.
+- A draft or a waiting amendment doesn't hold up the removal of a cable that it joins.
 - A path whose cable isn't a valid name gets 404 `not_found`, as on other routes, and not `no_such_cable`.
 - A step names a cable by its name alone. So once that name is used again, a draft, a waiting amendment or a late report goes by the new cable.
 - A subscriber with a new name is out until a sheet joins them up, so adding one suspends a sheet that's under way and doesn't.
