@@ -129,39 +129,61 @@ Make room in any of these ways, and then send the report again:
 
 ## What's proved, and what isn't
 
-These are proved for every network and every sheet:
+### Proved of every network and sheet
 - No wire end is ever joined to two others, and no two subscribers have the same port.
-- A port or a house is joined in one cabinet at most, so it can't get round that by having two ends. This is proved to be true of a new settlement, and to stay true through every edit.
-- Every pair that's joined or faulty is one of the pairs of a cable on record. Older data is checked for this when it's opened.
-- The outage list names exactly the subscribers whose own port doesn't reach their house over sound pairs, once each. The path, the faulty pairs, the end and the condition that are given for a line are true of the records, and a trace always ends.
-- A sheet passes its check if and only if its steps can all be done, and would leave every subscriber with service. Steps can be done if each disconnection is of a real join, each join is of two different, real ends that are free or being freed, and no end is disconnected twice or joined twice. A sheet's status is `approved` only while its remaining steps pass.
-- Of steps that can all be done, any part can be done first, so long as no join comes before a disconnection that frees one of its ends. The rest can then still be done. If the sheet passed before the report it passes afterward, so once it's finished nobody is out, unless a fault or a change of subscribers has suspended it meanwhile.
-- Each of a sheet's steps is in one commit, or dropped by one approved amendment, or remaining, and they're numbered from 1 with no gaps. An amendment waits only on a sheet that's under way, and its added steps have the next numbers.
+- A port or a house is joined in one cabinet at most. This is proved of a new settlement, and to stay true through every edit.
+- Every pair that's joined or faulty belongs to a cable on record. Older data is checked for this when it's opened.
+- The outage list names exactly the subscribers whose own port doesn't reach their house over sound pairs, once each.
+- A trace always ends. The path, faulty pairs, end and condition that it gives are true of the records.
+- A sheet passes its check if and only if its steps can all be done, and would leave every subscriber with service. Its status is `approved` only while its remaining steps pass.
+- Steps can be done if each disconnection is of a real join, and each join is of two different, real ends that are free or being freed. No end may be disconnected twice or joined twice.
+- If steps can all be done, any part of them can be done first, so long as each end is freed before it's joined. The rest can then still be done.
+- A sheet that passed before a report passes after it. So once it's finished nobody is out, unless a fault or a change of subscribers has suspended it meanwhile.
+- Each of a sheet's steps is in one commit, or dropped by one approved amendment, or remaining. They're numbered from 1 with no gaps.
+- An amendment waits only on a sheet that's under way, and its added steps have the next numbers.
 - An amendment passes its check if and only if each step that it drops still remains, and the steps that would then remain pass as a sheet's do.
 
-These are proved of every write, by any route, including one that's added later:
-- An approval is saved only by a planner who isn't the author, only once, and only if the sheet passes against the saved network. Only a planner cancels a sheet, adds a settlement, changes its cables or subscribers, or clears a fault.
+### Proved of every write
+These hold for any route, including one that's added later.
+- A sheet is approved only once, only by a planner who isn't its author, and only if it passes against the saved records.
+- Only a planner cancels a sheet, adds a settlement, changes its cables or subscribers, or clears a fault.
 - A sheet is removed only by its author or a planner, and never once it has been approved.
-- A sheet's steps and their numbers never change. Its commits and approved amendments are only added to, and each commit, proposal and approval is under its sender's member id. That the name and the time beside that id are right is only tested.
-- A step is added or dropped only when a planner approves the waiting amendment, which is someone else's, and only if the steps then remaining pass against the saved network. Just that amendment's steps are added and dropped.
-- A waiting amendment isn't edited. Unless its sheet is finished, only its author or a planner can take it away.
-- The wiring changes only with a new commit on the last sheet to be approved in that settlement, and by just that commit's steps, so never by an amendment or a dropped step. A sheet is the last from its own approval until the next one there, and never again. For approvals in older data, this takes their times' word for their order.
-- A settlement has one sheet under way at most, and its remaining steps can all be done. This is proved to be true of a new server, and to stay true.
+- A sheet's steps and their numbers never change. Its commits and approved amendments are only added to.
+- Each commit, proposal and approval is saved under the member who sent it. That the name and time beside it are right is only tested.
+- Steps are added or dropped only when a planner approves someone else's waiting amendment, and only if the steps then remaining pass. Just that amendment's steps are added and dropped.
+- A waiting amendment isn't edited. Until its sheet is finished, only its author or a planner can take it away.
+- The wiring changes only by the steps of a new commit, so never by an amendment or a dropped step.
+- Only the last sheet to be approved in a settlement gains commits. In older data, the times of the approvals say which that is.
+- A settlement has one sheet under way at most, and its remaining steps can all be done. This is proved of a new server, and to stay true.
 
-These are proved of what particular routes do with the store:
-- An upload to a settlement that exists is saved with the steps that were sent, unless the check on drafts refuses it.
-- A sheet's removal is accepted if and only if it has never been approved, and the caller is its author or a planner. That sheet is then gone, and the others are left alone.
-- A planner's removal of a cable is accepted if and only if it's on record, none of its pairs is joined, and the sheet under way has no join to it remaining. Just that cable and its faulty pairs go. No join, sheet or other settlement changes, and nor does any subscriber's path, faulty pairs, end or condition. The pair and the cabinet that a refusal names, and the order of the other cables, are only tested.
-- A planner's approval is accepted if and only if the sheet is someone else's, is still proposed and passes, and no other is under way.
-- A report is accepted if and only if the sheet has been approved, either isn't canceled or is still the last to be approved, has steps with those numbers, none of them dropped, and those of them that remain can be done. The saved wiring then changes by just those steps, and just the others remain.
-- A well-formed proposal is accepted if and only if the sheet is under way, has no amendment waiting, has the steps to drop, and has numbers left for those to add. It's saved with the numbers and steps that were sent.
-- A planner's approval of an amendment is accepted if and only if it's waiting, is someone else's and passes. A withdrawal is accepted if and only if it's waiting, and the caller is its author or a planner.
-- The reply to a commit, either kind of approval, a cancellation or a look at a sheet has the saved sheet's commits, remaining steps, status and check, whether its waiting amendment passes, and the saved network's outages. The outage list and a traced line are of the saved network too, and a fault that's reported is saved.
+### Proved of particular routes
+Here "accepted" means that the route agrees to a well-formed request from someone with its role. A full server may still refuse it, even if it's a report, a fault or a withdrawal.
+- An upload to a settlement that exists is saved with the steps that were sent, unless the limits on drafts refuse it.
+- A sheet's removal is accepted if and only if it has never been approved, and the caller is its author or a planner. Just that sheet goes.
+- A cable's removal is accepted if and only if it's on record, none of its pairs is joined, and the sheet under way has no join to it remaining. Just that cable and its faulty pairs go, and no join, subscriber's line, sheet or other settlement changes. The pair and the cabinet that a refusal names, and the order of the other cables, are only tested.
+- A sheet's approval is accepted if and only if it's someone else's, is still proposed and passes, and no other is under way.
+- A report is accepted if and only if its sheet takes reports, it names only that sheet's steps and none that's dropped, and those not yet recorded can be done. A sheet takes reports once it's approved, and if it's canceled, until another is approved there. Just the reported steps then change the wiring and leave the remaining list.
+- A proposal is accepted if and only if the sheet is under way, has no amendment waiting, has the steps to drop, and has numbers left for those to add. It's saved with the numbers and steps that were sent.
+- An amendment's approval is accepted if and only if it's waiting, is someone else's and passes. Its withdrawal is accepted if and only if it's waiting, and the caller is its author or a planner.
+- A fault or a cancellation that's accepted is saved. That a valid one is accepted is only tested.
+- The outage list and a traced line are worked out from the saved records.
+- The reply to a report, an approval, a cancellation or a look at a sheet shows what's saved: its commits, remaining steps, status and check, whether its waiting amendment passes, and the outages. But a write that's sent again under the same `idempotency-key` gets its first reply, which may be out of date.
 
-The proofs stop at the library. They take its word that the store saves a change whole or not at all, that a caller is who it says, and that JSON is read and written faithfully. They say nothing of a request that panics or runs out of time or memory.
+### Where the proofs stop
+They're about the saved records. That a settlement, a cable or a subscriber is saved just as the planner entered it is only tested. Work or a fault whose report was refused isn't in the records, so the outage list doesn't show it.
 
-The limits on a member's drafts are checked on every write that adds a sheet, and no route can skip that check. It takes its totals from an index in the store. That those are the right totals is only tested.
+They take the library's word that the store saves a change whole or not at all, that a caller is who it says, and that JSON is read and written faithfully. They say nothing of a request that panics or runs out of time or memory.
 
-The rules on every write are also checked at run time, which saves nothing if one is broken. That two of those checks, on the wiring and on finishing a sheet, never refuse good work is only tested. No rule says that it takes a technician to upload a sheet, to propose an amendment, or to report steps or a fault. Each route asks for that role, which is only tested, as is who may change whose role.
+The limits on a member's drafts are checked on every write that adds a sheet, and no route can skip that check. That it counts the drafts and their steps rightly is only tested.
 
-The rest is only tested too. Generated summers of plans, reports, cancellations, faults and subscribers who come and go are played on generated networks, both on the functions and through the routes, and compared with a plain model. Those through the routes also remove drafts, send late reports to earlier sheets, propose, approve and withdraw amendments, and remove cables and use their names again. They check how amendments are shown, which steps are named as conflicts, the outages shown beside conflicts, the order of the outage list, the reply to an upload, the list of sheets, the error codes, and entering, editing and showing a settlement's records through the routes. Other tests cover the reason given for a conflict, the JSON, who may use each route, crashes, disk faults, simultaneous writes, reports, removals and withdrawals with a full memory, and the largest settlement and amendments.
+Each write is also checked as it runs, and nothing is saved if it breaks a rule. That the checks on the wiring and on finishing a sheet never refuse good work is only tested.
+
+### Only tested
+Everything else is only tested, including:
+- That it takes a technician to see the records, upload a sheet, propose an amendment, or report steps or a fault, and who may change whose role.
+- Which steps are named as conflicts and why, the outages shown beside conflicts, and the order of the outage list.
+- How records and amendments are shown, the replies to an upload and a proposal, the list of sheets, the error codes and the JSON.
+- Crashes, disk faults, simultaneous writes, and the largest settlement and amendments.
+- Reports, removals and withdrawals with a full memory, in a cutover of 200 lines. REVIEWS.md has cases that fail.
+
+Many of these tests play generated summers on generated networks, both on the functions and through the routes, and compare the answers with a plain model. The summers have plans, reports, cancellations, faults and subscribers who come and go. Those through the routes also have late reports, amendments, and the removal of drafts and cables.
