@@ -4,31 +4,9 @@
 Then it tries each way of making room for a report whose reply doesn't fit.
 """
 from client import call, hire, hire_staff, log_in, propose, send, start
+from cutovers import NUUK, begin, cutover_of
 
 LINES, CREW = 200, 20
-
-
-def joins_on(cable):
-    joins = []
-    for n in range(1, LINES + 1):
-        pair = {"pair": [cable, n]}
-        joins += [
-            {"at": "ex", "a": {"port": n}, "b": pair},
-            {"at": "hill", "a": pair, "b": {"house": f"house{n}"}},
-        ]
-    return joins
-
-
-records = {
-    "name": "saattut",
-    "exchange": "ex",
-    "cables": [{"name": name, "from": "ex", "to": "hill", "pairs": LINES} for name in ["old", "new"]],
-    "subscribers": [{"name": f"house{n}", "port": n, "cabinet": "hill"} for n in range(1, LINES + 1)],
-    "joins": joins_on("old"),
-}
-
-cutover = [{"action": "disconnect", **join} for join in joins_on("old")]
-cutover += [{"action": "join", **join} for join in joins_on("new")]
 
 
 def junk(size):
@@ -72,12 +50,9 @@ server = start(STET_MEMORY="128M")
 try:
     pia, tom = hire_staff()
     crew = hire_crew()
-    saattut, other = "/settlements/saattut", "/settlements/other/sheets"
-    call(pia, "POST", "/settlements", 201, records)
+    other = "/settlements/other/sheets"
     call(pia, "POST", "/settlements", 201, {"name": "other", "exchange": "ex"})
-    uploaded = call(tom, "POST", f"{saattut}/sheets", 201, {"title": "Cutover", "steps": cutover})
-    sheet = f"{saattut}/sheets/{uploaded['id']}"
-    call(pia, "POST", f"{sheet}/approve", 200)
+    sheet = begin(pia, tom, *cutover_of(LINES))
     draft = call(tom, "POST", other, 201, junk(20_000))
     propose(tom, sheet, {"reason": "Junk", "add": junk(1_000)["steps"]})
 
@@ -101,8 +76,8 @@ try:
     assert finished["status"] == "finished" and finished["outages"] == []
 
     fill(crew, other)
-    call(tom, "PUT", f"{saattut}/faults/new/2", 204)
-    outages = call(tom, "GET", f"{saattut}/outages", 200)["outages"]
+    call(tom, "PUT", f"{NUUK}/faults/new/2", 204)
+    outages = call(tom, "GET", f"{NUUK}/outages", 200)["outages"]
     assert [line["subscriber"] for line in outages] == ["house2"]
 
     # One member removes their own draft, and then a planner removes the rest.
