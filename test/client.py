@@ -2,9 +2,11 @@
 
 Each starts in an empty folder, with the program's path in PROGRAM and its address in URL.
 """
+import contextlib
 import json
 import os
 import subprocess
+import tempfile
 import time
 import urllib.error
 import urllib.request
@@ -17,6 +19,31 @@ def start(**settings):
     server = subprocess.Popen([os.environ["PROGRAM"]], env=env, stdout=subprocess.PIPE)
     assert server.stdout.readline(), "the server didn't start"
     return server
+
+
+class Server:
+    def __init__(self, **settings):
+        self.settings = settings
+        self.process = start(**settings)
+
+    def kill(self):
+        self.process.kill()
+        self.process.wait()
+
+    def restart(self, **settings):
+        self.kill()
+        self.settings.update(settings)
+        self.process = start(**self.settings)
+
+
+@contextlib.contextmanager
+def fresh_server(**settings):
+    with tempfile.TemporaryDirectory(dir=".") as folder:
+        server = Server(DATA=folder, **settings)
+        try:
+            yield server
+        finally:
+            server.kill()
 
 
 def send(token, method, path, body=None):

@@ -1,0 +1,9 @@
+#!/usr/bin/env python3
+"""Runs at full length the cases that test/ cuts short. README.md says how to start it."""
+import os
+import sys
+
+sys.path.insert(0, os.path.join(os.path.dirname(__file__), "..", "test"))
+import disk
+
+disk.report_without_a_pause(200)
