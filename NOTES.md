@@ -20,6 +20,8 @@
 14. Neither an amendment nor a dropped step ever changes the wiring.
 15. Only a planner removes a cable, and removing one changes no join and no subscriber's line.
 16. Every pair that's on record as joined or faulty belongs to a cable that's on record.
+17. Work that's acknowledged is never lost, and a request that gets 507 records nothing.
+18. The disk that's needed follows the size of the records, however fast reports arrive.
 
 ## Other rules
 - A crossed line is an outage, and so is one over a known faulty pair. A subscriber is on the list unless their own port reaches their own house over sound pairs, and each entry says why.

@@ -5,6 +5,7 @@ import server/http { Anyone, NoLimit, Request, Response, SignedIn }
 import server/members
 import server/verbs { Verbs }
 import ./access { Admin, Role }
+import ./room
 import ./state { database }
 
 pub fn add_routes(edit router: http.Router<Text>) {
@@ -35,7 +36,7 @@ fn log_out(caller: SignedIn<Text>, request: Request) -> Response {
 data NewRole is Json { role: Role }
 
 fn set_role(admin: Admin, request: Request, name: Str, new: NewRole) -> Response {
-  database.write(request, admin, (_, tx) => {
+  room.write(request, admin, (_, tx) => {
     member = error.found(tx.members.by_name(name))
     members.set_role(edit tx, member.id, Int(new.role), members.as_staff(admin), database)
     http.empty(204)

@@ -6,6 +6,7 @@ import server/saved_state { Tx }
 import server/verbs { Verbs }
 import ./access { Planner, Role, Technician, check_is_planner }
 import ./names { Name }
+import ./room
 import ./sheet { Title, is_amended, max_steps }
 import ./sheets { PlannedStep, max_body, number_steps, refused, shows_saved, stamp, view }
 import ./state { State, database }
@@ -30,7 +31,7 @@ fn propose(
   id: Str,
   new: Proposal,
 ) -> Response {
-  database.write(request, technician.caller, (state, tx) => {
+  room.write(request, technician.caller, (state, tx) => {
     claim succeeds == can_propose(old state, settlement, id, new.drop, new.add)
     claim if succeeds {
       has_proposed(old state, state, settlement, id, new.drop, new.add)
@@ -55,7 +56,7 @@ fn approve(
   id: Str,
   amendment_id: Str,
 ) -> Response {
-  database.write(request, planner.caller, (state, tx) => {
+  room.write(request, planner.caller, (state, tx) => {
     claim succeeds == can_approve(old state, settlement, id, amendment_id, tx)
     claim if succeeds { has_amended(old state, state, settlement, id) }
     claim if succeeds { shows_saved(state, settlement, id, result) }
@@ -80,7 +81,7 @@ fn withdraw(
   id: Str,
   amendment_id: Str,
 ) -> Response {
-  database.write(request, technician.caller, (state, tx) => {
+  room.write(request, technician.caller, (state, tx) => {
     claim succeeds == can_withdraw(old state, settlement, id, amendment_id, tx)
     claim if succeeds {
       state.sheets.row((settlement, id)) is some(saved) and saved.waiting is none

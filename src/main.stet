@@ -2,6 +2,7 @@
 // done. NOTES.md lists the rules that must always hold, and README.md says what keeps each.
 
 import cores
+import semaphore
 import settings
 import system
 import server/auth
@@ -12,6 +13,7 @@ import server/saved_state
 import ./access { Role, startup_admin_role }
 import ./accounts
 import ./amendments
+import ./room
 import ./settlements
 import ./sheets
 import ./state { database }
@@ -37,11 +39,14 @@ fn main() {
   system.private_file_modes()  // so that this machine's other users can't read what it saves
   host = settings.host("HOST") else "127.0.0.1"
   port = settings.port("PORT") else 8080
+  folder = settings.path("DATA") else "data"
   http_config = http.Config { max_body: 65_536, staff_role: Int(Role.admin) }
 
   // Check the settings first, since opening the data may upgrade it, and that can't be undone.
   http_config.validate(host)
-  with saved_state.Store = database.open() {
+  with saved_state.Store = database.open(),
+      settings.Given = settings.give(room.DataFolder { path: folder }),
+      room.Turn = semaphore.Semaphore.new(1) {
     members.add_admin_from_env("ADMIN_NAME", "ADMIN_PASSWORD", database, startup_admin_role)
     cores.each(config.core_count(port), _ => {
       http.serve(

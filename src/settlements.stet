@@ -10,6 +10,7 @@ import ./names { Name, Pair, PairNumber, Port }
 import ./network {
   Cable, CableRefusal, Network, Refusal, Subscriber, lacks_just, max_pairs, max_subscribers,
 }
+import ./room
 import ./state { State, database }
 import ./steps { Step }
 import ./wiring { Join }
@@ -49,7 +50,7 @@ data Summary is Json { name: Text, cables: Int }
 
 fn create(planner: Planner, request: Request, records: Records) -> Response {
   network = request.compute(() => records.to_network())
-  database.write(request, planner.caller, (state, tx) => {
+  room.write(request, planner.caller, (state, tx) => {
     check_is_planner(tx)
     if state.networks.has(records.name) { fail refused(:name_taken, "name") }
     state.networks.insert(records.name, network)
@@ -110,7 +111,7 @@ fn records_of(name: Name, network: Network) -> Records {
 }
 
 fn add_cable(planner: Planner, request: Request, settlement: Name, cable: NamedCable) -> Response {
-  database.write(request, planner.caller, (state, tx) => {
+  room.write(request, planner.caller, (state, tx) => {
     check_is_planner(tx)
     change_network(
       edit state,
@@ -122,7 +123,7 @@ fn add_cable(planner: Planner, request: Request, settlement: Name, cable: NamedC
 }
 
 fn remove_cable(planner: Planner, request: Request, settlement: Name, name: Name) -> Response {
-  database.write(request, planner.caller, (state, tx) => {
+  room.write(request, planner.caller, (state, tx) => {
     claim succeeds == can_remove_cable(old state, settlement, name, tx)
     claim if succeeds { has_removed_cable(old state, state, settlement, name) }
     claim state.networks.differs_only_at((old state).networks, settlement)
@@ -148,7 +149,7 @@ fn add_subscriber(
   settlement: Name,
   new: NamedSubscriber,
 ) -> Response {
-  database.write(request, planner.caller, (state, tx) => {
+  room.write(request, planner.caller, (state, tx) => {
     check_is_planner(tx)
     change_network(
       edit state,
@@ -160,7 +161,7 @@ fn add_subscriber(
 }
 
 fn remove_subscriber(planner: Planner, request: Request, settlement: Name, name: Name) -> Response {
-  database.write(request, planner.caller, (state, tx) => {
+  room.write(request, planner.caller, (state, tx) => {
     check_is_planner(tx)
     if state.sheet_under_way(settlement) is some((_, sheet)) and sheet.has_yet_to_join(name) {
       fail error.conflict(
@@ -180,7 +181,7 @@ fn report_fault(
   cable: Name,
   pair: PairNumber,
 ) -> Response {
-  database.write(request, technician.caller, (state, tx) => {
+  room.write(request, technician.caller, (state, tx) => {
     claim if succeeds {
       state.networks.row(settlement) is some(saved) and saved.faults.has((cable, pair))
     }
@@ -198,7 +199,7 @@ fn clear_fault(
   cable: Name,
   pair: PairNumber,
 ) -> Response {
-  database.write(request, planner.caller, (state, tx) => {
+  room.write(request, planner.caller, (state, tx) => {
     check_is_planner(tx)
     change_network(edit state, settlement, network => network.mark_repaired((cable, pair)))
     http.empty(204)

@@ -10,6 +10,7 @@ import ./lines { Line, is_outage_list, outages }
 import ./names { Name }
 import ./network { Network }
 import ./partial { among, besides }
+import ./room
 import ./saved_rules { has_under_way, was_approved_last }
 import ./sheet { Objection, Sheet, Stamp, Status, Title, max_steps }
 import ./state { State, database, max_draft_steps, max_drafts }
@@ -41,7 +42,7 @@ data Upload is Json { title: Title, steps: PlannedSteps }
 // A sheet that fails its check is saved too, so that a planner can see it. It may pass later, as
 // when a pair is repaired.
 fn upload(technician: Technician, request: Request, settlement: Name, new: Upload) -> Response {
-  database.write(request, technician.caller, (state, tx) => {
+  room.write(request, technician.caller, (state, tx) => {
     claim succeeds
       == ((old state).networks.row(settlement) is not none
         and state.is_within_draft_limits(tx.user_id))
@@ -119,7 +120,7 @@ fn show(_: Technician, request: Request, settlement: Name, id: Str) -> SheetView
 }
 
 fn approve(planner: Planner, request: Request, settlement: Name, id: Str) -> Response {
-  database.write(request, planner.caller, (state, tx) => {
+  room.write(request, planner.caller, (state, tx) => {
     claim succeeds == can_approve(old state, settlement, id, tx)
     claim if succeeds { state.sheets.row((settlement, id))?.approved is not none }
     claim if succeeds { shows_saved(state, settlement, id, result) }
@@ -147,7 +148,7 @@ fn commit(
   id: Str,
   report: Report,
 ) -> Response {
-  database.write(request, technician.caller, (state, tx) => {
+  room.write(request, technician.caller, (state, tx) => {
     claim succeeds == can_report(old state, settlement, id, Set.of(report.steps))
     claim if succeeds {
       has_recorded(old state, state, settlement, id, Set.of(report.steps))
@@ -173,7 +174,7 @@ fn commit(
 }
 
 fn cancel(planner: Planner, request: Request, settlement: Name, id: Str) -> Response {
-  database.write(request, planner.caller, (state, tx) => {
+  room.write(request, planner.caller, (state, tx) => {
     claim if succeeds { state.sheets.row((settlement, id))?.canceled is not none }
     claim if succeeds { shows_saved(state, settlement, id, result) }
 
@@ -186,7 +187,7 @@ fn cancel(planner: Planner, request: Request, settlement: Name, id: Str) -> Resp
 }
 
 fn remove(technician: Technician, request: Request, settlement: Name, id: Str) -> Response {
-  database.write(request, technician.caller, (state, tx) => {
+  room.write(request, technician.caller, (state, tx) => {
     claim succeeds == can_remove(old state, settlement, id, tx)
     claim if succeeds { state.sheets.row((settlement, id)) is none }
     claim state.sheets.differs_only_at((old state).sheets, (settlement, id))
