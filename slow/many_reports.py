@@ -5,5 +5,7 @@ import sys
 
 sys.path.insert(0, os.path.join(os.path.dirname(__file__), "..", "test"))
 import disk
+import memory
 
 disk.report_without_a_pause(200)
+memory.a_server_that_stays_full(reports=800)

@@ -1,0 +1,80 @@
+#!/usr/bin/env python3
+"""Reports work and faults in cutovers of each size, on a server that drafts have filled."""
+from client import call, propose
+from cutovers import NUUK, cutover_of, largest_records, largest_sheet
+from filling import OTHER, drafts, fill, junk, outages, remove_drafts, under_way
+
+
+def report_up_to(token, sheet, last):
+    return call(token, "POST", f"{sheet}/commits", 200, {"steps": list(range(1, last + 1))})
+
+
+def finish(token, sheet, last):
+    finished = report_up_to(token, sheet, last)
+    assert finished["status"] == "finished" and finished["outages"] == []
+
+
+def reports_on_a_whole_cable():
+    with under_way(cutover_of(4_800)) as (server, _, tom, crew, sheet):
+        assert fill(crew) >= 80_000
+        assert len(report_up_to(tom, sheet, 1)["remaining"]) == 19_199
+        assert outages(tom) == [("house1", "dead_end")]
+
+        server.restart()
+        fill(crew)
+        report_up_to(tom, sheet, 9_600)
+        assert len(outages(tom)) == 4_800
+        finish(tom, sheet, 19_200)
+
+
+def a_fault_and_the_lists():
+    with under_way(cutover_of(2_000)) as (_, _, tom, crew, sheet):
+        report_up_to(tom, sheet, 7_999)
+        assert fill(crew) >= 80_000
+        call(tom, "PUT", f"{NUUK}/faults/new/1", 204)
+        assert outages(tom) == [("house1", "faulty_pair"), ("house2000", "dead_end")]
+        [heading] = call(tom, "GET", f"{NUUK}/sheets", 200)["sheets"]
+        assert (heading["status"], heading["steps_remaining"]) == ("suspended", 1)
+
+
+def a_server_that_stays_full(reports):
+    with under_way(cutover_of(200)) as (_, pia, tom, crew, sheet):
+        propose(tom, sheet, {"reason": "Junk", "add": junk(19_000)["steps"]})
+        assert fill(crew) >= 80_000
+        for n in range(3 * reports):
+            fault = f"{NUUK}/faults/old/{n % 200 + 1}"
+            call(tom, "PUT", fault, 204)
+            call(pia, "DELETE", fault, 204)
+            if n % 3 == 2:
+                last = call(tom, "POST", f"{sheet}/commits", 200, {"steps": [n // 3 + 1]})
+        assert len(last["remaining"]) == 800 - reports
+        finish(tom, sheet, 800)
+
+
+def a_withdrawal_and_room_again():
+    with under_way(cutover_of(1_000)) as (_, pia, tom, crew, sheet):
+        report_up_to(tom, sheet, 3_999)
+        amendment = propose(tom, sheet, {"reason": "x", "drop": [4_000]})
+        taken = fill(crew)
+        assert sum(each["steps_remaining"] for each in drafts(pia)) == taken >= 80_000
+        call(tom, "DELETE", amendment, 204)
+        assert call(tom, "POST", f"{sheet}/commits", 200, {"steps": [4_000]})["status"] == "finished"
+
+        remove_drafts(pia)
+        call(tom, "POST", OTHER, 201, junk(1_000))
+
+
+def reports_on_the_largest_cutover():
+    with under_way((largest_records(), largest_sheet()), "512M") as (_, _, tom, crew, sheet):
+        assert fill(crew) >= 80_000
+        report_up_to(tom, sheet, 10_000)
+        assert len(outages(tom)) == 5_000
+        finish(tom, sheet, 20_000)
+
+
+if __name__ == "__main__":
+    reports_on_a_whole_cable()
+    a_fault_and_the_lists()
+    a_server_that_stays_full(reports=50)
+    a_withdrawal_and_room_again()
+    reports_on_the_largest_cutover()
