@@ -46,12 +46,14 @@ def fresh_server(**settings):
             server.kill()
 
 
-def send(token, method, path, body=None):
+def send(token, method, path, body=None, key=None):
     data = None if body is None else json.dumps(body).encode()
     request = urllib.request.Request(os.environ["URL"] + path, data, method=method)
     request.add_header("Content-Type", "application/json")
     if token:
         request.add_header("Authorization", f"Bearer {token}")
+    if key:
+        request.add_header("Idempotency-Key", key)
     began = time.monotonic()
     try:
         reply = urllib.request.urlopen(request, timeout=60)
@@ -62,8 +64,8 @@ def send(token, method, path, body=None):
     return reply.status, json.loads(text) if text else None
 
 
-def call(token, method, path, status, body=None):
-    got, answer = send(token, method, path, body)
+def call(token, method, path, status, body=None, key=None):
+    got, answer = send(token, method, path, body, key)
     assert got == status, str(answer)[:500]
     return answer
 
