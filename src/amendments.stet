@@ -31,7 +31,7 @@ fn propose(
   id: Str,
   new: Proposal,
 ) -> Response {
-  room.write(request, technician.caller, (state, tx) => {
+  room.write_plan(request, technician.caller, (state, tx) => {
     claim succeeds == can_propose(old state, settlement, id, new.drop, new.add)
     claim if succeeds {
       has_proposed(old state, state, settlement, id, new.drop, new.add)

@@ -1,9 +1,10 @@
-// Keeps room on the disk for the work that's reported.
+// Keeps room in memory and on the disk for the work that's reported.
 import error
 import io
 import runtime
 import semaphore
 import settings
+import system
 import tasks
 import server/http { Request, Response }
 import server/saved_state { Author, Edit }
@@ -16,11 +17,46 @@ pub data DataFolder { path: Path }
 
 // Routes call this in place of `database.write`.
 pub inline fn write(request: Request, by: any Author, change: Edit<State, Response>) -> Response {
+  in_turn(() => save(request, by, change))
+}
+
+// Like `write`, for a plan: an upload, a proposal or a new settlement. It's refused inside the
+// change, so that a repeat of one that was saved isn't told that it wasn't.
+pub inline fn write_plan(
+  request: Request,
+  by: any Author,
+  change: Edit<State, Response>,
+) -> Response {
   in_turn(() => {
-    response = database.write(request, by, change)
-    trim_journal()
-    response
+    is_full = memory_in_use() > room_for_plans()
+    save(request, by, (state, tx) => {
+      response = change(edit state, edit tx)
+      if is_full { fail no_room() }
+      response
+    })
   })
+}
+
+inline fn save(request: Request, by: any Author, change: Edit<State, Response>) -> Response {
+  response = database.write(request, by, change)
+  trim_journal()
+  response
+}
+
+// The runtime stops any large request at three quarters of the limit. Plans stop well short of
+// that, since a report needs about five times its settlement's size. The 16 MB are the program's.
+fn room_for_plans() -> Int { memory_limit() / 4 + (16 << 20) }
+
+fn memory_limit() -> Int { runtime.read(:memory_limit) else system.no_limit }
+
+// This leaves out what requests hold only while they run.
+fn memory_in_use() -> Int { runtime.read(:memory_long_lived) else 0 }
+
+fn no_room() -> error.Error {
+  error.with_client_message(
+    error.new(507, "the rest of the memory is kept for reports", code: "memory"),
+    "there's no room for more plans until drafts are removed, or the server has more memory",
+  )
 }
 
 fn in_turn<R, E>(work: fn() -> R fails E) -> R {

@@ -50,7 +50,7 @@ data Summary is Json { name: Text, cables: Int }
 
 fn create(planner: Planner, request: Request, records: Records) -> Response {
   network = request.compute(() => records.to_network())
-  room.write(request, planner.caller, (state, tx) => {
+  room.write_plan(request, planner.caller, (state, tx) => {
     check_is_planner(tx)
     if state.networks.has(records.name) { fail refused(:name_taken, "name") }
     state.networks.insert(records.name, network)
@@ -232,7 +232,7 @@ fn list_outages(_: Technician, request: Request, settlement: Name) -> Outages {
       succeeds and is_outage_list(network, result.outages)
     }
 
-    Outages { outages: outages(state.network(settlement)) }
+    Outages { outages: error.found(state.networks.read(settlement, outages)) }
   })
 }
 

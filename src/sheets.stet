@@ -42,7 +42,7 @@ data Upload is Json { title: Title, steps: PlannedSteps }
 // A sheet that fails its check is saved too, so that a planner can see it. It may pass later, as
 // when a pair is repaired.
 fn upload(technician: Technician, request: Request, settlement: Name, new: Upload) -> Response {
-  room.write(request, technician.caller, (state, tx) => {
+  room.write_plan(request, technician.caller, (state, tx) => {
     claim succeeds
       == ((old state).networks.row(settlement) is not none
         and state.is_within_draft_limits(tx.user_id))

@@ -342,5 +342,5 @@ fn is_wired_as_reported(before: State, after: State, settlement: Str) -> Bool {
     if not carry_out(edit expected, done).is_empty() { return false }
   }
 
-  after.networks.get(settlement)?.wiring == expected.wiring
+  after.networks.read(settlement, network => network.wiring == expected.wiring) == true
 }

@@ -1,7 +1,8 @@
 #!/usr/bin/env python3
 """Fills the built server's memory with sheets, reports work and a fault, and then makes room.
 
-Then it tries each way of making room for a report whose reply doesn't fit.
+Then it starts the server on more drafts than it would take, as older data may have, and tries each
+way of making room for a report that doesn't fit.
 """
 from client import call, hire_staff, propose, start
 from cutovers import NUUK, begin, cutover_of
@@ -28,7 +29,6 @@ try:
     opened = call(tom, "POST", f"{sheet}/commits", 200, {"steps": [1]})
     assert [line["subscriber"] for line in opened["outages"]] == ["house1"]
 
-    # There's no room for a reply that shows the largest amendment, but it can be withdrawn.
     fill(crew)
     call(tom, "DELETE", largest, 204)
     assert call(tom, "POST", f"{amended}/commits", 200, {"steps": [1]})["status"] == "finished"
@@ -51,10 +51,9 @@ finally:
     server.kill()
     server.wait()
 
-# Each starts with new data. Filling one store again would have it compact its journal while it's
-# full, and the writes that run out of memory doing that get 500.
+# The drafts that are taken with 352M fill three quarters of 128M, where the store itself is full.
 for remedy in ["withdraw", "remove-drafts", "add-memory"]:
-    server = start(STET_MEMORY="128M", DATA=remedy)
+    server = start(STET_MEMORY="352M", DATA=remedy)
     try:
         pia, tom = hire_staff()
         crew = hire_crew(CREW)
@@ -65,6 +64,9 @@ for remedy in ["withdraw", "remove-drafts", "add-memory"]:
         largest = propose(tom, sheet, {"reason": "Junk", "add": junk(19_998)["steps"]})
 
         fill(crew)
+        server.kill()
+        server.wait()
+        server = start(STET_MEMORY="128M", DATA=remedy)
         call(tom, "POST", f"{sheet}/commits", 507, {"steps": [1]})
         assert call(tom, "GET", "/settlements/other", 200)["joins"] == []
 

@@ -72,9 +72,43 @@ def reports_on_the_largest_cutover():
         finish(tom, sheet, 20_000)
 
 
+def each_kind_of_plan_is_refused():
+    with under_way(cutover_of(200), "192M") as (server, pia, tom, crew, sheet):
+        first = call(tom, "POST", OTHER, 201, junk(1), key="first")
+        taken = fill(crew)
+        server.restart(STET_MEMORY="128M")  # Memory in use wavers, so this goes well past the mark.
+        plans = [
+            (OTHER, junk(1)),
+            (f"{sheet}/amendments", {"reason": "x", "drop": [1]}),
+            ("/settlements", {"name": "third", "exchange": "ex"}),
+        ]
+        for path, body in plans:
+            assert call(pia, "POST", path, 507, body)["error"] == "memory"
+        assert call(tom, "POST", OTHER, 201, junk(1), key="first") == first
+        assert sum(each["steps_remaining"] for each in drafts(pia)) == taken + 1
+
+        # The proposal and the settlement would get 409 now, had they been saved.
+        remove_drafts(pia)
+        for path, body in plans:
+            call(pia, "POST", path, 201, body)
+
+
+def more_drafts_than_it_would_take():
+    with under_way(cutover_of(1_000), "384M") as (server, pia, tom, crew, sheet):
+        taken = fill(crew)
+        server.restart(STET_MEMORY="128M")
+        assert sum(each["steps_remaining"] for each in drafts(pia)) == taken > 340_000
+        remove_drafts(pia)
+        report_up_to(tom, sheet, 1)
+        assert outages(tom) == [("house1", "dead_end")]
+        call(tom, "POST", OTHER, 201, junk(1_000))
+
+
 if __name__ == "__main__":
     reports_on_a_whole_cable()
     a_fault_and_the_lists()
     a_server_that_stays_full(reports=50)
     a_withdrawal_and_room_again()
     reports_on_the_largest_cutover()
+    each_kind_of_plan_is_refused()
+    more_drafts_than_it_would_take()
