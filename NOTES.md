@@ -22,6 +22,7 @@
 16. Every pair that's on record as joined or faulty belongs to a cable that's on record.
 17. Work that's acknowledged is never lost, and a request that gets 507 records nothing.
 18. The disk that's needed follows the size of the records, however fast reports arrive.
+19. On a server with the memory and disk that README.md asks for, no number of uploads or proposals makes it refuse a report, a fault, a withdrawal or the outage list.
 
 ## Other rules
 - A crossed line is an outage, and so is one over a known faulty pair. A subscriber is on the list unless their own port reaches their own house over sound pairs, and each entry says why.

@@ -8,4 +8,4 @@ limits src/main.stet
   may edit ($DATA or data) including $MORE_DATA
   nobody may use saved_state.Tx.skip_proof
   // It keeps room for reports, which it can't do if a route goes round it.
-  only src/room may use saved_state.Database.write
+  only src/room may use saved_state.Database.read, saved_state.Database.write

@@ -1,7 +1,7 @@
 // The routes for amending a sheet that's under way.
 import error
 import json { Json }
-import server/http { Created, Reply, Request, Response }
+import server/http { Created, Later, Reply, Request, Response }
 import server/saved_state { Tx }
 import server/verbs { Verbs }
 import ./access { Planner, Role, Technician, check_is_planner }
@@ -12,7 +12,7 @@ import ./sheets { PlannedStep, max_body, number_steps, refused, shows_saved, sta
 import ./state { State, database }
 
 pub fn add_routes(edit router: http.Router<Text>) {
-  router.with(http.Options { max_body }, group => {
+  router.with(room.plan_options(max_body), group => {
     group.write("POST /settlements/:settlement/sheets/:id/amendments", propose)
   })
 
@@ -29,9 +29,9 @@ fn propose(
   request: Request,
   settlement: Name,
   id: Str,
-  new: Proposal,
+  body: Later<Proposal>,
 ) -> Response {
-  room.write_plan(request, technician.caller, (state, tx) => {
+  room.write_plan(request, technician.caller, body, (state, tx, new) => {
     claim succeeds == can_propose(old state, settlement, id, new.drop, new.add)
     claim if succeeds {
       has_proposed(old state, state, settlement, id, new.drop, new.add)

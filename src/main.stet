@@ -46,7 +46,8 @@ fn main() {
   http_config.validate(host)
   with saved_state.Store = database.open(),
       settings.Given = settings.give(room.DataFolder { path: folder }),
-      room.Turn = semaphore.Semaphore.new(1) {
+      room.Turn = semaphore.Semaphore.new(1),
+      room.Arrivals = semaphore.Semaphore.new(room.plans_at_once()) {
     members.add_admin_from_env("ADMIN_NAME", "ADMIN_PASSWORD", database, startup_admin_role)
     cores.each(config.core_count(port), _ => {
       http.serve(
@@ -57,6 +58,7 @@ fn main() {
         http.coded_errors,
         add_routes,
         store: database.upkeep(),
+        order: room.PlansInLine {},
       )
     })
   }

@@ -7,30 +7,45 @@ import settings
 import system
 import tasks
 import server/http { Request, Response }
-import server/saved_state { Author, Edit }
+import server/marks
+import server/saved_state { Author, Edit, EditWith }
 import ./state { State, database }
 
-// Writes take turns, so that none adds to the journal while it's being rewritten.
+// Writes take turns, so that only one holds its copies of the records at a time, and none adds to
+// the journal while it's being rewritten.
 pub locked port Turn = semaphore.Semaphore
 
 pub data DataFolder { path: Path }
 
-// Routes call this in place of `database.write`.
-pub inline fn write(request: Request, by: any Author, change: Edit<State, Response>) -> Response {
-  in_turn(() => save(request, by, change))
+// Routes call this in place of `database.read`. A large read takes about as much memory as a write.
+pub inline fn read<T: Copy + Owned>(
+  request: Request,
+  f: pure fn(State) -> T fails error.Error allowing marks.Rows,
+) -> T {
+  if memory_is_short() { return in_line(Turn, () => database.read(request, f)) }
+  database.read(request, f)
 }
 
-// Like `write`, for a plan: an upload, a proposal or a new settlement. It's refused inside the
-// change, so that a repeat of one that was saved isn't told that it wasn't.
-pub inline fn write_plan(
+// Routes call this in place of `database.write`.
+pub inline fn write(request: Request, by: any Author, change: Edit<State, Response>) -> Response {
+  in_line(Turn, () => save(request, by, change))
+}
+
+// Like `write`, for a plan: an upload, a proposal or a new settlement. A plan takes several times
+// its body's size once it's read, so that waits for its turn too.
+pub inline fn write_plan<P: http.Input>(
   request: Request,
   by: any Author,
-  change: Edit<State, Response>,
+  body: http.Later<P>,
+  change: EditWith<State, P, Response>,
 ) -> Response {
-  in_turn(() => {
+  in_line(Turn, () => {
     is_full = memory_in_use() > room_for_plans()
+    plan = body.read()
     save(request, by, (state, tx) => {
-      response = change(edit state, edit tx)
+      response = change(edit state, edit tx, plan)
+
+      // This is inside the change, so that a repeat of a plan that was saved isn't refused.
       if is_full { fail no_room() }
       response
     })
@@ -47,6 +62,8 @@ inline fn save(request: Request, by: any Author, change: Edit<State, Response>) 
 // that, since a report needs about five times its settlement's size. The 16 MB are the program's.
 fn room_for_plans() -> Int { memory_limit() / 4 + (16 << 20) }
 
+fn memory_is_short() -> Bool { memory_in_use() > memory_limit() / 8 + (16 << 20) }
+
 fn memory_limit() -> Int { runtime.read(:memory_limit) else system.no_limit }
 
 // This leaves out what requests hold only while they run.
@@ -59,8 +76,8 @@ fn no_room() -> error.Error {
   )
 }
 
-fn in_turn<R, E>(work: fn() -> R fails E) -> R {
-  semaphore.with_permit(Turn, work) catch tasks.CancelReason(_) {
+fn in_line<R, E>(line: port semaphore.Semaphore, work: fn() -> R fails E) -> R {
+  semaphore.with_permit(line, work) catch tasks.CancelReason(_) {
     fail error.unavailable("it waited too long for its turn")
   }
 }
@@ -76,5 +93,32 @@ fn trim_journal() {
   }) catch why {
     // The write is saved, so it still gets its reply.
     Log.line("couldn't rewrite the journal: {why}")
+  }
+}
+
+// ## Plans that are arriving
+
+// Only a few plans are let in at once, and the rest wait with their bodies unread. Otherwise they
+// could fill the memory, or keep a report waiting for its turn until its time was up.
+pub locked port Arrivals = semaphore.Semaphore
+
+pub fn plans_at_once() -> Size { (memory_limit() / (64 << 20)).clamp(1, 8) }
+
+// A plan's route needs these. Requests that have their own time limit have their own slots too, so
+// those that wait can't take every slot from reports.
+pub fn plan_options(max_body: http.PositiveSize) -> http.Options {
+  http.Options { max_body, time_limit: 30s }
+}
+
+pub data PlansInLine {}
+
+pub PlansInLine is http.Order<Text> {
+  fn answer(self, edit arrived: http.Arrived<Text>, steps: http.OrderSteps<Text>) -> Response {
+    arrived.require_path()
+    route = arrived.require_route()
+    is_plan = route.writes
+      and arrived.pattern(route).cut_last('/').1 is some("settlements" | "sheets" | "amendments")
+    if not is_plan { return arrived.run(steps, route) }
+    in_line(Arrivals, () => arrived.run(steps, route))
   }
 }

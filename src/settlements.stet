@@ -1,7 +1,7 @@
 // The routes for a settlement's records.
 import error
 import json { Json }
-import server/http { Created, Reply, Request, Response }
+import server/http { Created, Later, Reply, Request, Response }
 import server/saved_state { Tx }
 import server/verbs { Verbs }
 import ./access { Planner, Role, Technician, check_is_planner }
@@ -17,7 +17,7 @@ import ./wiring { Join }
 
 pub fn add_routes(edit router: http.Router<Text>) {
   // A settlement of the largest size is about 10 MB of JSON, or more if it has many small cables.
-  router.with(http.Options { max_body: 32 << 20 }, group => {
+  router.with(room.plan_options(max_body: 32 << 20), group => {
     group.write("POST /settlements", create)
   })
 
@@ -48,10 +48,10 @@ data Records is Json {
 
 data Summary is Json { name: Text, cables: Int }
 
-fn create(planner: Planner, request: Request, records: Records) -> Response {
-  network = request.compute(() => records.to_network())
-  room.write_plan(request, planner.caller, (state, tx) => {
+fn create(planner: Planner, request: Request, body: Later<Records>) -> Response {
+  room.write_plan(request, planner.caller, body, (state, tx, records) => {
     check_is_planner(tx)
+    network = records.to_network()
     if state.networks.has(records.name) { fail refused(:name_taken, "name") }
     state.networks.insert(records.name, network)
     Created(Summary { name: records.name, cables: network.cables.size }).respond()
@@ -84,11 +84,11 @@ fn Records.to_network(self) -> Network {
 data Names is Json { settlements: List<Text> }
 
 fn list(_: Technician, request: Request) -> Names {
-  database.read(request, state => Names { settlements: state.networks.all().keys() })
+  room.read(request, state => Names { settlements: state.networks.all().keys() })
 }
 
 fn show(_: Technician, request: Request, settlement: Name) -> Records {
-  database.read(request, state => records_of(settlement, state.network(settlement)))
+  room.read(request, state => records_of(settlement, state.network(settlement)))
 }
 
 fn records_of(name: Name, network: Network) -> Records {
@@ -213,7 +213,7 @@ fn change_network(edit state: State, settlement: Name, change: fn(edit Network) 
 }
 
 fn show_line(_: Technician, request: Request, settlement: Name, name: Name) -> Line {
-  database.read(request, state => {
+  room.read(request, state => {
     claim if state.networks.row(settlement) is some(saved)
         and saved.subscribers.get(name) is some(subscriber) {
       succeeds and result.subscriber == name and is_true_line(saved, subscriber, result)
@@ -227,7 +227,7 @@ fn show_line(_: Technician, request: Request, settlement: Name, name: Name) -> L
 data Outages is Json { outages: List<Line> }
 
 fn list_outages(_: Technician, request: Request, settlement: Name) -> Outages {
-  database.read(request, state => {
+  room.read(request, state => {
     claim if state.networks.row(settlement) is some(network) {
       succeeds and is_outage_list(network, result.outages)
     }

@@ -1,7 +1,7 @@
 // The routes for cutover sheets.
 import error
 import json { Json }
-import server/http { Created, Reply, Request, Response }
+import server/http { Created, Later, Reply, Request, Response }
 import server/saved_state { Tx }
 import server/verbs { Verbs }
 import ./access { Planner, Role, Technician, check_is_planner }
@@ -21,8 +21,11 @@ import ./wiring { Wire }
 pub const max_body = 8 << 20
 
 pub fn add_routes(edit router: http.Router<Text>) {
-  router.with(http.Options { max_body }, group => {
+  router.with(room.plan_options(max_body), group => {
     group.write("POST /settlements/:settlement/sheets", upload)
+  })
+
+  router.with(http.Options { max_body }, group => {
     group.write("POST /settlements/:settlement/sheets/:id/commits", commit)
   })
 
@@ -41,8 +44,13 @@ data Upload is Json { title: Title, steps: PlannedSteps }
 
 // A sheet that fails its check is saved too, so that a planner can see it. It may pass later, as
 // when a pair is repaired.
-fn upload(technician: Technician, request: Request, settlement: Name, new: Upload) -> Response {
-  room.write_plan(request, technician.caller, (state, tx) => {
+fn upload(
+  technician: Technician,
+  request: Request,
+  settlement: Name,
+  body: Later<Upload>,
+) -> Response {
+  room.write_plan(request, technician.caller, body, (state, tx, new) => {
     claim succeeds
       == ((old state).networks.row(settlement) is not none
         and state.is_within_draft_limits(tx.user_id))
@@ -94,7 +102,7 @@ data Headings is Json { sheets: List<Heading>, next: Text? }
 
 // The newest comes first.
 fn list(_: Technician, request: Request, settlement: Name, wanted: Wanted) -> Headings {
-  database.read(request, state => {
+  room.read(request, state => {
     network = state.network(settlement)
     rows = state.sheets.all().under(settlement).reversed()
     page = rows.page(wanted.from, wanted.limit, ((_, id), sheet) => {
@@ -112,7 +120,7 @@ fn list(_: Technician, request: Request, settlement: Name, wanted: Wanted) -> He
 }
 
 fn show(_: Technician, request: Request, settlement: Name, id: Str) -> SheetView {
-  database.read(request, state => {
+  room.read(request, state => {
     claim if succeeds { is_saved_view(state, settlement, id, result) }
 
     view(id, state.sheet(settlement, id), state.network(settlement))

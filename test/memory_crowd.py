@@ -1,12 +1,15 @@
 #!/usr/bin/env python3
 """Whatever plans arrive, and however many at once, the server takes the work that's done."""
+import contextlib
 import itertools
+import os
 import random
+import socket
 from concurrent.futures import ThreadPoolExecutor
 
 from client import call, propose, send
 from cutovers import NUUK, cutover_of
-from filling import OTHER, drafts, junk, outages, remove_drafts, under_way
+from filling import OTHER, drafts, fill, junk, outages, under_way
 
 
 def work_beside_a_flood(cutover, memory, plans, seed):
@@ -54,6 +57,28 @@ def work_beside_a_flood(cutover, memory, plans, seed):
         assert call(tom, "POST", f"{sheet}/commits", 200, {"steps": numbers})["status"] == "finished"
 
 
+def work_beside_stalled_uploads():
+    """There are more of them than the 512 requests that the server runs at once."""
+    with under_way(cutover_of(200)) as (_, _, tom, _, sheet), contextlib.ExitStack() as connections:
+        head = f"POST {OTHER} HTTP/1.1\r\nHost: localhost\r\nAuthorization: Bearer {tom}\r\n"
+        for _ in range(600):
+            upload = connections.enter_context(socket.create_connection(("127.0.0.1", os.environ["PORT"])))
+            upload.sendall(f"{head}Content-Type: application/json\r\nContent-Length: 8000000\r\n\r\n{{".encode())
+        call(tom, "POST", f"{sheet}/commits", 200, {"steps": [1]})
+        assert outages(tom) == [("house1", "dead_end")]
+
+
+def work_beside_readers():
+    with under_way(cutover_of(4_800)) as (_, pia, tom, crew, sheet), ThreadPoolExecutor(8) as readers:
+        fill(crew)
+        looks = readers.map(lambda _: call(pia, "GET", sheet, 200)["status"], range(40))
+        for step in range(1, 11):
+            call(tom, "POST", f"{sheet}/commits", 200, {"steps": [step]})
+        assert set(looks) == {"approved"}
+
+
 if __name__ == "__main__":
     work_beside_a_flood(cutover_of(200), "128M", plans=150, seed=1)
     work_beside_a_flood(cutover_of(4_800), "128M", plans=150, seed=2)
+    work_beside_stalled_uploads()
+    work_beside_readers()
