@@ -9,7 +9,7 @@ from concurrent.futures import ThreadPoolExecutor
 
 from client import call, propose, send
 from cutovers import NUUK, cutover_of
-from filling import OTHER, drafts, fill, junk, outages, under_way
+from filling import OTHER, drafts, fill, junk, outages, remove_drafts, under_way
 
 
 def work_beside_a_flood(cutover, memory, plans, seed):
@@ -77,8 +77,25 @@ def work_beside_readers():
         assert set(looks) == {"approved"}
 
 
+def replies_kept_for_repeats_leave_room():
+    """They outlast their drafts by a day, so no removal would free them."""
+    with under_way(cutover_of(1_000)) as (_, pia, tom, _, sheet):
+        for n in range(100):
+            call(tom, "POST", OTHER, 201, junk(3_000), key=f"upload-{n}")
+            remove_drafts(pia)
+            call(tom, "POST", f"{sheet}/commits", 200, {"steps": [n + 1]}, key=f"report-{n}")
+
+        # A repeat still isn't done twice, and a small reply is still kept.
+        assert call(tom, "POST", OTHER, 409, junk(3_000), key="upload-99")["error"] == "already_done"
+        assert len(call(tom, "POST", f"{sheet}/commits", 200, {"steps": [1]}, key="report-0")["commits"]) == 1
+        small = call(tom, "POST", OTHER, 201, junk(1), key="small")
+        assert call(tom, "POST", OTHER, 201, junk(1), key="small") == small
+        assert len(drafts(pia)) == 1
+
+
 if __name__ == "__main__":
     work_beside_a_flood(cutover_of(200), "128M", plans=150, seed=1)
     work_beside_a_flood(cutover_of(4_800), "128M", plans=150, seed=2)
     work_beside_stalled_uploads()
     work_beside_readers()
+    replies_kept_for_repeats_leave_room()
