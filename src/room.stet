@@ -53,7 +53,16 @@ pub inline fn write_plan<P: http.Input>(
 }
 
 inline fn save(request: Request, by: any Author, change: Edit<State, Response>) -> Response {
-  response = database.write(request, by, change)
+  is_short = memory_is_short()
+  response = database.write(request, by, (state, tx) => {
+    reply = change(edit state, edit tx)
+
+    // The store keeps a reply for a day in case of a repeat, unless it's marked as secret. It only
+    // turns down large ones by itself when they've already taken all the room for plans.
+    if is_short and reply.bytes() is some(body) and body.size > 2_000 { tx.mark_response_secret() }
+    reply
+  })
+
   trim_journal()
   response
 }
