@@ -93,16 +93,21 @@ fn in_line<R, E>(line: port semaphore.Semaphore, work: fn() -> R fails E) -> R {
 
 // A write appends whole rows to the journal, and a settlement's may be 20 MB. The store rewrites
 // the journal in the background, but never catches up unless the writes pause. Records take less
-// disk than memory, so a folder that's twice their size in memory is mostly out of date.
+// disk than memory, so a journal that's twice their size in memory is mostly out of date.
 fn trim_journal() {
   in_memory = runtime.read(:memory_long_lived) else return
   tasks.isolated(() => {
-    on_disk = io.list(settings.Given<DataFolder>.get().path).sum(file => file.stat.size)
-    if on_disk > 2 * in_memory { database.erase_removed_data() }
+    if journal_size() > 2 * in_memory { database.erase_removed_data() }
   }) catch why {
     // The write is saved, so it still gets its reply.
     Log.line("couldn't rewrite the journal: {why}")
   }
+}
+
+// The folder's other files, such as a copy from before an upgrade, wouldn't shrink with a rewrite.
+fn journal_size() -> Int {
+  files = io.list(settings.Given<DataFolder>.get().path)
+  files.filter(file => file.name is "state.0" | "state.1").sum(file => file.stat.size)
 }
 
 // ## Plans that are arriving
