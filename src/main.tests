@@ -1,9 +1,12 @@
 // These tests run the real server on a simulated network, disk and clock.
 import json
+import runtime
 import tasks
 import server/access_test { Customer }
 import server/request_search
-import server/scenarios { Reply, TestClient, anonymous, as_user, kill, move_clock, start, wait }
+import server/scenarios {
+  Reply, TestClient, anonymous, as_user, kill, move_clock, set_disk_fault, start, wait,
+}
 import ./plans { Layout, Plan, on_old_cables }
 import ./season { Clearances, Detours, Moves, Rounds }
 import ./names { PairNumber }
@@ -395,6 +398,41 @@ test "whatever fails, a report is saved whole or not at all, and can be sent aga
     expect tom.get(sheet).int_at("commits.size") == 2
       and tom.get(sheet).int_at("remaining.size") == 4
     expect_records_agree(tom, sheet)
+  })
+}
+
+test "a report that a full disk refuses records nothing, and is saved once there's room"
+    with scenarios {
+  in_settlement((pia, tom) => {
+    sheet = upload(tom, cutover())
+    expect pia.post("{sheet}/approve", "").status() == 200
+    expect report(tom, sheet, [1]).status() == 200
+
+    set_disk_fault(:full)
+    expect report(tom, sheet, [5]).status() == 507
+    expect names_out(tom) == ["ane"]
+
+    set_disk_fault(:ok)
+    kill()
+    start([])
+    expect names_out(tom) == ["ane"]
+    expect report(tom, sheet, [5]).status() == 200
+    expect names_out(tom) == ["ane", "bo"]
+  })
+}
+
+test "a plan's other refusals come before the one for room" with scenarios {
+  in_settlement((pia, tom) => {
+    draft = upload(tom, cutover())
+    proposal = `{"reason":"x","drop":[1]}`
+    runtime.simulate_memory_shortage(true)
+    expect anonymous().post("/settlements", records_for("nuuk")).status() == 401
+    expect tom.post("/settlements", records_for("nuuk")).status() == 403
+    expect pia.post("/settlements", records_for("Nuuk")).status() == 400
+    expect pia.post("/settlements", records_for("a")).status() == 409
+    expect tom.post("{draft}0/amendments", proposal).status() == 404
+    expect tom.post("{draft}/amendments", proposal).status() == 409
+    expect pia.post("/settlements", records_for("nuuk")).status() == 507
   })
 }
 
