@@ -1,7 +1,7 @@
 # Notes
 
 ## Open questions
-- **May a cable be removed while the sheet under way has yet to join one of its pairs?** The ticket on removing cables refuses only one that's joined, but rule 7 outranks it: the technician would make a join that can't be recorded. So that removal gets 409 `conflict`, as a subscriber's does, until the sheet is canceled or an amendment drops those joins. The alternative is to have the removal cancel the sheet.
+None.
 
 ## Rules that must always hold
 1. No wire end is ever joined to two others.
@@ -37,8 +37,8 @@
 - Steps may be reported in any order, except that a join can't be reported before the disconnections that free its ends. Such a report is refused whole.
 - A report that names a dropped step is refused whole, even if the step was done before its technician heard. He has to undo it in the cabinet, or get it added again by an amendment.
 - A step that's reported twice is recorded once. A commit can't be undone, except by a new sheet.
-- A write that's sent again under the same `idempotency-key` gets its first reply, with the outages as they were then, or 409 `already_done` if that reply was too large to keep.
-- The library keeps up to 100,000 idempotency keys for each member, in memory, for a day, and the limits on drafts don't count them. With `STET_MEMORY=128M`, about 50,000 small writes under new keys fill the server until they expire.
+- A write that's sent again under the same `idempotency-key` gets its first reply, with the outages as they were then, or 409 `already_done` if that reply was too large to keep. That's over 1 MB, or over 2,000 bytes while memory is short. A repeat of a plan that was saved is answered this way on a full server too.
+- The library keeps up to 100,000 idempotency keys for each member, in memory, for a day, and the limits on drafts don't count them.
 - Any technician may report a sheet's steps, and the sheet says who did. All staff see every settlement.
 - A draft can't be edited. One that fails its check is kept as `proposed`, and can be approved if it passes later.
 - A sheet that's under way can be amended, with one amendment waiting at a time. That one holds nothing up, and goes when its sheet is finished or canceled. An approved one stays for good.
@@ -57,5 +57,7 @@
 - A subscriber with a new name is out until a sheet joins them up, so adding one suspends a sheet that's under way and doesn't.
 - A subscriber who's removed keeps their joins until a sheet disconnects them. They can't be removed while the sheet under way has yet to join their house.
 - While a removed subscriber's house is still joined, their name can be added again only at that cabinet.
-- When the server's memory or disk is full, uploads and proposals get 507, but reports of steps and of faults, the removal of a draft and the withdrawal of an amendment may use the store's reserve. A report's reply is never shortened to fit, so a report whose reply is too large gets 507 there, and records nothing.
+- Memory is short once more than an eighth of `STET_MEMORY` plus 16 MB is in use. Reads then wait their turn, as writes always do.
+- A full server gives a plan 507 only if it has no other reason to refuse it.
+- Even at three quarters of `STET_MEMORY`, or on a full disk, reports of steps and of faults, the removal of a draft and the withdrawal of an amendment may use the store's small reserve. A report's reply is never shortened to fit.
 - Two admins who were both named at startup can't change each other's role. The reply to a login gives such an admin's `role` as 4, and any other admin's as 3.

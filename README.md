@@ -56,6 +56,13 @@ Nothing is joined to the old cable now, so the planner removes it:
 
     curl -X DELETE $U/settlements/saattut/cables/old --oauth2-bearer $pia
 
+## Take care
+
+- **Collect a canceled sheet's late reports before approving another sheet, or removing a cable that it joins.** After that they're refused, and whoever they cut off is missing from the outage list.
+- **A cable that's entered again needs its faults marked again.** They were forgotten when it was removed.
+- **A password can't be changed,** even by a new `ADMIN_PASSWORD`. If one is lost or stolen, take away that member's role, and have them join under a new name. An admin who was named at startup can't be dismissed.
+- **A restored copy of the data may lack its last reports,** and the server may not say so. Ask the technicians to send theirs again, since a step that's reported twice is recorded once.
+
 ## Routes
 
 Anyone may `POST /join`, `/login` and `/logout`, but sees nothing until an admin gives them a role by `PUT /members/NAME/role`. The roles are `visitor`, `technician`, `planner` and `admin`, and each includes those before it.
@@ -112,20 +119,46 @@ A sheet's `amendments` are shown oldest first, each with its `id`, `reason`, `pr
 A cable leaves the records with its faulty pairs, and its pairs stop counting toward the settlement's limit. The other cables keep their order. It's then like one that was never entered, so a step that joins it is a `no_such_end` conflict, though commits and amendments still show their steps as they were written. Its name may be used again, with any cabinets and size. The refusals are, in order:
 - 404 `no_such_cable`.
 - 409 `cable_in_use` if a pair is joined at either end, even with no line over it. The message has the lowest such pair and where it's joined, which is the cable's `from` cabinet if it's joined in both.
-- 409 `conflict` if the sheet under way has yet to join one of its pairs. Cancel that sheet, or drop those joins by an amendment.
+- 409 `conflict` if the sheet under way has yet to join one of its pairs. A removal never cancels a sheet, so cancel it first, or drop those joins by an amendment.
 
 ### Limits
 
 A name is up to 32 lower-case letters, digits or hyphens. A settlement may have 10,000 subscribers, on ports 1 to 99,999, and 50,000 pairs, with 4,800 in a cable. A sheet may have 20,000 steps, counting those that were added or dropped. At that size any change to the settlement or its sheets may take about a second, during which other writes wait.
 
-### When the server is full
+## Memory and disk
 
-The server is full once three quarters of its memory limit (`STET_MEMORY`) is in use, and uploads and proposals then get 507. Reports are still taken, but a request has only about 2 MB, and a report traces the whole settlement and replies with the whole sheet. One that doesn't fit gets 507 too, and records nothing. With `STET_MEMORY=128M`, a report on a cutover of 300 lines went through, and one on 500 lines didn't. In a cutover of 200 lines, a waiting amendment of 1,500 steps was fine, and one of 4,000 wasn't.
+Work that's done comes before plans. **The server is full once the memory in use is over a quarter of `STET_MEMORY` plus 16 MB. Uploads, proposals and new settlements then get 507 `memory`,** and save nothing. The rest of the memory is kept for reports, faults, withdrawals and the outage list.
 
-Make room in any of these ways, and then send the report again:
-- Withdraw the sheet's waiting amendment, if that's what is large.
-- Remove drafts, in any settlement. A report on 2,000 lines needed about 80,000 steps of them to go.
-- Restart the server with a larger `STET_MEMORY`.
+Size the server for its largest settlement. With these, no number of uploads or proposals gets that work refused:
+
+| Settlement | `STET_MEMORY` | Disk | Steps of drafts that fit beside its cutover |
+|-|-|-|-|
+| 200 lines | 128M | 256 MB | about 130,000 |
+| 4,800 lines | 256M | 512 MB | about 220,000 |
+| The largest, of 10,000 lines | 1G | 2 GB | about 850,000 |
+
+They allow for the longest names and the largest waiting amendment. The scripts in test/ get the last two through a cutover with half of that memory. Unset, `STET_MEMORY` is all of the machine's or the container's memory, so set it unless the disk is twice that size.
+
+The data folder stays under about four times the memory in use, however fast reports arrive, because now and then a write waits a few seconds for the store's journal to be rewritten. The largest cutover by itself stays under 500 MB.
+
+### When memory runs short
+
+If plans get 507, remove drafts in any settlement, withdraw waiting amendments, or restart with a larger `STET_MEMORY` and a disk to match. The memory in use wavers while large writes are saved, so near the mark a plan may be refused and then taken, and removing one small draft may not be enough.
+
+Other things take memory too. They leave less for plans, and the rule doesn't stop them from using what's kept for reports:
+- Settlements and approved sheets, which stay for good, and grow with each commit, approved amendment, cable, subscriber and fault.
+- Members and their sessions. Anyone may join.
+- Writes under an `idempotency-key`, which are remembered for a day. About 15,000 of them can fill a server of 128M.
+- Dozens of large replies that their callers have yet to read.
+- Drafts that were taken by an earlier version, or with a larger `STET_MEMORY`. They're all kept.
+
+A request that then doesn't fit gets 507 or 503, and records nothing. Make room in the same ways, and send it again.
+
+The server takes in one plan at a time for each 64 MB of `STET_MEMORY`, up to eight, so slow uploads can hold up other plans. A request that waits 30 s for its turn gets 503.
+
+### When the disk is full
+
+Whatever takes memory for good takes disk too. So do logs, backups and other programs' files on the same disk. Once it's full, writes get 507 and record nothing, apart from a few small reports. Don't count on removing drafts to free it, since the journal only shrinks by being written out again. Delete other files, enlarge the disk, or stop the server and move the whole data folder to a larger one. Never delete the files in that folder. Then restart the server, and send the refused reports again.
 
 ## What's proved, and what isn't
 
@@ -157,7 +190,7 @@ These hold for any route, including one that's added later.
 - A settlement has one sheet under way at most, and its remaining steps can all be done. This is proved of a new server, and to stay true.
 
 ### Proved of particular routes
-Here "accepted" means that the route agrees to a well-formed request from someone with its role. A full server may still refuse it, even if it's a report, a fault or a withdrawal.
+Here "accepted" means that the route agrees to a well-formed request from someone with its role. A full server still refuses an upload or a proposal, and one that's out of memory or disk may refuse anything.
 - An upload to a settlement that exists is saved with the steps that were sent, unless the limits on drafts refuse it.
 - A sheet's removal is accepted if and only if it has never been approved, and the caller is its author or a planner. Just that sheet goes.
 - A cable's removal is accepted if and only if it's on record, none of its pairs is joined, and the sheet under way has no join to it remaining. Just that cable and its faulty pairs go, and no join, subscriber's line, sheet or other settlement changes. The pair and the cabinet that a refusal names, and the order of the other cables, are only tested.
@@ -184,6 +217,10 @@ Everything else is only tested, including:
 - Which steps are named as conflicts and why, the outages shown beside conflicts, and the order of the outage list.
 - How records and amendments are shown, the replies to an upload and a proposal, the list of sheets, the error codes and the JSON.
 - Crashes, disk faults, simultaneous writes, and the largest settlement and amendments.
-- Reports, removals and withdrawals with a full memory, in a cutover of 200 lines. REVIEWS.md has cases that fail.
+- All that this page says of memory and disk. The compiler checks only that routes call the store's `read` and `write` through src/room.stet, which keeps the room.
 
 Many of these tests play generated summers on generated networks, both on the functions and through the routes, and compare the answers with a plain model. The summers have plans, reports, cancellations, faults and subscribers who come and go. Those through the routes also have late reports, amendments, and the removal of drafts and cables.
+
+`stet test --scripts` also runs the scripts in test/ on the built program. Those in slow/ are run by hand, after `stet build`:
+
+    PROGRAM=tmp/main PORT=8099 URL=http://127.0.0.1:8099 slow/many_reports.py

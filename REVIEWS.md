@@ -1,5 +1,7 @@
 # Reviews
 
+The bugs in the reviews at bd353ea and 5a43feb have been fixed, and the owner has settled their questions. README.md says what holds now.
+
 ## 2027-01-07, at bd353ea
 
 I found three bugs, all on a server whose memory is full. None lost work that had been acknowledged. With memory to spare, I found no wrong answer.
