@@ -58,7 +58,7 @@ Nothing is joined to the old cable now, so the planner removes it:
 
 ## Take care
 
-- **Collect a canceled sheet's late reports before approving another sheet, or removing a cable that it joins.** After that they're refused, and whoever they cut off is missing from the outage list.
+- **Collect a canceled sheet's late reports before approving another sheet, or removing a cable that it joins.** After that they may be refused, and whoever they cut off is missing from the outage list.
 - **A cable that's entered again needs its faults marked again.** They were forgotten when it was removed.
 - **A password can't be changed,** even by a new `ADMIN_PASSWORD`. If one is lost or stolen, take away that member's role, and have them join under a new name. An admin who was named at startup can't be dismissed.
 - **A restored copy of the data may lack its last reports,** and the server may not say so. Ask the technicians to send theirs again, since a step that's reported twice is recorded once.
@@ -148,11 +148,11 @@ If plans get 507, remove drafts in any settlement, withdraw waiting amendments, 
 Other things take memory too. They leave less for plans, and the rule doesn't stop them from using what's kept for reports:
 - Settlements and approved sheets, which stay for good, and grow with each commit, approved amendment, cable, subscriber and fault.
 - Members and their sessions. Anyone may join.
-- Writes under an `idempotency-key`, which are remembered for a day. About 15,000 of them can fill a server of 128M.
+- Writes under an `idempotency-key`, which are remembered for a day. Each takes up to about 2.5 KB, or more while there's plenty of memory.
 - Dozens of large replies that their callers have yet to read.
 - Drafts that were taken by an earlier version, or with a larger `STET_MEMORY`. They're all kept.
 
-A request that then doesn't fit gets 507 or 503, and records nothing. Make room in the same ways, and send it again.
+A request that then doesn't fit gets 507 or 503, and records nothing, or sometimes 500, and may have been saved. Make room in the same ways, and send it again.
 
 The server takes in one plan at a time for each 64 MB of `STET_MEMORY`, up to eight, so slow uploads can hold up other plans. A request that waits 30 s for its turn gets 503.
 
