@@ -127,15 +127,17 @@ A name is up to 32 lower-case letters, digits or hyphens. A settlement may have 
 
 ## Memory and disk
 
-Work that's done comes before plans. **The server is full once the memory in use is over a quarter of `STET_MEMORY` plus 16 MB. Uploads, proposals and new settlements then get 507 `memory`,** and save nothing. The rest of the memory is kept for reports, faults, withdrawals and the outage list.
+Work that's done comes before plans. **The server has room for 1,000 entries for each MB of `STET_MEMORY`. An upload, a proposal or a new settlement that would go over that gets 507 `memory`,** and saves nothing. The server is then *full*. The rest of the memory is kept for reports, faults, withdrawals and the outage list.
+
+A step on any sheet is one entry, and so is one that an amendment adds or drops, a cable, a subscriber or a faulty pair. A join on record is two. Each settlement, sheet and amendment is ten more.
 
 Size the server for its largest settlement. With these, no number of uploads or proposals gets that work refused:
 
 | Settlement | `STET_MEMORY` | Disk | Steps of drafts that fit beside its cutover |
 |-|-|-|-|
-| 200 lines | 128M | 256 MB | about 130,000 |
-| 4,800 lines | 256M | 512 MB | about 220,000 |
-| The largest, of 10,000 lines | 1G | 2 GB | about 850,000 |
+| 200 lines | 128M | 256 MB | about 125,000 |
+| 4,800 lines | 256M | 512 MB | about 210,000 |
+| The largest, of 10,000 lines | 1G | 2 GB | about 865,000 |
 
 They allow for the longest names and the largest waiting amendment. The scripts in test/ get the last two through a cutover with half of that memory. Unset, `STET_MEMORY` is all of the machine's or the container's memory, so set it unless the disk is twice that size.
 
@@ -143,16 +145,16 @@ The data folder stays under about four times the memory in use, however fast rep
 
 ### When memory runs short
 
-If plans get 507, remove drafts in any settlement, withdraw waiting amendments, or restart with a larger `STET_MEMORY` and a disk to match. The memory in use wavers while large writes are saved, so near the mark a plan may be refused and then taken, and removing one small draft may not be enough.
+If plans get 507, remove drafts in any settlement, withdraw waiting amendments, or restart with a larger `STET_MEMORY` and a disk to match. Settlements and approved sheets stay for good, so a server needs more as the summers go by.
 
-Other things take memory too. They leave less for plans, and the rule doesn't stop them from using what's kept for reports:
-- Settlements and approved sheets, which stay for good, and grow with each commit, approved amendment, cable, subscriber and fault.
+Other things can take the memory that's kept for reports. If they bring what's in use to half of `STET_MEMORY`, there's no room for any plan.
+- Commits, approved amendments, and cables, subscribers and faults that are added later, which the rule never refuses.
 - Members and their sessions. Anyone may join.
 - Writes under an `idempotency-key`, which are remembered for a day. Each takes up to about 2.5 KB, or more while there's plenty of memory.
 - Dozens of large replies that their callers have yet to read.
 - Drafts that were taken by an earlier version, or with a larger `STET_MEMORY`. They're all kept.
 
-A request that then doesn't fit gets 507 or 503, and records nothing, or sometimes 500, and may have been saved. Make room in the same ways, and send it again.
+A request that then doesn't fit gets 507 or 503, and records nothing, or sometimes 500, and may have been saved. Make room in the same ways, and send it again. A server that's nearly out of memory may answer even a removal that way now and then, so a restart with more is surest.
 
 The server takes in one plan at a time for each 64 MB of `STET_MEMORY`, up to eight, so slow uploads can hold up other plans. A request that waits 30 s for its turn gets 503.
 

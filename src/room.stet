@@ -40,13 +40,13 @@ pub inline fn write_plan<P: http.Input>(
   change: EditWith<State, P, Response>,
 ) -> Response {
   in_line(Turn, () => {
-    is_full = memory_in_use() > room_for_plans()
+    max_entries = room_for_plans()
     plan = body.read()
     save(request, by, (state, tx) => {
       response = change(edit state, edit tx, plan)
 
       // This is inside the change, so that a repeat of a plan that was saved isn't refused.
-      if is_full { fail no_room() }
+      if state.entry_count() > max_entries { fail no_room() }
       response
     })
   })
@@ -67,9 +67,13 @@ inline fn save(request: Request, by: any Author, change: Edit<State, Response>) 
   response
 }
 
-// The runtime stops any large request at three quarters of the limit. Plans stop well short of
-// that, since a report needs about five times its settlement's size. The 16 MB are the program's.
-fn room_for_plans() -> Int { memory_limit() / 4 + (16 << 20) }
+// How many entries a plan may leave in the records. These take about a quarter of the limit. The
+// runtime stops large requests at three quarters, and a report needs five times its settlement's
+// size. Entries are counted because the memory in use wavers by megabytes, so that only decides
+// when other things, such as idempotency keys, have taken the room.
+fn room_for_plans() -> Int {
+  if memory_in_use() > memory_limit() / 2 { 0 } else { (memory_limit() >> 20) * 1_000 }
+}
 
 fn memory_is_short() -> Bool { memory_in_use() > memory_limit() / 8 + (16 << 20) }
 

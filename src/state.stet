@@ -4,6 +4,7 @@ import error
 import server/saved_state { Tx }
 import server/store
 import ./access { Role }
+import ./amendment { Amendment }
 import ./network { Network }
 import ./saved_rules {
   can_finish, each_approval_is_last, each_report_rewires, has_latest_time, has_one_sheet_at_a_time,
@@ -16,9 +17,14 @@ import ./steps { carry_out, check_steps }
 pub const max_drafts = 100
 pub const max_draft_steps = 60_000
 
+// An entry is a part of the records that takes up to about 260 bytes of memory, such as a step.
+// A settlement, a sheet or an amendment counts as this many, besides those that it holds.
+const own_entries = 10
+
 pub data SheetIndexes {
   under_way: store.Index<Text>,  // by settlement
   drafts: store.Index<Text>,     // by author, with a total of their steps
+  entries: store.Index<Text>,    // by settlement, with a total of their entries
 }
 
 pub SheetIndexes is store.Indexes<(Text, Text), Sheet> {
@@ -28,7 +34,28 @@ pub SheetIndexes is store.Indexes<(Text, Text), Sheet> {
     if sheet.is_draft() {
       @drafts.add_amount(sheet.uploaded.member_id, sheet.remaining.size)
     }
+
+    @entries.add_amount(key.0, sheet_entries(sheet))
   }
+}
+
+fn sheet_entries(sheet: Sheet) -> Int {
+  own_entries
+    + sheet.step_count()
+    + sheet.amendments.sum(each => amendment_entries(each.amendment))
+    + (sheet.waiting.map(amendment_entries) else 0)
+}
+
+fn amendment_entries(amendment: Amendment) -> Int {
+  own_entries + amendment.drop.size + amendment.add.size
+}
+
+fn network_entries(network: Network) -> Int {
+  own_entries
+    + network.cables.size
+    + network.subscribers.size
+    + network.wiring.mates.size
+    + network.faults.size
 }
 
 // A settlement's whole network is one row, since a trace may pass through any part of it.
@@ -108,6 +135,14 @@ fn State.approval_time(self, key: (Text, Text)) -> Moment? {
 pub fn State.is_within_draft_limits(self, member_id: Str) -> Bool {
   @sheets.count_by(it => it.drafts, member_id) <= max_drafts
     and @sheets.sum_by(it => it.drafts, member_id) <= max_draft_steps
+}
+
+// The size of all the records, by which src/room.stet decides whether a plan fits.
+pub fn State.entry_count(self) -> Int {
+  @networks.all().keys().sum(name => {
+    in_network = @networks.read(name, network_entries) else panic("it was just listed")
+    in_network + @sheets.sum_by(it => it.entries, name)
+  })
 }
 
 pub State is saved_state.Stored {

@@ -419,3 +419,27 @@ test "a sheet that's under way in older data can be amended, and is still the la
   approve_amendment(edit state, :planner)
   expect state.last_approved.get(key.0) == key.1
 }
+
+test "the count of entries follows a sheet through its reports and amendments" {
+  var state = State {}, network = village()
+  add_settlement(edit state)
+  in_village = 10 + network.cables.size + 2 + 2 * 4 + network.faults.size
+  expect state.entry_count() == in_village
+
+  (technician, planner) = (stamp_of(:technician), stamp_of(:planner))
+  var sheet = Sheet("Cutover", technician, cutover())
+  sheet.approve(network, planner)
+  sheet.commit(edit network, Set.of([1]), technician)
+  state.sheets.put(key, sheet)
+  expect state.entry_count() == in_village + 10 + 8
+
+  add = List.filled_by(1, _ => Step { ..cutover()[7], number: 9 })
+  sheet.propose("a", "The same again", technician, Set.of([8]), add)
+  state.sheets.put(key, sheet)
+  expect state.entry_count() == in_village + 10 + 8 + 10 + 2
+
+  sheet.approve_amendment(network, "a", planner)
+  state.sheets.put(key, sheet)
+  edit_network(edit state, saved => saved.mark_faulty(("old", 1)))
+  expect state.entry_count() == in_village + 1 + 10 + 9 + 10 + 2
+}

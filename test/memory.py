@@ -1,6 +1,8 @@
 #!/usr/bin/env python3
 """Reports work and faults in cutovers of each size, on a server that drafts have filled."""
-from client import call, propose
+import itertools
+
+from client import call, propose, send
 from cutovers import NUUK, cutover_of, largest_records, largest_sheet
 from filling import OTHER, drafts, fill, junk, outages, remove_drafts, under_way
 
@@ -73,10 +75,10 @@ def reports_on_the_largest_cutover():
 
 
 def each_kind_of_plan_is_refused():
-    with under_way(cutover_of(200), "192M") as (server, pia, tom, crew, sheet):
+    with under_way(cutover_of(200)) as (server, pia, tom, crew, sheet):
         first = call(tom, "POST", OTHER, 201, junk(1), key="first")
         taken = fill(crew)
-        server.restart(STET_MEMORY="128M")  # Memory in use wavers, so this goes well past the mark.
+        server.restart()
         plans = [
             (OTHER, junk(1)),
             (f"{sheet}/amendments", {"reason": "x", "drop": [1]}),
@@ -87,14 +89,34 @@ def each_kind_of_plan_is_refused():
         assert call(tom, "POST", OTHER, 201, junk(1), key="first") == first
         assert sum(each["steps_remaining"] for each in drafts(pia)) == taken + 1
 
+        # There are 128,000 entries, but for too few to make a sheet. The two settlements have
+        # 1,022 of them, and the cutover has 810.
+        headings = drafts(pia)
+        spare = 128_000 - 1_022 - 810 - sum(10 + each["steps_remaining"] for each in headings)
+        assert 0 <= spare <= 10
+        call(pia, "DELETE", f"{OTHER}/{headings[-2]['id']}", 204)
+        call(pia, "POST", OTHER, 507, junk(1_000 + spare + 1))
+        call(pia, "POST", OTHER, 201, junk(1_000 + spare))
+
         # The proposal and the settlement would get 409 now, had they been saved.
         remove_drafts(pia)
         for path, body in plans:
             call(pia, "POST", path, 201, body)
 
 
+def plans_stop_when_keys_take_the_room():
+    with under_way(cutover_of(200), "32M") as (_, _, tom, _, sheet):
+        for n in itertools.count():
+            status, draft = send(tom, "POST", OTHER, junk(7), key=f"upload-{n}")
+            if status != 201:
+                break
+            call(tom, "DELETE", f"{OTHER}/{draft['id']}", 204)
+        assert status == 507 and "no room for more plans" in draft["message"]
+        finish(tom, sheet, 800)
+
+
 def more_drafts_than_it_would_take():
-    with under_way(cutover_of(1_000), "384M") as (server, pia, tom, crew, sheet):
+    with under_way(cutover_of(1_000), "372M") as (server, pia, tom, crew, sheet):
         taken = fill(crew)
         server.restart(STET_MEMORY="128M")
         assert sum(each["steps_remaining"] for each in drafts(pia)) == taken > 340_000
@@ -111,4 +133,5 @@ if __name__ == "__main__":
     a_withdrawal_and_room_again()
     reports_on_the_largest_cutover()
     each_kind_of_plan_is_refused()
+    plans_stop_when_keys_take_the_room()
     more_drafts_than_it_would_take()
