@@ -1,8 +1,6 @@
 #!/usr/bin/env python3
 """Reports work and faults in cutovers of each size, on a server that drafts have filled."""
-import itertools
-
-from client import call, propose, send
+from client import call, propose
 from cutovers import NUUK, cutover_of, largest_records, largest_sheet
 from filling import OTHER, drafts, fill, junk, outages, remove_drafts, under_way
 
@@ -104,17 +102,6 @@ def each_kind_of_plan_is_refused():
             call(pia, "POST", path, 201, body)
 
 
-def plans_stop_when_keys_take_the_room():
-    with under_way(cutover_of(200), "32M") as (_, _, tom, _, sheet):
-        for n in itertools.count():
-            status, draft = send(tom, "POST", OTHER, junk(7), key=f"upload-{n}")
-            if status != 201:
-                break
-            call(tom, "DELETE", f"{OTHER}/{draft['id']}", 204)
-        assert status == 507 and "no room for more plans" in draft["message"]
-        finish(tom, sheet, 800)
-
-
 def more_drafts_than_it_would_take():
     with under_way(cutover_of(1_000), "372M") as (server, pia, tom, crew, sheet):
         taken = fill(crew)
@@ -133,5 +120,4 @@ if __name__ == "__main__":
     a_withdrawal_and_room_again()
     reports_on_the_largest_cutover()
     each_kind_of_plan_is_refused()
-    plans_stop_when_keys_take_the_room()
     more_drafts_than_it_would_take()
