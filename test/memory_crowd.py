@@ -11,6 +11,12 @@ from client import call, propose, send
 from cutovers import NUUK, cutover_of
 from filling import OTHER, drafts, fill, junk, outages, remove_drafts, under_way
 
+STALLED_BODIES = [
+    "Content-Length: 8000000\r\n\r\n{",
+    "Content-Length: 1000\r\n\r\n{",
+    "Transfer-Encoding: chunked\r\n\r\n1\r\n{\r\n",
+]
+
 
 def work_beside_a_flood(cutover, memory, plans, seed):
     with under_way(cutover, memory) as (server, pia, tom, crew, sheet):
@@ -57,15 +63,19 @@ def work_beside_a_flood(cutover, memory, plans, seed):
         assert call(tom, "POST", f"{sheet}/commits", 200, {"steps": numbers})["status"] == "finished"
 
 
-def work_beside_stalled_uploads():
-    """There are more of them than the 512 requests that the server runs at once."""
-    with under_way(cutover_of(200)) as (_, _, tom, _, sheet), contextlib.ExitStack() as connections:
+def work_beside_stalled_uploads(start_of_body, memory):
+    """They come in bursts, because a busy server runs far fewer requests at once than an idle one."""
+    with under_way(cutover_of(200), memory) as (_, _, tom, _, sheet), contextlib.ExitStack() as connections:
+        amendment = propose(tom, sheet, {"reason": "x", "drop": [800]})
         head = f"POST {OTHER} HTTP/1.1\r\nHost: localhost\r\nAuthorization: Bearer {tom}\r\n"
-        for _ in range(600):
-            upload = connections.enter_context(socket.create_connection(("127.0.0.1", os.environ["PORT"])))
-            upload.sendall(f"{head}Content-Type: application/json\r\nContent-Length: 8000000\r\n\r\n{{".encode())
-        call(tom, "POST", f"{sheet}/commits", 200, {"steps": [1]})
-        assert outages(tom) == [("house1", "dead_end")]
+        for line in range(1, 10):
+            for _ in range(100):
+                upload = connections.enter_context(socket.create_connection(("127.0.0.1", os.environ["PORT"])))
+                upload.sendall(f"{head}Content-Type: application/json\r\n{start_of_body}".encode())
+            call(tom, "POST", f"{sheet}/commits", 200, {"steps": [2 * line - 1]})
+            assert outages(tom) == [(f"house{n + 1}", "dead_end") for n in range(line)]
+        call(tom, "PUT", f"{NUUK}/faults/old/1", 204)
+        call(tom, "DELETE", amendment, 204)
 
 
 def work_beside_readers():
@@ -96,6 +106,7 @@ def replies_kept_for_repeats_leave_room():
 if __name__ == "__main__":
     work_beside_a_flood(cutover_of(200), "128M", plans=150, seed=1)
     work_beside_a_flood(cutover_of(4_800), "128M", plans=150, seed=2)
-    work_beside_stalled_uploads()
+    for case in itertools.product(STALLED_BODIES, ["128M", "256M", "1G"]):
+        work_beside_stalled_uploads(*case)
     work_beside_readers()
     replies_kept_for_repeats_leave_room()
