@@ -156,7 +156,7 @@ Other things can take the memory that's kept for reports. If they bring what's i
 
 A request that then doesn't fit gets 507 or 503, and records nothing, or sometimes 500, and may have been saved. Make room in the same ways, and send it again. A server that's nearly out of memory may answer even a removal that way now and then, so a restart with more is surest.
 
-The server takes in one plan at a time for each 64 MB of `STET_MEMORY`, up to eight, so slow uploads can hold up other plans. A request that waits 30 s for its turn gets 503.
+The server takes in one plan at a time for each 64 MB of `STET_MEMORY`, up to eight, so slow uploads can hold up other plans. Counting those that wait, there may be three plans for each 5 MB, which is 76 at 128M, or fewer if the limit on open files is low. Any more get 503 at once, and can be sent again. A request that waits 30 s for its turn gets 503.
 
 ### When the disk is full
 

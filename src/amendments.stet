@@ -13,7 +13,7 @@ import ./state { State, database }
 
 pub fn add_routes(edit router: http.Router<Text>) {
   router.with(room.plan_options(max_body), group => {
-    group.write("POST /settlements/:settlement/sheets/:id/amendments", propose)
+    group.write_stream("POST /settlements/:settlement/sheets/:id/amendments", propose)
   })
 
   router.write("POST /settlements/:settlement/sheets/:id/amendments/:amendment_id/approve", approve)
@@ -26,12 +26,13 @@ data Proposal is Json { reason: Title, drop: List<Int> = [], add: List<PlannedSt
 // Like a sheet, an amendment is saved even if it fails its check.
 fn propose(
   technician: Technician,
+  edit out: http.Stream,
   request: Request,
   settlement: Name,
   id: Str,
   body: Later<Proposal>,
-) -> Response {
-  room.write_plan(request, technician.caller, body, (state, tx, new) => {
+) {
+  room.write_plan(edit out, request, technician.caller, body, (state, tx, new) => {
     claim succeeds == can_propose(old state, settlement, id, new.drop, new.add)
     claim if succeeds {
       has_proposed(old state, state, settlement, id, new.drop, new.add)

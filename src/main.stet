@@ -10,6 +10,7 @@ import server/config
 import server/http
 import server/members
 import server/saved_state
+import server/slots
 import ./access { Role, startup_admin_role }
 import ./accounts
 import ./amendments
@@ -46,6 +47,7 @@ fn main() {
   http_config.validate(host)
   with saved_state.Store = database.open(),
       settings.Given = settings.give(room.DataFolder { path: folder }),
+      slots.Slots = slots.SlotTable.new(),
       room.Turn = semaphore.Semaphore.new(1),
       room.Arrivals = semaphore.Semaphore.new(room.plans_at_once()) {
     members.add_admin_from_env("ADMIN_NAME", "ADMIN_PASSWORD", database, startup_admin_role)
@@ -58,7 +60,6 @@ fn main() {
         http.coded_errors,
         add_routes,
         store: database.upkeep(),
-        order: room.PlansInLine {},
       )
     })
   }

@@ -9,6 +9,7 @@ import tasks
 import server/http { Request, Response }
 import server/marks
 import server/saved_state { Author, Edit, EditWith }
+import server/slots
 import ./state { State, database }
 
 // Writes take turns, so that only one holds its copies of the records at a time, and none adds to
@@ -32,24 +33,34 @@ pub inline fn write(request: Request, by: any Author, change: Edit<State, Respon
 }
 
 // Like `write`, for a plan: an upload, a proposal or a new settlement. A plan takes several times
-// its body's size once it's read, so that waits for its turn too.
+// its body's size once it's parsed, so parsing waits for its turn too. `_body` only gives its type.
 pub inline fn write_plan<P: http.Input>(
+  edit out: http.Stream,
   request: Request,
   by: any Author,
-  body: http.Later<P>,
+  _body: http.Later<P>,
   change: EditWith<State, P, Response>,
-) -> Response {
-  in_line(Turn, () => {
-    max_entries = room_for_plans()
-    plan = body.read()
-    save(request, by, (state, tx) => {
-      response = change(edit state, edit tx, plan)
+) {
+  reply = let_in(() => {
+    bytes = out.body()
+    text = bytes.utf8() else fail error.bad_request("the body isn't valid UTF-8")
 
-      // This is inside the change, so that a repeat of a plan that was saved isn't refused.
-      if state.entry_count() > max_entries { fail no_room() }
-      response
+    // The store needs the body in the request, to tell a repeat from another use of the same key.
+    whole = request.with_body(text)
+    in_line(Turn, () => {
+      max_entries = room_for_plans()
+      plan = whole.any_sent().read<P>()
+      save(whole, by, (state, tx) => {
+        response = change(edit state, edit tx, plan)
+
+        // This is inside the change, so that a repeat of a plan that was saved isn't refused.
+        if state.entry_count() > max_entries { fail no_room() }
+        response
+      })
     })
   })
+
+  out.send(reply)
 }
 
 inline fn save(request: Request, by: any Author, change: Edit<State, Response>) -> Response {
@@ -90,7 +101,7 @@ fn no_room() -> error.Error {
 }
 
 fn in_line<R, E>(line: port semaphore.Semaphore, work: fn() -> R fails E) -> R {
-  semaphore.with_permit(line, work) catch tasks.CancelReason(_) {
+  semaphore.with_permit(line, timeout: 30s, work) catch tasks.CancelReason(_) {
     fail error.unavailable("it waited too long for its turn")
   }
 }
@@ -122,21 +133,17 @@ pub locked port Arrivals = semaphore.Semaphore
 
 pub fn plans_at_once() -> Size { (memory_limit() / (64 << 20)).clamp(1, 8) }
 
-// A plan's route needs these. Requests that have their own time limit have their own slots too, so
-// those that wait can't take every slot from reports.
+// A plan's route needs these, so that its handler begins before its body is read. A request that
+// waited any earlier would hold one of the few slots that every request needs in order to start.
 pub fn plan_options(max_body: http.PositiveSize) -> http.Options {
-  http.Options { max_body, time_limit: 30s }
+  http.Options { max_body, stream_body: true }
 }
 
-pub data PlansInLine {}
-
-pub PlansInLine is http.Order<Text> {
-  fn answer(self, edit arrived: http.Arrived<Text>, steps: http.OrderSteps<Text>) -> Response {
-    arrived.require_path()
-    route = arrived.require_route()
-    is_plan = route.writes
-      and arrived.pattern(route).cut_last('/').1 is some("settlements" | "sheets" | "amendments")
-    if not is_plan { return arrived.run(steps, route) }
-    in_line(Arrivals, () => arrived.run(steps, route))
-  }
+// A plan that waits still holds a long call's slot, which a large report needs too. Each of up to
+// four cores has a share of those, and must have some left even if all of the plans are on it.
+fn let_in(work: fn() -> Response fails error.Error) -> Response {
+  capacity = http.capacity() else return work()
+  line = slots.Limit { name: "plans", max_per_key: capacity.max_long_running / 5 }
+  slots.try_run(line, "", () => in_line(Arrivals, work))
+    else fail error.unavailable("too many plans are waiting")
 }

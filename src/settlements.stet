@@ -18,7 +18,7 @@ import ./wiring { Join }
 pub fn add_routes(edit router: http.Router<Text>) {
   // A settlement of the largest size is about 10 MB of JSON, or more if it has many small cables.
   router.with(room.plan_options(max_body: 32 << 20), group => {
-    group.write("POST /settlements", create)
+    group.write_stream("POST /settlements", create)
   })
 
   router.read("GET /settlements", list)
@@ -48,8 +48,8 @@ data Records is Json {
 
 data Summary is Json { name: Text, cables: Int }
 
-fn create(planner: Planner, request: Request, body: Later<Records>) -> Response {
-  room.write_plan(request, planner.caller, body, (state, tx, records) => {
+fn create(planner: Planner, edit out: http.Stream, request: Request, body: Later<Records>) {
+  room.write_plan(edit out, request, planner.caller, body, (state, tx, records) => {
     check_is_planner(tx)
     network = records.to_network()
     if state.networks.has(records.name) { fail refused(:name_taken, "name") }

@@ -22,7 +22,7 @@ pub const max_body = 8 << 20
 
 pub fn add_routes(edit router: http.Router<Text>) {
   router.with(room.plan_options(max_body), group => {
-    group.write("POST /settlements/:settlement/sheets", upload)
+    group.write_stream("POST /settlements/:settlement/sheets", upload)
   })
 
   router.with(http.Options { max_body }, group => {
@@ -46,11 +46,12 @@ data Upload is Json { title: Title, steps: PlannedSteps }
 // when a pair is repaired.
 fn upload(
   technician: Technician,
+  edit out: http.Stream,
   request: Request,
   settlement: Name,
   body: Later<Upload>,
-) -> Response {
-  room.write_plan(request, technician.caller, body, (state, tx, new) => {
+) {
+  room.write_plan(edit out, request, technician.caller, body, (state, tx, new) => {
     claim succeeds
       == ((old state).networks.row(settlement) is not none
         and state.is_within_draft_limits(tx.user_id))

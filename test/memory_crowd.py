@@ -2,8 +2,10 @@
 """Whatever plans arrive, and however many at once, the server takes the work that's done."""
 import contextlib
 import itertools
+import json
 import os
 import random
+import select
 import socket
 from concurrent.futures import ThreadPoolExecutor
 
@@ -63,19 +65,41 @@ def work_beside_a_flood(cutover, memory, plans, seed):
         assert call(tom, "POST", f"{sheet}/commits", 200, {"steps": numbers})["status"] == "finished"
 
 
+def begin_post(token, path, rest):
+    """Returns the connection, with its reply unread."""
+    connection = socket.create_connection(("127.0.0.1", os.environ["PORT"]), timeout=60)
+    head = f"POST {path} HTTP/1.1\r\nHost: localhost\r\nAuthorization: Bearer {token}\r\n"
+    connection.sendall(f"{head}Content-Type: application/json\r\n{rest}".encode())
+    return connection
+
+
 def work_beside_stalled_uploads(start_of_body, memory):
     """They come in bursts, because a busy server runs far fewer requests at once than an idle one."""
     with under_way(cutover_of(200), memory) as (_, _, tom, _, sheet), contextlib.ExitStack() as connections:
         amendment = propose(tom, sheet, {"reason": "x", "drop": [800]})
-        head = f"POST {OTHER} HTTP/1.1\r\nHost: localhost\r\nAuthorization: Bearer {tom}\r\n"
         for line in range(1, 10):
             for _ in range(100):
-                upload = connections.enter_context(socket.create_connection(("127.0.0.1", os.environ["PORT"])))
-                upload.sendall(f"{head}Content-Type: application/json\r\n{start_of_body}".encode())
+                connections.enter_context(begin_post(tom, OTHER, start_of_body))
             call(tom, "POST", f"{sheet}/commits", 200, {"steps": [2 * line - 1]})
             assert outages(tom) == [(f"house{n + 1}", "dead_end") for n in range(line)]
         call(tom, "PUT", f"{NUUK}/faults/old/1", 204)
         call(tom, "DELETE", amendment, 204)
+
+
+def only_plans_beyond_the_line_are_refused():
+    with under_way(cutover_of(200)) as (_, pia, tom, crew, _), contextlib.ExitStack() as connections:
+        body = json.dumps(junk(1)).encode()
+        header = f"Content-Length: {len(body)}\r\n\r\n"
+        uploads = [connections.enter_context(begin_post(crew[n % 40], OTHER, header)) for n in range(77)]
+        (refused,), _, _ = select.select(uploads, [], [], 20)
+        assert refused.recv(12) == b"HTTP/1.1 503"
+
+        uploads.remove(refused)
+        for upload in uploads:
+            upload.sendall(body)
+        assert {upload.recv(12) for upload in uploads} == {b"HTTP/1.1 201"}
+        assert len(drafts(pia)) == 76
+        call(tom, "POST", OTHER, 201, junk(1))
 
 
 def work_beside_readers():
@@ -100,6 +124,7 @@ def replies_kept_for_repeats_leave_room():
         assert len(call(tom, "POST", f"{sheet}/commits", 200, {"steps": [1]}, key="report-0")["commits"]) == 1
         small = call(tom, "POST", OTHER, 201, junk(1), key="small")
         assert call(tom, "POST", OTHER, 201, junk(1), key="small") == small
+        assert call(tom, "POST", OTHER, 409, junk(2), key="small")["error"] == "key_reused"
         assert len(drafts(pia)) == 1
 
 
@@ -108,5 +133,6 @@ if __name__ == "__main__":
     work_beside_a_flood(cutover_of(4_800), "128M", plans=150, seed=2)
     for case in itertools.product(STALLED_BODIES, ["128M", "256M", "1G"]):
         work_beside_stalled_uploads(*case)
+    only_plans_beyond_the_line_are_refused()
     work_beside_readers()
     replies_kept_for_repeats_leave_room()
