@@ -102,6 +102,21 @@ def only_plans_beyond_the_line_are_refused():
         call(tom, "POST", OTHER, 201, junk(1))
 
 
+def work_beside_unread_replies():
+    """A proposal's reply is the whole sheet, and a withdrawal makes way for the next."""
+    with under_way(cutover_of(4_800)) as (_, _, tom, _, sheet), contextlib.ExitStack() as connections:
+        call(tom, "POST", f"{sheet}/commits", 200, {"steps": list(range(1, 4_001))})
+        body = json.dumps({"reason": "x", "drop": [19_200]})
+        for line in range(2_001, 2_041):
+            proposal = begin_post(tom, f"{sheet}/amendments", f"Content-Length: {len(body)}\r\n\r\n{body}")
+            is_answered, _, _ = select.select([connections.enter_context(proposal)], [], [], 3)
+            shown = call(tom, "POST", f"{sheet}/commits", 200, {"steps": [2 * line - 1]})
+            assert len(outages(tom)) == line
+            if not is_answered:
+                break  # It's waiting behind the others.
+            call(tom, "DELETE", f"{sheet}/amendments/{shown['amendments'][-1]['id']}", 204)
+
+
 def work_beside_readers():
     with under_way(cutover_of(4_800)) as (_, pia, tom, crew, sheet), ThreadPoolExecutor(8) as readers:
         fill(crew)
@@ -134,5 +149,6 @@ if __name__ == "__main__":
     for case in itertools.product(STALLED_BODIES, ["128M", "256M", "1G"]):
         work_beside_stalled_uploads(*case)
     only_plans_beyond_the_line_are_refused()
+    work_beside_unread_replies()
     work_beside_readers()
     replies_kept_for_repeats_leave_room()
