@@ -151,12 +151,12 @@ Other things can take the memory that's kept for reports. If they bring what's i
 - Commits, approved amendments, and cables, subscribers and faults that are added later, which the rule never refuses.
 - Members and their sessions. Anyone may join.
 - Writes under an `idempotency-key`, which are remembered for a day. Each takes up to about 2.5 KB, or more while there's plenty of memory.
-- Dozens of large replies that their callers have yet to read.
+- Dozens of large replies that their callers have yet to read, other than replies to plans.
 - Drafts that were taken by an earlier version, or with a larger `STET_MEMORY`. They're all kept.
 
 A request that then doesn't fit gets 507 or 503, and records nothing, or sometimes 500, and may have been saved. Make room in the same ways, and send it again. A server that's nearly out of memory may answer even a removal that way now and then, so a restart with more is surest.
 
-The server takes in one plan at a time for each 64 MB of `STET_MEMORY`, up to eight, so slow uploads can hold up other plans. Counting those that wait, there may be three plans for each 5 MB, which is 76 at 128M, or fewer if the limit on open files is low. Any more get 503 at once, and can be sent again. A request that waits 30 s for its turn gets 503.
+The server takes in one plan at a time for each 64 MB of `STET_MEMORY`, up to eight, so a caller who's slow to send one, or to read its reply, can hold up other plans. Counting those that wait, there may be three plans for each 5 MB, which is 76 at 128M, or fewer if the limit on open files is low. Any more get 503 at once, and can be sent again. A request that waits 30 s for its turn gets 503.
 
 ### When the disk is full
 

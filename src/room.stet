@@ -41,13 +41,13 @@ pub inline fn write_plan<P: http.Input>(
   _body: http.Later<P>,
   change: EditWith<State, P, Response>,
 ) {
-  reply = let_in(() => {
+  let_in(() => {
     bytes = out.body()
     text = bytes.utf8() else fail error.bad_request("the body isn't valid UTF-8")
 
     // The store needs the body in the request, to tell a repeat from another use of the same key.
     whole = request.with_body(text)
-    in_line(Turn, () => {
+    reply = in_line(Turn, () => {
       max_entries = room_for_plans()
       plan = whole.any_sent().read<P>()
       save(whole, by, (state, tx) => {
@@ -58,9 +58,9 @@ pub inline fn write_plan<P: http.Input>(
         response
       })
     })
-  })
 
-  out.send(reply)
+    send_now(edit out, reply)
+  })
 }
 
 inline fn save(request: Request, by: any Author, change: Edit<State, Response>) -> Response {
@@ -141,9 +141,18 @@ pub fn plan_options(max_body: http.PositiveSize) -> http.Options {
 
 // A plan that waits still holds a long call's slot, which a large report needs too. Each of up to
 // four cores has a share of those, and must have some left even if all of the plans are on it.
-fn let_in(work: fn() -> Response fails error.Error) -> Response {
+fn let_in(work: fn() fails error.Error) {
   capacity = http.capacity() else return work()
   line = slots.Limit { name: "plans", max_per_key: capacity.max_long_running / 5 }
   slots.try_run(line, "", () => in_line(Arrivals, work))
     else fail error.unavailable("too many plans are waiting")
+}
+
+// `out.send` would wait for the handler to return. This keeps a plan in its place until its reply
+// has gone, so that replies that nobody reads can't pile up.
+fn send_now(edit out: http.Stream, take reply: Response) {
+  body = reply.bytes() else return out.send(reply)
+  var head = http.json(reply.status, "")
+  if reply.is_repeat { head = head.as_repeat() }
+  if out.start_response(head, body.size) { _ = out.write(body) }
 }
