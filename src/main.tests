@@ -241,16 +241,21 @@ test "sheets are listed in pages, newest first" with scenarios {
   })
 }
 
+// `path` is a sheet's or an amendment's.
+fn approve(client: TestClient, path: Str) -> Reply { client.post("{path}/approve", "") }
+
+fn cancel(client: TestClient, sheet: Str) -> Reply { client.post("{sheet}/cancel", "") }
+
 test "a sheet is checked again at its approval, and at every look after that" with scenarios {
   in_settlement((pia, tom) => {
     sheet = upload(tom, cutover())
-    expect tom.post("{sheet}/approve", "").status() == 403
-    expect pia.post("{upload(pia, cutover())}/approve", "").text_at("error") == "own_sheet"
+    expect approve(tom, sheet).status() == 403
+    expect approve(pia, upload(pia, cutover())).text_at("error") == "own_sheet"
 
     expect tom.put("/settlements/a/faults/new/2", "").status() == 204
-    expect pia.post("{sheet}/approve", "").text_at("error") == "check_failed"
+    expect approve(pia, sheet).text_at("error") == "check_failed"
     expect pia.delete("/settlements/a/faults/new/2").status() == 204
-    approved = pia.post("{sheet}/approve", "")
+    approved = approve(pia, sheet)
     expect approved.text_at("status") == "approved" and approved.text_at("approved.by") == "pia"
 
     expect tom.put("/settlements/a/faults/new/1", "").status() == 204
@@ -264,7 +269,7 @@ test "a sheet is checked again at its approval, and at every look after that" wi
 test "of two sheets that are approved at once, only one goes ahead" with scenarios {
   in_settlement((pia, tom) => {
     paths = [upload(tom, cutover()), upload(tom, cutover())]
-    replies = simulate(only: [], () => tasks.map_index(2, i => pia.post("{paths[i]}/approve", "")))
+    replies = simulate(only: [], () => tasks.map_index(2, i => approve(pia, paths[i])))
     expect replies.count(reply => reply.status() == 200) == 1
     expect replies.count(reply => reply.contains("another_under_way")) == 1
   })
@@ -278,7 +283,7 @@ test "a commit answers with the steps that remain and the subscribers who are ou
   in_settlement((pia, tom) => {
     (sheet, next) = (upload(tom, cutover()), upload(tom, cutover()))
     expect report(tom, sheet, [1]).text_at("error") == "not_approved"
-    expect pia.post("{sheet}/approve", "").status() == 200
+    expect approve(pia, sheet).status() == 200
     expect report(tom, sheet, [1, 4]).text_at("message") == "step 4 can't be done yet: end_in_use"
     expect report(tom, sheet, [1, 9]).status() == 400
     expect names_out(tom) == []
@@ -290,7 +295,7 @@ test "a commit answers with the steps that remain and the subscribers who are ou
 
     expect report(tom, sheet, [6, 7, 8]).text_at("status") == "finished" and names_out(tom) == []
     expect tom.get("/settlements/a/subscribers/bo").json_at("path") == `[["new",2]]`
-    expect pia.post("{next}/approve", "").text_at("error") == "check_failed"  // It's out of date.
+    expect approve(pia, next).text_at("error") == "check_failed"  // It's out of date.
   })
 }
 
@@ -299,13 +304,13 @@ test "a sheet says who did each thing, and when" with scenarios {
     (tina, per) = (hire("tina", :technician), hire("per", :planner))
     sheet = upload(tom, cutover())
     wait(1h)
-    expect pia.post("{sheet}/approve", "").status() == 200
+    expect approve(pia, sheet).status() == 200
     wait(1h)
     expect report(tina, sheet, [1]).status() == 200
     wait(1h)
     expect report(tom, sheet, [1, 2]).status() == 200
     wait(1h)
-    shown = per.post("{sheet}/cancel", "")
+    shown = cancel(per, sheet)
 
     // A scene starts just after 09:00.
     for (part, name, hour) in [
@@ -324,7 +329,7 @@ test "a subscriber can't be removed while a join to their house is still to be r
     with scenarios {
   in_settlement((pia, tom) => {
     sheet = upload(tom, cutover())
-    expect pia.post("{sheet}/approve", "").status() == 200
+    expect approve(pia, sheet).status() == 200
     refusal = pia.delete("/settlements/a/subscribers/ane")
     expect refusal.status() == 409 and refusal.text_at("error") == "conflict"
     expect report(tom, sheet, [3, 4]).status() == 200
@@ -347,7 +352,7 @@ test "a house that's still joined in one cabinet can't be given an end in anothe
 
     expect pia.delete("{subscribers}/ane").status() == 204
     sheet = upload(tom, numbered([(:disconnect, "hill", :house("ane"), :pair("old", 1))]))
-    expect pia.post("{sheet}/approve", "").status() == 200
+    expect approve(pia, sheet).status() == 200
     expect report(tom, sheet, [1]).status() == 200
     expect pia.post(subscribers, moved).status() == 201 and names_out(tom) == ["ane"]
   })
@@ -356,15 +361,15 @@ test "a house that's still joined in one cabinet can't be given an end in anothe
 test "a sheet that's canceled halfway makes way for one that starts from there" with scenarios {
   in_settlement((pia, tom) => {
     sheet = upload(tom, cutover())
-    expect pia.post("{sheet}/approve", "").status() == 200
+    expect approve(pia, sheet).status() == 200
     expect report(tom, sheet, [1]).status() == 200
 
     undo = upload(tom, numbered([(:join, "ex", :port(1), :pair("old", 1))]))
-    expect pia.post("{undo}/approve", "").text_at("error") == "another_under_way"
-    expect pia.post("{sheet}/cancel", "").text_at("canceled.by") == "pia"
+    expect approve(pia, undo).text_at("error") == "another_under_way"
+    expect cancel(pia, sheet).text_at("canceled.by") == "pia"
     expect names_out(tom) == ["ane"]
 
-    expect pia.post("{undo}/approve", "").status() == 200
+    expect approve(pia, undo).status() == 200
     expect report(tom, sheet, [2]).text_at("error") == "canceled" and names_out(tom) == ["ane"]
     expect report(tom, undo, [1]).text_at("status") == "finished" and names_out(tom) == []
   })
@@ -385,7 +390,7 @@ test "whatever fails, a report is saved whole or not at all, and can be sent aga
   set_time_limit(5m)
   in_settlement((pia, tom) => {
     sheet = upload(tom, cutover())
-    expect pia.post("{sheet}/approve", "").status() == 200
+    expect approve(pia, sheet).status() == 200
     reports: List<List<Int>> = [[1, 2], [5, 6]]
     replies = simulate(() => tasks.map_index(2, i => report(tom, sheet, reports[i])))
 
@@ -405,7 +410,7 @@ test "a report that a full disk refuses records nothing, and is saved once there
     with scenarios {
   in_settlement((pia, tom) => {
     sheet = upload(tom, cutover())
-    expect pia.post("{sheet}/approve", "").status() == 200
+    expect approve(pia, sheet).status() == 200
     expect report(tom, sheet, [1]).status() == 200
 
     set_disk_fault(:full)
@@ -439,11 +444,11 @@ test "a plan's other refusals come before the one for room" with scenarios {
 test "a report, a fault and a cancellation that arrive together lose nothing" with scenarios {
   in_settlement((pia, tom) => {
     sheet = upload(tom, cutover())
-    expect pia.post("{sheet}/approve", "").status() == 200
+    expect approve(pia, sheet).status() == 200
     statuses = simulate(only: [], () => tasks.map_index(3, i => match i {
       0 => report(tom, sheet, [1]).status()
       1 => tom.put("/settlements/a/faults/new/3", "").status()
-      else => pia.post("{sheet}/cancel", "").status()
+      else => cancel(pia, sheet).status()
     }))
 
     expect statuses == [200, 204, 200] and names_out(tom) == ["ane"]
@@ -495,7 +500,7 @@ fn is_conflict(reply: Reply, code: Str) -> Bool {
   reply.status() == 409 and reply.text_at("error") == code
 }
 
-fn expect_no_room(client: TestClient, body: Str, limit: Str, settlement: Str = "a") {
+fn expect_too_many_drafts(client: TestClient, body: Str, limit: Str, settlement: Str = "a") {
   path = "/settlements/{settlement}/sheets"
   listed = client.get(path).body
   reply = client.post(path, body)
@@ -507,15 +512,15 @@ test "a member's drafts may hold 60,000 steps, and count until they're removed" 
   set_time_limit(2m)
   in_saattut((pia, tom) => {
     fillers = List.filled_by(3, _ => upload_body(tom, filler(20_000)))
-    expect_no_room(tom, hill_sheet(), "60000")
-    expect_no_room(tom, filler(1), "60000", "b")
+    expect_too_many_drafts(tom, hill_sheet(), "60000")
+    expect_too_many_drafts(tom, filler(1), "60000", "b")
     _ = upload_body(pia, hill_sheet())
 
-    expect pia.post("{fillers[0]}/cancel", "").status() == 200
-    expect_no_room(tom, hill_sheet(), "60000")
+    expect cancel(pia, fillers[0]).status() == 200
+    expect_too_many_drafts(tom, hill_sheet(), "60000")
     kill()
     start([])
-    expect_no_room(tom, hill_sheet(), "60000")
+    expect_too_many_drafts(tom, hill_sheet(), "60000")
 
     expect tom.delete(fillers[0]).status() == 204
     expect tom.get(fillers[0]).status() == 404
@@ -530,11 +535,11 @@ test "a member may have 100 drafts in all, and one that's approved stops countin
     author = if each(false, true) { log_in("root") } else { tom }
     hill = upload_body(author, hill_sheet())
     for _ in 0..99 { _ = upload_body(author, filler(1), "b") }
-    for settlement in ["a", "b"] { expect_no_room(author, filler(1), "100", settlement) }
+    for settlement in ["a", "b"] { expect_too_many_drafts(author, filler(1), "100", settlement) }
 
-    expect pia.post("{hill}/approve", "").status() == 200
+    expect approve(pia, hill).status() == 200
     _ = upload_body(author, filler(1))
-    expect_no_room(author, filler(1), "100")
+    expect_too_many_drafts(author, filler(1), "100")
   })
 }
 
@@ -574,26 +579,18 @@ test "of an approval and a removal that arrive together, only one goes ahead" wi
   in_saattut((pia, tom) => {
     sheet = upload_body(tom, hill_sheet())
     statuses = simulate(only: [], () => tasks.map_index(2, i => {
-      if i == 0 { pia.post("{sheet}/approve", "").status() } else { tom.delete(sheet).status() }
+      if i == 0 { approve(pia, sheet).status() } else { tom.delete(sheet).status() }
     }))
 
     expect statuses == if tom.get(sheet).status() == 200 { [200, 409] } else { [404, 204] }
   })
 }
 
-fn approve(planner: TestClient, sheet: Str) {
-  expect planner.post("{sheet}/approve", "").status() == 200
-}
-
-fn cancel(planner: TestClient, sheet: Str) {
-  expect planner.post("{sheet}/cancel", "").status() == 200
-}
-
 // Returns the path of a hill sheet that's been approved, and then canceled.
 fn call_off_hill_sheet(pia: TestClient, tom: TestClient) -> Text {
   sheet = upload_body(tom, hill_sheet())
-  approve(pia, sheet)
-  cancel(pia, sheet)
+  expect approve(pia, sheet).status() == 200
+  expect cancel(pia, sheet).status() == 200
   sheet
 }
 
@@ -604,7 +601,7 @@ test "work that's reported after a cancellation is recorded" with scenarios {
 
     partial = report(tom, sheet, [1, 2])
     expect partial.status() == 200 and partial.text_at("status") == "canceled"
-    expect json.decode<List<Step>>(partial.json_at("remaining")).map(step => step.number) == [3, 4]
+    expect numbers_at(partial, "remaining") == [3, 4]
     expect names_out(tom) == ["ane"] and partial.text_at("outages.0.condition") == "dead_end"
     expect partial.json_at("outages.0.ends") == `{"at":"hill","wire":{"pair":["new",2]}}`
 
@@ -623,7 +620,7 @@ test "a late report counts in the check of a sheet that's been uploaded since" w
     second = upload_body(tom, hill_sheet())
     expect report(tom, first, [1]).status() == 200
     expect tom.get(second).json_at("check.conflicts") == `[{"step":1,"reason":"not_joined"}]`
-    expect is_conflict(pia.post("{second}/approve", ""), "check_failed")
+    expect is_conflict(approve(pia, second), "check_failed")
   })
 }
 
@@ -633,10 +630,10 @@ test "a later approval ends a canceled sheet's reports for good, whatever the cl
     first = call_off_hill_sheet(pia, tom)
     move_clock(each(0s, -30s, -1h))
     second = upload_body(tom, hill_sheet())
-    approve(pia, second)
+    expect approve(pia, second).status() == 200
     expect is_conflict(report(tom, first, [1]), "canceled")
 
-    cancel(pia, second)
+    expect cancel(pia, second).status() == 200
     kill()
     start([])
     expect is_conflict(report(tom, first, [1]), "canceled") and names_out(tom) == []
@@ -650,10 +647,10 @@ test "only an approval in the same settlement ends them, even of a sheet that's 
     older = upload_body(tom, hill_sheet())
     sheet = call_off_hill_sheet(pia, tom)
     expect pia.post("/settlements", records_for("c")).status() == 201
-    approve(pia, upload(tom, cutover(), "c"))
+    expect approve(pia, upload(tom, cutover(), "c")).status() == 200
     expect report(tom, sheet, [5]).text_at("error") == "no_such_step"
 
-    approve(pia, older)
+    expect approve(pia, older).status() == 200
     expect report(tom, older, [1, 2, 3, 4]).text_at("status") == "finished"
     expect is_conflict(report(tom, sheet, [5]), "canceled")
   })
@@ -662,7 +659,7 @@ test "only an approval in the same settlement ends them, even of a sheet that's 
 test "a canceled draft takes no reports" with scenarios {
   in_saattut((pia, tom) => {
     sheet = upload_body(tom, hill_sheet())
-    cancel(pia, sheet)
+    expect cancel(pia, sheet).status() == 200
     expect is_conflict(report(tom, sheet, [1]), "canceled") and names_out(tom) == []
   })
 }
@@ -682,7 +679,7 @@ test "of a late report and an approval that arrive together, only one goes ahead
     first = call_off_hill_sheet(pia, tom)
     second = upload_body(tom, hill_sheet())
     replies = simulate(only: [], () => tasks.map_index(2, i => {
-      if i == 0 { report(tom, first, [1]) } else { pia.post("{second}/approve", "") }
+      if i == 0 { report(tom, first, [1]) } else { approve(pia, second) }
     }))
 
     if names_out(tom) == ["ane"] {
@@ -697,7 +694,7 @@ test "of a late report and an approval that arrive together, only one goes ahead
 fn under_way(scene: fn(TestClient, TestClient, Str)) {
   in_saattut((pia, tom) => {
     sheet = upload_body(tom, hill_sheet())
-    approve(pia, sheet)
+    expect approve(pia, sheet).status() == 200
     scene(pia, tom, sheet)
   })
 }
@@ -764,7 +761,7 @@ test "a proposal needs a sheet under way, a reason, and numbers that fit" with s
   in_saattut((pia, tom) => {
     sheet = upload_body(tom, hill_sheet())
     expect is_conflict(propose_spare(tom, sheet), "not_approved")
-    approve(pia, sheet)
+    expect approve(pia, sheet).status() == 200
     for _ in 0..3 { _ = upload_body(tom, filler(20_000)) }
 
     for body in [
@@ -795,19 +792,19 @@ test "a waiting amendment goes when its sheet is finished or canceled" with scen
   under_way((pia, tom, sheet) => {
     expect propose_spare(tom, sheet).status() == 201
     ending = each("finished", "canceled")
-    if ending == "canceled" { cancel(pia, sheet) }
+    if ending == "canceled" { expect cancel(pia, sheet).status() == 200 }
     if ending == "finished" { expect report(tom, sheet, [1, 2, 3, 4]).status() == 200 }
     expect tom.get(sheet).json_at("amendments") == "[]" and not is_listed_as_waiting(tom)
     expect is_conflict(propose(tom, sheet, [9], []), ending)
 
     draft = upload_body(tom, hill_sheet())
-    cancel(pia, draft)
+    expect cancel(pia, draft).status() == 200
     expect is_conflict(propose_spare(tom, draft), "canceled")
   })
 }
 
 // The path of the amendment that this reply to a proposal has added.
-fn path_of(proposed: Reply, sheet: Str) -> Text {
+fn amendment_path(proposed: Reply, sheet: Str) -> Text {
   expect proposed.status() == 201
   last = proposed.int_at("amendments.size") - 1
   "{sheet}/amendments/{proposed.text_at("amendments.{last}.id")}"
@@ -817,7 +814,7 @@ test "a waiting amendment can be withdrawn by its author or a planner" with scen
   under_way((pia, tom, sheet) => {
     (tina, draft) = (hire("tina", :technician), upload_body(tom, hill_sheet()))
     before = tom.get(sheet).body
-    first = path_of(propose_spare(tina, sheet), sheet)
+    first = amendment_path(propose_spare(tina, sheet), sheet)
     expect tom.delete(first).status() == 403  // The sheet is his, but the amendment isn't.
     expect pia.delete(first.replace(sheet, draft)).status() == 404
     expect (if each(false, true) { pia } else { tina }).delete(first).status() == 204
@@ -826,13 +823,10 @@ test "a waiting amendment can be withdrawn by its author or a planner" with scen
     kill()
     start([])
     second = propose_spare(tina, sheet)
-    expect numbers_at(second, "amendments.0.add") == [5, 6] and path_of(second, sheet) != first
+    expect numbers_at(second, "amendments.0.add") == [5, 6]
+      and amendment_path(second, sheet) != first
     for member in [pia, tom, tina] { expect member.delete(first).status() == 404 }
   })
-}
-
-fn approval(planner: TestClient, amendment: Str) -> Reply {
-  planner.post("{amendment}/approve", "")
 }
 
 fn expect_sheet(reply: Reply, status: Str, remaining: List<Int>) {
@@ -850,13 +844,13 @@ fn expect_dead_end(reply: Reply, number: PairNumber, list: Str = "outages") {
 test "an amendment moves a line from a faulty pair to a spare" with scenarios {
   under_way((pia, tom, sheet) => {
     expect tom.put("/settlements/a/faults/new/2", "").status() == 204
-    spare = path_of(propose_spare(tom, sheet), sheet)
+    spare = amendment_path(propose_spare(tom, sheet), sheet)
     expect_sheet(tom.get(sheet), "suspended", [1, 2, 3, 4])
     expect is_bad_step(report(tom, sheet, [5]))
-    expect approval(tom, spare).status() == 403
+    expect approve(tom, spare).status() == 403
 
     wait(1h)
-    amended = approval(pia, spare)
+    amended = approve(pia, spare)
     expect_sheet(amended, "approved", [1, 3, 5, 6])
     expect amended.text_at("amendments.0.approved.by") == "pia"
     expect amended.text_at("amendments.0.approved.at").contains("T10:")
@@ -886,7 +880,7 @@ test "a line that's half moved can be sent elsewhere, twice" with scenarios {
   under_way((pia, tom, sheet) => {
     commits = report(tom, sheet, [1, 2]).json_at("commits")
     expect tom.put("/settlements/a/faults/new/2", "").status() == 204
-    amended = approval(pia, path_of(propose_undo_and_spare(tom, sheet), sheet))
+    amended = approve(pia, amendment_path(propose_undo_and_spare(tom, sheet), sheet))
     expect_sheet(amended, "approved", [3, 5, 6, 7])
     expect amended.json_at("commits") == commits
     expect_dead_end(amended, 2)
@@ -895,7 +889,7 @@ test "a line that's half moved can be sent elsewhere, twice" with scenarios {
     second = propose(tom, sheet, [7, 6, 7], ane_over(4))
     expect numbers_at(second, "amendments.1.drop") == [6, 7]
     expect numbers_at(second, "amendments.1.add") == [8, 9]
-    expect approval(pia, path_of(second, sheet)).status() == 200
+    expect approve(pia, amendment_path(second, sheet)).status() == 200
 
     finished = report(tom, sheet, [3, 5, 8, 9])
     expect_sheet(finished, "finished", [])
@@ -909,23 +903,23 @@ test "a line that's half moved can be sent elsewhere, twice" with scenarios {
 
 test "reports go on while an amendment waits, and may overtake it" with scenarios {
   under_way((pia, tom, sheet) => {
-    spare = path_of(propose_spare(tom, sheet), sheet)
+    spare = amendment_path(propose_spare(tom, sheet), sheet)
     reported = report(tom, sheet, [1, 2])
     expect reported.status() == 200 and numbers_at(reported, "amendments.0.drop") == [2, 4]
     expect reported.json_at("amendments.0.check.conflicts")
       == `[{"step":2,"reason":"not_remaining"},{"step":5,"reason":"end_in_use"}]`
-    expect is_conflict(approval(pia, spare), "check_failed")
+    expect is_conflict(approve(pia, spare), "check_failed")
     expect is_conflict(propose_spare(tom, sheet), "amendment_waiting")
     expect hire("tina", :technician).delete(spare).status() == 403
     expect tom.delete(spare).status() == 204
 
     second = propose_undo_and_spare(tom, sheet)
     expect numbers_at(second, "amendments.0.add") == [5, 6, 7]
-    expect approval(pia, spare).status() == 404
+    expect approve(pia, spare).status() == 404
     finished = report(tom, sheet, [3, 4])
     expect_sheet(finished, "finished", [])
     expect finished.json_at("amendments") == "[]"
-    expect approval(pia, path_of(second, sheet)).status() == 404
+    expect approve(pia, amendment_path(second, sheet)).status() == 404
   })
 }
 
@@ -934,33 +928,38 @@ test "an amendment can't leave anyone out, but may drop every step" with scenari
     short = propose(tom, sheet, [4], [])
     expect short.json_at("amendments.0.check.conflicts") == "[]"
     expect_dead_end(short, 2, "amendments.0.check.outages")
-    expect is_conflict(approval(pia, path_of(short, sheet)), "check_failed")
-    expect pia.delete(path_of(short, sheet)).status() == 204
+    expect is_conflict(approve(pia, amendment_path(short, sheet)), "check_failed")
+    expect pia.delete(amendment_path(short, sheet)).status() == 204
 
-    all = path_of(pia.post("{sheet}/amendments", `{"reason":"Not now","drop":[1,2,3,4]}`), sheet)
-    own = approval(pia, all)
+    all = amendment_path(
+      pia.post("{sheet}/amendments", `{"reason":"Not now","drop":[1,2,3,4]}`),
+      sheet,
+    )
+    own = approve(pia, all)
     expect own.status() == 403 and own.text_at("error") == "own_amendment"
     per = hire("per", :planner)
-    finished = approval(per, all)
+    finished = approve(per, all)
     expect_sheet(finished, "finished", [])
     expect finished.json_at("commits") == "[]" and names_out(tom) == []
 
     for planner in [pia, per] {
-      expect is_conflict(approval(planner, all), "already_approved")
+      expect is_conflict(approve(planner, all), "already_approved")
       expect is_conflict(planner.delete(all), "already_approved")
     }
 
     expect tom.delete(all).status() == 403
     expect is_conflict(propose_spare(tom, sheet), "finished")
-    approve(pia, upload_body(tom, hill_sheet()))
+    expect approve(pia, upload_body(tom, hill_sheet())).status() == 200
   })
 }
 
 test "a planner may approve an amendment to their own sheet" with scenarios {
   in_saattut((pia, tom) => {
     sheet = upload_body(pia, hill_sheet())
-    approve(hire("per", :planner), sheet)
-    expect_sheet(approval(pia, path_of(propose_spare(tom, sheet), sheet)), "approved", [1, 3, 5, 6])
+    expect approve(hire("per", :planner), sheet).status() == 200
+    expect_sheet(approve(pia, amendment_path(propose_spare(tom, sheet), sheet)), "approved", [
+      1, 3, 5, 6,
+    ])
   })
 }
 
@@ -984,7 +983,7 @@ test "an amendment can join up a new subscriber, who can be removed until it's a
       == `[{"step":6,"reason":"no_such_end"}]`
 
     expect pia.post(subscribers, bo).status() == 201
-    expect_sheet(approval(pia, path_of(proposed, sheet)), "approved", [1, 2, 3, 4, 5, 6])
+    expect_sheet(approve(pia, amendment_path(proposed, sheet)), "approved", [1, 2, 3, 4, 5, 6])
     expect pia.delete("{subscribers}/bo").status() == 409
     expect_sheet(report(tom, sheet, [1, 2, 3, 4]), "approved", [5, 6])
     expect names_out(tom) == ["bo"]
@@ -993,13 +992,13 @@ test "an amendment can join up a new subscriber, who can be removed until it's a
 
 test "a canceled sheet keeps its approved amendments, which late reports go by" with scenarios {
   under_way((pia, tom, sheet) => {
-    spare = approval(pia, path_of(propose_spare(tom, sheet), sheet)).json_at("amendments")
+    spare = approve(pia, amendment_path(propose_spare(tom, sheet), sheet)).json_at("amendments")
     again = propose(tom, sheet, [2], [])
     expect numbers_at(again, "amendments.1.drop") == [2]
     expect again.json_at("amendments.1.check")
       == `{"passes":false,"conflicts":[{"step":2,"reason":"not_remaining"}],"outages":[]}`
 
-    expect pia.post("{sheet}/cancel", "").json_at("amendments") == spare
+    expect cancel(pia, sheet).json_at("amendments") == spare
     expect is_conflict(propose_spare(tom, sheet), "canceled")
     expect is_conflict(report(tom, sheet, [2]), "step_dropped")
     late = report(tom, sheet, [1, 5])
@@ -1010,9 +1009,9 @@ test "a canceled sheet keeps its approved amendments, which late reports go by" 
 
 test "of a report and an approval that drops its step, only one goes ahead" with scenarios {
   under_way((pia, tom, sheet) => {
-    spare = path_of(propose_spare(tom, sheet), sheet)
+    spare = amendment_path(propose_spare(tom, sheet), sheet)
     replies = simulate(only: [], () => tasks.map_index(2, i => {
-      if i == 0 { report(tom, sheet, [1, 2]) } else { approval(pia, spare) }
+      if i == 0 { report(tom, sheet, [1, 2]) } else { approve(pia, spare) }
     }))
 
     if names_out(tom) == ["ane"] {
@@ -1026,9 +1025,9 @@ test "of a report and an approval that drops its step, only one goes ahead" with
 
 test "of an amendment's approval and its withdrawal, only one goes ahead" with scenarios {
   under_way((pia, tom, sheet) => {
-    spare = path_of(propose_spare(tom, sheet), sheet)
+    spare = amendment_path(propose_spare(tom, sheet), sheet)
     statuses = simulate(only: [], () => tasks.map_index(2, i => {
-      if i == 0 { approval(pia, spare).status() } else { tom.delete(spare).status() }
+      if i == 0 { approve(pia, spare).status() } else { tom.delete(spare).status() }
     }))
 
     is_amended = numbers_at(tom.get(sheet), "remaining") == [1, 3, 5, 6]
@@ -1077,7 +1076,7 @@ test "a cable can be removed as soon as its last end is disconnected" with scena
   in_saattut((pia, tom) => {
     expect_in_use(remove_cable(pia, "old"), "pair 3 is joined at ex")
     sheet = upload_body(tom, hill_sheet())
-    approve(pia, sheet)
+    expect approve(pia, sheet).status() == 200
     expect report(tom, sheet, [1, 2]).status() == 200
     expect_in_use(remove_cable(pia, "old"), "pair 3 is joined at hill")
 
@@ -1119,7 +1118,7 @@ test "a cable that's joined is in use, even if no line runs over it" with scenar
       (:disconnect, "hill", :pair("old", 3), :house("ane")),
     ]))
 
-    approve(pia, sheet)
+    expect approve(pia, sheet).status() == 200
     expect report(tom, sheet, [1, 2]).status() == 200
     for name in ["old", "new"] { expect remove_cable(pia, name).status() == 204 }
     expect tom.get("/settlements/a").body
@@ -1135,11 +1134,11 @@ test "a draft doesn't hold up a cable's removal, and passes once that's entered 
     sheet = upload_body(tom, hill_sheet())
     expect remove_cable(pia, "new").status() == 204 and names_out(tom) == []
     expect tom.get(sheet).json_at("check.conflicts") == new_is_missing
-    expect is_conflict(pia.post("{sheet}/approve", ""), "check_failed")
+    expect is_conflict(approve(pia, sheet), "check_failed")
 
     expect add_cable(pia, "new", 30).status() == 201
     expect tom.get("/settlements/a").json_at("faulty_pairs") == "[]"
-    approve(pia, sheet)
+    expect approve(pia, sheet).status() == 200
   })
 }
 
@@ -1160,7 +1159,7 @@ test "a canceled sheet doesn't hold it up, and its late reports go by the cable 
 test "an amendment holds up or frees a cable only once it's approved" with scenarios {
   under_way((pia, tom, sheet) => {
     expect add_cable(pia, "spare", 1).status() == 201
-    moved = path_of(
+    moved = amendment_path(
       propose(
         tom,
         sheet,
@@ -1177,10 +1176,10 @@ test "an amendment holds up or frees a cable only once it's approved" with scena
     expect remove_cable(pia, "spare").status() == 204
     expect tom.get(sheet).json_at("amendments.0.check.conflicts")
       == `[{"step":5,"reason":"no_such_end"},{"step":6,"reason":"no_such_end"}]`
-    expect is_conflict(approval(pia, moved), "check_failed")
+    expect is_conflict(approve(pia, moved), "check_failed")
 
     expect add_cable(pia, "spare", 1).status() == 201
-    amended = approval(pia, moved)
+    amended = approve(pia, moved)
     expect_sheet(amended, "approved", [1, 3, 5, 6])
     expect is_conflict(remove_cable(pia, "spare"), "conflict")
     expect remove_cable(pia, "new").status() == 204 and tom.get(sheet).body == amended.body
@@ -1223,7 +1222,7 @@ test "of a cable's removal and the approval of a sheet that joins it, only one g
   in_saattut((pia, tom) => {
     sheet = upload_body(tom, hill_sheet())
     replies = simulate(only: [], () => tasks.map_index(2, i => {
-      if i == 0 { remove_cable(pia, "new") } else { pia.post("{sheet}/approve", "") }
+      if i == 0 { remove_cable(pia, "new") } else { approve(pia, sheet) }
     }))
 
     if cable_names(tom).has("new") {
@@ -1290,15 +1289,18 @@ fn set_up_staff(name: Str) -> Customer {
   expect technician.put("{path}/faults/new/3", "").status() == 204
   expect planner.delete("{path}/faults/new/3").status() == 204
   sheet = upload(technician, cutover(), name)
-  expect planner.post("{sheet}/approve", "").status() == 200
+  expect approve(planner, sheet).status() == 200
   expect report(technician, sheet, [1, 2]).status() == 200
-  expect technician.delete(path_of(propose(technician, sheet, [3], ane_over(3)), sheet)).status()
+  expect technician.delete(amendment_path(propose(technician, sheet, [3], ane_over(3)), sheet))
+      .status()
     == 204
-  spare =
-    path_of(propose(technician, sheet, [], [(:join, "ex", :port(9), :pair("spare", 1))]), sheet)
-  expect approval(planner, spare).status() == 200
+  spare = amendment_path(
+    propose(technician, sheet, [], [(:join, "ex", :port(9), :pair("spare", 1))]),
+    sheet,
+  )
+  expect approve(planner, spare).status() == 200
   expect propose(technician, sheet, [9], []).status() == 201
-  expect planner.post("{upload(technician, cutover(), name)}/cancel", "").status() == 200
+  expect cancel(planner, upload(technician, cutover(), name)).status() == 200
   expect technician.delete(upload(technician, cutover(), name)).status() == 204
   Customer {
     people: [log_in("root"), planner, technician, visitor],

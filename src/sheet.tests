@@ -1,8 +1,6 @@
 import ./lines { outages }
 import ./network { Subscriber }
-import ./village { cutover, village }
-
-fn by(name: Str) -> Stamp { Stamp { member_id: name, name, at: Moment.epoch() } }
+import ./village { by, cutover, village }
 
 fn toms_sheet(steps: [Step]) -> Sheet { Sheet("Cutover", by("tom"), steps) }
 

@@ -4,7 +4,7 @@
 import ./network { Cable, Refusal, Subscriber }
 import ./sheet { Stamp, Title }
 import ./steps { Step }
-import ./village { cutover, move_line, numbered, village }
+import ./village { by, cutover, move_line, numbered, village }
 import ./wiring { Join }
 
 // Returns whether the rules let someone in this role make this edit.
@@ -52,7 +52,7 @@ test "only a planner changes cables or subscribers, or clears a fault" {
 
 const key: (Text, Text) = ("saattut", "1")
 
-fn stamp_of(role: Role) -> Stamp { Stamp { member_id: role.name, name: "", at: Moment.epoch() } }
+fn stamp_of(role: Role) -> Stamp { by(role.name) }
 
 fn upload(edit state: State) {
   state.sheets.put(key, Sheet("Cutover", stamp_of(:technician), cutover()))

@@ -4,10 +4,9 @@ import ./model { Home, Model, Splice }
 import ./names { Name }
 import ./network { Cable, Network, Subscriber }
 import ./plans { Event, Layout, Plan, home_for, house_for, on_old_cables, pair_for, with_bits }
-import ./sheet { Sheet, Stamp }
+import ./sheet { Sheet }
 import ./steps { Step, check_steps }
-
-fn by(name: Str) -> Stamp { Stamp { member_id: name, name, at: Moment.epoch() } }
+import ./village { by }
 
 type Summer {
   network: Network,

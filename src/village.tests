@@ -1,6 +1,7 @@
-// A small network and a cutover for it, which several modules' tests share.
+// A small network, a cutover for it and a stamp, which several modules' tests share.
 import ./names { Name, PairNumber }
 import ./network { Cable, Network, Subscriber }
+import ./sheet { Stamp }
 import ./steps { Action, Step }
 import ./wiring { Join, Wire }
 
@@ -19,6 +20,8 @@ pub fn village() -> Network {
 
   network
 }
+
+pub fn by(name: Str) -> Stamp { Stamp { member_id: name, name, at: Moment.epoch() } }
 
 pub type Row = (Action, Name, Wire, Wire)
 
