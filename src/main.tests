@@ -16,8 +16,13 @@ import ./village { Row, cutover, numbered }
 
 const admin_settings: List<Text> = ["ADMIN_NAME=root", "ADMIN_PASSWORD=root password"]
 
+// The paths of the two settlements that most scenes use, and of one that has no records.
+const kulusuk = "/settlements/kulusuk"
+const saattut = "/settlements/saattut"
+const elsewhere = "/settlements/elsewhere"
+
 // Ane's and Bo's lines run over the old cable, on pairs 1 and 2. The new one lies beside it.
-fn records_for(name: Str) -> Text {
+fn kulusuk_records(name: Str = "kulusuk") -> Text {
   json.object().put("name", name).finish().trim_suffix("}")
     + `,"exchange":"ex",`
     + [
@@ -123,14 +128,14 @@ test "whatever roles have been given, just the right people can change them" (ch
 
 test "a settlement needs a planner, and survives a crash" with scenarios {
   with_server(() => {
-    records = records_for("saattut")
+    records = kulusuk_records()
     expect anonymous().post("/settlements", records).status() == 401
     expect sign_up("eve").post("/settlements", records).status() == 403
     expect log_in("root").post("/settlements", records).status() == 201
 
     kill()
     start([])
-    expect log_in("root").get("/settlements/saattut").body == records
+    expect log_in("root").get(kulusuk).body == records
     expect log_in("root").post("/settlements", records).text_at("error") == "name_taken"
   })
 }
@@ -143,7 +148,7 @@ test "records that are refused say which entry is at fault" with scenarios {
     expect reply.status() == 409 and reply.text_at("field") == "cables[1]"
 
     doubled =
-      log_in("root").post("/settlements", records_for("a").replace(`{"port":2}`, `{"port":1}`))
+      log_in("root").post("/settlements", kulusuk_records().replace(`{"port":2}`, `{"port":1}`))
     expect doubled.text_at("error") == "end_in_use" and doubled.text_at("field") == "joins[2]"
     expect log_in("root").get("/settlements").int_at("settlements.size") == 0
   })
@@ -152,37 +157,37 @@ test "records that are refused say which entry is at fault" with scenarios {
 test "the outage list names a subscriber whose pair is faulty" with scenarios {
   with_server(() => {
     pia = hire("pia", :planner)
-    expect pia.post("/settlements", records_for("a").replace(`["new",4]`, `["old",2]`)).status()
+    expect pia.post("/settlements", kulusuk_records().replace(`["new",4]`, `["old",2]`)).status()
       == 201
-    expect pia.get("/settlements/a/outages").body
+    expect pia.get("{kulusuk}/outages").body
       == [
         `{"outages":[{"subscriber":"bo","port":2,"condition":"faulty_pair","path":[["old",2]],`,
         `"faulty_pairs":[["old",2]],"ends":{"at":"hill","wire":{"house":"bo"}}}]}`,
       ].join("")
-    expect pia.get("/settlements/a/subscribers/ane").text_at("condition") == "working"
-    expect pia.get("/settlements/a/subscribers/cai").status() == 404
-    expect pia.get("/settlements/b/outages").status() == 404
+    expect pia.get("{kulusuk}/subscribers/ane").text_at("condition") == "working"
+    expect pia.get("{kulusuk}/subscribers/cai").status() == 404
+    expect pia.get("/settlements/nowhere/outages").status() == 404
   })
 }
 
-fn names_out(client: TestClient) -> List<Text> {
-  reply = client.get("/settlements/a/outages")
+fn names_out(client: TestClient, settlement: Str) -> List<Text> {
+  reply = client.get("{settlement}/outages")
   List.filled_by(reply.int_at("outages.size"), i => reply.text_at("outages.{i}.subscriber"))
 }
 
 test "the outage list follows faults, repairs and subscribers who come and go" with scenarios {
   with_server(() => {
     (pia, tom) = (hire("pia", :planner), hire("tom", :technician))
-    expect pia.post("/settlements", records_for("a")).status() == 201
-    expect tom.put("/settlements/a/faults/old/3", "").status() == 404
-    expect tom.put("/settlements/a/faults/old/1", "").status() == 204
-    expect pia.post("/settlements/a/subscribers", cai).status() == 201
-    expect names_out(tom) == ["ane", "cai"]
+    expect pia.post("/settlements", kulusuk_records()).status() == 201
+    expect tom.put("{kulusuk}/faults/old/3", "").status() == 404
+    expect tom.put("{kulusuk}/faults/old/1", "").status() == 204
+    expect pia.post("{kulusuk}/subscribers", cai).status() == 201
+    expect names_out(tom, kulusuk) == ["ane", "cai"]
 
-    expect pia.delete("/settlements/a/faults/old/1").status() == 204
-    expect pia.delete("/settlements/a/subscribers/cai").status() == 204
-    expect pia.delete("/settlements/a/subscribers/cai").status() == 404
-    expect names_out(tom) == []
+    expect pia.delete("{kulusuk}/faults/old/1").status() == 204
+    expect pia.delete("{kulusuk}/subscribers/cai").status() == 204
+    expect pia.delete("{kulusuk}/subscribers/cai").status() == 404
+    expect names_out(tom, kulusuk) == []
   })
 }
 
@@ -195,48 +200,46 @@ fn sheet_with(steps: [Step]) -> Text {
   json.object().put("title", "Cutover").put("steps", planned(steps)).finish()
 }
 
-// Returns the new sheet's path.
-fn upload_body(client: TestClient, body: Str, settlement: Str = "a") -> Text {
-  path = "/settlements/{settlement}/sheets"
-  reply = client.post(path, body)
+// Expects the sheet to be saved, and returns its path.
+fn upload(client: TestClient, settlement: Str, body: Str) -> Text {
+  reply = client.post("{settlement}/sheets", body)
   expect reply.status() == 201
-  "{path}/{reply.text_at("id")}"
+  "{settlement}/sheets/{reply.text_at("id")}"
 }
 
-fn upload(client: TestClient, steps: [Step], settlement: Str = "a") -> Text {
-  upload_body(client, sheet_with(steps), settlement)
-}
+// Moves both of Kulusuk's lines to the new cable, Ane's in steps 1 to 4 and Bo's in 5 to 8.
+fn kulusuk_sheet() -> Text { sheet_with(cutover()) }
 
-// Runs a scene with Pia the planner and Tom the technician, in the settlement "a".
-fn in_settlement(scene: fn(TestClient, TestClient)) {
+// Runs a scene with Pia the planner and Tom the technician, with Kulusuk entered.
+fn in_kulusuk(scene: fn(TestClient, TestClient)) {
   with_server(() => {
     (pia, tom) = (hire("pia", :planner), hire("tom", :technician))
-    expect pia.post("/settlements", records_for("a")).status() == 201
+    expect pia.post("/settlements", kulusuk_records()).status() == 201
     scene(pia, tom)
   })
 }
 
 test "an upload is checked, and changes no wiring" with scenarios {
-  in_settlement((pia, tom) => {
-    reply = tom.post("/settlements/a/sheets", sheet_with(cutover()[..7]))
+  in_kulusuk((pia, tom) => {
+    reply = tom.post("{kulusuk}/sheets", sheet_with(cutover()[..7]))
     expect reply.status() == 201 and reply.json_at("check.passes") == "false"
     expect reply.text_at("check.outages.0.subscriber") == "bo"
     expect reply.text_at("check.outages.0.condition") == "dead_end"
 
-    sheet = pia.get(upload(tom, cutover()))
+    sheet = pia.get(upload(tom, kulusuk, kulusuk_sheet()))
     expect sheet.json_at("check.passes") == "true" and sheet.text_at("uploaded.by") == "tom"
-    expect pia.get("/settlements/a").body == records_for("a")
-    expect tom.post("/settlements/a/sheets", sheet_with([])).status() == 400
-    expect tom.post("/settlements/b/sheets", sheet_with(cutover())).status() == 404
+    expect pia.get(kulusuk).body == kulusuk_records()
+    expect tom.post("{kulusuk}/sheets", sheet_with([])).status() == 400
+    expect tom.post("/settlements/nowhere/sheets", kulusuk_sheet()).status() == 404
   })
 }
 
 test "sheets are listed in pages, newest first" with scenarios {
-  in_settlement((pia, tom) => {
-    for size in 1..=3 { _ = upload(tom, cutover()[..size]) }
-    first = pia.get("/settlements/a/sheets?limit=2")
+  in_kulusuk((pia, tom) => {
+    for size in 1..=3 { _ = upload(tom, kulusuk, sheet_with(cutover()[..size])) }
+    first = pia.get("{kulusuk}/sheets?limit=2")
     expect first.int_at("sheets.size") == 2 and first.int_at("sheets.0.steps_remaining") == 3
-    rest = pia.get("/settlements/a/sheets?from={first.text_at("next")}")
+    rest = pia.get("{kulusuk}/sheets?from={first.text_at("next")}")
     expect rest.int_at("sheets.size") == 1 and rest.int_at("sheets.0.steps_remaining") == 1
   })
 }
@@ -247,28 +250,28 @@ fn approve(client: TestClient, path: Str) -> Reply { client.post("{path}/approve
 fn cancel(client: TestClient, sheet: Str) -> Reply { client.post("{sheet}/cancel", "") }
 
 test "a sheet is checked again at its approval, and at every look after that" with scenarios {
-  in_settlement((pia, tom) => {
-    sheet = upload(tom, cutover())
+  in_kulusuk((pia, tom) => {
+    sheet = upload(tom, kulusuk, kulusuk_sheet())
     expect approve(tom, sheet).status() == 403
-    expect approve(pia, upload(pia, cutover())).text_at("error") == "own_sheet"
+    expect approve(pia, upload(pia, kulusuk, kulusuk_sheet())).text_at("error") == "own_sheet"
 
-    expect tom.put("/settlements/a/faults/new/2", "").status() == 204
+    expect tom.put("{kulusuk}/faults/new/2", "").status() == 204
     expect approve(pia, sheet).text_at("error") == "check_failed"
-    expect pia.delete("/settlements/a/faults/new/2").status() == 204
+    expect pia.delete("{kulusuk}/faults/new/2").status() == 204
     approved = approve(pia, sheet)
     expect approved.text_at("status") == "approved" and approved.text_at("approved.by") == "pia"
 
-    expect tom.put("/settlements/a/faults/new/1", "").status() == 204
+    expect tom.put("{kulusuk}/faults/new/1", "").status() == 204
     expect tom.get(sheet).text_at("status") == "suspended"
     expect tom.get(sheet).text_at("check.outages.0.subscriber") == "ane"
-    expect tom.get("/settlements/a/sheets").text_at("sheets.1.status") == "suspended"
+    expect tom.get("{kulusuk}/sheets").text_at("sheets.1.status") == "suspended"
   })
 }
 
 // With `only: []` there are no faults, and just the order of the server's tasks changes.
 test "of two sheets that are approved at once, only one goes ahead" with scenarios {
-  in_settlement((pia, tom) => {
-    paths = [upload(tom, cutover()), upload(tom, cutover())]
+  in_kulusuk((pia, tom) => {
+    paths = [upload(tom, kulusuk, kulusuk_sheet()), upload(tom, kulusuk, kulusuk_sheet())]
     replies = simulate(only: [], () => tasks.map_index(2, i => approve(pia, paths[i])))
     expect replies.count(reply => reply.status() == 200) == 1
     expect replies.count(reply => reply.contains("another_under_way")) == 1
@@ -280,29 +283,30 @@ fn report(client: TestClient, sheet: Str, numbers: List<Int>) -> Reply {
 }
 
 test "a commit answers with the steps that remain and the subscribers who are out" with scenarios {
-  in_settlement((pia, tom) => {
-    (sheet, next) = (upload(tom, cutover()), upload(tom, cutover()))
+  in_kulusuk((pia, tom) => {
+    (sheet, next) = (upload(tom, kulusuk, kulusuk_sheet()), upload(tom, kulusuk, kulusuk_sheet()))
     expect report(tom, sheet, [1]).text_at("error") == "not_approved"
     expect approve(pia, sheet).status() == 200
     expect report(tom, sheet, [1, 4]).text_at("message") == "step 4 can't be done yet: end_in_use"
     expect report(tom, sheet, [1, 9]).status() == 400
-    expect names_out(tom) == []
+    expect names_out(tom, kulusuk) == []
 
     partial = report(tom, sheet, [1, 2, 3, 4, 5])
     expect partial.json_at("remaining") == json.encode(cutover()[5..])
     expect partial.int_at("outages.size") == 1 and partial.text_at("outages.0.subscriber") == "bo"
-    expect partial.text_at("commits.0.by") == "tom" and names_out(tom) == ["bo"]
+    expect partial.text_at("commits.0.by") == "tom" and names_out(tom, kulusuk) == ["bo"]
 
-    expect report(tom, sheet, [6, 7, 8]).text_at("status") == "finished" and names_out(tom) == []
-    expect tom.get("/settlements/a/subscribers/bo").json_at("path") == `[["new",2]]`
+    expect report(tom, sheet, [6, 7, 8]).text_at("status") == "finished"
+      and names_out(tom, kulusuk) == []
+    expect tom.get("{kulusuk}/subscribers/bo").json_at("path") == `[["new",2]]`
     expect approve(pia, next).text_at("error") == "check_failed"  // It's out of date.
   })
 }
 
 test "a sheet says who did each thing, and when" with scenarios {
-  in_settlement((pia, tom) => {
+  in_kulusuk((pia, tom) => {
     (tina, per) = (hire("tina", :technician), hire("per", :planner))
-    sheet = upload(tom, cutover())
+    sheet = upload(tom, kulusuk, kulusuk_sheet())
     wait(1h)
     expect approve(pia, sheet).status() == 200
     wait(1h)
@@ -327,20 +331,20 @@ test "a sheet says who did each thing, and when" with scenarios {
 
 test "a subscriber can't be removed while a join to their house is still to be reported"
     with scenarios {
-  in_settlement((pia, tom) => {
-    sheet = upload(tom, cutover())
+  in_kulusuk((pia, tom) => {
+    sheet = upload(tom, kulusuk, kulusuk_sheet())
     expect approve(pia, sheet).status() == 200
-    refusal = pia.delete("/settlements/a/subscribers/ane")
+    refusal = pia.delete("{kulusuk}/subscribers/ane")
     expect refusal.status() == 409 and refusal.text_at("error") == "conflict"
     expect report(tom, sheet, [3, 4]).status() == 200
-    expect pia.delete("/settlements/a/subscribers/ane").status() == 204
+    expect pia.delete("{kulusuk}/subscribers/ane").status() == 204
     expect report(tom, sheet, [1, 2, 5, 6, 7, 8]).text_at("status") == "finished"
   })
 }
 
 test "a house that's still joined in one cabinet can't be given an end in another" with scenarios {
-  in_settlement((pia, tom) => {
-    subscribers = "/settlements/a/subscribers"
+  in_kulusuk((pia, tom) => {
+    subscribers = "{kulusuk}/subscribers"
     moved = `{"name":"ane","port":3,"cabinet":"ex"}`
     expect pia.delete("{subscribers}/ane").status() == 204
     refusal = pia.post(subscribers, moved)
@@ -348,30 +352,33 @@ test "a house that's still joined in one cabinet can't be given an end in anothe
 
     // She can come back to where she was, and her line is as she left it.
     expect pia.post(subscribers, `{"name":"ane","port":1,"cabinet":"hill"}`).status() == 201
-    expect names_out(tom) == []
+    expect names_out(tom, kulusuk) == []
 
     expect pia.delete("{subscribers}/ane").status() == 204
-    sheet = upload(tom, numbered([(:disconnect, "hill", :house("ane"), :pair("old", 1))]))
+    sheet = upload(tom, kulusuk, sheet_with(numbered([
+      (:disconnect, "hill", :house("ane"), :pair("old", 1)),
+    ])))
     expect approve(pia, sheet).status() == 200
     expect report(tom, sheet, [1]).status() == 200
-    expect pia.post(subscribers, moved).status() == 201 and names_out(tom) == ["ane"]
+    expect pia.post(subscribers, moved).status() == 201 and names_out(tom, kulusuk) == ["ane"]
   })
 }
 
 test "a sheet that's canceled halfway makes way for one that starts from there" with scenarios {
-  in_settlement((pia, tom) => {
-    sheet = upload(tom, cutover())
+  in_kulusuk((pia, tom) => {
+    sheet = upload(tom, kulusuk, kulusuk_sheet())
     expect approve(pia, sheet).status() == 200
     expect report(tom, sheet, [1]).status() == 200
 
-    undo = upload(tom, numbered([(:join, "ex", :port(1), :pair("old", 1))]))
+    undo = upload(tom, kulusuk, sheet_with(numbered([(:join, "ex", :port(1), :pair("old", 1))])))
     expect approve(pia, undo).text_at("error") == "another_under_way"
     expect cancel(pia, sheet).text_at("canceled.by") == "pia"
-    expect names_out(tom) == ["ane"]
+    expect names_out(tom, kulusuk) == ["ane"]
 
     expect approve(pia, undo).status() == 200
-    expect report(tom, sheet, [2]).text_at("error") == "canceled" and names_out(tom) == ["ane"]
-    expect report(tom, undo, [1]).text_at("status") == "finished" and names_out(tom) == []
+    expect report(tom, sheet, [2]).text_at("error") == "canceled"
+      and names_out(tom, kulusuk) == ["ane"]
+    expect report(tom, undo, [1]).text_at("status") == "finished" and names_out(tom, kulusuk) == []
   })
 }
 
@@ -380,7 +387,7 @@ test "a sheet that's canceled halfway makes way for one that starts from there" 
 fn expect_records_agree(client: TestClient, sheet: Str) {
   remaining = json.decode<List<Step>>(client.get(sheet).json_at("remaining"))
   for (number, name) in [(1, "ane"), (5, "bo")] {
-    expect names_out(client).has(name) == not remaining.any(step => step.number == number)
+    expect names_out(client, kulusuk).has(name) == not remaining.any(step => step.number == number)
   }
 }
 
@@ -388,15 +395,15 @@ fn expect_records_agree(client: TestClient, sheet: Str) {
 // full disk or a failed sync, at each write and sync in turn.
 test "whatever fails, a report is saved whole or not at all, and can be sent again" with scenarios {
   set_time_limit(5m)
-  in_settlement((pia, tom) => {
-    sheet = upload(tom, cutover())
+  in_kulusuk((pia, tom) => {
+    sheet = upload(tom, kulusuk, kulusuk_sheet())
     expect approve(pia, sheet).status() == 200
     reports: List<List<Int>> = [[1, 2], [5, 6]]
     replies = simulate(() => tasks.map_index(2, i => report(tom, sheet, reports[i])))
 
     expect_records_agree(tom, sheet)
     for i, name in ["ane", "bo"] {
-      if replies[i].end is :status(200) { expect names_out(tom).has(name) }
+      if replies[i].end is :status(200) { expect names_out(tom, kulusuk).has(name) }
     }
 
     for numbers in reports { expect report(tom, sheet, numbers).status() == 200 }
@@ -408,60 +415,60 @@ test "whatever fails, a report is saved whole or not at all, and can be sent aga
 
 test "a report that a full disk refuses records nothing, and is saved once there's room"
     with scenarios {
-  in_settlement((pia, tom) => {
-    sheet = upload(tom, cutover())
+  in_kulusuk((pia, tom) => {
+    sheet = upload(tom, kulusuk, kulusuk_sheet())
     expect approve(pia, sheet).status() == 200
     expect report(tom, sheet, [1]).status() == 200
 
     set_disk_fault(:full)
     expect report(tom, sheet, [5]).status() == 507
-    expect names_out(tom) == ["ane"]
+    expect names_out(tom, kulusuk) == ["ane"]
 
     set_disk_fault(:ok)
     kill()
     start([])
-    expect names_out(tom) == ["ane"]
+    expect names_out(tom, kulusuk) == ["ane"]
     expect report(tom, sheet, [5]).status() == 200
-    expect names_out(tom) == ["ane", "bo"]
+    expect names_out(tom, kulusuk) == ["ane", "bo"]
   })
 }
 
 test "a plan's other refusals come before the one for room" with scenarios {
-  in_settlement((pia, tom) => {
-    draft = upload(tom, cutover())
+  in_kulusuk((pia, tom) => {
+    draft = upload(tom, kulusuk, kulusuk_sheet())
     proposal = `{"reason":"x","drop":[1]}`
     runtime.simulate_memory_shortage(true)
-    expect anonymous().post("/settlements", records_for("nuuk")).status() == 401
-    expect tom.post("/settlements", records_for("nuuk")).status() == 403
-    expect pia.post("/settlements", records_for("Nuuk")).status() == 400
-    expect pia.post("/settlements", records_for("a")).status() == 409
+    expect anonymous().post("/settlements", kulusuk_records("nuuk")).status() == 401
+    expect tom.post("/settlements", kulusuk_records("nuuk")).status() == 403
+    expect pia.post("/settlements", kulusuk_records("Nuuk")).status() == 400
+    expect pia.post("/settlements", kulusuk_records()).status() == 409
     expect tom.post("{draft}0/amendments", proposal).status() == 404
     expect tom.post("{draft}/amendments", proposal).status() == 409
-    expect pia.post("/settlements", records_for("nuuk")).status() == 507
+    expect pia.post("/settlements", kulusuk_records("nuuk")).status() == 507
   })
 }
 
 test "a report, a fault and a cancellation that arrive together lose nothing" with scenarios {
-  in_settlement((pia, tom) => {
-    sheet = upload(tom, cutover())
+  in_kulusuk((pia, tom) => {
+    sheet = upload(tom, kulusuk, kulusuk_sheet())
     expect approve(pia, sheet).status() == 200
     statuses = simulate(only: [], () => tasks.map_index(3, i => match i {
       0 => report(tom, sheet, [1]).status()
-      1 => tom.put("/settlements/a/faults/new/3", "").status()
+      1 => tom.put("{kulusuk}/faults/new/3", "").status()
       else => cancel(pia, sheet).status()
     }))
 
-    expect statuses == [200, 204, 200] and names_out(tom) == ["ane"]
+    expect statuses == [200, 204, 200] and names_out(tom, kulusuk) == ["ane"]
     expect tom.get(sheet).text_at("status") == "canceled"
-    expect tom.get("/settlements/a").int_at("faulty_pairs.size") == 2
+    expect tom.get(kulusuk).int_at("faulty_pairs.size") == 2
     expect_records_agree(tom, sheet)
   })
 }
 
-// The settlement of README.md's walk-through, which is called "a" here too.
+// The settlement of README.md's walk-through.
 fn saattut_records() -> Text {
   [
-    `{"name":"a","exchange":"ex",`,
+    `{"name":"saattut","exchange":"ex",`,
     `"cables":[{"name":"old","from":"ex","to":"hill","pairs":10},`,
     `{"name":"new","from":"ex","to":"hill","pairs":20}],`,
     `"subscribers":[{"name":"ane","port":1,"cabinet":"hill"}],`,
@@ -471,12 +478,12 @@ fn saattut_records() -> Text {
   ].join("")
 }
 
-// Runs a scene in that settlement. There's also an empty one, "b".
+// Runs a scene with Pia and Tom, with Saattut and the empty `elsewhere` entered.
 fn in_saattut(scene: fn(TestClient, TestClient)) {
   with_server(() => {
     (pia, tom) = (hire("pia", :planner), hire("tom", :technician))
     expect pia.post("/settlements", saattut_records()).status() == 201
-    expect pia.post("/settlements", `{"name":"b","exchange":"ex"}`).status() == 201
+    expect pia.post("/settlements", `{"name":"elsewhere","exchange":"ex"}`).status() == 201
     scene(pia, tom)
   })
 }
@@ -500,8 +507,8 @@ fn is_conflict(reply: Reply, code: Str) -> Bool {
   reply.status() == 409 and reply.text_at("error") == code
 }
 
-fn expect_too_many_drafts(client: TestClient, body: Str, limit: Str, settlement: Str = "a") {
-  path = "/settlements/{settlement}/sheets"
+fn expect_too_many_drafts(client: TestClient, settlement: Str, body: Str, limit: Str) {
+  path = "{settlement}/sheets"
   listed = client.get(path).body
   reply = client.post(path, body)
   expect is_conflict(reply, "too_many_drafts") and reply.text_at("message").contains(limit)
@@ -511,35 +518,37 @@ fn expect_too_many_drafts(client: TestClient, body: Str, limit: Str, settlement:
 test "a member's drafts may hold 60,000 steps, and count until they're removed" with scenarios {
   set_time_limit(2m)
   in_saattut((pia, tom) => {
-    fillers = List.filled_by(3, _ => upload_body(tom, filler(20_000)))
-    expect_too_many_drafts(tom, hill_sheet(), "60000")
-    expect_too_many_drafts(tom, filler(1), "60000", "b")
-    _ = upload_body(pia, hill_sheet())
+    fillers = List.filled_by(3, _ => upload(tom, saattut, filler(20_000)))
+    expect_too_many_drafts(tom, saattut, hill_sheet(), "60000")
+    expect_too_many_drafts(tom, elsewhere, filler(1), "60000")
+    _ = upload(pia, saattut, hill_sheet())
 
     expect cancel(pia, fillers[0]).status() == 200
-    expect_too_many_drafts(tom, hill_sheet(), "60000")
+    expect_too_many_drafts(tom, saattut, hill_sheet(), "60000")
     kill()
     start([])
-    expect_too_many_drafts(tom, hill_sheet(), "60000")
+    expect_too_many_drafts(tom, saattut, hill_sheet(), "60000")
 
     expect tom.delete(fillers[0]).status() == 204
     expect tom.get(fillers[0]).status() == 404
-    listed = tom.get("/settlements/a/sheets")
+    listed = tom.get("{saattut}/sheets")
     expect listed.int_at("sheets.size") == 3 and not listed.contains("canceled")
-    _ = upload_body(tom, hill_sheet())
+    _ = upload(tom, saattut, hill_sheet())
   })
 }
 
 test "a member may have 100 drafts in all, and one that's approved stops counting" with scenarios {
   in_saattut((pia, tom) => {
     author = if each(false, true) { log_in("root") } else { tom }
-    hill = upload_body(author, hill_sheet())
-    for _ in 0..99 { _ = upload_body(author, filler(1), "b") }
-    for settlement in ["a", "b"] { expect_too_many_drafts(author, filler(1), "100", settlement) }
+    hill = upload(author, saattut, hill_sheet())
+    for _ in 0..99 { _ = upload(author, elsewhere, filler(1)) }
+    for settlement in [saattut, elsewhere] {
+      expect_too_many_drafts(author, settlement, filler(1), "100")
+    }
 
     expect approve(pia, hill).status() == 200
-    _ = upload_body(author, filler(1))
-    expect_too_many_drafts(author, filler(1), "100")
+    _ = upload(author, saattut, filler(1))
+    expect_too_many_drafts(author, saattut, filler(1), "100")
   })
 }
 
@@ -547,8 +556,8 @@ test "of three uploads that arrive together, only the one that there's room for 
     with scenarios {
   set_time_limit(5m)
   in_saattut((_, tom) => {
-    for _ in 0..99 { _ = upload_body(tom, filler(1), "b") }
-    path = "/settlements/a/sheets"
+    for _ in 0..99 { _ = upload(tom, elsewhere, filler(1)) }
+    path = "{saattut}/sheets"
     replies = simulate(only: [], () => tasks.map_index(3, _ => tom.post(path, hill_sheet())))
     expect replies.count(reply => reply.status() == 201) == 1
     expect replies.count(reply => is_conflict(reply, "too_many_drafts")) == 2
@@ -560,13 +569,13 @@ test "a draft can be removed by its author or a planner, and an approved sheet b
     with scenarios {
   in_saattut((pia, tom) => {
     tina = hire("tina", :technician)
-    draft = upload_body(tom, hill_sheet())
+    draft = upload(tom, saattut, hill_sheet())
     expect tina.delete(draft).status() == 403
-    expect pia.delete(draft.replace("/a/", "/b/")).status() == 404
+    expect pia.delete(draft.replace(saattut, elsewhere)).status() == 404
     expect pia.delete(draft).status() == 204
     expect pia.delete(draft).status() == 404
 
-    sheet = upload_body(tom, hill_sheet())
+    sheet = upload(tom, saattut, hill_sheet())
     for action in ["approve", "cancel"] {
       expect pia.post("{sheet}/{action}", "").status() == 200
       for member in [tom, pia] { expect is_conflict(member.delete(sheet), "already_approved") }
@@ -577,7 +586,7 @@ test "a draft can be removed by its author or a planner, and an approved sheet b
 
 test "of an approval and a removal that arrive together, only one goes ahead" with scenarios {
   in_saattut((pia, tom) => {
-    sheet = upload_body(tom, hill_sheet())
+    sheet = upload(tom, saattut, hill_sheet())
     statuses = simulate(only: [], () => tasks.map_index(2, i => {
       if i == 0 { approve(pia, sheet).status() } else { tom.delete(sheet).status() }
     }))
@@ -588,7 +597,7 @@ test "of an approval and a removal that arrive together, only one goes ahead" wi
 
 // Returns the path of a hill sheet that's been approved, and then canceled.
 fn call_off_hill_sheet(pia: TestClient, tom: TestClient) -> Text {
-  sheet = upload_body(tom, hill_sheet())
+  sheet = upload(tom, saattut, hill_sheet())
   expect approve(pia, sheet).status() == 200
   expect cancel(pia, sheet).status() == 200
   sheet
@@ -602,14 +611,15 @@ test "work that's reported after a cancellation is recorded" with scenarios {
     partial = report(tom, sheet, [1, 2])
     expect partial.status() == 200 and partial.text_at("status") == "canceled"
     expect numbers_at(partial, "remaining") == [3, 4]
-    expect names_out(tom) == ["ane"] and partial.text_at("outages.0.condition") == "dead_end"
+    expect names_out(tom, saattut) == ["ane"]
+      and partial.text_at("outages.0.condition") == "dead_end"
     expect partial.json_at("outages.0.ends") == `{"at":"hill","wire":{"pair":["new",2]}}`
 
     // The second is a repeat.
     for _ in 0..2 {
       last = report(tom, sheet, [3, 4])
       expect last.text_at("status") == "canceled" and last.int_at("remaining.size") == 0
-      expect last.int_at("commits.size") == 2 and names_out(tom) == []
+      expect last.int_at("commits.size") == 2 and names_out(tom, saattut) == []
     }
   })
 }
@@ -617,7 +627,7 @@ test "work that's reported after a cancellation is recorded" with scenarios {
 test "a late report counts in the check of a sheet that's been uploaded since" with scenarios {
   in_saattut((pia, tom) => {
     first = call_off_hill_sheet(pia, tom)
-    second = upload_body(tom, hill_sheet())
+    second = upload(tom, saattut, hill_sheet())
     expect report(tom, first, [1]).status() == 200
     expect tom.get(second).json_at("check.conflicts") == `[{"step":1,"reason":"not_joined"}]`
     expect is_conflict(approve(pia, second), "check_failed")
@@ -629,25 +639,25 @@ test "a later approval ends a canceled sheet's reports for good, whatever the cl
   in_saattut((pia, tom) => {
     first = call_off_hill_sheet(pia, tom)
     move_clock(each(0s, -30s, -1h))
-    second = upload_body(tom, hill_sheet())
+    second = upload(tom, saattut, hill_sheet())
     expect approve(pia, second).status() == 200
     expect is_conflict(report(tom, first, [1]), "canceled")
 
     expect cancel(pia, second).status() == 200
     kill()
     start([])
-    expect is_conflict(report(tom, first, [1]), "canceled") and names_out(tom) == []
-    expect report(tom, second, [1]).status() == 200 and names_out(tom) == ["ane"]
+    expect is_conflict(report(tom, first, [1]), "canceled") and names_out(tom, saattut) == []
+    expect report(tom, second, [1]).status() == 200 and names_out(tom, saattut) == ["ane"]
   })
 }
 
 test "only an approval in the same settlement ends them, even of a sheet that's older"
     with scenarios {
   in_saattut((pia, tom) => {
-    older = upload_body(tom, hill_sheet())
+    older = upload(tom, saattut, hill_sheet())
     sheet = call_off_hill_sheet(pia, tom)
-    expect pia.post("/settlements", records_for("c")).status() == 201
-    expect approve(pia, upload(tom, cutover(), "c")).status() == 200
+    expect pia.post("/settlements", kulusuk_records()).status() == 201
+    expect approve(pia, upload(tom, kulusuk, kulusuk_sheet())).status() == 200
     expect report(tom, sheet, [5]).text_at("error") == "no_such_step"
 
     expect approve(pia, older).status() == 200
@@ -658,9 +668,9 @@ test "only an approval in the same settlement ends them, even of a sheet that's 
 
 test "a canceled draft takes no reports" with scenarios {
   in_saattut((pia, tom) => {
-    sheet = upload_body(tom, hill_sheet())
+    sheet = upload(tom, saattut, hill_sheet())
     expect cancel(pia, sheet).status() == 200
-    expect is_conflict(report(tom, sheet, [1]), "canceled") and names_out(tom) == []
+    expect is_conflict(report(tom, sheet, [1]), "canceled") and names_out(tom, saattut) == []
   })
 }
 
@@ -668,7 +678,7 @@ test "a canceled sheet doesn't hold up a subscriber's removal" with scenarios {
   in_saattut((pia, tom) => {
     sheet = call_off_hill_sheet(pia, tom)
     expect report(tom, sheet, [1]).status() == 200
-    expect pia.delete("/settlements/a/subscribers/ane").status() == 204
+    expect pia.delete("{saattut}/subscribers/ane").status() == 204
     expect is_conflict(report(tom, sheet, [3, 4]), "out_of_order")
     expect report(tom, sheet, [3]).status() == 200
   })
@@ -677,12 +687,12 @@ test "a canceled sheet doesn't hold up a subscriber's removal" with scenarios {
 test "of a late report and an approval that arrive together, only one goes ahead" with scenarios {
   in_saattut((pia, tom) => {
     first = call_off_hill_sheet(pia, tom)
-    second = upload_body(tom, hill_sheet())
+    second = upload(tom, saattut, hill_sheet())
     replies = simulate(only: [], () => tasks.map_index(2, i => {
       if i == 0 { report(tom, first, [1]) } else { approve(pia, second) }
     }))
 
-    if names_out(tom) == ["ane"] {
+    if names_out(tom, saattut) == ["ane"] {
       expect replies[0].status() == 200 and is_conflict(replies[1], "check_failed")
     } else {
       expect is_conflict(replies[0], "canceled") and replies[1].status() == 200
@@ -691,9 +701,9 @@ test "of a late report and an approval that arrive together, only one goes ahead
 }
 
 // Runs a scene in which Pia has approved Tom's hill sheet. It's given that sheet's path.
-fn under_way(scene: fn(TestClient, TestClient, Str)) {
+fn with_hill_sheet_under_way(scene: fn(TestClient, TestClient, Str)) {
   in_saattut((pia, tom) => {
-    sheet = upload_body(tom, hill_sheet())
+    sheet = upload(tom, saattut, hill_sheet())
     expect approve(pia, sheet).status() == 200
     scene(pia, tom, sheet)
   })
@@ -721,7 +731,7 @@ fn numbers_at(reply: Reply, field: Str) -> List<Int> {
 }
 
 fn is_listed_as_waiting(client: TestClient) -> Bool {
-  json.decode<Bool>(client.get("/settlements/a/sheets").json_at("sheets.0.amendment_waiting"))
+  json.decode<Bool>(client.get("{saattut}/sheets").json_at("sheets.0.amendment_waiting"))
 }
 
 fn is_bad_step(reply: Reply) -> Bool {
@@ -729,8 +739,8 @@ fn is_bad_step(reply: Reply) -> Bool {
 }
 
 test "a waiting amendment is shown with its own check, and changes nothing else" with scenarios {
-  under_way((_, tom, sheet) => {
-    expect tom.put("/settlements/a/faults/new/2", "").status() == 204
+  with_hill_sheet_under_way((_, tom, sheet) => {
+    expect tom.put("{saattut}/faults/new/2", "").status() == 204
     before = tom.get(sheet)
     expect before.json_at("amendments") == "[]" and not is_listed_as_waiting(tom)
 
@@ -759,10 +769,10 @@ test "a waiting amendment is shown with its own check, and changes nothing else"
 test "a proposal needs a sheet under way, a reason, and numbers that fit" with scenarios {
   set_time_limit(2m)
   in_saattut((pia, tom) => {
-    sheet = upload_body(tom, hill_sheet())
+    sheet = upload(tom, saattut, hill_sheet())
     expect is_conflict(propose_spare(tom, sheet), "not_approved")
     expect approve(pia, sheet).status() == 200
-    for _ in 0..3 { _ = upload_body(tom, filler(20_000)) }
+    for _ in 0..3 { _ = upload(tom, saattut, filler(20_000)) }
 
     for body in [
       `{"reason":" ","drop":[2]}`,
@@ -789,7 +799,7 @@ test "a proposal needs a sheet under way, a reason, and numbers that fit" with s
 }
 
 test "a waiting amendment goes when its sheet is finished or canceled" with scenarios {
-  under_way((pia, tom, sheet) => {
+  with_hill_sheet_under_way((pia, tom, sheet) => {
     expect propose_spare(tom, sheet).status() == 201
     ending = each("finished", "canceled")
     if ending == "canceled" { expect cancel(pia, sheet).status() == 200 }
@@ -797,7 +807,7 @@ test "a waiting amendment goes when its sheet is finished or canceled" with scen
     expect tom.get(sheet).json_at("amendments") == "[]" and not is_listed_as_waiting(tom)
     expect is_conflict(propose(tom, sheet, [9], []), ending)
 
-    draft = upload_body(tom, hill_sheet())
+    draft = upload(tom, saattut, hill_sheet())
     expect cancel(pia, draft).status() == 200
     expect is_conflict(propose_spare(tom, draft), "canceled")
   })
@@ -811,8 +821,8 @@ fn amendment_path(proposed: Reply, sheet: Str) -> Text {
 }
 
 test "a waiting amendment can be withdrawn by its author or a planner" with scenarios {
-  under_way((pia, tom, sheet) => {
-    (tina, draft) = (hire("tina", :technician), upload_body(tom, hill_sheet()))
+  with_hill_sheet_under_way((pia, tom, sheet) => {
+    (tina, draft) = (hire("tina", :technician), upload(tom, saattut, hill_sheet()))
     before = tom.get(sheet).body
     first = amendment_path(propose_spare(tina, sheet), sheet)
     expect tom.delete(first).status() == 403  // The sheet is his, but the amendment isn't.
@@ -842,8 +852,8 @@ fn expect_dead_end(reply: Reply, number: PairNumber, list: Str = "outages") {
 }
 
 test "an amendment moves a line from a faulty pair to a spare" with scenarios {
-  under_way((pia, tom, sheet) => {
-    expect tom.put("/settlements/a/faults/new/2", "").status() == 204
+  with_hill_sheet_under_way((pia, tom, sheet) => {
+    expect tom.put("{saattut}/faults/new/2", "").status() == 204
     spare = amendment_path(propose_spare(tom, sheet), sheet)
     expect_sheet(tom.get(sheet), "suspended", [1, 2, 3, 4])
     expect is_bad_step(report(tom, sheet, [5]))
@@ -859,14 +869,14 @@ test "an amendment moves a line from a faulty pair to a spare" with scenarios {
     kill()
     start([])
     expect tom.get(sheet).body == amended.body
-    expect is_conflict(report(tom, sheet, [1, 2]), "step_dropped") and names_out(tom) == []
+    expect is_conflict(report(tom, sheet, [1, 2]), "step_dropped") and names_out(tom, saattut) == []
     expect is_conflict(report(tom, sheet, [5]), "out_of_order")
     expect report(tom, sheet, [5, 4, 2]).text_at("message") == "step 2 has been dropped"
     expect is_bad_step(report(tom, sheet, [2, 7]))
 
     expect_dead_end(report(tom, sheet, [1, 5]), 3)
     expect_sheet(report(tom, sheet, [3, 6]), "finished", [])
-    expect names_out(tom) == []
+    expect names_out(tom, saattut) == []
   })
 }
 
@@ -877,15 +887,15 @@ fn propose_undo_and_spare(client: TestClient, sheet: Str) -> Reply {
 }
 
 test "a line that's half moved can be sent elsewhere, twice" with scenarios {
-  under_way((pia, tom, sheet) => {
+  with_hill_sheet_under_way((pia, tom, sheet) => {
     commits = report(tom, sheet, [1, 2]).json_at("commits")
-    expect tom.put("/settlements/a/faults/new/2", "").status() == 204
+    expect tom.put("{saattut}/faults/new/2", "").status() == 204
     amended = approve(pia, amendment_path(propose_undo_and_spare(tom, sheet), sheet))
     expect_sheet(amended, "approved", [3, 5, 6, 7])
     expect amended.json_at("commits") == commits
     expect_dead_end(amended, 2)
 
-    expect tom.put("/settlements/a/faults/new/3", "").status() == 204
+    expect tom.put("{saattut}/faults/new/3", "").status() == 204
     second = propose(tom, sheet, [7, 6, 7], ane_over(4))
     expect numbers_at(second, "amendments.1.drop") == [6, 7]
     expect numbers_at(second, "amendments.1.add") == [8, 9]
@@ -896,13 +906,13 @@ test "a line that's half moved can be sent elsewhere, twice" with scenarios {
     expect finished.int_at("amendments.size") == 2
     expect numbers_at(finished, "amendments.0.drop") == [4]
     expect numbers_at(finished, "amendments.1.drop") == [6, 7]
-    line = tom.get("/settlements/a/subscribers/ane")
+    line = tom.get("{saattut}/subscribers/ane")
     expect line.text_at("condition") == "working" and line.json_at("path") == `[["new",4]]`
   })
 }
 
 test "reports go on while an amendment waits, and may overtake it" with scenarios {
-  under_way((pia, tom, sheet) => {
+  with_hill_sheet_under_way((pia, tom, sheet) => {
     spare = amendment_path(propose_spare(tom, sheet), sheet)
     reported = report(tom, sheet, [1, 2])
     expect reported.status() == 200 and numbers_at(reported, "amendments.0.drop") == [2, 4]
@@ -924,7 +934,7 @@ test "reports go on while an amendment waits, and may overtake it" with scenario
 }
 
 test "an amendment can't leave anyone out, but may drop every step" with scenarios {
-  under_way((pia, tom, sheet) => {
+  with_hill_sheet_under_way((pia, tom, sheet) => {
     short = propose(tom, sheet, [4], [])
     expect short.json_at("amendments.0.check.conflicts") == "[]"
     expect_dead_end(short, 2, "amendments.0.check.outages")
@@ -940,7 +950,7 @@ test "an amendment can't leave anyone out, but may drop every step" with scenari
     per = hire("per", :planner)
     finished = approve(per, all)
     expect_sheet(finished, "finished", [])
-    expect finished.json_at("commits") == "[]" and names_out(tom) == []
+    expect finished.json_at("commits") == "[]" and names_out(tom, saattut) == []
 
     for planner in [pia, per] {
       expect is_conflict(approve(planner, all), "already_approved")
@@ -949,13 +959,13 @@ test "an amendment can't leave anyone out, but may drop every step" with scenari
 
     expect tom.delete(all).status() == 403
     expect is_conflict(propose_spare(tom, sheet), "finished")
-    expect approve(pia, upload_body(tom, hill_sheet())).status() == 200
+    expect approve(pia, upload(tom, saattut, hill_sheet())).status() == 200
   })
 }
 
 test "a planner may approve an amendment to their own sheet" with scenarios {
   in_saattut((pia, tom) => {
-    sheet = upload_body(pia, hill_sheet())
+    sheet = upload(pia, saattut, hill_sheet())
     expect approve(hire("per", :planner), sheet).status() == 200
     expect_sheet(approve(pia, amendment_path(propose_spare(tom, sheet), sheet)), "approved", [
       1, 3, 5, 6,
@@ -965,8 +975,8 @@ test "a planner may approve an amendment to their own sheet" with scenarios {
 
 test "an amendment can join up a new subscriber, who can be removed until it's approved"
     with scenarios {
-  under_way((pia, tom, sheet) => {
-    (subscribers, bo) = ("/settlements/a/subscribers", `{"name":"bo","port":2,"cabinet":"hill"}`)
+  with_hill_sheet_under_way((pia, tom, sheet) => {
+    (subscribers, bo) = ("{saattut}/subscribers", `{"name":"bo","port":2,"cabinet":"hill"}`)
     expect pia.post(subscribers, bo).status() == 201
     proposed = propose(
       tom,
@@ -986,12 +996,12 @@ test "an amendment can join up a new subscriber, who can be removed until it's a
     expect_sheet(approve(pia, amendment_path(proposed, sheet)), "approved", [1, 2, 3, 4, 5, 6])
     expect pia.delete("{subscribers}/bo").status() == 409
     expect_sheet(report(tom, sheet, [1, 2, 3, 4]), "approved", [5, 6])
-    expect names_out(tom) == ["bo"]
+    expect names_out(tom, saattut) == ["bo"]
   })
 }
 
 test "a canceled sheet keeps its approved amendments, which late reports go by" with scenarios {
-  under_way((pia, tom, sheet) => {
+  with_hill_sheet_under_way((pia, tom, sheet) => {
     spare = approve(pia, amendment_path(propose_spare(tom, sheet), sheet)).json_at("amendments")
     again = propose(tom, sheet, [2], [])
     expect numbers_at(again, "amendments.1.drop") == [2]
@@ -1008,23 +1018,23 @@ test "a canceled sheet keeps its approved amendments, which late reports go by" 
 }
 
 test "of a report and an approval that drops its step, only one goes ahead" with scenarios {
-  under_way((pia, tom, sheet) => {
+  with_hill_sheet_under_way((pia, tom, sheet) => {
     spare = amendment_path(propose_spare(tom, sheet), sheet)
     replies = simulate(only: [], () => tasks.map_index(2, i => {
       if i == 0 { report(tom, sheet, [1, 2]) } else { approve(pia, spare) }
     }))
 
-    if names_out(tom) == ["ane"] {
+    if names_out(tom, saattut) == ["ane"] {
       expect replies[0].status() == 200 and is_conflict(replies[1], "check_failed")
     } else {
       expect is_conflict(replies[0], "step_dropped") and replies[1].status() == 200
-      expect names_out(tom) == []
+      expect names_out(tom, saattut) == []
     }
   })
 }
 
 test "of an amendment's approval and its withdrawal, only one goes ahead" with scenarios {
-  under_way((pia, tom, sheet) => {
+  with_hill_sheet_under_way((pia, tom, sheet) => {
     spare = amendment_path(propose_spare(tom, sheet), sheet)
     statuses = simulate(only: [], () => tasks.map_index(2, i => {
       if i == 0 { approve(pia, spare).status() } else { tom.delete(spare).status() }
@@ -1035,16 +1045,14 @@ test "of an amendment's approval and its withdrawal, only one goes ahead" with s
   })
 }
 
-fn remove_cable(client: TestClient, name: Str) -> Reply {
-  client.delete("/settlements/a/cables/{name}")
-}
+fn remove_cable(client: TestClient, name: Str) -> Reply { client.delete("{saattut}/cables/{name}") }
 
 fn expect_in_use(reply: Reply, message: Str) {
   expect is_conflict(reply, "cable_in_use") and reply.text_at("message") == message
 }
 
 test "the old cable is removed after its cutover, and the sheet still shows it" with scenarios {
-  under_way((pia, tom, sheet) => {
+  with_hill_sheet_under_way((pia, tom, sheet) => {
     finished = report(tom, sheet, [1, 2, 3, 4])
     expect_sheet(finished, "finished", [])
     expect numbers_at(finished, "commits.0.steps") == [1, 2, 3, 4]
@@ -1053,21 +1061,22 @@ test "the old cable is removed after its cutover, and the sheet still shows it" 
 
     kill()
     start([])
-    expect tom.get("/settlements/a").body
+    expect tom.get(saattut).body
       == [
-        `{"name":"a","exchange":"ex","cables":[{"name":"new","from":"ex","to":"hill","pairs":20}],`,
+        `{"name":"saattut","exchange":"ex",`,
+        `"cables":[{"name":"new","from":"ex","to":"hill","pairs":20}],`,
         `"subscribers":[{"name":"ane","port":1,"cabinet":"hill"}],`,
         `"joins":[{"at":"ex","a":{"port":1},"b":{"pair":["new",2]}},`,
         `{"at":"hill","a":{"pair":["new",2]},"b":{"house":"ane"}}],`,
         `"faulty_pairs":[["new",1]]}`,
       ].join("")
-    expect names_out(tom) == [] and tom.get(sheet).body == finished.body
+    expect names_out(tom, saattut) == [] and tom.get(sheet).body == finished.body
     repeated = report(tom, sheet, [1])
     expect repeated.status() == 200 and repeated.body == finished.body
 
     again = remove_cable(pia, "old")
     expect again.status() == 404 and again.text_at("error") == "no_such_cable"
-    expect tom.put("/settlements/a/faults/old/3", "").status() == 404
+    expect tom.put("{saattut}/faults/old/3", "").status() == 404
     expect pia.delete("/settlements/nowhere/cables/new").status() == 404
   })
 }
@@ -1075,7 +1084,7 @@ test "the old cable is removed after its cutover, and the sheet still shows it" 
 test "a cable can be removed as soon as its last end is disconnected" with scenarios {
   in_saattut((pia, tom) => {
     expect_in_use(remove_cable(pia, "old"), "pair 3 is joined at ex")
-    sheet = upload_body(tom, hill_sheet())
+    sheet = upload(tom, saattut, hill_sheet())
     expect approve(pia, sheet).status() == 200
     expect report(tom, sheet, [1, 2]).status() == 200
     expect_in_use(remove_cable(pia, "old"), "pair 3 is joined at hill")
@@ -1084,14 +1093,14 @@ test "a cable can be removed as soon as its last end is disconnected" with scena
     expect remove_cable(pia, "old").status() == 204
     expect_sheet(tom.get(sheet), "approved", [4])
     expect_dead_end(tom.get(sheet), 2)
-    expect report(tom, sheet, [4]).status() == 200 and names_out(tom) == []
+    expect report(tom, sheet, [4]).status() == 200 and names_out(tom, saattut) == []
   })
 }
 
 test "a cable can't be removed while the sheet under way has yet to join it" with scenarios {
-  under_way((pia, tom, sheet) => {
+  with_hill_sheet_under_way((pia, tom, sheet) => {
     expect is_conflict(remove_cable(pia, "new"), "conflict")
-    expect tom.get("/settlements/a").body == saattut_records()
+    expect tom.get(saattut).body == saattut_records()
     expect report(tom, sheet, [1, 2]).status() == 200
     expect_in_use(remove_cable(pia, "new"), "pair 2 is joined at ex")
     expect_sheet(report(tom, sheet, [3, 4]), "finished", [])
@@ -1100,29 +1109,30 @@ test "a cable can't be removed while the sheet under way has yet to join it" wit
 
 fn add_cable(planner: TestClient, name: Str, pairs: Int, to: Str = "hill") -> Reply {
   cable = json.object().put("name", name).put("from", "ex").put("to", to).put("pairs", pairs)
-  planner.post("/settlements/a/cables", cable.finish())
+  planner.post("{saattut}/cables", cable.finish())
 }
 
 fn cable_names(client: TestClient) -> List<Text> {
-  records = client.get("/settlements/a")
+  records = client.get(saattut)
   List.filled_by(records.int_at("cables.size"), i => records.text_at("cables.{i}.name"))
 }
 
 test "a cable that's joined is in use, even if no line runs over it" with scenarios {
   in_saattut((pia, tom) => {
-    expect pia.delete("/settlements/a/subscribers/ane").status() == 204
+    expect pia.delete("{saattut}/subscribers/ane").status() == 204
     expect_in_use(remove_cable(pia, "old"), "pair 3 is joined at ex")
 
-    sheet = upload(tom, numbered([
+    sheet = upload(tom, saattut, sheet_with(numbered([
       (:disconnect, "ex", :port(1), :pair("old", 3)),
       (:disconnect, "hill", :pair("old", 3), :house("ane")),
-    ]))
+    ])))
 
     expect approve(pia, sheet).status() == 200
     expect report(tom, sheet, [1, 2]).status() == 200
     for name in ["old", "new"] { expect remove_cable(pia, name).status() == 204 }
-    expect tom.get("/settlements/a").body
-      == `{"name":"a","exchange":"ex","cables":[],"subscribers":[],"joins":[],"faulty_pairs":[]}`
+    expect tom.get(saattut).body
+      == `{"name":"saattut","exchange":"ex",`
+        + `"cables":[],"subscribers":[],"joins":[],"faulty_pairs":[]}`
   })
 }
 
@@ -1131,13 +1141,13 @@ const new_is_missing = `[{"step":2,"reason":"no_such_end"},{"step":4,"reason":"n
 test "a draft doesn't hold up a cable's removal, and passes once that's entered again"
     with scenarios {
   in_saattut((pia, tom) => {
-    sheet = upload_body(tom, hill_sheet())
-    expect remove_cable(pia, "new").status() == 204 and names_out(tom) == []
+    sheet = upload(tom, saattut, hill_sheet())
+    expect remove_cable(pia, "new").status() == 204 and names_out(tom, saattut) == []
     expect tom.get(sheet).json_at("check.conflicts") == new_is_missing
     expect is_conflict(approve(pia, sheet), "check_failed")
 
     expect add_cable(pia, "new", 30).status() == 201
-    expect tom.get("/settlements/a").json_at("faulty_pairs") == "[]"
+    expect tom.get(saattut).json_at("faulty_pairs") == "[]"
     expect approve(pia, sheet).status() == 200
   })
 }
@@ -1148,7 +1158,7 @@ test "a canceled sheet doesn't hold it up, and its late reports go by the cable 
     sheet = call_off_hill_sheet(pia, tom)
     expect remove_cable(pia, "new").status() == 204
     expect tom.get(sheet).json_at("check.conflicts") == new_is_missing
-    expect is_conflict(report(tom, sheet, [1, 2]), "out_of_order") and names_out(tom) == []
+    expect is_conflict(report(tom, sheet, [1, 2]), "out_of_order") and names_out(tom, saattut) == []
 
     expect add_cable(pia, "new", 2, to: "quay").status() == 201
     expect report(tom, sheet, [1, 2]).text_at("outages.0.ends.at") == "quay"
@@ -1157,7 +1167,7 @@ test "a canceled sheet doesn't hold it up, and its late reports go by the cable 
 }
 
 test "an amendment holds up or frees a cable only once it's approved" with scenarios {
-  under_way((pia, tom, sheet) => {
+  with_hill_sheet_under_way((pia, tom, sheet) => {
     expect add_cable(pia, "spare", 1).status() == 201
     moved = amendment_path(
       propose(
@@ -1204,23 +1214,23 @@ test "a removed cable's pairs no longer count, and the other cables keep their o
 
 test "a fault that arrives with its cable's removal isn't left behind" with scenarios {
   in_saattut((pia, tom) => {
-    twin = saattut_records().replace(`"name":"a"`, `"name":"c"`)
+    twin = saattut_records().replace("saattut", "twin")
     expect pia.post("/settlements", twin).status() == 201
     statuses = simulate(only: [], () => tasks.map_index(2, i => match i {
       0 => remove_cable(pia, "new").status()
-      else => tom.put("/settlements/a/faults/new/5", "").status()
+      else => tom.put("{saattut}/faults/new/5", "").status()
     }))
 
     expect statuses[0] == 204 and statuses[1] is 204 | 404
-    expect tom.get("/settlements/a").json_at("faulty_pairs") == "[]"
-    expect tom.get("/settlements/c").body == twin
+    expect tom.get(saattut).json_at("faulty_pairs") == "[]"
+    expect tom.get("/settlements/twin").body == twin
   })
 }
 
 test "of a cable's removal and the approval of a sheet that joins it, only one goes ahead"
     with scenarios {
   in_saattut((pia, tom) => {
-    sheet = upload_body(tom, hill_sheet())
+    sheet = upload(tom, saattut, hill_sheet())
     replies = simulate(only: [], () => tasks.map_index(2, i => {
       if i == 0 { remove_cable(pia, "new") } else { approve(pia, sheet) }
     }))
@@ -1273,12 +1283,12 @@ fn set_up_staff(name: Str) -> Customer {
   // To try each kind of wire in a join, the access test cuts this first request down to the first
   // item of each list. Those have to make sense alone: the first fault is on the first cable, and
   // the first subscriber lives in the first join's cabinet.
-  at_exchange = records_for("{name}-2")
+  at_exchange = kulusuk_records("{name}-2")
     .replace(`"subscribers":[`, `"subscribers":[{"name":"dina","port":4,"cabinet":"ex"},`)
     .replace(`"joins":[`, `"joins":[{"at":"ex","a":{"port":4},"b":{"house":"dina"}},`)
     .replace(`["new",4]`, `["old",2],["new",4]`)
   expect planner.post("/settlements", at_exchange).status() == 201
-  expect planner.post("/settlements", records_for(name)).status() == 201
+  expect planner.post("/settlements", kulusuk_records(name)).status() == 201
 
   cable = `{"name":"spare","from":"ex","to":"hill","pairs":4}`
   expect planner.post("{path}/cables", cable).status() == 201
@@ -1288,7 +1298,7 @@ fn set_up_staff(name: Str) -> Customer {
   expect planner.delete("{path}/subscribers/cai").status() == 204
   expect technician.put("{path}/faults/new/3", "").status() == 204
   expect planner.delete("{path}/faults/new/3").status() == 204
-  sheet = upload(technician, cutover(), name)
+  sheet = upload(technician, path, kulusuk_sheet())
   expect approve(planner, sheet).status() == 200
   expect report(technician, sheet, [1, 2]).status() == 200
   expect technician.delete(amendment_path(propose(technician, sheet, [3], ane_over(3)), sheet))
@@ -1300,8 +1310,8 @@ fn set_up_staff(name: Str) -> Customer {
   )
   expect approve(planner, spare).status() == 200
   expect propose(technician, sheet, [9], []).status() == 201
-  expect cancel(planner, upload(technician, cutover(), name)).status() == 200
-  expect technician.delete(upload(technician, cutover(), name)).status() == 204
+  expect cancel(planner, upload(technician, path, kulusuk_sheet())).status() == 200
+  expect technician.delete(upload(technician, path, kulusuk_sheet())).status() == 204
   Customer {
     people: [log_in("root"), planner, technician, visitor],
     refused: [
