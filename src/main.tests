@@ -5,61 +5,26 @@ import tasks
 import server/access_test { Customer }
 import server/request_search
 import server/scenarios {
-  Reply, TestClient, anonymous, as_user, kill, move_clock, set_disk_fault, start, wait,
+  Reply, TestClient, anonymous, kill, move_clock, set_disk_fault, start, wait,
 }
 import ./plans { Layout, Plan, on_old_cables }
+import ./scenes/helpers/kulusuk { cai, in_kulusuk, kulusuk, kulusuk_records, kulusuk_sheet }
+import ./scenes/helpers/requests {
+  amendment_path, approve, cancel, expect_sheet, filler, is_conflict, names_out, numbers_at,
+  propose, report, sheet_with, upload,
+}
+import ./scenes/helpers/saattut {
+  ane_over, call_off_hill_sheet, elsewhere, expect_dead_end, hill_sheet, in_saattut, saattut,
+  saattut_records, with_hill_sheet_under_way,
+}
+import ./scenes/helpers/staff { give_role, hire, log_in, sign_up }
 import ./season { Clearances, Detours, Moves, Rounds }
-import ./names { PairNumber }
-import ./sheets { PlannedStep }
-import ./steps { Check, Step }
+import ./steps { Step }
 import ./village { Row, cutover, numbered }
 
 const admin_settings: List<Text> = ["ADMIN_NAME=root", "ADMIN_PASSWORD=root password"]
 
-// The paths of the two settlements that most scenes use, and of one that has no records.
-const kulusuk = "/settlements/kulusuk"
-const saattut = "/settlements/saattut"
-const elsewhere = "/settlements/elsewhere"
-
-// Ane's and Bo's lines run over the old cable, on pairs 1 and 2. The new one lies beside it.
-fn kulusuk_records(name: Str = "kulusuk") -> Text {
-  json.object().put("name", name).finish().trim_suffix("}")
-    + `,"exchange":"ex",`
-    + [
-      `"cables":[{"name":"old","from":"ex","to":"hill","pairs":2},`,
-      `{"name":"new","from":"ex","to":"hill","pairs":4}],`,
-      `"subscribers":[{"name":"ane","port":1,"cabinet":"hill"},`,
-      `{"name":"bo","port":2,"cabinet":"hill"}],`,
-      `"joins":[{"at":"ex","a":{"port":1},"b":{"pair":["old",1]}},`,
-      `{"at":"hill","a":{"pair":["old",1]},"b":{"house":"ane"}},`,
-      `{"at":"ex","a":{"port":2},"b":{"pair":["old",2]}},`,
-      `{"at":"hill","a":{"pair":["old",2]},"b":{"house":"bo"}}],`,
-      `"faulty_pairs":[["new",4]]}`,
-    ].join("")
-}
-
-const cai = `{"name":"cai","port":3,"cabinet":"hill"}`
-
-fn with_server(scenario: fn()) { scenarios.run(main, settings: admin_settings, scenario) }
-
-fn sign_up(name: Str) -> TestClient {
-  as_user(name).with_login(anonymous().post("/join", "name={name}&password={name}+password", :form))
-}
-
-fn log_in(name: Str) -> TestClient {
-  as_user(name)
-    .with_login(anonymous().post("/login", "name={name}&password={name}+password", :form))
-}
-
-fn hire(name: Str, role: Role) -> TestClient {
-  member = sign_up(name)
-  expect give_role(log_in("root"), name, role) == 204
-  member
-}
-
-fn give_role(admin: TestClient, name: Str, role: Role) -> Int {
-  admin.put("/members/{name}/role", json.object().put("role", role.name).finish()).status()
-}
+pub fn with_server(scenario: fn()) { scenarios.run(main, settings: admin_settings, scenario) }
 
 test "only an admin gives roles, and one that's taken away ends at once" with scenarios {
   with_server(() => {
@@ -170,11 +135,6 @@ test "the outage list names a subscriber whose pair is faulty" with scenarios {
   })
 }
 
-fn names_out(client: TestClient, settlement: Str) -> List<Text> {
-  reply = client.get("{settlement}/outages")
-  List.filled_by(reply.int_at("outages.size"), i => reply.text_at("outages.{i}.subscriber"))
-}
-
 test "the outage list follows faults, repairs and subscribers who come and go" with scenarios {
   with_server(() => {
     (pia, tom) = (hire("pia", :planner), hire("tom", :technician))
@@ -188,34 +148,6 @@ test "the outage list follows faults, repairs and subscribers who come and go" w
     expect pia.delete("{kulusuk}/subscribers/cai").status() == 204
     expect pia.delete("{kulusuk}/subscribers/cai").status() == 404
     expect names_out(tom, kulusuk) == []
-  })
-}
-
-// Steps as they're sent, without their numbers.
-fn planned(steps: [Step]) -> List<PlannedStep> {
-  steps.map(step => PlannedStep { action: step.action, at: step.at, a: step.a, b: step.b })
-}
-
-fn sheet_with(steps: [Step]) -> Text {
-  json.object().put("title", "Cutover").put("steps", planned(steps)).finish()
-}
-
-// Expects the sheet to be saved, and returns its path.
-fn upload(client: TestClient, settlement: Str, body: Str) -> Text {
-  reply = client.post("{settlement}/sheets", body)
-  expect reply.status() == 201
-  "{settlement}/sheets/{reply.text_at("id")}"
-}
-
-// Moves both of Kulusuk's lines to the new cable, Ane's in steps 1 to 4 and Bo's in 5 to 8.
-fn kulusuk_sheet() -> Text { sheet_with(cutover()) }
-
-// Runs a scene with Pia the planner and Tom the technician, with Kulusuk entered.
-fn in_kulusuk(scene: fn(TestClient, TestClient)) {
-  with_server(() => {
-    (pia, tom) = (hire("pia", :planner), hire("tom", :technician))
-    expect pia.post("/settlements", kulusuk_records()).status() == 201
-    scene(pia, tom)
   })
 }
 
@@ -244,11 +176,6 @@ test "sheets are listed in pages, newest first" with scenarios {
   })
 }
 
-// `path` is a sheet's or an amendment's.
-fn approve(client: TestClient, path: Str) -> Reply { client.post("{path}/approve", "") }
-
-fn cancel(client: TestClient, sheet: Str) -> Reply { client.post("{sheet}/cancel", "") }
-
 test "a sheet is checked again at its approval, and at every look after that" with scenarios {
   in_kulusuk((pia, tom) => {
     sheet = upload(tom, kulusuk, kulusuk_sheet())
@@ -276,10 +203,6 @@ test "of two sheets that are approved at once, only one goes ahead" with scenari
     expect replies.count(reply => reply.status() == 200) == 1
     expect replies.count(reply => reply.contains("another_under_way")) == 1
   })
-}
-
-fn report(client: TestClient, sheet: Str, numbers: List<Int>) -> Reply {
-  client.post("{sheet}/commits", json.object().put("steps", numbers).finish())
 }
 
 test "a commit answers with the steps that remain and the subscribers who are out" with scenarios {
@@ -465,48 +388,6 @@ test "a report, a fault and a cancellation that arrive together lose nothing" wi
   })
 }
 
-// The settlement of README.md's walk-through.
-fn saattut_records() -> Text {
-  [
-    `{"name":"saattut","exchange":"ex",`,
-    `"cables":[{"name":"old","from":"ex","to":"hill","pairs":10},`,
-    `{"name":"new","from":"ex","to":"hill","pairs":20}],`,
-    `"subscribers":[{"name":"ane","port":1,"cabinet":"hill"}],`,
-    `"joins":[{"at":"ex","a":{"port":1},"b":{"pair":["old",3]}},`,
-    `{"at":"hill","a":{"pair":["old",3]},"b":{"house":"ane"}}],`,
-    `"faulty_pairs":[["new",1]]}`,
-  ].join("")
-}
-
-// Runs a scene with Pia and Tom, with Saattut and the empty `elsewhere` entered.
-fn in_saattut(scene: fn(TestClient, TestClient)) {
-  with_server(() => {
-    (pia, tom) = (hire("pia", :planner), hire("tom", :technician))
-    expect pia.post("/settlements", saattut_records()).status() == 201
-    expect pia.post("/settlements", `{"name":"elsewhere","exchange":"ex"}`).status() == 201
-    scene(pia, tom)
-  })
-}
-
-// The walk-through's four steps, which move Ane to the new cable's pair 2.
-fn hill_sheet() -> Text {
-  sheet_with(numbered([
-    (:disconnect, "ex", :port(1), :pair("old", 3)),
-    (:join, "ex", :port(1), :pair("new", 2)),
-    (:disconnect, "hill", :pair("old", 3), :house("ane")),
-    (:join, "hill", :pair("new", 2), :house("ane")),
-  ]))
-}
-
-fn filler(size: Size) -> Text {
-  step = `{"action":"join","at":"x","a":{"port":1},"b":{"port":2}}`
-  `{"title":"Filler","steps":[` + List.filled(size, step).join(",") + "]}"
-}
-
-fn is_conflict(reply: Reply, code: Str) -> Bool {
-  reply.status() == 409 and reply.text_at("error") == code
-}
-
 fn expect_too_many_drafts(client: TestClient, settlement: Str, body: Str, limit: Str) {
   path = "{settlement}/sheets"
   listed = client.get(path).body
@@ -593,14 +474,6 @@ test "of an approval and a removal that arrive together, only one goes ahead" wi
 
     expect statuses == if tom.get(sheet).status() == 200 { [200, 409] } else { [404, 204] }
   })
-}
-
-// Returns the path of a hill sheet that's been approved, and then canceled.
-fn call_off_hill_sheet(pia: TestClient, tom: TestClient) -> Text {
-  sheet = upload(tom, saattut, hill_sheet())
-  expect approve(pia, sheet).status() == 200
-  expect cancel(pia, sheet).status() == 200
-  sheet
 }
 
 test "work that's reported after a cancellation is recorded" with scenarios {
@@ -700,34 +573,8 @@ test "of a late report and an approval that arrive together, only one goes ahead
   })
 }
 
-// Runs a scene in which Pia has approved Tom's hill sheet. It's given that sheet's path.
-fn with_hill_sheet_under_way(scene: fn(TestClient, TestClient, Str)) {
-  in_saattut((pia, tom) => {
-    sheet = upload(tom, saattut, hill_sheet())
-    expect approve(pia, sheet).status() == 200
-    scene(pia, tom, sheet)
-  })
-}
-
-fn propose(client: TestClient, sheet: Str, drop: List<Int>, add: [Row]) -> Reply {
-  body = json.object().put("reason", "Spare").put("drop", drop).put("add", planned(numbered(add)))
-  client.post("{sheet}/amendments", body.finish())
-}
-
-// The joins that take Ane's line over this pair of the new cable.
-fn ane_over(number: PairNumber) -> List<Row> {
-  [
-    (:join, "ex", :port(1), :pair("new", number)),
-    (:join, "hill", :pair("new", number), :house("ane")),
-  ]
-}
-
 fn propose_spare(client: TestClient, sheet: Str) -> Reply {
   propose(client, sheet, [2, 4], ane_over(3))
-}
-
-fn numbers_at(reply: Reply, field: Str) -> List<Int> {
-  json.decode<List<Step>>(reply.json_at(field)).map(step => step.number)
 }
 
 fn is_listed_as_waiting(client: TestClient) -> Bool {
@@ -813,13 +660,6 @@ test "a waiting amendment goes when its sheet is finished or canceled" with scen
   })
 }
 
-// The path of the amendment that this reply to a proposal has added.
-fn amendment_path(proposed: Reply, sheet: Str) -> Text {
-  expect proposed.status() == 201
-  last = proposed.int_at("amendments.size") - 1
-  "{sheet}/amendments/{proposed.text_at("amendments.{last}.id")}"
-}
-
 test "a waiting amendment can be withdrawn by its author or a planner" with scenarios {
   with_hill_sheet_under_way((pia, tom, sheet) => {
     (tina, draft) = (hire("tina", :technician), upload(tom, saattut, hill_sheet()))
@@ -837,18 +677,6 @@ test "a waiting amendment can be withdrawn by its author or a planner" with scen
       and amendment_path(second, sheet) != first
     for member in [pia, tom, tina] { expect member.delete(first).status() == 404 }
   })
-}
-
-fn expect_sheet(reply: Reply, status: Str, remaining: List<Int>) {
-  expect reply.status() == 200 and reply.text_at("status") == status
-  expect numbers_at(reply, "remaining") == remaining
-}
-
-// Expects that Ane alone is out, with a dead end at the hill on this pair of the new cable.
-fn expect_dead_end(reply: Reply, number: PairNumber, list: Str = "outages") {
-  expect reply.int_at("{list}.size") == 1 and reply.text_at("{list}.0.subscriber") == "ane"
-  expect reply.text_at("{list}.0.condition") == "dead_end"
-  expect reply.json_at("{list}.0.ends") == `{"at":"hill","wire":{"pair":["new",` + "{number}]}}"
 }
 
 test "an amendment moves a line from a faulty pair to a spare" with scenarios {
