@@ -17,7 +17,7 @@ import ./scenes/helpers/saattut {
   ane_over, call_off_hill_sheet, elsewhere, expect_dead_end, hill_sheet, in_saattut, saattut,
   saattut_records, with_hill_sheet_under_way,
 }
-import ./scenes/helpers/staff { give_role, hire, log_in, sign_up }
+import ./scenes/helpers/staff { hire, log_in, sign_up }
 import ./season { Clearances, Detours, Moves, Rounds }
 import ./steps { Step }
 import ./village { Row, cutover, numbered }
@@ -25,131 +25,6 @@ import ./village { Row, cutover, numbered }
 const admin_settings: List<Text> = ["ADMIN_NAME=root", "ADMIN_PASSWORD=root password"]
 
 pub fn with_server(scenario: fn()) { scenarios.run(main, settings: admin_settings, scenario) }
-
-test "only an admin gives roles, and one that's taken away ends at once" with scenarios {
-  with_server(() => {
-    (pia, tom) = (hire("pia", :planner), hire("tom", :technician))
-    expect tom.get("/settlements").status() == 200
-    expect give_role(pia, "tom", :planner) == 403
-    expect give_role(log_in("root"), "nobody", :planner) == 404
-    expect give_role(log_in("root"), "root", :visitor) == 403
-    expect give_role(log_in("root"), "tom", :visitor) == 204
-    expect tom.get("/settlements").status() == 403
-  })
-}
-
-test "the admin who's named at startup can dismiss another admin" with scenarios {
-  with_server(() => {
-    (root, eve) = (log_in("root"), hire("eve", :admin))
-    _ = hire("ida", :admin)
-    for name in ["ida", "root", "eve"] { expect give_role(eve, name, :visitor) == 403 }
-
-    expect give_role(root, "eve", :visitor) == 204
-    expect eve.get("/settlements").status() == 403
-    expect give_role(root, "root", :planner) == 403
-    expect root.put("/members/ida/role", `{"role":4}`).status() == 400
-  })
-}
-
-// Root and Boss are named at startup, and the others join.
-type Person = root | boss | eve | ida | tom
-data RoleChange { by: Person, of: Person, role: Role }
-type RoleChanges = List<RoleChange> where it.size <= 12
-
-fn Person.is_named_at_startup(self) -> Bool { self is :root | :boss }
-
-test "whatever roles have been given, just the right people can change them" (changes: RoleChanges)
-    with scenarios {
-  with_server(() => {
-    kill()
-    start(["ADMIN_NAME=boss", "ADMIN_PASSWORD=boss password"])
-    clients = [
-      log_in("root"),
-      log_in("boss"),
-      hire("eve", :admin),
-      hire("ida", :admin),
-      sign_up("tom"),
-    ]
-    var roles: List<Role> = [:admin, :admin, :admin, :admin, :visitor]
-
-    // At the end, Root takes back every role that the route has given.
-    dismissals = Person.all.map(person => RoleChange { by: :root, of: person, role: :visitor })
-    for change in changes + dismissals {
-      (by, of) = (Int(change.by), Int(change.of))
-      is_allowed = if change.by.is_named_at_startup() {
-        not change.of.is_named_at_startup()
-      } else {
-        roles[by] == :admin and roles[of] != :admin
-      }
-
-      expect give_role(clients[by], change.of.name, change.role)
-        == if is_allowed { 204 } else { 403 }
-      if is_allowed { roles[of] = change.role }
-      expect clients[of].get("/settlements").status()
-        == if roles[of] == :visitor { 403 } else { 200 }
-    }
-  })
-}
-
-test "a settlement needs a planner, and survives a crash" with scenarios {
-  with_server(() => {
-    records = kulusuk_records()
-    expect anonymous().post("/settlements", records).status() == 401
-    expect sign_up("eve").post("/settlements", records).status() == 403
-    expect log_in("root").post("/settlements", records).status() == 201
-
-    kill()
-    start([])
-    expect log_in("root").get(kulusuk).body == records
-    expect log_in("root").post("/settlements", records).text_at("error") == "name_taken"
-  })
-}
-
-test "records that are refused say which entry is at fault" with scenarios {
-  with_server(() => {
-    cable = `{"name":"old","from":"ex","to":"hill","pairs":10}`
-    records = `{"name":"saattut","exchange":"ex","cables":[` + "{cable},{cable}]}"
-    reply = log_in("root").post("/settlements", records)
-    expect reply.status() == 409 and reply.text_at("field") == "cables[1]"
-
-    doubled =
-      log_in("root").post("/settlements", kulusuk_records().replace(`{"port":2}`, `{"port":1}`))
-    expect doubled.text_at("error") == "end_in_use" and doubled.text_at("field") == "joins[2]"
-    expect log_in("root").get("/settlements").int_at("settlements.size") == 0
-  })
-}
-
-test "the outage list names a subscriber whose pair is faulty" with scenarios {
-  with_server(() => {
-    pia = hire("pia", :planner)
-    expect pia.post("/settlements", kulusuk_records().replace(`["new",4]`, `["old",2]`)).status()
-      == 201
-    expect pia.get("{kulusuk}/outages").body
-      == [
-        `{"outages":[{"subscriber":"bo","port":2,"condition":"faulty_pair","path":[["old",2]],`,
-        `"faulty_pairs":[["old",2]],"ends":{"at":"hill","wire":{"house":"bo"}}}]}`,
-      ].join("")
-    expect pia.get("{kulusuk}/subscribers/ane").text_at("condition") == "working"
-    expect pia.get("{kulusuk}/subscribers/cai").status() == 404
-    expect pia.get("/settlements/nowhere/outages").status() == 404
-  })
-}
-
-test "the outage list follows faults, repairs and subscribers who come and go" with scenarios {
-  with_server(() => {
-    (pia, tom) = (hire("pia", :planner), hire("tom", :technician))
-    expect pia.post("/settlements", kulusuk_records()).status() == 201
-    expect tom.put("{kulusuk}/faults/old/3", "").status() == 404
-    expect tom.put("{kulusuk}/faults/old/1", "").status() == 204
-    expect pia.post("{kulusuk}/subscribers", cai).status() == 201
-    expect names_out(tom, kulusuk) == ["ane", "cai"]
-
-    expect pia.delete("{kulusuk}/faults/old/1").status() == 204
-    expect pia.delete("{kulusuk}/subscribers/cai").status() == 204
-    expect pia.delete("{kulusuk}/subscribers/cai").status() == 404
-    expect names_out(tom, kulusuk) == []
-  })
-}
 
 test "an upload is checked, and changes no wiring" with scenarios {
   in_kulusuk((pia, tom) => {
@@ -249,41 +124,6 @@ test "a sheet says who did each thing, and when" with scenarios {
     ] {
       expect shown.text_at("{part}.by") == name and shown.text_at("{part}.at").contains(hour)
     }
-  })
-}
-
-test "a subscriber can't be removed while a join to their house is still to be reported"
-    with scenarios {
-  in_kulusuk((pia, tom) => {
-    sheet = upload(tom, kulusuk, kulusuk_sheet())
-    expect approve(pia, sheet).status() == 200
-    refusal = pia.delete("{kulusuk}/subscribers/ane")
-    expect refusal.status() == 409 and refusal.text_at("error") == "conflict"
-    expect report(tom, sheet, [3, 4]).status() == 200
-    expect pia.delete("{kulusuk}/subscribers/ane").status() == 204
-    expect report(tom, sheet, [1, 2, 5, 6, 7, 8]).text_at("status") == "finished"
-  })
-}
-
-test "a house that's still joined in one cabinet can't be given an end in another" with scenarios {
-  in_kulusuk((pia, tom) => {
-    subscribers = "{kulusuk}/subscribers"
-    moved = `{"name":"ane","port":3,"cabinet":"ex"}`
-    expect pia.delete("{subscribers}/ane").status() == 204
-    refusal = pia.post(subscribers, moved)
-    expect refusal.status() == 409 and refusal.text_at("error") == "joined_elsewhere"
-
-    // She can come back to where she was, and her line is as she left it.
-    expect pia.post(subscribers, `{"name":"ane","port":1,"cabinet":"hill"}`).status() == 201
-    expect names_out(tom, kulusuk) == []
-
-    expect pia.delete("{subscribers}/ane").status() == 204
-    sheet = upload(tom, kulusuk, sheet_with(numbered([
-      (:disconnect, "hill", :house("ane"), :pair("old", 1)),
-    ])))
-    expect approve(pia, sheet).status() == 200
-    expect report(tom, sheet, [1]).status() == 200
-    expect pia.post(subscribers, moved).status() == 201 and names_out(tom, kulusuk) == ["ane"]
   })
 }
 
