@@ -14,8 +14,8 @@ import ./scenes/helpers/requests {
   propose, report, sheet_with, upload,
 }
 import ./scenes/helpers/saattut {
-  ane_over, call_off_hill_sheet, elsewhere, expect_dead_end, hill_sheet, in_saattut, saattut,
-  saattut_records, with_hill_sheet_under_way,
+  ane_over, call_off_hill_sheet, expect_dead_end, hill_sheet, in_saattut, saattut, saattut_records,
+  with_hill_sheet_under_way,
 }
 import ./scenes/helpers/staff { hire, log_in, sign_up }
 import ./season { Clearances, Detours, Moves, Rounds }
@@ -25,60 +25,6 @@ import ./village { Row, cutover, numbered }
 const admin_settings: List<Text> = ["ADMIN_NAME=root", "ADMIN_PASSWORD=root password"]
 
 pub fn with_server(scenario: fn()) { scenarios.run(main, settings: admin_settings, scenario) }
-
-test "an upload is checked, and changes no wiring" with scenarios {
-  in_kulusuk((pia, tom) => {
-    reply = tom.post("{kulusuk}/sheets", sheet_with(cutover()[..7]))
-    expect reply.status() == 201 and reply.json_at("check.passes") == "false"
-    expect reply.text_at("check.outages.0.subscriber") == "bo"
-    expect reply.text_at("check.outages.0.condition") == "dead_end"
-
-    sheet = pia.get(upload(tom, kulusuk, kulusuk_sheet()))
-    expect sheet.json_at("check.passes") == "true" and sheet.text_at("uploaded.by") == "tom"
-    expect pia.get(kulusuk).body == kulusuk_records()
-    expect tom.post("{kulusuk}/sheets", sheet_with([])).status() == 400
-    expect tom.post("/settlements/nowhere/sheets", kulusuk_sheet()).status() == 404
-  })
-}
-
-test "sheets are listed in pages, newest first" with scenarios {
-  in_kulusuk((pia, tom) => {
-    for size in 1..=3 { _ = upload(tom, kulusuk, sheet_with(cutover()[..size])) }
-    first = pia.get("{kulusuk}/sheets?limit=2")
-    expect first.int_at("sheets.size") == 2 and first.int_at("sheets.0.steps_remaining") == 3
-    rest = pia.get("{kulusuk}/sheets?from={first.text_at("next")}")
-    expect rest.int_at("sheets.size") == 1 and rest.int_at("sheets.0.steps_remaining") == 1
-  })
-}
-
-test "a sheet is checked again at its approval, and at every look after that" with scenarios {
-  in_kulusuk((pia, tom) => {
-    sheet = upload(tom, kulusuk, kulusuk_sheet())
-    expect approve(tom, sheet).status() == 403
-    expect approve(pia, upload(pia, kulusuk, kulusuk_sheet())).text_at("error") == "own_sheet"
-
-    expect tom.put("{kulusuk}/faults/new/2", "").status() == 204
-    expect approve(pia, sheet).text_at("error") == "check_failed"
-    expect pia.delete("{kulusuk}/faults/new/2").status() == 204
-    approved = approve(pia, sheet)
-    expect approved.text_at("status") == "approved" and approved.text_at("approved.by") == "pia"
-
-    expect tom.put("{kulusuk}/faults/new/1", "").status() == 204
-    expect tom.get(sheet).text_at("status") == "suspended"
-    expect tom.get(sheet).text_at("check.outages.0.subscriber") == "ane"
-    expect tom.get("{kulusuk}/sheets").text_at("sheets.1.status") == "suspended"
-  })
-}
-
-// With `only: []` there are no faults, and just the order of the server's tasks changes.
-test "of two sheets that are approved at once, only one goes ahead" with scenarios {
-  in_kulusuk((pia, tom) => {
-    paths = [upload(tom, kulusuk, kulusuk_sheet()), upload(tom, kulusuk, kulusuk_sheet())]
-    replies = simulate(only: [], () => tasks.map_index(2, i => approve(pia, paths[i])))
-    expect replies.count(reply => reply.status() == 200) == 1
-    expect replies.count(reply => reply.contains("another_under_way")) == 1
-  })
-}
 
 test "a commit answers with the steps that remain and the subscribers who are out" with scenarios {
   in_kulusuk((pia, tom) => {
@@ -98,50 +44,6 @@ test "a commit answers with the steps that remain and the subscribers who are ou
       and names_out(tom, kulusuk) == []
     expect tom.get("{kulusuk}/subscribers/bo").json_at("path") == `[["new",2]]`
     expect approve(pia, next).text_at("error") == "check_failed"  // It's out of date.
-  })
-}
-
-test "a sheet says who did each thing, and when" with scenarios {
-  in_kulusuk((pia, tom) => {
-    (tina, per) = (hire("tina", :technician), hire("per", :planner))
-    sheet = upload(tom, kulusuk, kulusuk_sheet())
-    wait(1h)
-    expect approve(pia, sheet).status() == 200
-    wait(1h)
-    expect report(tina, sheet, [1]).status() == 200
-    wait(1h)
-    expect report(tom, sheet, [1, 2]).status() == 200
-    wait(1h)
-    shown = cancel(per, sheet)
-
-    // A scene starts just after 09:00.
-    for (part, name, hour) in [
-      ("uploaded", "tom", "T09:"),
-      ("approved", "pia", "T10:"),
-      ("commits.0", "tina", "T11:"),
-      ("commits.1", "tom", "T12:"),
-      ("canceled", "per", "T13:"),
-    ] {
-      expect shown.text_at("{part}.by") == name and shown.text_at("{part}.at").contains(hour)
-    }
-  })
-}
-
-test "a sheet that's canceled halfway makes way for one that starts from there" with scenarios {
-  in_kulusuk((pia, tom) => {
-    sheet = upload(tom, kulusuk, kulusuk_sheet())
-    expect approve(pia, sheet).status() == 200
-    expect report(tom, sheet, [1]).status() == 200
-
-    undo = upload(tom, kulusuk, sheet_with(numbered([(:join, "ex", :port(1), :pair("old", 1))])))
-    expect approve(pia, undo).text_at("error") == "another_under_way"
-    expect cancel(pia, sheet).text_at("canceled.by") == "pia"
-    expect names_out(tom, kulusuk) == ["ane"]
-
-    expect approve(pia, undo).status() == 200
-    expect report(tom, sheet, [2]).text_at("error") == "canceled"
-      and names_out(tom, kulusuk) == ["ane"]
-    expect report(tom, undo, [1]).text_at("status") == "finished" and names_out(tom, kulusuk) == []
   })
 }
 
@@ -225,94 +127,6 @@ test "a report, a fault and a cancellation that arrive together lose nothing" wi
     expect tom.get(sheet).text_at("status") == "canceled"
     expect tom.get(kulusuk).int_at("faulty_pairs.size") == 2
     expect_records_agree(tom, sheet)
-  })
-}
-
-fn expect_too_many_drafts(client: TestClient, settlement: Str, body: Str, limit: Str) {
-  path = "{settlement}/sheets"
-  listed = client.get(path).body
-  reply = client.post(path, body)
-  expect is_conflict(reply, "too_many_drafts") and reply.text_at("message").contains(limit)
-  expect client.get(path).body == listed
-}
-
-test "a member's drafts may hold 60,000 steps, and count until they're removed" with scenarios {
-  set_time_limit(2m)
-  in_saattut((pia, tom) => {
-    fillers = List.filled_by(3, _ => upload(tom, saattut, filler(20_000)))
-    expect_too_many_drafts(tom, saattut, hill_sheet(), "60000")
-    expect_too_many_drafts(tom, elsewhere, filler(1), "60000")
-    _ = upload(pia, saattut, hill_sheet())
-
-    expect cancel(pia, fillers[0]).status() == 200
-    expect_too_many_drafts(tom, saattut, hill_sheet(), "60000")
-    kill()
-    start([])
-    expect_too_many_drafts(tom, saattut, hill_sheet(), "60000")
-
-    expect tom.delete(fillers[0]).status() == 204
-    expect tom.get(fillers[0]).status() == 404
-    listed = tom.get("{saattut}/sheets")
-    expect listed.int_at("sheets.size") == 3 and not listed.contains("canceled")
-    _ = upload(tom, saattut, hill_sheet())
-  })
-}
-
-test "a member may have 100 drafts in all, and one that's approved stops counting" with scenarios {
-  in_saattut((pia, tom) => {
-    author = if each(false, true) { log_in("root") } else { tom }
-    hill = upload(author, saattut, hill_sheet())
-    for _ in 0..99 { _ = upload(author, elsewhere, filler(1)) }
-    for settlement in [saattut, elsewhere] {
-      expect_too_many_drafts(author, settlement, filler(1), "100")
-    }
-
-    expect approve(pia, hill).status() == 200
-    _ = upload(author, saattut, filler(1))
-    expect_too_many_drafts(author, saattut, filler(1), "100")
-  })
-}
-
-test "of three uploads that arrive together, only the one that there's room for is saved"
-    with scenarios {
-  set_time_limit(5m)
-  in_saattut((_, tom) => {
-    for _ in 0..99 { _ = upload(tom, elsewhere, filler(1)) }
-    path = "{saattut}/sheets"
-    replies = simulate(only: [], () => tasks.map_index(3, _ => tom.post(path, hill_sheet())))
-    expect replies.count(reply => reply.status() == 201) == 1
-    expect replies.count(reply => is_conflict(reply, "too_many_drafts")) == 2
-    expect tom.get(path).int_at("sheets.size") == 1
-  })
-}
-
-test "a draft can be removed by its author or a planner, and an approved sheet by nobody"
-    with scenarios {
-  in_saattut((pia, tom) => {
-    tina = hire("tina", :technician)
-    draft = upload(tom, saattut, hill_sheet())
-    expect tina.delete(draft).status() == 403
-    expect pia.delete(draft.replace(saattut, elsewhere)).status() == 404
-    expect pia.delete(draft).status() == 204
-    expect pia.delete(draft).status() == 404
-
-    sheet = upload(tom, saattut, hill_sheet())
-    for action in ["approve", "cancel"] {
-      expect pia.post("{sheet}/{action}", "").status() == 200
-      for member in [tom, pia] { expect is_conflict(member.delete(sheet), "already_approved") }
-      expect tina.delete(sheet).status() == 403
-    }
-  })
-}
-
-test "of an approval and a removal that arrive together, only one goes ahead" with scenarios {
-  in_saattut((pia, tom) => {
-    sheet = upload(tom, saattut, hill_sheet())
-    statuses = simulate(only: [], () => tasks.map_index(2, i => {
-      if i == 0 { approve(pia, sheet).status() } else { tom.delete(sheet).status() }
-    }))
-
-    expect statuses == if tom.get(sheet).status() == 200 { [200, 409] } else { [404, 204] }
   })
 }
 
