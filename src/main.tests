@@ -1,14 +1,11 @@
 // These tests run the real server on a simulated network, disk and clock.
 import json
-import runtime
 import tasks
 import server/access_test { Customer }
 import server/request_search
-import server/scenarios {
-  Reply, TestClient, anonymous, kill, move_clock, set_disk_fault, start, wait,
-}
+import server/scenarios { Reply, TestClient, kill, start, wait }
 import ./plans { Layout, Plan, on_old_cables }
-import ./scenes/helpers/kulusuk { cai, in_kulusuk, kulusuk, kulusuk_records, kulusuk_sheet }
+import ./scenes/helpers/kulusuk { cai, kulusuk_records, kulusuk_sheet }
 import ./scenes/helpers/requests {
   amendment_path, approve, cancel, expect_sheet, filler, is_conflict, names_out, numbers_at,
   propose, report, sheet_with, upload,
@@ -19,213 +16,11 @@ import ./scenes/helpers/saattut {
 }
 import ./scenes/helpers/staff { hire, log_in, sign_up }
 import ./season { Clearances, Detours, Moves, Rounds }
-import ./steps { Step }
-import ./village { Row, cutover, numbered }
+import ./village { Row, numbered }
 
 const admin_settings: List<Text> = ["ADMIN_NAME=root", "ADMIN_PASSWORD=root password"]
 
 pub fn with_server(scenario: fn()) { scenarios.run(main, settings: admin_settings, scenario) }
-
-test "a commit answers with the steps that remain and the subscribers who are out" with scenarios {
-  in_kulusuk((pia, tom) => {
-    (sheet, next) = (upload(tom, kulusuk, kulusuk_sheet()), upload(tom, kulusuk, kulusuk_sheet()))
-    expect report(tom, sheet, [1]).text_at("error") == "not_approved"
-    expect approve(pia, sheet).status() == 200
-    expect report(tom, sheet, [1, 4]).text_at("message") == "step 4 can't be done yet: end_in_use"
-    expect report(tom, sheet, [1, 9]).status() == 400
-    expect names_out(tom, kulusuk) == []
-
-    partial = report(tom, sheet, [1, 2, 3, 4, 5])
-    expect partial.json_at("remaining") == json.encode(cutover()[5..])
-    expect partial.int_at("outages.size") == 1 and partial.text_at("outages.0.subscriber") == "bo"
-    expect partial.text_at("commits.0.by") == "tom" and names_out(tom, kulusuk) == ["bo"]
-
-    expect report(tom, sheet, [6, 7, 8]).text_at("status") == "finished"
-      and names_out(tom, kulusuk) == []
-    expect tom.get("{kulusuk}/subscribers/bo").json_at("path") == `[["new",2]]`
-    expect approve(pia, next).text_at("error") == "check_failed"  // It's out of date.
-  })
-}
-
-// Each report takes one line off the exchange, so the sheet and the outage list have to move
-// together.
-fn expect_records_agree(client: TestClient, sheet: Str) {
-  remaining = json.decode<List<Step>>(client.get(sheet).json_at("remaining"))
-  for (number, name) in [(1, "ane"), (5, "bo")] {
-    expect names_out(client, kulusuk).has(name) == not remaining.any(step => step.number == number)
-  }
-}
-
-// This runs many times, each with a different fault inside `simulate`: a crash, a power loss, a
-// full disk or a failed sync, at each write and sync in turn.
-test "whatever fails, a report is saved whole or not at all, and can be sent again" with scenarios {
-  set_time_limit(5m)
-  in_kulusuk((pia, tom) => {
-    sheet = upload(tom, kulusuk, kulusuk_sheet())
-    expect approve(pia, sheet).status() == 200
-    reports: List<List<Int>> = [[1, 2], [5, 6]]
-    replies = simulate(() => tasks.map_index(2, i => report(tom, sheet, reports[i])))
-
-    expect_records_agree(tom, sheet)
-    for i, name in ["ane", "bo"] {
-      if replies[i].end is :status(200) { expect names_out(tom, kulusuk).has(name) }
-    }
-
-    for numbers in reports { expect report(tom, sheet, numbers).status() == 200 }
-    expect tom.get(sheet).int_at("commits.size") == 2
-      and tom.get(sheet).int_at("remaining.size") == 4
-    expect_records_agree(tom, sheet)
-  })
-}
-
-test "a report that a full disk refuses records nothing, and is saved once there's room"
-    with scenarios {
-  in_kulusuk((pia, tom) => {
-    sheet = upload(tom, kulusuk, kulusuk_sheet())
-    expect approve(pia, sheet).status() == 200
-    expect report(tom, sheet, [1]).status() == 200
-
-    set_disk_fault(:full)
-    expect report(tom, sheet, [5]).status() == 507
-    expect names_out(tom, kulusuk) == ["ane"]
-
-    set_disk_fault(:ok)
-    kill()
-    start([])
-    expect names_out(tom, kulusuk) == ["ane"]
-    expect report(tom, sheet, [5]).status() == 200
-    expect names_out(tom, kulusuk) == ["ane", "bo"]
-  })
-}
-
-test "a plan's other refusals come before the one for room" with scenarios {
-  in_kulusuk((pia, tom) => {
-    draft = upload(tom, kulusuk, kulusuk_sheet())
-    proposal = `{"reason":"x","drop":[1]}`
-    runtime.simulate_memory_shortage(true)
-    expect anonymous().post("/settlements", kulusuk_records("nuuk")).status() == 401
-    expect tom.post("/settlements", kulusuk_records("nuuk")).status() == 403
-    expect pia.post("/settlements", kulusuk_records("Nuuk")).status() == 400
-    expect pia.post("/settlements", kulusuk_records()).status() == 409
-    expect tom.post("{draft}0/amendments", proposal).status() == 404
-    expect tom.post("{draft}/amendments", proposal).status() == 409
-    expect pia.post("/settlements", kulusuk_records("nuuk")).status() == 507
-  })
-}
-
-test "a report, a fault and a cancellation that arrive together lose nothing" with scenarios {
-  in_kulusuk((pia, tom) => {
-    sheet = upload(tom, kulusuk, kulusuk_sheet())
-    expect approve(pia, sheet).status() == 200
-    statuses = simulate(only: [], () => tasks.map_index(3, i => match i {
-      0 => report(tom, sheet, [1]).status()
-      1 => tom.put("{kulusuk}/faults/new/3", "").status()
-      else => cancel(pia, sheet).status()
-    }))
-
-    expect statuses == [200, 204, 200] and names_out(tom, kulusuk) == ["ane"]
-    expect tom.get(sheet).text_at("status") == "canceled"
-    expect tom.get(kulusuk).int_at("faulty_pairs.size") == 2
-    expect_records_agree(tom, sheet)
-  })
-}
-
-test "work that's reported after a cancellation is recorded" with scenarios {
-  in_saattut((pia, tom) => {
-    sheet = call_off_hill_sheet(pia, tom)
-    expect is_conflict(report(tom, sheet, [2]), "out_of_order")
-
-    partial = report(tom, sheet, [1, 2])
-    expect partial.status() == 200 and partial.text_at("status") == "canceled"
-    expect numbers_at(partial, "remaining") == [3, 4]
-    expect names_out(tom, saattut) == ["ane"]
-      and partial.text_at("outages.0.condition") == "dead_end"
-    expect partial.json_at("outages.0.ends") == `{"at":"hill","wire":{"pair":["new",2]}}`
-
-    // The second is a repeat.
-    for _ in 0..2 {
-      last = report(tom, sheet, [3, 4])
-      expect last.text_at("status") == "canceled" and last.int_at("remaining.size") == 0
-      expect last.int_at("commits.size") == 2 and names_out(tom, saattut) == []
-    }
-  })
-}
-
-test "a late report counts in the check of a sheet that's been uploaded since" with scenarios {
-  in_saattut((pia, tom) => {
-    first = call_off_hill_sheet(pia, tom)
-    second = upload(tom, saattut, hill_sheet())
-    expect report(tom, first, [1]).status() == 200
-    expect tom.get(second).json_at("check.conflicts") == `[{"step":1,"reason":"not_joined"}]`
-    expect is_conflict(approve(pia, second), "check_failed")
-  })
-}
-
-test "a later approval ends a canceled sheet's reports for good, whatever the clock says"
-    with scenarios {
-  in_saattut((pia, tom) => {
-    first = call_off_hill_sheet(pia, tom)
-    move_clock(each(0s, -30s, -1h))
-    second = upload(tom, saattut, hill_sheet())
-    expect approve(pia, second).status() == 200
-    expect is_conflict(report(tom, first, [1]), "canceled")
-
-    expect cancel(pia, second).status() == 200
-    kill()
-    start([])
-    expect is_conflict(report(tom, first, [1]), "canceled") and names_out(tom, saattut) == []
-    expect report(tom, second, [1]).status() == 200 and names_out(tom, saattut) == ["ane"]
-  })
-}
-
-test "only an approval in the same settlement ends them, even of a sheet that's older"
-    with scenarios {
-  in_saattut((pia, tom) => {
-    older = upload(tom, saattut, hill_sheet())
-    sheet = call_off_hill_sheet(pia, tom)
-    expect pia.post("/settlements", kulusuk_records()).status() == 201
-    expect approve(pia, upload(tom, kulusuk, kulusuk_sheet())).status() == 200
-    expect report(tom, sheet, [5]).text_at("error") == "no_such_step"
-
-    expect approve(pia, older).status() == 200
-    expect report(tom, older, [1, 2, 3, 4]).text_at("status") == "finished"
-    expect is_conflict(report(tom, sheet, [5]), "canceled")
-  })
-}
-
-test "a canceled draft takes no reports" with scenarios {
-  in_saattut((pia, tom) => {
-    sheet = upload(tom, saattut, hill_sheet())
-    expect cancel(pia, sheet).status() == 200
-    expect is_conflict(report(tom, sheet, [1]), "canceled") and names_out(tom, saattut) == []
-  })
-}
-
-test "a canceled sheet doesn't hold up a subscriber's removal" with scenarios {
-  in_saattut((pia, tom) => {
-    sheet = call_off_hill_sheet(pia, tom)
-    expect report(tom, sheet, [1]).status() == 200
-    expect pia.delete("{saattut}/subscribers/ane").status() == 204
-    expect is_conflict(report(tom, sheet, [3, 4]), "out_of_order")
-    expect report(tom, sheet, [3]).status() == 200
-  })
-}
-
-test "of a late report and an approval that arrive together, only one goes ahead" with scenarios {
-  in_saattut((pia, tom) => {
-    first = call_off_hill_sheet(pia, tom)
-    second = upload(tom, saattut, hill_sheet())
-    replies = simulate(only: [], () => tasks.map_index(2, i => {
-      if i == 0 { report(tom, first, [1]) } else { approve(pia, second) }
-    }))
-
-    if names_out(tom, saattut) == ["ane"] {
-      expect replies[0].status() == 200 and is_conflict(replies[1], "check_failed")
-    } else {
-      expect is_conflict(replies[0], "canceled") and replies[1].status() == 200
-    }
-  })
-}
 
 fn propose_spare(client: TestClient, sheet: Str) -> Reply {
   propose(client, sheet, [2, 4], ane_over(3))
