@@ -1,5 +1,5 @@
 // Members and their roles.
-import server/scenarios { kill, start }
+import server/scenarios { anonymous, kill, start }
 import /src/access { Role }
 import /src/main { with_server }
 import ./helpers/staff { give_role, hire, log_in, sign_up }
@@ -66,5 +66,19 @@ test "whatever roles have been given, just the right people can change them" (ch
       expect clients[of].get("/settlements").status()
         == if roles[of] == :visitor { 403 } else { 200 }
     }
+  })
+}
+
+test "logging out ends just that session, for good, and the health check needs none"
+    with scenarios {
+  with_server(() => {
+    (first, second) = (hire("tom", :technician), log_in("tom"))
+    expect first.post("/logout", "").status() == 204
+    expect first.get("/settlements").status() == 401
+
+    kill()
+    start([])
+    expect first.get("/settlements").status() == 401 and second.get("/settlements").status() == 200
+    expect anonymous().get("/healthz").status() == 200
   })
 }

@@ -3,8 +3,14 @@ import server/scenarios { anonymous, kill, start }
 import /src/main { with_server }
 import /src/village { numbered }
 import ./helpers/kulusuk { cai, in_kulusuk, kulusuk, kulusuk_records, kulusuk_sheet }
-import ./helpers/requests { approve, names_out, report, sheet_with, upload }
+import ./helpers/requests { approve, is_conflict, names_out, report, sheet_with, upload }
+import ./helpers/saattut { in_saattut, saattut, saattut_records, with_hill_sheet_under_way }
 import ./helpers/staff { hire, log_in, sign_up }
+
+// Saattut's records, with one more item after `last`, which ends one of its lists.
+fn saattut_with(last: Str, item: Str) -> Text {
+  saattut_records().replace("{last}]", "{last},{item}]")
+}
 
 test "a settlement needs a planner, and survives a crash" with scenarios {
   with_server(() => {
@@ -31,6 +37,31 @@ test "records that are refused say which entry is at fault" with scenarios {
       log_in("root").post("/settlements", kulusuk_records().replace(`{"port":2}`, `{"port":1}`))
     expect doubled.text_at("error") == "end_in_use" and doubled.text_at("field") == "joins[2]"
     expect log_in("root").get("/settlements").int_at("settlements.size") == 0
+  })
+}
+
+test "a pair that isn't there gets 409 in new records, like any entry, and 404 in a path"
+    with scenarios {
+  with_server(() => {
+    (pia, tom) = (hire("pia", :planner), hire("tom", :technician))
+    bo = `{"name":"bo","port":1,"cabinet":"hill"}`
+    shared_port = pia.post("/settlements", saattut_with(`"cabinet":"hill"}`, bo))
+    expect is_conflict(shared_port, "port_taken")
+    expect shared_port.text_at("field") == "subscribers[1]"
+
+    join = `{"at":"ex","a":{"port":2},"b":{"port":2}}`
+    looped = pia.post("/settlements", saattut_with(`{"house":"ane"}}`, join))
+    expect is_conflict(looped, "same_end") and looped.text_at("field") == "joins[2]"
+
+    entry = pia.post("/settlements", saattut_with(`["new",1]`, `["new",21]`))
+    expect is_conflict(entry, "no_such_pair") and entry.text_at("field") == "faulty_pairs[1]"
+    expect entry.text_at("message") == "faulty_pairs[1]: there's no such pair"
+    expect pia.get("/settlements").int_at("settlements.size") == 0
+
+    expect pia.post("/settlements", saattut_records()).status() == 201
+    fault = tom.put("{saattut}/faults/new/21", "")
+    expect fault.status() == 404 and fault.text_at("error") == "no_such_pair"
+    expect fault.text_at("message") == "there's no such pair" and not fault.body.contains("field")
   })
 }
 
@@ -79,6 +110,20 @@ test "a subscriber can't be removed while a join to their house is still to be r
   })
 }
 
+test "a removal that the sheet under way holds up says what to do" with scenarios {
+  with_hill_sheet_under_way((pia, _, _) => {
+    (ane, cable) = (pia.delete("{saattut}/subscribers/ane"), pia.delete("{saattut}/cables/new"))
+    expect is_conflict(ane, "conflict") and is_conflict(cable, "conflict")
+    expect ane.text_at("message")
+      == "The sheet that's under way has a step that needs this. Finish or cancel it first."
+    expect cable.text_at("message")
+      == "The sheet that's under way has yet to join this cable. Amend or cancel it first."
+
+    bo = pia.delete("{saattut}/subscribers/bo")
+    expect bo.status() == 404 and bo.text_at("error") == "no_such_subscriber"
+  })
+}
+
 test "a house that's still joined in one cabinet can't be given an end in another" with scenarios {
   in_kulusuk((pia, tom) => {
     subscribers = "{kulusuk}/subscribers"
@@ -98,5 +143,20 @@ test "a house that's still joined in one cabinet can't be given an end in anothe
     expect approve(pia, sheet).status() == 200
     expect report(tom, sheet, [1]).status() == 200
     expect pia.post(subscribers, moved).status() == 201 and names_out(tom, kulusuk) == ["ane"]
+  })
+}
+
+test "a newcomer on a port that's still joined to another house is crossed" with scenarios {
+  in_saattut((pia, tom) => {
+    expect pia.delete("{saattut}/subscribers/ane").status() == 204
+    bo = `{"name":"bo","port":1,"cabinet":"hill"}`
+    expect pia.post("{saattut}/subscribers", bo).status() == 201
+    expect tom.get("{saattut}/outages").json_at("outages")
+      == `[{"subscriber":"bo","port":1,"condition":"crossed","path":[["old",3]],`
+        + `"faulty_pairs":[],"ends":{"at":"hill","wire":{"house":"ane"}}}]`
+
+    expect tom.put("{saattut}/faults/old/3", "").status() == 204
+    line = tom.get("{saattut}/subscribers/bo")
+    expect line.text_at("condition") == "crossed" and line.json_at("faulty_pairs") == `[["old",3]]`
   })
 }

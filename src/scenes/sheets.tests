@@ -4,7 +4,10 @@ import server/scenarios { wait }
 import /src/village { cutover, numbered }
 import ./helpers/kulusuk { in_kulusuk, kulusuk, kulusuk_records, kulusuk_sheet }
 import ./helpers/requests { approve, cancel, names_out, report, sheet_with, upload }
+import ./helpers/saattut { hill_sheet, in_saattut, saattut }
 import ./helpers/staff { hire }
+
+fn hill_sheet_titled(title: Str) -> Text { hill_sheet().replace("Cutover", title) }
 
 test "an upload is checked, and changes no wiring" with scenarios {
   in_kulusuk((pia, tom) => {
@@ -21,6 +24,49 @@ test "an upload is checked, and changes no wiring" with scenarios {
   })
 }
 
+test "a check lists the disconnections that can't be done, and then the joins" with scenarios {
+  in_saattut((_, tom) => {
+    steps = numbered([
+      (:join, "hill", :pair("new", 2), :pair("new", 2)),
+      (:disconnect, "ex", :port(1), :pair("old", 3)),
+      (:disconnect, "ex", :port(1), :pair("old", 3)),
+      (:join, "hill", :port(1), :pair("new", 2)),
+    ])
+
+    reply = tom.post("{saattut}/sheets", sheet_with(steps))
+    expect reply.status() == 201 and reply.text_at("status") == "proposed"
+    expect reply.json_at("check.passes") == "false"
+    expect reply.json_at("check.conflicts")
+      == `[{"step":3,"reason":"not_joined"},{"step":1,"reason":"same_end"},`
+        + `{"step":4,"reason":"no_such_end"}]`
+    expect reply.json_at("check.outages")
+      == `[{"subscriber":"ane","port":1,"condition":"dead_end","path":[],"faulty_pairs":[],`
+        + `"ends":{"at":"ex","wire":{"port":1}}}]`
+  })
+}
+
+test "an upload that's sent again under its key gets the first reply" with scenarios {
+  in_saattut((_, tom) => {
+    keyed = tom.with_header("idempotency-key", "hill")
+    first = keyed.post("{saattut}/sheets", hill_sheet())
+    second = keyed.post("{saattut}/sheets", hill_sheet())
+    expect first.status() == 201 and second.status() == 201 and second.body == first.body
+    expect not first.contains("x-already-done") and second.header("x-already-done") == "1"
+    expect tom.get("{saattut}/sheets").int_at("sheets.size") == 1
+  })
+}
+
+test "an upload has to be valid UTF-8" with scenarios {
+  in_saattut((_, tom) => {
+    var body = hill_sheet_titled("?").into_bytes()
+    at = body.find('?') else panic("that's its title")
+    body[at] = 0xFF
+    reply = tom.call_with_bytes("POST", "{saattut}/sheets", body)
+    expect reply.status() == 400 and reply.text_at("error") == "bad_request"
+    expect reply.text_at("message") == "the body isn't valid UTF-8"
+  })
+}
+
 test "sheets are listed in pages, newest first" with scenarios {
   in_kulusuk((pia, tom) => {
     for size in 1..=3 { _ = upload(tom, kulusuk, sheet_with(cutover()[..size])) }
@@ -28,6 +74,25 @@ test "sheets are listed in pages, newest first" with scenarios {
     expect first.int_at("sheets.size") == 2 and first.int_at("sheets.0.steps_remaining") == 3
     rest = pia.get("{kulusuk}/sheets?from={first.text_at("next")}")
     expect rest.int_at("sheets.size") == 1 and rest.int_at("sheets.0.steps_remaining") == 1
+  })
+}
+
+test "a title may have 200 characters, and a page has 50 sheets unless it asks for 1 to 200"
+    with scenarios {
+  in_saattut((_, tom) => {
+    (sheets, longest) = ("{saattut}/sheets", "æ".repeat(200))
+    _ = upload(tom, saattut, hill_sheet_titled(longest))
+    expect tom.post(sheets, hill_sheet_titled("{longest}æ")).status() == 400
+    for _ in 0..50 { _ = upload(tom, saattut, hill_sheet_titled("Hill")) }
+
+    first = tom.get(sheets)
+    expect first.int_at("sheets.size") == 50
+    rest = tom.get("{sheets}?from={first.text_at("next")}")
+    expect rest.int_at("sheets.size") == 1 and rest.text_at("sheets.0.title") == longest
+    expect not rest.body.contains(`"next"`)
+
+    expect tom.get("{sheets}?limit=200").status() == 200
+    for limit in [0, 201] { expect tom.get("{sheets}?limit={limit}").status() == 400 }
   })
 }
 
