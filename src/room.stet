@@ -10,6 +10,7 @@ import server/http { Request, Response }
 import server/marks
 import server/saved_state { Author, Edit, EditWith }
 import server/slots
+import ./entries { entry_count }
 import ./state { State, database }
 
 // Writes take turns, so that only one holds its copies of the records at a time, and none adds to
@@ -54,7 +55,7 @@ pub inline fn write_plan<P: http.Input>(
         response = change(edit state, edit tx, plan)
 
         // This is inside the change, so that a repeat of a plan that was saved isn't refused.
-        if state.entry_count() > max_entries { fail no_room() }
+        if entry_count(state) > max_entries { fail no_room() }
         response
       })
     })

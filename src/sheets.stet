@@ -6,6 +6,7 @@ import server/saved_state { Tx }
 import server/verbs { Verbs }
 import ./access { Planner, Role, Technician, check_is_planner }
 import ./amendment { Amendment }
+import ./last_approval { last_approved_id }
 import ./lines { Line, is_outage_list, outages }
 import ./names { Name }
 import ./network { Network }
@@ -167,7 +168,7 @@ fn commit(
 
     tx.allow_when_full()  // The work is done already, so the outage list is wrong without it.
     var network = state.network(settlement), sheet = state.sheet(settlement, id)
-    if sheet.canceled is not none and state.last_approved_id(settlement) != id {
+    if sheet.canceled is not none and last_approved_id(state, settlement) != id {
       fail refused(:canceled)
     }
 

@@ -4,11 +4,12 @@ import error
 import server/saved_state { Tx }
 import server/store
 import ./access { Role }
-import ./amendment { Amendment }
+import ./entries { sheet_entries }
+import ./last_approval { last_approved_id }
 import ./network { Network }
 import ./saved_rules {
-  can_finish, each_approval_is_last, each_report_rewires, has_latest_time, has_one_sheet_at_a_time,
-  has_under_way, only_approvals_change_the_last, only_reports_rewire, was_approved_last,
+  can_finish, each_approval_is_last, each_report_rewires, has_one_sheet_at_a_time, has_under_way,
+  only_approvals_change_the_last, only_reports_rewire,
 }
 import ./sheet { Sheet }
 import ./steps { carry_out, check_steps }
@@ -16,10 +17,6 @@ import ./steps { carry_out, check_steps }
 // The limits on one member's drafts, across all settlements.
 pub const max_drafts = 100
 pub const max_draft_steps = 60_000
-
-// An entry is a part of the records that takes up to about 260 bytes of memory, such as a step.
-// A settlement, a sheet or an amendment counts as this many, besides those that it holds.
-const own_entries = 10
 
 pub data SheetIndexes {
   under_way: store.Index<Text>,  // by settlement
@@ -37,25 +34,6 @@ pub SheetIndexes is store.Indexes<(Text, Text), Sheet> {
 
     @entries.add_amount(key.0, sheet_entries(sheet))
   }
-}
-
-fn sheet_entries(sheet: Sheet) -> Int {
-  own_entries
-    + sheet.step_count()
-    + sheet.amendments.sum(each => amendment_entries(each.amendment))
-    + (sheet.waiting.map(amendment_entries) else 0)
-}
-
-fn amendment_entries(amendment: Amendment) -> Int {
-  own_entries + amendment.drop.size + amendment.add.size
-}
-
-fn network_entries(network: Network) -> Int {
-  own_entries
-    + network.cables.size
-    + network.subscribers.size
-    + network.wiring.mates.size
-    + network.faults.size
 }
 
 // A settlement's whole network is one row, since a trace may pass through any part of it.
@@ -79,6 +57,10 @@ pub fn State.sheet(self, settlement: Str, id: Str) -> Sheet {
   error.found(@sheets.get((settlement, id)))
 }
 
+pub fn State.sheet_under_way(self, settlement: Str) -> ((Text, Text), Sheet)? {
+  @sheets.find(it => it.under_way, settlement)
+}
+
 // Saves a sheet that has just been approved, reported on, amended or canceled.
 pub fn State.update_sheet(edit self, settlement: Str, id: Str, take sheet: Sheet) {
   claim if every other: Text { not has_under_way(old self, settlement, other) } {
@@ -92,57 +74,9 @@ pub fn State.update_sheet(edit self, settlement: Str, id: Str, take sheet: Sheet
   @sheets.put((settlement, id), sheet)
 }
 
-// The id of the one sheet whose reports can change this settlement's wiring.
-pub fn State.last_approved_id(self, settlement: Str) -> Text? {
-  claim every id: Text {
-    if @sheets.row((settlement, id))?.approved is not none {
-      (result == id) == was_approved_last(self, settlement, id)
-    }
-  }
-
-  if @sheet_under_way(settlement) is some(((_, id), _)) { return id }
-  @last_approved.get(settlement) else @last_approved_by_clock(settlement)
-}
-
-// Older data has only the approvals' times to go by. If the latest are tied, this returns none.
-fn State.last_approved_by_clock(self, settlement: Str) -> Text? {
-  claim every id: Text { (result == id) == has_latest_time(self, settlement, id) }
-
-  keys = @sheets.all().under(settlement).reversed().keys()
-  prove every key in keys { key.0 == settlement }
-  prove every id: Text {
-    if @sheets.row((settlement, id)) is not none { keys.has((settlement, id)) }
-  }
-
-  for i, key in keys {
-    invariant every earlier in keys[..i] { not has_latest_time(self, settlement, earlier.1) }
-
-    at = @approval_time(key) else continue
-    if not keys.any(other => other != key and @approval_time(other) is some(time) and time >= at) {
-      return key.1
-    }
-  }
-
-  none
-}
-
-fn State.approval_time(self, key: (Text, Text)) -> Moment? {
-  claim result == @sheets.row(key)?.approved?.at
-
-  try @sheets.read(key, sheet => sheet.approved?.at)
-}
-
 pub fn State.is_within_draft_limits(self, member_id: Str) -> Bool {
   @sheets.count_by(it => it.drafts, member_id) <= max_drafts
     and @sheets.sum_by(it => it.drafts, member_id) <= max_draft_steps
-}
-
-// The size of all the records, by which src/room.stet decides whether a plan fits.
-pub fn State.entry_count(self) -> Int {
-  @networks.all().keys().sum(name => {
-    in_network = @networks.read(name, network_entries) else panic("it was just listed")
-    in_network + @sheets.sum_by(it => it.entries, name)
-  })
 }
 
 pub State is saved_state.Stored {
@@ -311,7 +245,7 @@ pub State is saved_state.Stored {
         was is none
           or now is none
           or was?.commits.size == now?.commits.size
-          or (before.last_approved_id(settlement) == id
+          or (last_approved_id(before, settlement) == id
             and is_wired_as_reported(before, after, settlement))
       })
 
@@ -362,13 +296,9 @@ fn takes_in_amendment(was: Sheet, now: Sheet) -> Bool {
     and now.remaining.value == new.amendment.applied_to(was.remaining)
 }
 
-pub fn State.sheet_under_way(self, settlement: Str) -> ((Text, Text), Sheet)? {
-  @sheets.find(it => it.under_way, settlement)
-}
-
 fn is_wired_as_reported(before: State, after: State, settlement: Str) -> Bool {
   var expected = before.networks.get(settlement) else return true
-  if before.last_approved_id(settlement) is some(id) {
+  if last_approved_id(before, settlement) is some(id) {
     known = before.sheets.read((settlement, id), sheet => sheet.commits.size) else return false
     done = after.sheets.read((settlement, id), sheet => {
       sheet.commits.last_items(max(sheet.commits.size - known, 0)).flat_map(commit => commit.steps)

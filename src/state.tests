@@ -202,39 +202,6 @@ test "a settlement's last approval is noted, and never goes back" {
   expect not is_allowed(before, :admin, state => state.last_approved.put(key.0, key.1))
 }
 
-// Data from before `last_approved` was kept. The sheets have the ids "0", "1" and so on, and were
-// approved at these seconds, or never. They're all canceled but for `under_way`.
-fn older_data(approvals: [Int?], under_way: Int? = none) -> State {
-  var state = State {}
-  for i, second in approvals {
-    var sheet = Sheet("Cutover", stamp_of(:technician), cutover())
-    if second is some(at) {
-      sheet.approve(village(), Stamp { ..stamp_of(:planner), at: Moment.from_seconds(at) })
-    }
-
-    if under_way != i { sheet.cancel(stamp_of(:planner)) }
-    state.sheets.insert(("saattut", "{i}"), sheet)
-  }
-
-  state
-}
-
-test "in older data, the last approval is the one with the latest time" {
-  expect older_data([5, 9, none, 7]).last_approved_id("saattut") == "1"
-  expect older_data([5, 5, 9]).last_approved_id("saattut") == "2"
-  expect older_data([5, 9, 9]).last_approved_id("saattut") is none
-  expect older_data([none]).last_approved_id("saattut") is none
-  expect older_data([5]).last_approved_id("saat") is none
-}
-
-test "in older data, a sheet that's under way was approved last, even if the clock went back" {
-  var state = older_data([9, 5], under_way: 1), sheet = state.sheet("saattut", "1")
-  expect state.last_approved_id("saattut") == "1"
-  sheet.cancel(stamp_of(:planner))
-  state.update_sheet("saattut", "1", sheet)
-  expect state.last_approved_id("saattut") == "1"
-}
-
 fn cancel(edit state: State) {
   _ = state.sheets.update(key, sheet => sheet.cancel(stamp_of(:planner))) catch _ {
     panic("it's open")
@@ -418,28 +385,4 @@ test "a sheet that's under way in older data can be amended, and is still the la
   expect is_allowed(state, :planner, edited => approve_amendment(edit edited, :planner))
   approve_amendment(edit state, :planner)
   expect state.last_approved.get(key.0) == key.1
-}
-
-test "the count of entries follows a sheet through its reports and amendments" {
-  var state = State {}, network = village()
-  add_settlement(edit state)
-  in_village = 10 + network.cables.size + 2 + 2 * 4 + network.faults.size
-  expect state.entry_count() == in_village
-
-  (technician, planner) = (stamp_of(:technician), stamp_of(:planner))
-  var sheet = Sheet("Cutover", technician, cutover())
-  sheet.approve(network, planner)
-  sheet.commit(edit network, Set.of([1]), technician)
-  state.sheets.put(key, sheet)
-  expect state.entry_count() == in_village + 10 + 8
-
-  add = List.filled_by(1, _ => Step { ..cutover()[7], number: 9 })
-  sheet.propose("a", "The same again", technician, Set.of([8]), add)
-  state.sheets.put(key, sheet)
-  expect state.entry_count() == in_village + 10 + 8 + 10 + 2
-
-  sheet.approve_amendment(network, "a", planner)
-  state.sheets.put(key, sheet)
-  edit_network(edit state, saved => saved.mark_faulty(("old", 1)))
-  expect state.entry_count() == in_village + 1 + 10 + 9 + 10 + 2
 }
