@@ -1,4 +1,4 @@
-// What's proved of every write, in terms that can't run. `State.rules` guards the same things at
+// What's proved of every write, in terms that can't run. rules.stet guards the same things at
 // run time, by carrying the steps out.
 import ./state { State }
 import ./steps { can_be_done, is_outcome }

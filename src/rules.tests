@@ -1,7 +1,7 @@
-// These tests break each rule in `State.rules` on purpose. The routes never do, so nothing else
+// These tests break each rule in rules.stet on purpose. The routes never do, so nothing else
 // would notice if a rule were weakened or removed.
 
-import ./network { Cable, Refusal, Subscriber }
+import ./network { Cable, Network, Refusal, Subscriber }
 import ./sheet { Stamp, Title }
 import ./steps { Step }
 import ./village { by, cutover, move_line, numbered, village }
