@@ -12,21 +12,21 @@ import server/members
 import server/saved_state
 import server/slots
 import ./access { Role, startup_admin_role }
-import ./accounts
-import ./amendments
+import ./account_routes
+import ./amendment_routes
 import ./room
-import ./settlements
-import ./sheets
+import ./settlement_routes
+import ./sheet_routes
 import ./state { database }
 
 fn add_routes(edit router: http.Router<Text>) {
-  accounts.add_routes(edit router)
+  account_routes.add_routes(edit router)
 
   // A commit in a settlement of the largest size takes about a second. Only staff get this far.
   router.with(http.Options { cpu: 10s, memory: 1 << 30 }, group => {
-    settlements.add_routes(edit group)
-    sheets.add_routes(edit group)
-    amendments.add_routes(edit group)
+    settlement_routes.add_routes(edit group)
+    sheet_routes.add_routes(edit group)
+    amendment_routes.add_routes(edit group)
   })
 
   router.health("/healthz", () => true)

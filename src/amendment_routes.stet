@@ -8,7 +8,7 @@ import ./access { Planner, Role, Technician, check_is_planner }
 import ./names { Name }
 import ./room
 import ./sheet { Title, is_amended, max_steps }
-import ./sheets { PlannedStep, max_body, number_steps, refused, shows_saved, stamp, view }
+import ./sheet_routes { PlannedStep, max_body, number_steps, refused, shows_saved, stamp, view }
 import ./state { State, database }
 
 pub fn add_routes(edit router: http.Router<Text>) {
