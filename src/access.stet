@@ -3,6 +3,7 @@ import error
 import server/http
 import server/saved_state { Tx }
 import server/verbs
+import ./sheet { Stamp }
 
 // Each role includes those above it. The store keeps a role's position, so don't reorder them.
 pub type Role = visitor | technician | planner | admin
@@ -20,4 +21,10 @@ pub type Admin = http.Staff<Text>  // main.stet sets the role that this needs.
 // made the change.
 pub fn check_is_planner(tx: Tx) {
   if tx.role < Int(Role.planner) { fail error.forbidden() }
+}
+
+// Names the member who is making this change.
+pub fn stamp(tx: Tx) -> Stamp {
+  member = tx.members.get(tx.user_id) else panic("only a member can be signed in")
+  Stamp { member_id: tx.user_id, name: member.name, at: tx.now }
 }

@@ -4,12 +4,14 @@ import json { Json }
 import server/http { Created, Later, Reply, Request, Response }
 import server/saved_state { Tx }
 import server/verbs { Verbs }
-import ./access { Planner, Role, Technician, check_is_planner }
+import ./access { Planner, Role, Technician, check_is_planner, stamp }
+import ./errors
 import ./names { Name }
+import ./planned_steps { PlannedStep, max_body, number_steps }
 import ./room
 import ./sheet { Title, is_amended, max_steps }
-import ./sheet_routes { PlannedStep, max_body, number_steps, refused, shows_saved, stamp, view }
-import ./state { State, database }
+import ./state { State }
+import ./views { shows_saved, view }
 
 pub fn add_routes(edit router: http.Router<Text>) {
   router.with(room.plan_options(max_body), group => {
@@ -41,7 +43,7 @@ fn propose(
     var sheet = state.sheet(settlement, id)
     add = number_steps(new.add, after: sheet.step_count())
     sheet.propose(tx.new_id(), new.reason, stamp(tx), Set.of(new.drop), add) catch objection {
-      fail refused(objection)
+      fail errors.for_objection(objection)
     }
 
     response = Created(view(id, sheet, state.network(settlement))).respond()
@@ -66,7 +68,7 @@ fn approve(
     network = state.network(settlement)
     var sheet = state.sheet(settlement, id)
     sheet.approve_amendment(network, amendment_id, stamp(tx)) catch objection {
-      fail refused(objection)
+      fail errors.for_objection(objection)
     }
 
     response = http.json_of(200, view(id, sheet, network))
@@ -92,7 +94,7 @@ fn withdraw(
     var sheet = state.sheet(settlement, id)
     amendment = error.found(sheet.find_amendment(amendment_id))
     if amendment.proposed.member_id != tx.user_id { check_is_planner(tx) }
-    sheet.withdraw(amendment_id) catch objection { fail refused(objection) }
+    sheet.withdraw(amendment_id) catch objection { fail errors.for_objection(objection) }
     state.update_sheet(settlement, id, sheet)
     http.empty(204)
   })

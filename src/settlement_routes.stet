@@ -11,7 +11,7 @@ import ./network {
   Cable, CableRefusal, Network, Refusal, Subscriber, lacks_just, max_pairs, max_subscribers,
 }
 import ./room
-import ./state { State, database }
+import ./state { State }
 import ./steps { Step }
 import ./wiring { Join }
 

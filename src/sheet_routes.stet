@@ -4,22 +4,18 @@ import json { Json }
 import server/http { Created, Later, Reply, Request, Response }
 import server/saved_state { Tx }
 import server/verbs { Verbs }
-import ./access { Planner, Role, Technician, check_is_planner }
-import ./amendment { Amendment }
+import ./access { Planner, Role, Technician, check_is_planner, stamp }
+import ./errors
 import ./last_approval { last_approved_id }
-import ./lines { Line, is_outage_list, outages }
 import ./names { Name }
-import ./network { Network }
 import ./partial { among, besides }
+import ./planned_steps { PlannedStep, max_body, number_steps }
 import ./room
 import ./saved_rules { has_under_way, was_approved_last }
-import ./sheet { Objection, Sheet, Stamp, Status, Title, max_steps }
-import ./state { State, database, max_draft_steps, max_drafts }
-import ./steps { Action, Check, Step, can_be_done, check_steps, is_outcome, is_safe }
-import ./wiring { Wire }
-
-// This has room for a sheet's most steps, with the longest names.
-pub const max_body = 8 << 20
+import ./sheet { Sheet, Status, Title, max_steps }
+import ./state { State, max_draft_steps, max_drafts }
+import ./steps { Step, can_be_done, is_outcome, is_safe }
+import ./views { SheetView, is_saved_view, shows_saved, view }
 
 pub fn add_routes(edit router: http.Router<Text>) {
   router.with(room.plan_options(max_body), group => {
@@ -36,9 +32,6 @@ pub fn add_routes(edit router: http.Router<Text>) {
   router.write("POST /settlements/:settlement/sheets/:id/cancel", cancel)
   router.write("DELETE /settlements/:settlement/sheets/:id", remove)
 }
-
-pub data PlannedStep { action: Action, at: Name, a: Wire, b: Wire }
-pub PlannedStep is Json
 
 type PlannedSteps = List<PlannedStep> where 1 <= it.size <= max_steps
 data Upload is Json { title: Title, steps: PlannedSteps }
@@ -73,19 +66,6 @@ fn upload(
     }
 
     Created(view(id, sheet, network)).respond()
-  })
-}
-
-pub fn number_steps(planned: [PlannedStep], after: Int = 0) -> List<Step> {
-  claim result.size == planned.size and every i, step in result {
-    step.number == after + i + 1
-      and (step.action, step.at, step.a, step.b)
-        == (planned[i].action, planned[i].at, planned[i].a, planned[i].b)
-  }
-
-  List.filled_by(planned.size, i => {
-    PlannedStep { action, at, a, b } = planned[i]
-    Step { number: after + i + 1, action, at, a, b }
   })
 }
 
@@ -138,7 +118,7 @@ fn approve(planner: Planner, request: Request, settlement: Name, id: Str) -> Res
     check_is_planner(tx)
     network = state.network(settlement)
     var sheet = state.sheet(settlement, id)
-    sheet.approve(network, stamp(tx)) catch objection { fail refused(objection) }
+    sheet.approve(network, stamp(tx)) catch objection { fail errors.for_objection(objection) }
     if state.sheet_under_way(settlement) is not none {
       fail error.conflict("another sheet is under way here", code: "another_under_way")
     }
@@ -169,11 +149,11 @@ fn commit(
     tx.allow_when_full()  // The work is done already, so the outage list is wrong without it.
     var network = state.network(settlement), sheet = state.sheet(settlement, id)
     if sheet.canceled is not none and last_approved_id(state, settlement) != id {
-      fail refused(:canceled)
+      fail errors.for_objection(:canceled)
     }
 
     sheet.commit(edit network, Set.of(report.steps), stamp(tx)) catch objection {
-      fail refused(objection)
+      fail errors.for_objection(objection)
     }
 
     response = http.json_of(200, view(id, sheet, network))
@@ -190,7 +170,7 @@ fn cancel(planner: Planner, request: Request, settlement: Name, id: Str) -> Resp
 
     check_is_planner(tx)
     var sheet = state.sheet(settlement, id)
-    sheet.cancel(stamp(tx)) catch objection { fail refused(objection) }
+    sheet.cancel(stamp(tx)) catch objection { fail errors.for_objection(objection) }
     state.update_sheet(settlement, id, sheet)
     http.json_of(200, view(id, sheet, state.network(settlement)))
   })
@@ -205,126 +185,10 @@ fn remove(technician: Technician, request: Request, settlement: Name, id: Str) -
     tx.allow_when_full()  // This is how room is made.
     sheet = state.sheet(settlement, id)
     if sheet.uploaded.member_id != tx.user_id { check_is_planner(tx) }
-    if not sheet.is_draft() { fail refused(:already_approved) }
+    if not sheet.is_draft() { fail errors.for_objection(:already_approved) }
     state.sheets.remove((settlement, id))
     http.empty(204)
   })
-}
-
-pub fn stamp(tx: Tx) -> Stamp {
-  member = tx.members.get(tx.user_id) else panic("only a member can be signed in")
-  Stamp { member_id: tx.user_id, name: member.name, at: tx.now }
-}
-
-// ## Replies
-
-data StampView is Json { by: Text, at: Moment }
-
-data CommitView is Json { by: Text, at: Moment, steps: List<Step> }
-
-data AmendmentView is Json {
-  id: Text,
-  reason: Text,
-  proposed: StampView,
-  drop: List<Step>,
-  add: List<Step>,
-  check: Check? = none,
-  approved: StampView? = none,
-}
-
-// `outages` are the settlement's as it is now, and `check` says what the remaining steps would
-// leave.
-pub data SheetView is Json {
-  id: Text,
-  title: Text,
-  status: Status,
-  uploaded: StampView,
-  approved: StampView?,
-  canceled: StampView?,
-  commits: List<CommitView>,
-  remaining: List<Step>,
-  amendments: List<AmendmentView>,
-  outages: List<Line>,
-  check: Check,
-}
-
-pub fn view(id: Str, sheet: Sheet, network: Network) -> SheetView {
-  claim result.id == id and result.remaining == sheet.remaining
-  claim result.commits.map(each => (each.by, each.at, each.steps))
-    == sheet.commits.map(each => (each.reported.name, each.reported.at, each.steps))
-  claim is_outage_list(network, result.outages)
-  claim result.status == sheet.status(network)
-  claim identical(result.check, check_steps(network, sheet.remaining))
-  claim if sheet.waiting is some(waiting) {
-    result.amendments.last()?.check?.passes == waiting.suits(network, sheet.remaining)
-  }
-
-  var amendments = sheet.amendments.map(each => AmendmentView {
-    ..view_amendment(each.amendment, each.dropped),
-    approved: view_stamp(each.approved),
-  })
-
-  if sheet.waiting is some(waiting) {
-    amendments.push(AmendmentView {
-      ..view_amendment(waiting, sheet.steps_numbered(Set.of(waiting.drop))),
-      check: waiting.check(network, sheet.remaining),
-    })
-  }
-
-  SheetView {
-    id,
-    title: sheet.title,
-    status: sheet.status(network),
-    uploaded: view_stamp(sheet.uploaded),
-    approved: sheet.approved.map(view_stamp),
-    canceled: sheet.canceled.map(view_stamp),
-    commits: sheet.commits.map(each => CommitView {
-      by: each.reported.name,
-      at: each.reported.at,
-      steps: each.steps,
-    }),
-    remaining: sheet.remaining,
-    amendments,
-    outages: outages(network),
-    check: check_steps(network, sheet.remaining),
-  }
-}
-
-fn view_amendment(amendment: Amendment, drop: [Step]) -> AmendmentView {
-  AmendmentView {
-    id: amendment.id,
-    reason: amendment.reason,
-    proposed: view_stamp(amendment.proposed),
-    drop,
-    add: amendment.add,
-  }
-}
-
-fn view_stamp(stamp: Stamp) -> StampView { StampView { by: stamp.name, at: stamp.at } }
-
-pub fn refused(objection: Objection) -> error.Error {
-  match objection {
-    :already_approved => error.conflict("the sheet has already been approved", "already_approved")
-    :own_sheet => error.forbidden("a sheet can't be approved by its author", "own_sheet")
-    :check_failed => error.conflict("the sheet doesn't pass its check", "check_failed")
-    :not_approved => error.conflict("the sheet hasn't been approved", "not_approved")
-    :canceled => error.conflict("the sheet has been canceled", "canceled")
-    :finished => error.conflict("the sheet is finished", "finished")
-    :no_such_step(number) => error.bad_request("the sheet has no step {number}", "no_such_step")
-    :step_dropped(number) => error.conflict("step {number} has been dropped", "step_dropped")
-    :out_of_order(conflict) => {
-      error.conflict("step {conflict.step} can't be done yet: {conflict.reason}", "out_of_order")
-    }
-    :amendment_waiting => error.conflict("an amendment is already waiting", "amendment_waiting")
-    :too_many_steps => error.conflict("a step's number can't pass {max_steps}", "too_many_steps")
-    :no_such_amendment => error.not_found()
-    :amendment_approved =>
-      error.conflict("the amendment has already been approved", "already_approved")
-    :own_amendment =>
-      error.forbidden("an amendment can't be approved by its author", "own_amendment")
-    :amendment_check_failed =>
-      error.conflict("the amendment doesn't pass its check", "check_failed")
-  }
 }
 
 // ## What the routes claim
@@ -376,16 +240,4 @@ spec fn has_recorded(
   now = after.sheets.row((settlement, id)) else return false
   is_outcome(from, among(was.remaining, numbers), to)
     and now.remaining == besides(was.remaining, numbers)
-}
-
-spec fn is_saved_view(state: State, settlement: Text, id: Str, shown: SheetView) -> Bool {
-  network = state.networks.row(settlement) else return false
-  sheet = state.sheets.row((settlement, id)) else return false
-  identical(shown, view(id, sheet, network))
-}
-
-pub spec fn shows_saved(state: State, settlement: Text, id: Str, response: Response) -> Bool {
-  network = state.networks.row(settlement) else return false
-  sheet = state.sheets.row((settlement, id)) else return false
-  identical(response, http.json_of(200, view(id, sheet, network)))
 }

@@ -2,7 +2,7 @@
 // amendment is given by its path.
 import json
 import server/scenarios { Reply, TestClient }
-import /src/sheet_routes { PlannedStep }
+import /src/planned_steps { PlannedStep }
 import /src/steps { Step }
 import /src/village { Row, numbered }
 
