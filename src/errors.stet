@@ -1,6 +1,58 @@
-// The status, code and message for each thing that a sheet or an amendment refuses.
+// The status, code and message for each thing that a network, a sheet or an amendment refuses.
 import error
+import ./network { BadJoin, Refusal, max_pairs, max_subscribers }
 import ./sheet { Objection, max_steps }
+
+// ## Networks
+
+// For an edit to a settlement that's on record. If something isn't there, it was the request's path
+// that named it.
+pub fn for_edit(refusal: Refusal) -> error.Error {
+  is_missing = refusal is :no_such_cable | :no_such_subscriber | :no_such_pair
+  with_status(if is_missing { 404 } else { 409 }, refusal)
+}
+
+// For an item in a new settlement's records, where `field` says which.
+pub fn for_item(refusal: Refusal, field: Str) -> error.Error {
+  error.with_field(with_status(409, refusal), field)
+}
+
+// The same, for one of its joins.
+pub fn for_join(why: BadJoin, field: Str) -> error.Error {
+  reason: error.Sentence = match why {
+    :no_such_end => "one of those wires doesn't end in that cabinet"
+    :same_end => "a wire can't be joined to itself"
+    :end_in_use => "one of those ends is already joined"
+  }
+
+  error.with_field(error.conflict(reason, code: "{why}"), field)
+}
+
+fn with_status(status: u16, refusal: Refusal) -> error.Error {
+  match refusal {
+    :name_taken => error.new(status, "that name is in use", "name_taken")
+    :port_taken => error.new(status, "that port belongs to another subscriber", "port_taken")
+    :joined_elsewhere =>
+      error.new(status, "that house is still joined in another cabinet", "joined_elsewhere")
+    :same_cabinet =>
+      error.new(status, "a cable has to run between two different cabinets", "same_cabinet")
+    :too_many_pairs =>
+      error.new(status, "a settlement's cables can hold {max_pairs} pairs in all", "too_many_pairs")
+    :too_many_subscribers => error.new(
+      status,
+      "a settlement can have {max_subscribers} subscribers",
+      "too_many_subscribers",
+    )
+    :no_such_cable => error.new(status, "there's no such cable", "no_such_cable")
+    :no_such_subscriber => error.new(status, "there's no such subscriber", "no_such_subscriber")
+    :no_such_pair => error.new(status, "there's no such pair", "no_such_pair")
+    // A cabinet's name is safe to log and to send, since its type allows so few characters.
+    :cable_in_use(number, cabinet) =>
+      error.new(status, error.any_text("pair {number} is joined at {cabinet}"), "cable_in_use")
+  }
+}
+
+// ## Sheets and amendments
 
 pub fn for_objection(objection: Objection) -> error.Error {
   match objection {

@@ -1,5 +1,4 @@
 // One settlement's copper network, as it's recorded to be now.
-import json { Json }
 import server/store
 import ./names { Name, Pair, PairNumber, Port }
 import ./wiring { End, Join, Wire, Wiring }
@@ -14,7 +13,7 @@ pub data Cable { from: Name, to: Name, pairs: PairNumber }
 // `cabinet` is where the drop wire to their house begins.
 pub data Subscriber { port: Port, cabinet: Name }
 
-// Why a network can't be changed in some way.
+// Why a network's cables, subscribers or faults can't be changed in some way.
 pub type Refusal =
   | name_taken
   | port_taken
@@ -22,19 +21,13 @@ pub type Refusal =
   | same_cabinet
   | too_many_pairs
   | too_many_subscribers
+  | no_such_cable
   | no_such_subscriber
   | no_such_pair
-  | no_such_end
-  | same_end
-  | end_in_use
-  | not_joined
-  | not_remaining  // Only an amendment's check gives this, for a step that it can't drop.
+  | cable_in_use(PairNumber, Name)  // its lowest joined pair, and where that's joined
 
-pub Refusal is Json
-
-// Why a cable can't be removed. One that's in use has its lowest joined pair, and where that's
-// joined.
-pub type CableRefusal = no_such_cable | cable_in_use(PairNumber, Name)
+// Why two ends can't be joined, whether in a new settlement's records or by a step.
+pub type BadJoin = no_such_end | same_end | end_in_use
 
 pub type Network {
   pub readonly exchange: Name,
@@ -138,7 +131,7 @@ pub fn Network.remove_cable(edit self, name: Name) {
   claim succeeds == ((old @cables).has(name) and not (old self).uses_cable(name))
   claim if succeeds { lacks_just(old self, name, self) } else { identical(self, old self) }
 
-  cable = copy @cables.get(name) else fail CableRefusal.no_such_cable
+  cable = copy @cables.get(name) else fail Refusal.no_such_cable
   for number in 1..cable.pairs + 1 {
     invariant every end, _ in @wiring.mates {
       if end.wire is :pair(other, joined) and other == name { joined >= number }
@@ -146,7 +139,7 @@ pub fn Network.remove_cable(edit self, name: Name) {
 
     for at in [cable.from, cable.to] {
       if @wiring.mates.has(End { at, wire: :pair(name, number) }) {
-        fail CableRefusal.cable_in_use(number, at)
+        fail Refusal.cable_in_use(number, at)
       }
     }
   }
@@ -239,14 +232,13 @@ pub fn Network.has_end(self, end: End) -> Bool {
 }
 
 pub fn Network.connect(edit self, join: Join) {
-  if not @has_end(join.end_a()) or not @has_end(join.end_b()) { fail Refusal.no_such_end }
-  if join.a == join.b { fail Refusal.same_end }
-  if not @wiring.connect(join) { fail Refusal.end_in_use }
+  if not @has_end(join.end_a()) or not @has_end(join.end_b()) { fail BadJoin.no_such_end }
+  if join.a == join.b { fail BadJoin.same_end }
+  if not @wiring.connect(join) { fail BadJoin.end_in_use }
 }
 
-pub fn Network.disconnect(edit self, join: Join) {
-  if not @wiring.disconnect(join) { fail Refusal.not_joined }
-}
+// Returns false, and changes nothing, unless these two ends are joined to each other.
+pub fn Network.disconnect(edit self, join: Join) -> Bool { @wiring.disconnect(join) }
 
 pub spec fn Network.differs_only_in_wiring(self, other: Network) -> Bool {
   @exchange == other.exchange

@@ -41,7 +41,7 @@ test "only a planner changes cables or subscribers, or clears a fault" {
   change = each("cable", "removal", "subscriber", "repair", "fault")
   allowed = is_allowed(before, role, state => edit_network(edit state, network => match change {
     "cable" => network.add_cable("spare", Cable { from: "ex", to: "hill", pairs: 2 })
-    "removal" => network.remove_cable("new") catch _ { panic("it isn't joined") }
+    "removal" => network.remove_cable("new")
     "subscriber" => network.add_subscriber("cai", Subscriber { port: 3, cabinet: "hill" })
     "repair" => network.mark_repaired(("old", 1))
     else => network.mark_faulty(("old", 2))
@@ -166,7 +166,7 @@ test "wiring changes by just the new commits of the last approved sheet" {
   add_settlement(edit before)
   upload(edit before)
   expect not is_allowed(before, :admin, state => {
-    edit_network(edit state, network => network.disconnect(cutover()[0].splice()))
+    edit_network(edit state, network => { expect network.disconnect(cutover()[0].splice()) })
   })
 
   approve(edit before)
@@ -287,7 +287,7 @@ test "the sheet under way can always be finished" {
   removes_cable = each(false, true)
   allowed = is_allowed(before, :planner, state => edit_network(edit state, network => {
     if not removes_cable { return network.remove_subscriber("ane") }
-    network.remove_cable("new") catch _ { panic("it isn't joined") }
+    network.remove_cable("new")
   }))
 
   expect allowed == not is_approved
@@ -369,7 +369,7 @@ test "only the amendment that was waiting takes effect, for good, and it changes
   expect not is_allowed(before, :planner, state => {
     approve_amendment(edit state, :planner)
     edit_network(edit state, network => {
-      network.connect(Join { at: "ex", a: :port(9), b: :pair("new", 4) })
+      expect network.connect(Join { at: "ex", a: :port(9), b: :pair("new", 4) }) succeeds
     })
   })
 

@@ -5,11 +5,10 @@ import server/http { Created, Later, Reply, Request, Response }
 import server/saved_state { Tx }
 import server/verbs { Verbs }
 import ./access { Planner, Role, Technician, check_is_planner }
+import ./errors
 import ./lines { Line, is_outage_list, is_true_line, outages, trace_line }
 import ./names { Name, Pair, PairNumber, Port }
-import ./network {
-  Cable, CableRefusal, Network, Refusal, Subscriber, lacks_just, max_pairs, max_subscribers,
-}
+import ./network { Cable, Network, Refusal, Subscriber, lacks_just }
 import ./room
 import ./state { State }
 import ./steps { Step }
@@ -52,7 +51,7 @@ fn create(planner: Planner, edit out: http.Stream, request: Request, body: Later
   room.write_plan(edit out, request, planner.caller, body, (state, tx, records) => {
     check_is_planner(tx)
     network = records.to_network()
-    if state.networks.has(records.name) { fail refused(:name_taken, "name") }
+    if state.networks.has(records.name) { fail errors.for_item(:name_taken, "name") }
     state.networks.insert(records.name, network)
     Created(Summary { name: records.name, cables: network.cables.size }).respond()
   })
@@ -61,21 +60,23 @@ fn create(planner: Planner, edit out: http.Stream, request: Request, body: Later
 fn Records.to_network(self) -> Network {
   var network = Network(@exchange)
   for i, cable in @cables {
-    network.add_cable(cable.name, cable.to_cable()) catch why { fail refused(why, "cables[{i}]") }
+    network.add_cable(cable.name, cable.to_cable()) catch why {
+      fail errors.for_item(why, "cables[{i}]")
+    }
   }
 
   for i, subscriber in @subscribers {
     network.add_subscriber(subscriber.name, subscriber.to_subscriber()) catch why {
-      fail refused(why, "subscribers[{i}]")
+      fail errors.for_item(why, "subscribers[{i}]")
     }
   }
 
   for i, join in @joins {
-    network.connect(join) catch why { fail refused(why, "joins[{i}]") }
+    network.connect(join) catch why { fail errors.for_join(why, "joins[{i}]") }
   }
 
   for i, pair in @faulty_pairs {
-    network.mark_faulty(pair) catch why { fail refused(why, "faulty_pairs[{i}]") }
+    network.mark_faulty(pair) catch why { fail errors.for_item(why, "faulty_pairs[{i}]") }
   }
 
   network
@@ -130,15 +131,15 @@ fn remove_cable(planner: Planner, request: Request, settlement: Name, name: Name
     claim identical(state.sheets, (old state).sheets)
 
     check_is_planner(tx)
-    var network = state.network(settlement)
-    network.remove_cable(name) catch why { fail cable_refused(why) }
+    change_network(edit state, settlement, network => network.remove_cable(name))
+
+    // The network's own refusals come first. Failing here discards the removal.
     if state.sheet_under_way(settlement) is some((_, sheet)) and sheet.has_yet_to_join_cable(name) {
       fail error.conflict(
         "The sheet that's under way has yet to join this cable. Amend or cancel it first."
       )
     }
 
-    state.networks.put(settlement, network)
     http.empty(204)
   })
 }
@@ -163,7 +164,7 @@ fn add_subscriber(
 fn remove_subscriber(planner: Planner, request: Request, settlement: Name, name: Name) -> Response {
   room.write(request, planner.caller, (state, tx) => {
     check_is_planner(tx)
-    if state.sheet_under_way(settlement) is some((_, sheet)) and sheet.has_yet_to_join(name) {
+    if state.sheet_under_way(settlement) is some((_, sheet)) and sheet.has_yet_to_join_house(name) {
       fail error.conflict(
         "The sheet that's under way has a step that needs this. Finish or cancel it first."
       )
@@ -208,7 +209,7 @@ fn clear_fault(
 
 fn change_network(edit state: State, settlement: Name, change: fn(edit Network) fails Refusal) {
   var network = state.network(settlement)
-  change(edit network) catch why { fail refused(why, "") }
+  change(edit network) catch why { fail errors.for_edit(why) }
   state.networks.put(settlement, network)
 }
 
@@ -240,38 +241,6 @@ fn NamedCable.to_cable(self) -> Cable { Cable { from: @from, to: @to, pairs: @pa
 
 fn NamedSubscriber.to_subscriber(self) -> Subscriber {
   Subscriber { port: @port, cabinet: @cabinet }
-}
-
-// The error for a refusal, where `field` is the part of the request that's at fault.
-fn refused(refusal: Refusal, field: Str) -> error.Error {
-  reason: error.Sentence = match refusal {
-    :name_taken => "that name is in use"
-    :port_taken => "that port belongs to another subscriber"
-    :joined_elsewhere => "that house is still joined in another cabinet"
-    :same_cabinet => "a cable has to run between two different cabinets"
-    :too_many_pairs => "a settlement's cables can hold {max_pairs} pairs in all"
-    :too_many_subscribers => "a settlement can have {max_subscribers} subscribers"
-    :no_such_subscriber => "there's no such subscriber"
-    :no_such_pair => "there's no such pair"
-    :no_such_end => "one of those wires doesn't end in that cabinet"
-    :same_end => "a wire can't be joined to itself"
-    :end_in_use => "one of those ends is already joined"
-    :not_joined => "those ends aren't joined to each other"
-    :not_remaining => "that step is already done or dropped"
-  }
-
-  // With no field at fault, it's the path that names something that isn't there.
-  is_missing = field == "" and refusal is :no_such_subscriber | :no_such_pair
-  error.with_field(error.new(if is_missing { 404 } else { 409 }, reason, code: "{refusal}"), field)
-}
-
-fn cable_refused(refusal: CableRefusal) -> error.Error {
-  match refusal {
-    :no_such_cable => error.new(404, "there's no such cable", code: "no_such_cable")
-    // A cabinet's name is safe to log and to send, since its type allows so few characters.
-    :cable_in_use(number, cabinet) =>
-      error.conflict(error.any_text("pair {number} is joined at {cabinet}"), "cable_in_use")
-  }
 }
 
 // ## What the routes claim

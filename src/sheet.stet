@@ -91,13 +91,16 @@ pub fn Sheet.is_under_way(self) -> Bool {
   @approved is not none and @canceled is none and not @remaining.is_empty()
 }
 
-pub fn Sheet.has_yet_to_join(self, subscriber: Name) -> Bool {
-  house = Wire.house(subscriber)
-  @remaining.any(step => step.action == :join and (step.a == house or step.b == house))
+pub fn Sheet.has_yet_to_join_house(self, subscriber: Name) -> Bool {
+  @has_yet_to_join(wire => wire is :house(name) and name == subscriber)
 }
 
 pub fn Sheet.has_yet_to_join_cable(self, cable: Name) -> Bool {
-  @remaining.any(step => step.action == :join and (step.a.is_in(cable) or step.b.is_in(cable)))
+  @has_yet_to_join(wire => wire.is_in(cable))
+}
+
+inline fn Sheet.has_yet_to_join(self, matches: pure fn(Wire) -> Bool) -> Bool {
+  @remaining.any(step => step.action == :join and (matches(step.a) or matches(step.b)))
 }
 
 // This is worked out afresh each time, so that a new fault can't leave an approval standing.

@@ -2,7 +2,7 @@
 import json { Json }
 import ./lines { Line, has_service, is_outage_list, outages }
 import ./names { Name }
-import ./network { Network, Refusal }
+import ./network { BadJoin, Network }
 import ./wiring { End, Join, Wire }
 
 pub type Action = disconnect | join
@@ -14,8 +14,17 @@ pub Step is Json
 pub fn Step.splice(self) -> Join { Join { at: @at, a: @a, b: @b } }
 
 // A step that can't be done, and why.
-pub data Conflict { step: Int, reason: Refusal }
+pub data Conflict { step: Int, reason: ConflictReason }
 pub Conflict is Json
+
+// Only an amendment's check gives `not_remaining`, for a step that it can't drop.
+pub type ConflictReason = no_such_end | same_end | end_in_use | not_joined | not_remaining
+
+table conflict_reason(why: BadJoin) -> ConflictReason {
+  :no_such_end => :no_such_end
+  :same_end    => :same_end
+  :end_in_use  => :end_in_use
+}
 
 pub spec fn has_step(steps: [Step], action: Action, one: End, other: End) -> Bool {
   any step in steps { step.action == action and step.splice().links(one, other) }
@@ -109,8 +118,8 @@ pub fn carry_out(edit network: Network, steps: [Step]) -> List<Conflict> {
     invariant if conflicts.is_empty() { are_possible(old network, steps, :disconnect, i) }
 
     if step.action != :disconnect { continue }
-    network.disconnect(step.splice()) catch reason {
-      conflicts.push(Conflict { step: step.number, reason })
+    if not network.disconnect(step.splice()) {
+      conflicts.push(Conflict { step: step.number, reason: :not_joined })
     }
   }
 
@@ -137,8 +146,8 @@ pub fn carry_out(edit network: Network, steps: [Step]) -> List<Conflict> {
       when_a_join_is_possible(old network, opened, network, steps, i)
     }
 
-    network.connect(step.splice()) catch reason {
-      conflicts.push(Conflict { step: step.number, reason })
+    network.connect(step.splice()) catch why {
+      conflicts.push(Conflict { step: step.number, reason: conflict_reason(why) })
     }
   }
 

@@ -80,8 +80,8 @@ fn Summer.move_out(edit self, name: Name) {
   }
 
   if @sheet is some(open) and not @is_canceled {
-    expect open.has_yet_to_join(name) == not @model.can_spare(name, @to_do)
-    if open.has_yet_to_join(name) { return }
+    expect open.has_yet_to_join_house(name) == not @model.can_spare(name, @to_do)
+    if open.has_yet_to_join_house(name) { return }
   }
 
   @network.remove_subscriber(name)
