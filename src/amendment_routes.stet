@@ -90,7 +90,7 @@ fn withdraw(
       state.sheets.row((settlement, id)) is some(saved) and saved.waiting is none
     }
 
-    tx.allow_when_full()  // This makes room.
+    room.allow_store_reserve(edit tx)  // This makes room.
     var sheet = state.sheet(settlement, id)
     amendment = error.found(sheet.find_amendment(amendment_id))
     if amendment.proposed.member_id != tx.user_id { check_is_planner(tx) }

@@ -1,4 +1,11 @@
-// Keeps room in memory and on the disk for the work that's reported.
+// Keeps room in memory and on the disk for the work that's reported. This file has the policy,
+// which README.md explains under "Memory and disk", and each part carries out one job.
+//
+// There are two limits. The server is *full* when it refuses plans, which are uploads, proposals
+// and new settlements, and this module decides that. The *store's own limit* comes much later, at
+// three quarters of the memory or on a full disk, and can refuse any write.
+part room/turns, room/admission, room/journal
+
 import error
 import io
 import runtime
@@ -8,152 +15,72 @@ import system
 import tasks
 import server/http { Request, Response }
 import server/marks
-import server/saved_state { Author, Edit, EditWith }
+import server/saved_state { Author, Edit, EditWith, Tx }
 import server/slots
 import ./entries { entry_count }
 import ./state { State, database }
 
-// Writes take turns, so that only one holds its copies of the records at a time, and none adds to
-// the journal while it's being rewritten.
-pub locked port Turn = semaphore.Semaphore
+const megabyte = 1 << 20
 
-pub data DataFolder { path: Path }
+// ## Taking turns
 
-// Routes call this in place of `database.read`. A large read takes about as much memory as a write.
-pub inline fn read<T: Copy + Owned>(
-  request: Request,
-  f: pure fn(State) -> T fails error.Error allowing marks.Rows,
-) -> T {
-  if memory_is_short() { return in_line(Turn, () => database.read(request, f)) }
-  database.read(request, f)
+const max_wait_for_a_turn = 30s
+
+// Memory is short once what's in use passes the limit divided by this, plus `base_memory`.
+const shortage_divisor = 8
+const base_memory = 16 * megabyte
+
+// While memory is short, a reply of more bytes than this isn't kept for a repeat.
+const max_kept_reply = 2_000
+
+fn memory_is_short() -> Bool {
+  memory_in_use() > memory_limit() / shortage_divisor + base_memory
 }
 
-// Routes call this in place of `database.write`.
-pub inline fn write(request: Request, by: any Author, change: Edit<State, Response>) -> Response {
-  in_line(Turn, () => save(request, by, change))
-}
+// ## Admitting plans
 
-// Like `write`, for a plan: an upload, a proposal or a new settlement. A plan takes several times
-// its body's size once it's parsed, so parsing waits for its turn too. `_body` only gives its type.
-pub inline fn write_plan<P: http.Input>(
-  edit out: http.Stream,
-  request: Request,
-  by: any Author,
-  _body: http.Later<P>,
-  change: EditWith<State, P, Response>,
-) {
-  let_in(() => {
-    bytes = out.body()
-    text = bytes.utf8() else fail error.bad_request("the body isn't valid UTF-8")
+// This many entries take about a quarter of the memory. The runtime stops large requests at three
+// quarters, and a report needs five times its settlement's size.
+const entries_per_megabyte = 1_000
 
-    // The store needs the body in the request, to tell a repeat from another use of the same key.
-    whole = request.with_body(text)
-    reply = in_line(Turn, () => {
-      max_entries = room_for_plans()
-      plan = whole.any_sent().read<P>()
-      save(whole, by, (state, tx) => {
-        response = change(edit state, edit tx, plan)
+// No plan fits once what's in use passes the limit divided by this, however few entries there are.
+const no_plans_divisor = 2
 
-        // This is inside the change, so that a repeat of a plan that was saved isn't refused.
-        if entry_count(state) > max_entries { fail no_room() }
-        response
-      })
-    })
+// The server takes in one plan at a time for each share of this size, up to `max_plans_let_in`.
+const memory_per_plan_let_in = 64 * megabyte
+const max_plans_let_in = 8
 
-    send_now(edit out, reply)
-  })
-}
+// A plan that waits still holds a long call's slot, which a large report needs too. Each of up to
+// four cores has a share of those, and must have some left even if all of the plans are on it.
+const slots_per_plan_in_line = 5
 
-inline fn save(request: Request, by: any Author, change: Edit<State, Response>) -> Response {
-  is_short = memory_is_short()
-  response = database.write(request, by, (state, tx) => {
-    reply = change(edit state, edit tx)
-
-    // The store keeps a reply for a day in case of a repeat, unless it's marked as secret. It only
-    // turns down large ones by itself when they've already taken all the room for plans.
-    if is_short and reply.bytes() is some(body) and body.size > 2_000 { tx.mark_response_secret() }
-    reply
-  })
-
-  trim_journal()
-  response
-}
-
-// How many entries a plan may leave in the records. These take about a quarter of the limit. The
-// runtime stops large requests at three quarters, and a report needs five times its settlement's
-// size. Entries are counted because the memory in use wavers by megabytes, so that only decides
-// when other things, such as idempotency keys, have taken the room.
+// How many entries a plan may leave in the records. Entries are counted because the memory in use
+// wavers by megabytes, so that only decides when other things, such as idempotency keys, have taken
+// the room.
 fn room_for_plans() -> Int {
-  if memory_in_use() > memory_limit() / 2 { 0 } else { (memory_limit() >> 20) * 1_000 }
+  if memory_in_use() > memory_limit() / no_plans_divisor { return 0 }
+  memory_limit() / megabyte * entries_per_megabyte
 }
 
-fn memory_is_short() -> Bool { memory_in_use() > memory_limit() / 8 + (16 << 20) }
+pub fn plans_at_once() -> Size {
+  (memory_limit() / memory_per_plan_let_in).clamp(1, max_plans_let_in)
+}
+
+// ## Trimming the journal
+
+// Records take less disk than memory, so a journal that's over this many times their size in memory
+// is mostly out of date.
+const max_journal_ratio = 2
+
+// ## The store's own limit
+
+// Lets this change use the small reserve that the store keeps past its own limit. A server that's
+// only full refuses nothing but plans, so it makes no difference there.
+pub inline fn allow_store_reserve(edit tx: Tx) { tx.allow_when_full() }
+
+// ## Measuring memory
 
 fn memory_limit() -> Int { runtime.read(:memory_limit) else system.no_limit }
 
 // This leaves out what requests hold only while they run.
 fn memory_in_use() -> Int { runtime.read(:memory_long_lived) else 0 }
-
-fn no_room() -> error.Error {
-  error.with_client_message(
-    error.new(507, "the rest of the memory is kept for reports", code: "memory"),
-    "there's no room for more plans until drafts are removed, or the server has more memory",
-  )
-}
-
-fn in_line<R, E>(line: port semaphore.Semaphore, work: fn() -> R fails E) -> R {
-  semaphore.with_permit(line, timeout: 30s, work) catch tasks.CancelReason(_) {
-    fail error.unavailable("it waited too long for its turn")
-  }
-}
-
-// A write appends whole rows to the journal, and a settlement's may be 20 MB. The store rewrites
-// the journal in the background, but never catches up unless the writes pause. Records take less
-// disk than memory, so a journal that's twice their size in memory is mostly out of date.
-fn trim_journal() {
-  in_memory = runtime.read(:memory_long_lived) else return
-  tasks.isolated(() => {
-    if journal_size() > 2 * in_memory { database.erase_removed_data() }
-  }) catch why {
-    // The write is saved, so it still gets its reply.
-    Log.line("couldn't rewrite the journal: {why}")
-  }
-}
-
-// The folder's other files, such as a copy from before an upgrade, wouldn't shrink with a rewrite.
-fn journal_size() -> Int {
-  files = io.list(settings.Given<DataFolder>.get().path)
-  files.filter(file => file.name is "state.0" | "state.1").sum(file => file.stat.size)
-}
-
-// ## Plans that are arriving
-
-// Only a few plans are let in at once, and the rest wait with their bodies unread. Otherwise they
-// could fill the memory, or keep a report waiting for its turn until its time was up.
-pub locked port Arrivals = semaphore.Semaphore
-
-pub fn plans_at_once() -> Size { (memory_limit() / (64 << 20)).clamp(1, 8) }
-
-// A plan's route needs these, so that its handler begins before its body is read. A request that
-// waited any earlier would hold one of the few slots that every request needs in order to start.
-pub fn plan_options(max_body: http.PositiveSize) -> http.Options {
-  http.Options { max_body, stream_body: true }
-}
-
-// A plan that waits still holds a long call's slot, which a large report needs too. Each of up to
-// four cores has a share of those, and must have some left even if all of the plans are on it.
-fn let_in(work: fn() fails error.Error) {
-  capacity = http.capacity() else return work()
-  line = slots.Limit { name: "plans", max_per_key: capacity.max_long_running / 5 }
-  slots.try_run(line, "", () => in_line(Arrivals, work))
-    else fail error.unavailable("too many plans are waiting")
-}
-
-// `out.send` would wait for the handler to return. This keeps a plan in its place until its reply
-// has gone, so that replies that nobody reads can't pile up.
-fn send_now(edit out: http.Stream, take reply: Response) {
-  body = reply.bytes() else return out.send(reply)
-  var head = http.json(reply.status, "")
-  if reply.is_repeat { head = head.as_repeat() }
-  if out.start_response(head, body.size) { _ = out.write(body) }
-}

@@ -187,7 +187,8 @@ fn report_fault(
       state.networks.row(settlement) is some(saved) and saved.faults.has((cable, pair))
     }
 
-    tx.allow_when_full()  // The fault is there already, so the outage list is wrong without it.
+    // The fault is there already, so the outage list is wrong without it.
+    room.allow_store_reserve(edit tx)
     change_network(edit state, settlement, network => network.mark_faulty((cable, pair)))
     http.empty(204)
   })

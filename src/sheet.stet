@@ -49,8 +49,8 @@ pub type Sheet {
   pub readonly approved: Stamp? = none,
   pub readonly canceled: Stamp? = none,
   pub readonly commits: List<Commit> = [],
-  // The store copies a sheet to check the rules, and a full server has no room to copy its steps.
-  // They're frozen so that it can still remove a draft.
+  // The store copies a sheet to check the rules, and at its own limit on memory (see room.stet) it
+  // has no room to copy the steps. They're frozen so that it can still remove a draft.
   pub readonly remaining: Frozen<List<Step>>,
   pub readonly amendments: List<ApprovedAmendment> = [],
   pub readonly waiting: Amendment? = none,

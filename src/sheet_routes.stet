@@ -146,7 +146,8 @@ fn commit(
 
     claim if succeeds { shows_saved(state, settlement, id, result) }
 
-    tx.allow_when_full()  // The work is done already, so the outage list is wrong without it.
+    // The work is done already, so the outage list is wrong without it.
+    room.allow_store_reserve(edit tx)
     var network = state.network(settlement), sheet = state.sheet(settlement, id)
     if sheet.canceled is not none and last_approved_id(state, settlement) != id {
       fail errors.for_objection(:canceled)
@@ -182,7 +183,7 @@ fn remove(technician: Technician, request: Request, settlement: Name, id: Str) -
     claim if succeeds { state.sheets.row((settlement, id)) is none }
     claim state.sheets.differs_only_at((old state).sheets, (settlement, id))
 
-    tx.allow_when_full()  // This is how room is made.
+    room.allow_store_reserve(edit tx)  // This is how room is made.
     sheet = state.sheet(settlement, id)
     if sheet.uploaded.member_id != tx.user_id { check_is_planner(tx) }
     if not sheet.is_draft() { fail errors.for_objection(:already_approved) }
