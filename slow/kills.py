@@ -8,8 +8,8 @@ from concurrent.futures import ThreadPoolExecutor
 from http.client import HTTPException
 
 sys.path.insert(0, os.path.join(os.path.dirname(__file__), "..", "test"))
-from client import call, fresh_server, hire_staff
-from cutovers import begin, largest_records, largest_sheet
+from helpers.client import call, fresh_server, hire_staff
+from helpers.cutovers import begin, largest_records, largest_sheet
 
 with fresh_server() as server, ThreadPoolExecutor() as pool:
     pia, tom = hire_staff()

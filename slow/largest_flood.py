@@ -4,7 +4,7 @@ import os
 import sys
 
 sys.path.insert(0, os.path.join(os.path.dirname(__file__), "..", "test"))
-from cutovers import largest_records, largest_sheet
-from memory_crowd import work_beside_a_flood
+from helpers.cutovers import largest_records, largest_sheet
+from helpers.workloads import work_beside_a_flood
 
 work_beside_a_flood((largest_records(), largest_sheet()), "512M", plans=300, seed=3)

@@ -5,10 +5,9 @@ import os
 import sys
 
 sys.path.insert(0, os.path.join(os.path.dirname(__file__), "..", "test"))
-from client import call, send
-from cutovers import cutover_of
-from filling import OTHER, junk, under_way
-from memory import finish
+from helpers.client import call, send
+from helpers.cutovers import cutover_of, finish
+from helpers.filling import OTHER, junk, under_way
 
 with under_way(cutover_of(200)) as (_, _, tom, _, sheet):
     for n in itertools.count():

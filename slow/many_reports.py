@@ -4,8 +4,7 @@ import os
 import sys
 
 sys.path.insert(0, os.path.join(os.path.dirname(__file__), "..", "test"))
-import disk
-import memory
+from helpers.workloads import a_server_that_stays_full, report_without_a_pause
 
-disk.report_without_a_pause(200)
-memory.a_server_that_stays_full(reports=800)
+report_without_a_pause(200)
+a_server_that_stays_full(reports=800)

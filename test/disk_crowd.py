@@ -4,9 +4,9 @@ import random
 import threading
 from concurrent.futures import ThreadPoolExecutor
 
-from client import call, fresh_server, hire_staff, propose
-from cutovers import NUUK, begin, largest_records, largest_sheet, name
-from disk import folder_under_500_mb
+from helpers.client import call, fresh_server, hire_staff, propose
+from helpers.cutovers import NUUK, begin, largest_records, largest_sheet, longest_name
+from helpers.folder_size import folder_under_500_mb
 
 
 def write_all_at_once(seed):
@@ -20,7 +20,7 @@ def write_all_at_once(seed):
             call(tom, "POST", f"{sheet}/commits", 200, {"steps": [2 * n + 1]})
 
         def mark_fault(n):
-            call(tom, "PUT", f"{NUUK}/faults/{name('4-3')}/{n + 1}", 204)
+            call(tom, "PUT", f"{NUUK}/faults/{longest_name('4-3')}/{n + 1}", 204)
 
         def remove_subscriber(n):
             call(pia, "DELETE", f"{NUUK}/subscribers/{records['subscribers'][n]['name']}", 204)

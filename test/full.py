@@ -4,9 +4,9 @@
 Then it starts the server on more drafts than it would take, as older data may have, and tries each
 way of making room for a report that doesn't fit.
 """
-from client import call, hire_staff, propose, start
-from cutovers import NUUK, begin, cutover_of
-from filling import OTHER, fill, hire_crew, junk, remove_drafts
+from helpers.client import call, hire_staff, propose, start
+from helpers.cutovers import NUUK, begin, cutover_of
+from helpers.filling import OTHER, fill, hire_crew, junk, remove_drafts
 
 LINES, CREW = 200, 20
 

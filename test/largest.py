@@ -1,7 +1,7 @@
 #!/usr/bin/env python3
 """Takes the built server through a cutover of the largest settlement that it allows."""
-from client import call, hire_staff, propose, start
-from cutovers import LEGS, LINES, cabinet, largest_records, largest_sheet, name, pair
+from helpers.client import call, hire_staff, propose, start
+from helpers.cutovers import LEGS, LINES, cabinet, largest_records, largest_sheet, longest_name, pair
 
 
 # Opens a line at each end of its second leg, and joins it again as it was.
@@ -26,7 +26,7 @@ def records_with_unused_cable():
 
 
 def records_with_most_cables():
-    names = [name(f"cable{n}") for n in range(50_000)]
+    names = [longest_name(f"cable{n}") for n in range(50_000)]
     return {
         "name": "ilulissat",
         "exchange": cabinet(0),
@@ -49,7 +49,7 @@ try:
 
     sheet = f"{nuuk}/sheets/" + call(tom, "POST", f"{nuuk}/sheets", 201, largest_sheet())["id"]
     assert call(pia, "POST", f"{sheet}/approve", 200)["status"] == "approved"
-    fault = f"{nuuk}/faults/{name('4-3')}/2500"
+    fault = f"{nuuk}/faults/{longest_name('4-3')}/2500"
     call(tom, "PUT", fault, 204)
     assert call(tom, "GET", f"{nuuk}/sheets", 200)["sheets"][0]["status"] == "suspended"
     call(pia, "DELETE", fault, 204)
@@ -103,7 +103,7 @@ try:
     assert call(tom, "GET", sheet, 200) == emptied
 
     # A cable is removed while the largest sheet is under way, and so is the first of 50,000.
-    in_use = call(pia, "DELETE", f"{nuuk}/cables/{name('4-3')}", 409)
+    in_use = call(pia, "DELETE", f"{nuuk}/cables/{longest_name('4-3')}", 409)
     assert in_use["message"] == f"pair 1 is joined at {cabinet(4)}"
 
     path, records = "/settlements/sisimiut", records_with_unused_cable()

@@ -1,17 +1,9 @@
 #!/usr/bin/env python3
 """Reports work and faults in cutovers of each size, on a server that drafts have filled."""
-from client import call, propose
-from cutovers import NUUK, cutover_of, largest_records, largest_sheet
-from filling import OTHER, drafts, fill, junk, outages, remove_drafts, under_way
-
-
-def report_up_to(token, sheet, last):
-    return call(token, "POST", f"{sheet}/commits", 200, {"steps": list(range(1, last + 1))})
-
-
-def finish(token, sheet, last):
-    finished = report_up_to(token, sheet, last)
-    assert finished["status"] == "finished" and finished["outages"] == []
+from helpers.client import call, propose
+from helpers.cutovers import NUUK, cutover_of, finish, largest_records, largest_sheet, report_up_to
+from helpers.filling import OTHER, drafts, fill, junk, outages, remove_drafts, under_way
+from helpers.workloads import a_server_that_stays_full
 
 
 def reports_on_a_whole_cable():
@@ -35,20 +27,6 @@ def a_fault_and_the_lists():
         assert outages(tom) == [("house1", "faulty_pair"), ("house2000", "dead_end")]
         [heading] = call(tom, "GET", f"{NUUK}/sheets", 200)["sheets"]
         assert (heading["status"], heading["steps_remaining"]) == ("suspended", 1)
-
-
-def a_server_that_stays_full(reports):
-    with under_way(cutover_of(200)) as (_, pia, tom, crew, sheet):
-        propose(tom, sheet, {"reason": "Junk", "add": junk(19_000)["steps"]})
-        assert fill(crew) >= 80_000
-        for n in range(3 * reports):
-            fault = f"{NUUK}/faults/old/{n % 200 + 1}"
-            call(tom, "PUT", fault, 204)
-            call(pia, "DELETE", fault, 204)
-            if n % 3 == 2:
-                last = call(tom, "POST", f"{sheet}/commits", 200, {"steps": [n // 3 + 1]})
-        assert len(last["remaining"]) == 800 - reports
-        finish(tom, sheet, 800)
 
 
 def a_withdrawal_and_room_again():
@@ -113,11 +91,10 @@ def more_drafts_than_it_would_take():
         call(tom, "POST", OTHER, 201, junk(1_000))
 
 
-if __name__ == "__main__":
-    reports_on_a_whole_cable()
-    a_fault_and_the_lists()
-    a_server_that_stays_full(reports=50)
-    a_withdrawal_and_room_again()
-    reports_on_the_largest_cutover()
-    each_kind_of_plan_is_refused()
-    more_drafts_than_it_would_take()
+reports_on_a_whole_cable()
+a_fault_and_the_lists()
+a_server_that_stays_full(reports=50)
+a_withdrawal_and_room_again()
+reports_on_the_largest_cutover()
+each_kind_of_plan_is_refused()
+more_drafts_than_it_would_take()

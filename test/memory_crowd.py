@@ -4,65 +4,20 @@ import contextlib
 import itertools
 import json
 import os
-import random
 import select
 import socket
 from concurrent.futures import ThreadPoolExecutor
 
-from client import call, propose, send
-from cutovers import NUUK, cutover_of
-from filling import OTHER, drafts, fill, junk, outages, remove_drafts, under_way
+from helpers.client import call, propose
+from helpers.cutovers import NUUK, cutover_of
+from helpers.filling import OTHER, drafts, fill, junk, outages, remove_drafts, under_way
+from helpers.workloads import work_beside_a_flood
 
 STALLED_BODIES = [
     "Content-Length: 8000000\r\n\r\n{",
     "Content-Length: 1000\r\n\r\n{",
     "Transfer-Encoding: chunked\r\n\r\n1\r\n{\r\n",
 ]
-
-
-def work_beside_a_flood(cutover, memory, plans, seed):
-    with under_way(cutover, memory) as (server, pia, tom, crew, sheet):
-        numbers = list(range(1, len(cutover[1]["steps"]) + 1))
-        amendment = propose(tom, sheet, {"reason": "x", "drop": numbers[-1:]})
-        village = cutover_of(2_000)[0]
-
-        def send_plan(n):
-            """Returns where the plan was sent, if it was saved."""
-            draw = random.Random(f"{seed} {n}")
-            author, upload = draw.choice(crew), junk(draw.choice([1, 300, 4_000, 20_000]))
-            token, path, body = draw.choice([
-                (author, OTHER, upload),
-                (author, f"{NUUK}/sheets", upload),
-                (author, f"{sheet}/amendments", {"reason": "Junk", "add": upload["steps"]}),
-                (author, f"{sheet}/amendments", {"reason": "Junk", "drop": numbers}),
-                (pia, "/settlements", {**village, "name": f"village{n}"}),
-            ])
-            status, answer = send(token, "POST", path, body, key=draw.choice([None, f"plan-{n}"]))
-            assert status in [201, 409, 507], answer
-            return path if status == 201 else None
-
-        with ThreadPoolExecutor(32) as callers:
-            flood = [callers.submit(send_plan, n) for n in range(plans)]
-            fault = f"{NUUK}/faults/{cutover[0]['cables'][0]['name']}/1"
-            for reports in itertools.count(1):
-                has_ended = all(plan.done() for plan in flood)
-                call(tom, "POST", f"{sheet}/commits", 200, {"steps": [2 * reports - 1]})
-                call(tom, "PUT", fault, 204)
-                assert len(outages(tom)) == reports
-                if reports == 1:
-                    call(tom, "DELETE", amendment, 204)
-                if has_ended or reports == 200:
-                    break
-
-        # Just what was acknowledged is saved.
-        saved = [plan.result() for plan in flood]
-        server.restart()
-        assert len(drafts(pia)) == saved.count(OTHER)
-        assert len(call(pia, "GET", "/settlements", 200)["settlements"]) == 2 + saved.count("/settlements")
-        shown = call(tom, "GET", sheet, 200)
-        assert len(shown["commits"]) == reports
-        assert len(shown["amendments"]) == saved.count(f"{sheet}/amendments")
-        assert call(tom, "POST", f"{sheet}/commits", 200, {"steps": numbers})["status"] == "finished"
 
 
 def begin_post(token, path, rest):
@@ -143,12 +98,11 @@ def replies_kept_for_repeats_leave_room():
         assert len(drafts(pia)) == 1
 
 
-if __name__ == "__main__":
-    work_beside_a_flood(cutover_of(200), "128M", plans=150, seed=1)
-    work_beside_a_flood(cutover_of(4_800), "128M", plans=150, seed=2)
-    for case in itertools.product(STALLED_BODIES, ["128M", "256M", "1G"]):
-        work_beside_stalled_uploads(*case)
-    only_plans_beyond_the_line_are_refused()
-    work_beside_unread_replies()
-    work_beside_readers()
-    replies_kept_for_repeats_leave_room()
+work_beside_a_flood(cutover_of(200), "128M", plans=150, seed=1)
+work_beside_a_flood(cutover_of(4_800), "128M", plans=150, seed=2)
+for case in itertools.product(STALLED_BODIES, ["128M", "256M", "1G"]):
+    work_beside_stalled_uploads(*case)
+only_plans_beyond_the_line_are_refused()
+work_beside_unread_replies()
+work_beside_readers()
+replies_kept_for_repeats_leave_room()

@@ -1,4 +1,4 @@
-"""Starts the built server and calls it, for the scripts in this folder.
+"""Starts the built server and calls it, for the scripts in test/ and slow/.
 
 Each starts in an empty folder, with the program's path in PROGRAM and its address in URL.
 """

@@ -1,5 +1,5 @@
 """The settlements and sheets that the scripts share."""
-from client import call
+from helpers.client import call
 
 NUUK = "/settlements/nuuk"
 
@@ -37,20 +37,30 @@ def begin(planner, technician, records, upload):
     return sheet
 
 
-def name(text):
+def report_up_to(token, sheet, last):
+    return call(token, "POST", f"{sheet}/commits", 200, {"steps": list(range(1, last + 1))})
+
+
+def finish(token, sheet, last):
+    finished = report_up_to(token, sheet, last)
+    assert finished["status"] == "finished" and finished["outages"] == []
+
+
+def longest_name(text):
+    """Pads a name to the most characters that it may have, so that it takes the most memory."""
     return text.ljust(32, "-")
 
 
 def cabinet(depth):
-    return name(f"cabinet{depth}")
+    return longest_name(f"cabinet{depth}")
 
 
 def pair(leg, line):
-    return {"pair": [name(f"{leg}-{line // 2500}"), line % 2500 + 1]}
+    return {"pair": [longest_name(f"{leg}-{line // 2500}"), line % 2500 + 1]}
 
 
 def house(line):
-    return {"house": name(f"house{line}")}
+    return {"house": longest_name(f"house{line}")}
 
 
 # Each line runs through five cables, so the lines use all 50,000 pairs and have 60,000 joins.
@@ -66,7 +76,7 @@ def largest_records():
         "name": "nuuk",
         "exchange": cabinet(0),
         "cables": [
-            {"name": name(f"{leg}-{i}"), "from": cabinet(leg), "to": cabinet(leg + 1), "pairs": 2500}
+            {"name": longest_name(f"{leg}-{i}"), "from": cabinet(leg), "to": cabinet(leg + 1), "pairs": 2500}
             for leg in range(LEGS)
             for i in range(LINES // 2500)
         ],

@@ -1,8 +1,8 @@
-"""Fills the built server with drafts, for the scripts in this folder."""
+"""Fills the built server with drafts."""
 import contextlib
 
-from client import call, fresh_server, hire, hire_staff, log_in, send
-from cutovers import NUUK, begin
+from helpers.client import call, fresh_server, hire, hire_staff, log_in, send
+from helpers.cutovers import NUUK, begin
 
 OTHER = "/settlements/other/sheets"
 
