@@ -14,7 +14,7 @@ from helpers.cutovers import begin, largest_records, largest_sheet
 with fresh_server() as server, ThreadPoolExecutor() as pool:
     pia, tom = hire_staff()
     sheet = begin(pia, tom, largest_records(), largest_sheet())
-    journal = [os.path.join(server.settings["DATA"], name) for name in ["state.0", "state.1"]]
+    journal = [os.path.join(server.data, name) for name in ["state.0", "state.1"]]
     acknowledged, draw = [], random.Random(1)
 
     def report_until_killed():

@@ -10,7 +10,7 @@ from helpers.folder_size import folder_under_500_mb
 
 
 def write_all_at_once(seed):
-    with fresh_server() as server:
+    with fresh_server(DATA="records") as server:
         pia, tom = hire_staff()
         records = largest_records()
         sheet = begin(pia, tom, records, largest_sheet())

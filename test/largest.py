@@ -1,6 +1,6 @@
 #!/usr/bin/env python3
 """Takes the built server through a cutover of the largest settlement that it allows."""
-from helpers.client import call, hire_staff, propose, start
+from helpers.client import call, fresh_server, hire_staff, propose
 from helpers.cutovers import LEGS, LINES, cabinet, largest_records, largest_sheet, longest_name, pair
 
 
@@ -37,8 +37,7 @@ def records_with_most_cables():
     }
 
 
-server = start()
-try:
+with fresh_server() as server:
     pia, tom = hire_staff()
     nuuk, records = "/settlements/nuuk", largest_records()
     call(pia, "POST", "/settlements", 201, records)
@@ -61,9 +60,7 @@ try:
     ]
 
     # What was acknowledged is really on the disk.
-    server.kill()
-    server.wait()
-    server = start()
+    server.restart()
     assert call(tom, "GET", sheet, 200) == halfway
     assert call(tom, "GET", f"{nuuk}/outages", 200)["outages"] == halfway["outages"]
 
@@ -97,9 +94,7 @@ try:
     assert emptied["status"] == "finished" and emptied["outages"] == []
     assert emptied["amendments"][1]["drop"] == grown["remaining"]
 
-    server.kill()
-    server.wait()
-    server = start()
+    server.restart()
     assert call(tom, "GET", sheet, 200) == emptied
 
     # A cable is removed while the largest sheet is under way, and so is the first of 50,000.
@@ -118,7 +113,4 @@ try:
     call(pia, "DELETE", f"{path}/cables/{records['cables'].pop(0)['name']}", 204)
     assert call(tom, "GET", path, 200) == {**records, "faulty_pairs": records["faulty_pairs"][1:]}
 
-    server.terminate()
-    assert server.wait(20) == 0, "the server didn't stop cleanly"
-finally:
-    server.kill()
+    server.stop()

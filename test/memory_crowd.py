@@ -45,7 +45,7 @@ def only_plans_beyond_the_line_are_refused():
     with under_way(cutover_of(200)) as (_, pia, tom, crew, _), contextlib.ExitStack() as connections:
         body = json.dumps(junk(1)).encode()
         header = f"Content-Length: {len(body)}\r\n\r\n"
-        uploads = [connections.enter_context(begin_post(crew[n % 40], OTHER, header)) for n in range(77)]
+        uploads = [connections.enter_context(begin_post(crew[n % len(crew)], OTHER, header)) for n in range(77)]
         (refused,), _, _ = select.select(uploads, [], [], 20)
         assert refused.recv(12) == b"HTTP/1.1 503"
 

@@ -14,32 +14,40 @@ import urllib.request
 PASSWORD = "a long password"
 
 
-def start(**settings):
-    env = dict(os.environ, ADMIN_NAME="root", ADMIN_PASSWORD=PASSWORD, **settings)
-    server = subprocess.Popen([os.environ["PROGRAM"]], env=env, stdout=subprocess.PIPE)
-    assert server.stdout.readline(), "the server didn't start"
-    return server
-
-
 class Server:
-    def __init__(self, **settings):
-        self.settings = settings
-        self.process = start(**settings)
+    """Runs the program in `folder`. Unless the settings have DATA, it uses its default there."""
+
+    def __init__(self, folder, settings):
+        self.folder, self.settings = folder, settings
+        self.data = os.path.join(folder, settings.get("DATA", "data"))
+        self._start()
+
+    def _start(self):
+        env = {name: value for name, value in os.environ.items() if name != "DATA"}
+        env.update(ADMIN_NAME="root", ADMIN_PASSWORD=PASSWORD, **self.settings)
+        program = os.path.abspath(os.environ["PROGRAM"])
+        self.process = subprocess.Popen([program], cwd=self.folder, env=env, stdout=subprocess.PIPE)
+        assert self.process.stdout.readline(), "the server didn't start"
+
+    def stop(self):
+        self.process.terminate()
+        assert self.process.wait(20) == 0, "the server didn't stop cleanly"
 
     def kill(self):
         self.process.kill()
         self.process.wait()
 
     def restart(self, **settings):
+        """Kills it, and starts it again on the same data."""
         self.kill()
         self.settings.update(settings)
-        self.process = start(**self.settings)
+        self._start()
 
 
 @contextlib.contextmanager
 def fresh_server(**settings):
     with tempfile.TemporaryDirectory(dir=".") as folder:
-        server = Server(DATA=folder, **settings)
+        server = Server(folder, settings)
         try:
             yield server
         finally:

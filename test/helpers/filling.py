@@ -1,10 +1,11 @@
 """Fills the built server with drafts."""
 import contextlib
 
-from helpers.client import call, fresh_server, hire, hire_staff, log_in, send
+from helpers.client import call, fresh_server, hire, hire_staff, log_in, propose, send
 from helpers.cutovers import NUUK, begin
 
 OTHER = "/settlements/other/sheets"
+CREW_SIZE = 40
 
 
 def junk(size):
@@ -13,18 +14,35 @@ def junk(size):
     return {"title": "Junk", "steps": [step] * size}
 
 
-def hire_crew(size):
-    root = log_in("root")
-    return [hire(root, f"filler{n}", "technician") for n in range(size)]
+@contextlib.contextmanager
+def ready_to_fill(memory):
+    """Gives a server with the empty settlement "other", a planner, a technician and a crew to fill it."""
+    with fresh_server(STET_MEMORY=memory) as server:
+        pia, tom = hire_staff()
+        call(pia, "POST", "/settlements", 201, {"name": "other", "exchange": "ex"})
+        root = log_in("root")
+        yield server, pia, tom, [hire(root, f"filler{n}", "technician") for n in range(CREW_SIZE)]
 
 
 @contextlib.contextmanager
 def under_way(cutover, memory="128M"):
-    """Gives a server, a planner, a technician, a crew to fill it, and the cutover's path."""
-    with fresh_server(STET_MEMORY=memory) as server:
-        pia, tom = hire_staff()
-        call(pia, "POST", "/settlements", 201, {"name": "other", "exchange": "ex"})
-        yield server, pia, tom, hire_crew(40), begin(pia, tom, *cutover)
+    """Gives the same with a cutover approved, and then that sheet's path."""
+    with ready_to_fill(memory) as (server, pia, tom, crew):
+        yield server, pia, tom, crew, begin(pia, tom, *cutover)
+
+
+def with_largest_amendment(planner, technician, size):
+    """Has a sheet of a few joins approved in "other", and proposes to add all the steps it can take.
+
+    Returns the paths of the sheet and the amendment.
+    """
+    steps = [
+        {"action": "join", "at": "ex", "a": {"port": 2 * n + 1}, "b": {"port": 2 * n + 2}}
+        for n in range(size)
+    ]
+    sheet = f"{OTHER}/" + call(technician, "POST", OTHER, 201, {"title": "Ports", "steps": steps})["id"]
+    call(planner, "POST", f"{sheet}/approve", 200)
+    return sheet, propose(technician, sheet, {"reason": "Junk", "add": junk(20_000 - size)["steps"]})
 
 
 def fill(crew):

@@ -13,7 +13,7 @@ def folder_under_500_mb(server):
         peak = 0
         while not ended.wait(0.01):
             with contextlib.suppress(FileNotFoundError):  # A file may go just after it's listed.
-                peak = max(peak, sum(file.stat().st_size for file in os.scandir(server.settings["DATA"])))
+                peak = max(peak, sum(file.stat().st_size for file in os.scandir(server.data)))
         return peak
 
     with ThreadPoolExecutor() as pool:

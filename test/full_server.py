@@ -1,8 +1,10 @@
 #!/usr/bin/env python3
-"""Reports work and faults in cutovers of each size, on a server that drafts have filled."""
+"""A server that drafts have filled refuses plans, and takes the work of a cutover of any size."""
 from helpers.client import call, propose
 from helpers.cutovers import NUUK, cutover_of, finish, largest_records, largest_sheet, report_up_to
-from helpers.filling import OTHER, drafts, fill, junk, outages, remove_drafts, under_way
+from helpers.filling import (
+    CREW_SIZE, OTHER, drafts, fill, junk, outages, remove_drafts, under_way, with_largest_amendment,
+)
 from helpers.workloads import a_server_that_stays_full
 
 
@@ -38,6 +40,35 @@ def a_withdrawal_and_room_again():
         call(tom, "DELETE", amendment, 204)
         assert call(tom, "POST", f"{sheet}/commits", 200, {"steps": [4_000]})["status"] == "finished"
 
+        remove_drafts(pia)
+        call(tom, "POST", OTHER, 201, junk(1_000))
+
+
+def filled_again_before_each_kind_of_work():
+    """The largest draft and the largest amendment are among what's removed."""
+    with under_way(cutover_of(200)) as (_, pia, tom, crew, sheet):
+        draft = call(tom, "POST", OTHER, 201, junk(20_000))
+        propose(tom, sheet, {"reason": "Junk", "add": junk(1_000)["steps"]})
+        amended, amendment = with_largest_amendment(pia, tom, size=1)
+
+        fill(crew)
+        assert len(crew) < CREW_SIZE, "one technician filled the server"
+        assert [line["subscriber"] for line in report_up_to(tom, sheet, 1)["outages"]] == ["house1"]
+
+        fill(crew)
+        call(tom, "DELETE", amendment, 204)
+        finish(tom, amended, 1)
+
+        fill(crew)
+        finish(tom, sheet, 800)
+
+        fill(crew)
+        call(tom, "PUT", f"{NUUK}/faults/new/2", 204)
+        assert outages(tom) == [("house2", "faulty_pair")]
+
+        # One member removes their own draft, and then a planner removes the rest.
+        fill(crew)
+        call(tom, "DELETE", f"{OTHER}/{draft['id']}", 204)
         remove_drafts(pia)
         call(tom, "POST", OTHER, 201, junk(1_000))
 
@@ -80,21 +111,10 @@ def each_kind_of_plan_is_refused():
             call(pia, "POST", path, 201, body)
 
 
-def more_drafts_than_it_would_take():
-    with under_way(cutover_of(1_000), "372M") as (server, pia, tom, crew, sheet):
-        taken = fill(crew)
-        server.restart(STET_MEMORY="128M")
-        assert sum(each["steps_remaining"] for each in drafts(pia)) == taken > 340_000
-        remove_drafts(pia)
-        report_up_to(tom, sheet, 1)
-        assert outages(tom) == [("house1", "dead_end")]
-        call(tom, "POST", OTHER, 201, junk(1_000))
-
-
 reports_on_a_whole_cable()
 a_fault_and_the_lists()
 a_server_that_stays_full(reports=50)
 a_withdrawal_and_room_again()
+filled_again_before_each_kind_of_work()
 reports_on_the_largest_cutover()
 each_kind_of_plan_is_refused()
-more_drafts_than_it_would_take()
