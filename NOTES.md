@@ -30,14 +30,13 @@ None.
 - A path with a name that isn't valid gets 404 `not_found`, and not a code such as `no_such_cable`.
 
 ### Subscribers
-- A subscriber with a new name is out until a sheet joins them up, so adding one suspends a sheet that's under way and doesn't.
+- A subscriber with a new name is on the outage list until a sheet joins them up.
 - A subscriber can't be removed while the sheet under way has yet to join their house. No other sheet holds that up, and a late report that joins a house or a cable that has gone gets 409 `out_of_order`.
 - A subscriber who's removed keeps their joins until a sheet disconnects them, though a settlement can't be entered with a join to a house that has no subscriber.
 - A name stands for a house, and a newcomer with that name takes over any joins that were left. While it's joined, the name can be added again only at that cabinet. So moving a drop wire takes two sheets, one after the removal and one after the addition, and in between the subscriber isn't on the outage list.
 
 ### Sheets and reports
-- An approved sheet shows as `suspended` for as long as finishing it would leave someone out. It's still under way, and steps that are reported done are still recorded.
-- A draft can't be edited. One that fails its check is kept as `proposed`, and can be approved if it passes later.
+- A draft can't be edited. One that fails its check can be approved if it passes later.
 - Among the remaining steps or in a report, disconnections count as done before joins, so a sheet can't hold a temporary join and its removal.
 - Any technician may report a sheet's steps. All staff see every settlement.
 - A commit can't be undone, except by the steps of a new sheet or an amendment.

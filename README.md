@@ -1,75 +1,125 @@
 # Copper cable cutover sheets
 
-An HTTP service that checks a batch of telephone cable splices by tracing every line from exchange to house, and then records only the work that's reported done. A technician uploads a sheet of disconnections and joins, and the service finds crossed lines, dead ends and known faulty pairs. A planner approves it. The technician then commits the steps that he's finished, and gets back those that remain and the subscribers who are out.
+This is an HTTP service for moving a settlement's telephone lines from one cable to another without leaving anyone cut off. Each line runs from a port at the exchange to a house, over numbered wire pairs that are joined in cabinets.
 
-## Run it
+A technician uploads a *sheet*, which lists the disconnections and joins that he means to make. The service checks it by tracing every subscriber's line, and finds crossed lines, dead ends and known faulty pairs. A planner approves a sheet that passes. The technician then reports the steps that he has finished, and gets back the steps that remain and the subscribers who are out.
 
-    stet build
-    ADMIN_NAME=root ADMIN_PASSWORD='a long password' tmp/main
+This page uses these words throughout:
+- A *draft* is a sheet that has never been approved.
+- A sheet is *under way* from its approval until it's finished or canceled. A settlement has one such sheet at a time.
+- A *commit* is the record of the steps in one report.
+- An *amendment* changes the steps of a sheet that's under way. Someone *proposes* it, and a planner approves it.
+- A *plan* is a request that uploads a sheet, proposes an amendment or enters a new settlement. These are the requests that the server turns away first when it runs short of memory.
 
-It listens on `HOST` and `PORT` (127.0.0.1:8080), and keeps its data in the folder `DATA` (data/). In another shell, hire a planner and a technician:
+## Run a cutover
 
-    U=127.0.0.1:8080
-    field() { python3 -c "import json, sys; print(json.load(sys.stdin)['$1'])"; }
-    token() { curl -s $U/$1 -d "name=$2&password=a long password" | field token; }
-    root=$(token login root) pia=$(token join pia) tom=$(token join tom)
-    curl -X PUT $U/members/pia/role --oauth2-bearer $root --json '{"role":"planner"}'
-    curl -X PUT $U/members/tom/role --oauth2-bearer $root --json '{"role":"technician"}'
+Build the server and start it. It listens on `HOST` and `PORT` (127.0.0.1:8080), and keeps its data in the folder `DATA` (data/).
 
-The planner enters the settlement as it stands:
+```sh
+stet build
+ADMIN_NAME=root ADMIN_PASSWORD='a long password' tmp/main
+```
 
-    curl $U/settlements --oauth2-bearer $pia --json '{
-      "name": "saattut", "exchange": "ex",
-      "cables": [{"name": "old", "from": "ex", "to": "hill", "pairs": 10},
-                 {"name": "new", "from": "ex", "to": "hill", "pairs": 20}],
-      "subscribers": [{"name": "ane", "port": 1, "cabinet": "hill"}],
-      "joins": [{"at": "ex", "a": {"port": 1}, "b": {"pair": ["old", 3]}},
-                {"at": "hill", "a": {"pair": ["old", 3]}, "b": {"house": "ane"}}],
-      "faulty_pairs": [["new", 1]]}'
+Run the rest in another shell, which needs curl and Python 3. First hire Pia as a planner and Tom as a technician. `show` prints the fields of a reply that you name, one on each line. Long lines are wrapped on this page.
 
-The technician plans to move Ane to the new cable, and the planner approves:
+```sh
+U=127.0.0.1:8080
+show() { python3 -c '
+import json, sys
+reply = json.load(sys.stdin)
+for name in sys.argv[1:]:
+    print(reply[name] if isinstance(reply[name], str) else json.dumps(reply[name]))' "$@"; }
+token() { curl -s $U/$1 -d "name=$2&password=a long password" | show token; }
+root=$(token login root) pia=$(token join pia) tom=$(token join tom)
+curl -s -X PUT $U/members/pia/role --oauth2-bearer $root --json '{"role":"planner"}'
+curl -s -X PUT $U/members/tom/role --oauth2-bearer $root --json '{"role":"technician"}'
+```
 
-    sheets=$U/settlements/saattut/sheets
-    id=$(curl -s $sheets --oauth2-bearer $tom --json '{"title": "Hill cutover", "steps": [
-      {"action": "disconnect", "at": "ex", "a": {"port": 1}, "b": {"pair": ["old", 3]}},
-      {"action": "join", "at": "ex", "a": {"port": 1}, "b": {"pair": ["new", 2]}},
-      {"action": "disconnect", "at": "hill", "a": {"pair": ["old", 3]}, "b": {"house": "ane"}},
-      {"action": "join", "at": "hill", "a": {"pair": ["new", 2]}, "b": {"house": "ane"}}]}' | field id)
-    curl -X POST $sheets/$id/approve --oauth2-bearer $pia
+**1. Pia enters the settlement as it stands.** Ane's line runs from port 1 over pair 3 of the old cable, and pair 1 of the new cable is known to be faulty.
 
-Then pair 2 of the new cable proves faulty, which suspends the sheet. The technician proposes to use pair 3 instead, and the planner approves the amendment. Steps 1 and 3 keep their numbers, and the new joins are 5 and 6:
+```sh
+curl -s $U/settlements --oauth2-bearer $pia --json '{
+  "name": "saattut", "exchange": "ex",
+  "cables": [{"name": "old", "from": "ex", "to": "hill", "pairs": 10},
+             {"name": "new", "from": "ex", "to": "hill", "pairs": 20}],
+  "subscribers": [{"name": "ane", "port": 1, "cabinet": "hill"}],
+  "joins": [{"at": "ex", "a": {"port": 1}, "b": {"pair": ["old", 3]}},
+            {"at": "hill", "a": {"pair": ["old", 3]}, "b": {"house": "ane"}}],
+  "faulty_pairs": [["new", 1]]}' | show name
+```
+```text
+saattut
+```
 
-    curl -X PUT $U/settlements/saattut/faults/new/2 --oauth2-bearer $tom
-    aid=$(curl -s $sheets/$id/amendments --oauth2-bearer $tom --json '{
-      "reason": "Pair 2 is faulty", "drop": [2, 4], "add": [
-      {"action": "join", "at": "ex", "a": {"port": 1}, "b": {"pair": ["new", 3]}},
-      {"action": "join", "at": "hill", "a": {"pair": ["new", 3]}, "b": {"house": "ane"}}]}' |
-      python3 -c "import json, sys; print(json.load(sys.stdin)['amendments'][-1]['id'])")
-    curl -X POST $sheets/$id/amendments/$aid/approve --oauth2-bearer $pia
+**2. Tom uploads a sheet with a mistake.** It moves Ane to pair 1 of the new cable. The sheet is saved as a draft, but its check fails, and says that her line would run over a faulty pair.
 
-After the first of these reports, steps 3 and 6 remain and Ane's line has a dead end at the hill. After the second, the sheet is finished and nobody is out.
+```sh
+sheets=$U/settlements/saattut/sheets
+upload() { curl -s $sheets --oauth2-bearer $tom --json '{"title": "Hill cutover", "steps": [
+  {"action": "disconnect", "at": "ex", "a": {"port": 1}, "b": {"pair": ["old", 3]}},
+  {"action": "join", "at": "ex", "a": {"port": 1}, "b": {"pair": ["new", '$1']}},
+  {"action": "disconnect", "at": "hill", "a": {"pair": ["old", 3]}, "b": {"house": "ane"}},
+  {"action": "join", "at": "hill", "a": {"pair": ["new", '$1']}, "b": {"house": "ane"}}]}'; }
+upload 1 | show status check
+```
+```text
+proposed
+{"passes": false, "conflicts": [], "outages": [
+  {"subscriber": "ane", "port": 1, "condition": "faulty_pair", "path": [["new", 1]],
+   "faulty_pairs": [["new", 1]], "ends": {"at": "hill", "wire": {"house": "ane"}}}]}
+```
 
-    curl $sheets/$id/commits --oauth2-bearer $tom --json '{"steps": [1, 5]}'
-    curl $sheets/$id/commits --oauth2-bearer $tom --json '{"steps": [3, 6]}'
+**3. He uploads another that uses pair 2, and Pia approves it.** This one passes, and is now under way.
 
-Nothing is joined to the old cable now, so the planner removes it:
+```sh
+id=$(upload 2 | show id)
+curl -s -X POST $sheets/$id/approve --oauth2-bearer $pia | show status check
+```
+```text
+approved
+{"passes": true, "conflicts": [], "outages": []}
+```
 
-    curl -X DELETE $U/settlements/saattut/cables/old --oauth2-bearer $pia
+**4. Tom reports the two steps that he has done at the exchange.** Steps are numbered from 1, as they were uploaded. The reply says that steps 3 and 4 remain, and that Ane is out, because her line now has a dead end at the hill.
+
+```sh
+report() { curl -s $sheets/$id/commits --oauth2-bearer $tom --json '{"steps": '$1'}'; }
+report '[1,2]' | show remaining outages
+```
+```text
+[{"number": 3, "action": "disconnect", "at": "hill", "a": {"pair": ["old", 3]}, "b": {"house": "ane"}},
+ {"number": 4, "action": "join", "at": "hill", "a": {"pair": ["new", 2]}, "b": {"house": "ane"}}]
+[{"subscriber": "ane", "port": 1, "condition": "dead_end", "path": [["new", 2]],
+  "faulty_pairs": [], "ends": {"at": "hill", "wire": {"pair": ["new", 2]}}}]
+```
+
+**5. He reports the other two.** The sheet is finished, no step remains, and nobody is out.
+
+```sh
+report '[3,4]' | show status remaining outages
+```
+```text
+finished
+[]
+[]
+```
 
 ## Take care
 
-- **Collect a canceled sheet's late reports before approving another sheet, or removing a cable that it joins.** After that they may be refused, and whoever they cut off is missing from the outage list.
+- **Collect any reports on a canceled sheet before approving another sheet, or removing a cable that it joins.** After that they may be refused, and whoever they cut off is missing from the outage list.
 - **A cable that's entered again needs its faults marked again.** They were forgotten when it was removed.
 - **A password can't be changed,** even by a new `ADMIN_PASSWORD`. If one is lost or stolen, take away that member's role, and have them join under a new name. An admin who was named at startup can't be dismissed.
 - **A restored copy of the data may lack its last reports,** and the server may not say so. Ask the technicians to send theirs again, since a step that's reported twice is recorded once.
 
-## Routes
+## Members and roles
 
 Anyone may `POST /join`, `/login` and `/logout`, but sees nothing until an admin gives them a role by `PUT /members/NAME/role`. The roles are `visitor`, `technician`, `planner` and `admin`, and each includes those before it.
 
 An admin who's named by `ADMIN_NAME` at startup may also change the role of any admin who was given it by that route. Other admins can't change an admin's role, nobody can change their own, and the route can't give anyone this extra power. A change applies from the member's next request.
 
 In data from an earlier version, the first admin is an ordinary one. Start the server with a new `ADMIN_NAME`, which no member has, to get one with this power. The new one can change the first one's role too.
+
+## Routes
 
 Below, `S` is `/settlements/NAME`, and `A` is `S/sheets/ID/amendments`.
 
@@ -93,15 +143,21 @@ Below, `S` is `/settlements/NAME`, and `A` is `S/sheets/ID/amendments`.
 | `POST A/AID/approve` | planner | Approves someone else's amendment, even to their own sheet |
 | `DELETE A/AID` | its author, or a planner | Withdraws a waiting amendment, also when the server is full |
 
+### Sheets and reports
+
 A sheet is shown with its `status` (`proposed`, `approved`, `suspended`, `finished` or `canceled`), its `commits`, its `remaining` steps, its `amendments`, the settlement's `outages` now, and a `check` of what the remaining steps would leave. The check has `passes`, the `conflicts` of steps that can't be done, and its own `outages`. A traced line has its `condition` (`working`, `crossed`, `dead_end` or `faulty_pair`), its `path`, its `faulty_pairs` and where it `ends`. A refusal has an `error` code and a `message`.
 
-A draft is a sheet that has never been approved, whether it's proposed or canceled. A member's drafts, across all settlements, may number 100 and hold 60,000 steps in all. An upload that would go over either limit gets 409 `too_many_drafts`, whatever the member's role. A draft stops counting once it's approved or removed. A sheet that has ever been approved can't be removed, and gets 409 `already_approved`.
+A sheet passes its check only if it would leave every subscriber with service, including those whose lines it doesn't touch. If a later fault or a new subscriber means that finishing it would leave someone out, a sheet that's under way shows as `suspended` for as long as that's so. It's still under way, and still takes reports.
 
-A sheet that was approved and then canceled still takes reports, since its technician may have been out of reach. It stays `canceled`, even when no step remains. Once a later sheet has been approved in that settlement, those reports get 409 `canceled` for good, and so do reports on a canceled draft.
+Steps may be reported in any order, except that a join can't be reported before the disconnections that free its ends. Such a report is refused whole. A step that's reported twice is recorded once.
+
+A draft may be `proposed` or `canceled`. A member's drafts, across all settlements, may number 100 and hold 60,000 steps in all. An upload that would go over either limit gets 409 `too_many_drafts`, whatever the member's role. A draft stops counting once it's approved or removed. A sheet that has ever been approved can't be removed, and gets 409 `already_approved`.
+
+Canceling a sheet keeps its commits. If it had been approved it still takes *late reports*, since its technician may have been out of reach. It stays `canceled`, even when no step remains. Once a later sheet has been approved in that settlement, those reports get 409 `canceled` for good, and so do reports on a canceled draft.
 
 ### Amendments
 
-A proposal has a `reason`, which follows a title's rules, and at least one of `drop`, a list of step numbers, and `add`, a list of steps as in an upload. Added steps are numbered after the sheet's highest number, counting dropped steps but not withdrawn amendments. An amendment doesn't count among drafts.
+An amendment is how a sheet that's under way gets round a surprise, such as a pair that proves faulty. A proposal has a `reason`, which like a title has 1 to 200 characters, and at least one of `drop`, a list of step numbers, and `add`, a list of steps as in an upload. Added steps are numbered after the sheet's highest number, counting dropped steps but not withdrawn amendments. An amendment doesn't count among drafts.
 
 One amendment may wait on a sheet, and the list of sheets says so in `amendment_waiting`. Until it's approved it changes nothing, and its added steps can't be reported. It goes if it's withdrawn, or if the sheet is finished or canceled, and its id then gets 404. Approving it takes the dropped steps out of `remaining` and puts the added ones in, where they're like any others. If none remains, the sheet is finished.
 
@@ -127,7 +183,7 @@ A name is up to 32 lower-case letters, digits or hyphens. A settlement may have 
 
 ## Memory and disk
 
-Work that's done comes before plans. **The server has room for 1,000 entries for each MB of `STET_MEMORY`. An upload, a proposal or a new settlement that would go over that gets 507 `memory`,** and saves nothing. The server is then *full*. The rest of the memory is kept for reports, faults, withdrawals and the outage list.
+Work that's done comes before plans. The server measures its records in *entries*. **It has room for 1,000 entries for each MB of `STET_MEMORY`, and a plan that would go over that gets 507 `memory`,** and saves nothing. The server is then *full*. The rest of the memory is kept for reports, faults, withdrawals and the outage list.
 
 A step on any sheet is one entry, and so is one that an amendment adds or drops, a cable, a subscriber or a faulty pair. A join on record is two. Each settlement, sheet and amendment is ten more.
 
@@ -148,7 +204,7 @@ The data folder stays under about four times the memory in use, however fast rep
 If plans get 507, remove drafts in any settlement, withdraw waiting amendments, or restart with a larger `STET_MEMORY` and a disk to match. Settlements and approved sheets stay for good, so a server needs more as the summers go by.
 
 Other things can take the memory that's kept for reports. If they bring what's in use to half of `STET_MEMORY`, there's no room for any plan.
-- Commits, approved amendments, and cables, subscribers and faults that are added later, which the rule never refuses.
+- Commits, approved amendments, and cables, subscribers and faults that are added later, which a full server never refuses.
 - Members and their sessions. Anyone may join.
 - Writes under an `idempotency-key`, which are remembered for a day. Each takes up to about 2.5 KB, or more while there's plenty of memory.
 - Dozens of large replies that their callers have yet to read, other than replies to plans.
@@ -162,7 +218,9 @@ The server takes in one plan at a time for each 64 MB of `STET_MEMORY`, up to ei
 
 Whatever takes memory for good takes disk too. So do logs, backups and other programs' files on the same disk. Once it's full, writes get 507 and record nothing, apart from a few small reports. Don't count on removing drafts to free it, since the journal only shrinks by being written out again. Delete other files, enlarge the disk, or stop the server and move the whole data folder to a larger one. Never delete the files in that folder. Then restart the server, and send the refused reports again.
 
-## What's proved, and what isn't
+## What's proved, and what is only tested
+
+What's *proved* holds for every input, and `stet prove` checks the proofs. What's *tested* has held for the cases that `stet test` tries.
 
 ### Proved of every network and sheet
 - No wire end is ever joined to two others, and no two subscribers have the same port.
@@ -221,7 +279,7 @@ Everything else is only tested, including:
 - Crashes, disk faults, simultaneous writes, and the largest settlement and amendments.
 - All that this page says of memory and disk. The compiler checks only that routes call the store's `read` and `write` through src/room.stet, which keeps the room.
 
-Many of these tests play generated summers on generated networks, both on the functions and through the routes, and compare the answers with a plain model. The summers have plans, reports, cancellations, faults and subscribers who come and go. Those through the routes also have late reports, amendments, and the removal of drafts and cables.
+Many of these tests play generated summers on generated networks, both on the functions and through the routes, and compare the answers with a plain model. The summers have uploads, reports, cancellations, faults and subscribers who come and go. Those through the routes also have late reports, amendments, and the removal of drafts and cables.
 
 `stet test --scripts` also runs the scripts in test/ on the built program. Those in slow/ are run by hand, after `stet build`:
 
