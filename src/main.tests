@@ -39,9 +39,8 @@ fn set_up_staff(name: Str) -> Customer {
   sheet = upload(technician, path, kulusuk_sheet())
   expect approve(planner, sheet).status() == 200
   expect report(technician, sheet, [1, 2]).status() == 200
-  expect technician.delete(amendment_path(propose(technician, sheet, [3], ane_over(3)), sheet))
-      .status()
-    == 204
+  withdrawn = amendment_path(propose(technician, sheet, [3], ane_over(3)), sheet)
+  expect technician.delete(withdrawn).status() == 204
   spare = amendment_path(
     propose(technician, sheet, [], [(:join, "ex", :port(9), :pair("spare", 1))]),
     sheet,
